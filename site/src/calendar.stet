@@ -1,0 +1,39 @@
+// Time is counted in whole hours from midnight on 21 November.
+pub type Hour = Int
+
+pub const day = 24
+
+// The coordinator takes over on the morning of 1 December, with files already on the road.
+pub const opening = 10 * day + 9
+
+// The winter ends at the midnight that begins 1 March.
+pub const spring = 100 * day
+
+const dawn = 6
+const dusk = 20
+
+// Returns the first hour from this one on at which a driver would set out.
+pub fn daylight_from(hour: Hour) -> Hour {
+  midnight = hour - hour % day
+  if hour % day > dusk { midnight + day + dawn } else { max(hour, midnight + dawn) }
+}
+
+pub fn date(hour: Hour) -> Text {
+  days = hour / day
+  match days {
+    0..=9 => "{days + 21} Nov"
+    10..=40 => "{days - 9} Dec"
+    41..=71 => "{days - 40} Jan"
+    72..=99 => "{days - 71} Feb"
+    else => "{days - 99} Mar"
+  }
+}
+
+pub fn time(hour: Hour) -> Text { "{(hour % day).zero_pad(2)}:00" }
+
+pub fn in_days(hours: Int) -> Text { "{(F64(hours) / F64(day)).to_fixed(1)} days" }
+
+expect [date(0), date(opening), date(41 * day - 1)] == ["21 Nov", "1 Dec", "31 Dec"]
+expect [date(41 * day), date(spring - 1), date(spring)] == ["1 Jan", "28 Feb", "1 Mar"]
+expect time(opening) == "09:00" and in_days(36) == "1.5 days"
+expect [3, 6, 20, 21].map(daylight_from) == [6, 6, 20, 30]

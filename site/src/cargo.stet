@@ -1,0 +1,34 @@
+// The files that travel: requests on their way to town, and parts of books on their way back.
+import ./calendar { Hour }
+import ./catalog { Book }
+import ./province { Place, town }
+
+// Sizes are in megabytes.
+pub const request_size = 1
+pub const part_size = 8
+
+pub data Request { key id: Int, school: Place, book: Book, asked: Hour }
+
+pub type Cargo = request(Request) | part(request: Request, index: Int)
+
+pub fn Cargo.megabytes(self) -> Int {
+  if self is :request(_) { request_size } else { part_size }
+}
+
+pub fn Cargo.destination(self) -> Place {
+  match self {
+    :request(_) => town
+    :part(request, _) => request.school
+  }
+}
+
+// The request that this file is, or that it helps to answer.
+pub fn Cargo.errand(self) -> Request {
+  match self {
+    :request(request) | :part(request, _) => request
+  }
+}
+
+pub fn Request.parts(self) -> List<Cargo> {
+  List.filled_by(@book.parts, index => Cargo.part(self, index))
+}
