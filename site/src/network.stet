@@ -1,0 +1,242 @@
+// Where every carrier, file and receipt is. `Network.apply` is the only way to change any of it, so
+// the rules here hold whatever the dispatcher, the drivers or the page may try.
+import ./calendar { Hour }
+import ./cargo { Cargo, Request }
+import ./drive { Drive }
+import ./province { Line, Place, Road, town }
+import ./shelf { Shelf }
+
+const library_megabytes = 64
+
+pub type Carrier = library(Place) | vehicle(Line)
+pub type Position = at(Place) | driving(road: Road, to: Place)
+
+// A dated copy of a library's shelf list. Each file on it is a receipt.
+pub data Report { written: Hour, receipts: Frozen<Shelf> }
+
+pub type Step =
+  | depart(line: Line, road: Road)
+  | arrive(Line)
+  | ask(Request)                                    // A school writes a request on its own drive.
+  | load(line: Line, request: Request, index: Int)  // The town copies a part from its originals.
+  | hand(from: Carrier, to: Carrier, file: Cargo)
+  | deliver(from: Carrier, file: Cargo)
+  | write_report(Place)
+  | pass_report(from: Carrier, to: Carrier, about: Place)
+  | erase(from: Carrier, file: Cargo)
+
+const place_count = Place.all.size
+const carrier_count = Place.all.size + Line.all.size
+
+fn Carrier.slot(self) -> Int {
+  match self {
+    :library(place) => Int(place)
+    :vehicle(line) => place_count + Int(line)
+  }
+}
+
+pub type Network {
+  positions: List<Position>,
+  drives: List<Drive>,
+  reports: List<List<Report>>,
+  shelves: List<Frozen<Shelf>>,
+  pub readonly requests: List<Request>,
+}
+  claim @positions.size == carrier_count and @drives.size == carrier_count
+  claim @reports.size == carrier_count and @shelves.size == place_count
+  claim every slot in 0..carrier_count { @reports[slot].size == place_count }
+  // No request is ever lost. It has reached town, or else some drive still holds it.
+  claim every request in @requests {
+    @has_arrived(:request(request)) or @drives.any(drive => drive.files.has(:request(request)))
+  }
+  // Nobody holds a receipt for a file that hasn't arrived.
+  claim every slot in 0..carrier_count {
+    every place in 0..place_count {
+      every file: Cargo {
+        if @reports[slot][place].receipts.has(file) { @shelves[place].has(file) }
+      }
+    }
+  }
+
+pub fn Network.new(vehicle_megabytes: Size) -> Network {
+  blank = Report { written: 0, receipts: Frozen.of(Shelf()) }
+  libraries = Place.all.map(place => Position.at(place))
+  vehicles = Line.all.map(line => Position.at(line.home()))
+  Network {
+    positions: libraries + vehicles,
+    drives: List.filled(libraries.size, Drive(library_megabytes))
+      + List.filled(vehicles.size, Drive(vehicle_megabytes)),
+    reports: List.filled(carrier_count, List.filled(place_count, blank)),
+    shelves: List.filled(place_count, blank.receipts),
+    requests: [],
+  }
+}
+
+pub fn Network.position(self, carrier: Carrier) -> Position { @positions[carrier.slot()] }
+
+pub fn Network.drive(self, carrier: Carrier) -> read Drive { @drives[carrier.slot()] }
+
+pub fn Network.shelf(self, place: Place) -> read Shelf { @shelves[Int(place)].value }
+
+// The latest that a carrier has heard about a place.
+pub fn Network.report(self, holder: Carrier, about: Place) -> read Report {
+  @reports[holder.slot()][Int(about)]
+}
+
+pub fn Network.holds(self, carrier: Carrier, file: Cargo) -> Bool {
+  @drive(carrier).files.has(file)
+}
+
+pub fn Network.has_arrived(self, file: Cargo) -> Bool { @shelf(file.destination()).has(file) }
+
+pub fn Network.has_receipt(self, holder: Carrier, file: Cargo) -> Bool {
+  @report(holder, file.destination()).receipts.has(file)
+}
+
+fn is_same_stop(first: Position, second: Position) -> Bool { first is :at(_) and first == second }
+
+fn Network.are_together(self, first: Carrier, second: Carrier) -> Bool {
+  is_same_stop(@position(first), @position(second))
+}
+
+// A carrier can't see who else has a request, so it needs evidence on the spot: the town's receipt,
+// or another copy at the same stop. A part can always go, since the town keeps the original.
+pub fn Network.may_erase(self, carrier: Carrier, file: Cargo) -> Bool {
+  if file is :part(_, _) or @has_receipt(carrier, file) { return true }
+  for slot in 0..carrier_count {
+    is_beside = slot != carrier.slot() and is_same_stop(@positions[slot], @position(carrier))
+    if is_beside and @drives[slot].files.has(file) { return true }
+  }
+
+  false
+}
+
+spec fn Network.meet(self, first: Carrier, second: Carrier) -> Bool {
+  any place: Place {
+    @position(first) == :at(place) and @position(second) == :at(place)
+  }
+}
+
+// Takes the step if the rules allow it, and returns whether they did.
+pub fn Network.apply(edit self, step: Step, now: Hour) -> ignorable Bool {
+  spec before = old self
+  claim result or identical(self, before)
+
+  // A drive only gains a file from a carrier that it's meeting, or a part from the town's
+  // originals.
+  claim every carrier: Carrier {
+    every file: Cargo {
+      if @holds(carrier, file) and not before.holds(carrier, file) {
+        match step {
+          :ask(request) => file == :request(request) and carrier == :library(request.school)
+          :load(_, _, _) => file is :part(_, _) and before.meet(carrier, :library(town))
+          :hand(giver, _, _) => before.holds(giver, file) and before.meet(carrier, giver)
+          else => false
+        }
+      }
+    }
+  }
+
+  // The same goes for a shelf, and what's on a shelf stays there.
+  claim every place: Place {
+    every file: Cargo {
+      if @shelf(place).has(file) != before.shelf(place).has(file) {
+        step is :deliver(giver, _)
+          and before.holds(giver, file)
+          and before.meet(giver, :library(place))
+          and place == file.destination()
+          and @shelf(place).has(file)
+      }
+    }
+  }
+
+  // Receipts are written by the library that they're about, and only spread at meetings.
+  claim every holder: Carrier {
+    every about: Place {
+      identical(@report(holder, about), before.report(holder, about)) or match step {
+        :write_report(_) => holder == :library(about)
+        :pass_report(giver, _, _) => before.meet(holder, giver)
+          and identical(@report(holder, about), before.report(giver, about))
+        else => false
+      }
+    }
+  }
+
+  // A request that was accepted stays among those that mustn't be lost.
+  claim @requests
+    == if result and step is :ask(request) { before.requests + [request] } else { before.requests }
+
+  match step {
+    :depart(line, road) => @depart(line, road)
+    :arrive(line) => @arrive(line)
+    :ask(request) => @ask(request)
+    :load(line, request, index) => @load(line, request, index)
+    :hand(from, to, file) => @hand(from, to, file)
+    :deliver(from, file) => @deliver(from, file, now)
+    :write_report(place) => @write_report(place, now)
+    :pass_report(from, to, about) => @pass_report(from, to, about)
+    :erase(from, file) => @erase(from, file)
+  }
+}
+
+fn Network.depart(edit self, line: Line, road: Road) -> Bool {
+  :at(place) = @position(:vehicle(line)) else return false
+  if place != road.from and place != road.to { return false }
+  far_end = if place == road.from { road.to } else { road.from }
+  @positions[Carrier.vehicle(line).slot()] = :driving(road, far_end)
+  true
+}
+
+fn Network.arrive(edit self, line: Line) -> Bool {
+  :driving(_, place) = @position(:vehicle(line)) else return false
+  @positions[Carrier.vehicle(line).slot()] = :at(place)
+  true
+}
+
+fn Network.ask(edit self, request: Request) -> Bool {
+  if not @drives[Carrier.library(request.school).slot()].add(:request(request)) { return false }
+  @requests.push(request)
+  true
+}
+
+fn Network.load(edit self, line: Line, request: Request, index: Int) -> Bool {
+  if not @are_together(:vehicle(line), :library(town)) { return false }
+  if not @has_arrived(:request(request)) or not (0 <= index < request.book.parts) { return false }
+  @drives[Carrier.vehicle(line).slot()].add(:part(request, index))
+}
+
+fn Network.hand(edit self, from: Carrier, to: Carrier, file: Cargo) -> Bool {
+  if not @are_together(from, to) or not @holds(from, file) { return false }
+  @drives[to.slot()].add(file)
+}
+
+fn Network.deliver(edit self, from: Carrier, file: Cargo, now: Hour) -> Bool {
+  place = file.destination()
+  if not @are_together(from, :library(place)) or not @holds(from, file) { return false }
+  @shelves[Int(place)] = Frozen.of(@shelf(place).adding(file, now))
+  true
+}
+
+fn Network.write_report(edit self, place: Place, now: Hour) -> Bool {
+  report = Report { written: now, receipts: @shelves[Int(place)] }
+  @reports[Carrier.library(place).slot()][Int(place)] = report
+  true
+}
+
+fn Network.pass_report(edit self, from: Carrier, to: Carrier, about: Place) -> Bool {
+  report = @report(from, about)
+  if not @are_together(from, to) or not report.is_newer_than(@report(to, about)) { return false }
+  @reports[to.slot()][Int(about)] = report
+  true
+}
+
+// A library may write twice in one hour, and its shelf only grows.
+fn Report.is_newer_than(self, other: Report) -> Bool {
+  (@written, @receipts.arrivals.size) > (other.written, other.receipts.arrivals.size)
+}
+
+fn Network.erase(edit self, from: Carrier, file: Cargo) -> Bool {
+  if not @holds(from, file) or not @may_erase(from, file) { return false }
+  @drives[from.slot()].erase(file)
+  true
+}
