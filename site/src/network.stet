@@ -83,6 +83,11 @@ pub fn Network.report(self, holder: Carrier, about: Place) -> read Report {
   @reports[holder.slot()][Int(about)]
 }
 
+// The report that a library would write now.
+pub fn Network.fresh_report(self, place: Place, now: Hour) -> Report {
+  Report { written: now, receipts: @shelves[Int(place)] }
+}
+
 pub fn Network.holds(self, carrier: Carrier, file: Cargo) -> Bool {
   @drive(carrier).files.has(file)
 }
@@ -218,8 +223,7 @@ fn Network.deliver(edit self, from: Carrier, file: Cargo, now: Hour) -> Bool {
 }
 
 fn Network.write_report(edit self, place: Place, now: Hour) -> Bool {
-  report = Report { written: now, receipts: @shelves[Int(place)] }
-  @reports[Carrier.library(place).slot()][Int(place)] = report
+  @reports[Carrier.library(place).slot()][Int(place)] = @fresh_report(place, now)
   true
 }
 

@@ -1,0 +1,89 @@
+import ./network { Report }
+import ./province { Place }
+import ./shelf { Shelf }
+import ./weather { Warning }
+
+// Both books have two parts.
+const poems = Request { id: 1, school: :tosontsengel, book: :native_land, asked: 0 }
+const essays = Request { id: 2, school: :tosontsengel, book: :essays, asked: 20 }
+
+const bus = Departure { line: :ider_bus, hour: 31, free_megabytes: 64, forecast: Forecast {} }
+const mail = Departure { ..bus, line: :north_mail, hour: 32 }
+const snowy_pass = Forecast { warnings: [Warning { roads: [:north_pass], begins: 0, ends: 48 }] }
+
+fn knowing(requests: List<Request>, receipts: List<Cargo> = []) -> Knowledge {
+  var shelf = Shelf()
+  for file in receipts { shelf = shelf.adding(file, 0) }
+  report = Report { written: 0, receipts: Frozen.of(shelf) }
+  Knowledge { requests, reports: List.filled(Place.all.size, report) }
+}
+
+fn after_sending(request: Request, departure: Departure) -> Dispatcher {
+  var dispatcher = Dispatcher()
+  for part in request.parts() { dispatcher.note_sent(part, departure.line, departure.hour) }
+  dispatcher
+}
+
+fn Plan.ids(self) -> List<Int> { @picks.map(pick => pick.request.id) }
+fn Plan.reasons(self) -> List<Reason> { @picks.map(pick => pick.reason) }
+
+test "a small drive takes the top subject first, and splits the next book" {
+  plan =
+    Dispatcher().plan(Departure { ..bus, free_megabytes: 31 }, knowing([poems, essays]), Policy {})
+  expect plan.ids() == [2, 2, 1] and plan.left_behind == 1
+}
+
+test "a book moves up if it's rushed, if its subject does, or if it has waited long enough" {
+  known = knowing([poems, essays])
+  expect Dispatcher().plan(bus, known, Policy { rushed: [1] }).ids() == [1, 1, 2, 2]
+  expect Dispatcher().plan(bus, known, Policy { subjects: [:stories, :exams] }).ids()
+    == [1, 1, 2, 2]
+
+  // Stories are four places below exam papers, which is worth sixteen days.
+  for (days, first) in [(15, 2), (17, 1)] {
+    later = knowing([poems, Request { ..essays, asked: days * day }])
+    expect Dispatcher().plan(bus, later, Policy {}).ids()[0] == first
+  }
+}
+
+test "nothing goes the wrong way, or goes after its receipt has come" {
+  known = knowing([poems, Request { ..essays, school: :otgon }], receipts: [:part(poems, 0)])
+  expect Dispatcher().plan(bus, known, Policy {}).picks.map(pick => pick.file())
+    == [:part(poems, 1)]
+}
+
+test "a second copy goes round a pass only if it's expected to save enough" {
+  dispatcher = after_sending(poems, bus)
+  known = knowing([poems])
+  clear = dispatcher.plan(mail, known, Policy {})
+  expect clear.picks == [] and clear.not_worth_copying == 2
+
+  // The mail arrives at hour 56, and there's an 85% chance that the bus is held until 182.
+  backup = Reason.second_copy(:ider_bus, 107)
+  snowy = Departure { ..mail, forecast: snowy_pass }
+  expect dispatcher.plan(snowy, known, Policy { least_hours_saved: 107 }).reasons()
+    == [backup, backup]
+  expect dispatcher.plan(snowy, known, Policy { least_hours_saved: 108 }).picks == []
+  expect dispatcher.plan(snowy, known, Policy { copies: :single }).picks == []
+}
+
+test "a second copy never goes by the same road" {
+  dispatcher = after_sending(poems, bus)
+  expect dispatcher.plan(mail, knowing([poems]), Policy { copies: :always }).picks.size == 2
+  expect dispatcher.plan(bus, knowing([poems]), Policy { copies: :always }).picks == []
+}
+
+test "a part is sent again if its bus comes home without a receipt" {
+  var dispatcher = after_sending(poems, bus)
+  dispatcher.note_return(:ider_bus)
+  expect dispatcher.plan(bus, knowing([poems]), Policy {}).reasons() == [:sent_again, :sent_again]
+}
+
+test "a part that was left for the Dune mail is only sent again when patience runs out" {
+  remote = Request { ..poems, school: :urgamal }
+  var dispatcher = after_sending(remote, mail)
+  dispatcher.note_return(:north_mail)
+  later = Departure { ..mail, hour: mail.hour + 8 * day }
+  expect dispatcher.plan(later, knowing([remote]), Policy { patience_days: 9 }).picks == []
+  expect dispatcher.plan(later, knowing([remote]), Policy { patience_days: 8 }).picks.size == 2
+}
