@@ -12,13 +12,16 @@ pub fn next_departure(line: Line, earliest: Hour) -> Hour {
 // A driver rests for two hours at each stop, or overnight.
 pub fn after_rest(arrived: Hour) -> Hour { daylight_from(arrived + 2) }
 
-// Returns where a line leaves a file that's bound for this place: the place itself, or a school at
-// which another line can pick it up. It's none if the line doesn't go that way.
-pub fn drop_off(line: Line, destination: Place) -> Place? {
-  if line.calls_at(destination) { return destination }
-  is_remote = not Line.all.any(other => other.calls_at(destination) and other.home() == town)
-  if line.home() == town and not is_remote { return none }
-  schools.first_where(stop => line.calls_at(stop) and onward_line(stop, destination) is not none)
+// Whether this is a stop at which the line leaves files for that destination. A file only changes
+// vehicles on its way to or from a school that no line from town reaches.
+pub fn drops_off(line: Line, stop: Place, destination: Place) -> Bool {
+  if line.calls_at(destination) { return stop == destination }
+  if line.calls_at(town) and onward_line(town, destination) is not none { return false }
+  line.calls_at(stop) and onward_line(stop, destination) is not none
+}
+
+fn drop_off(line: Line, school: Place) -> Place? {
+  schools.first_where(stop => drops_off(line, stop, school))
 }
 
 fn onward_line(stop: Place, destination: Place) -> Line? {

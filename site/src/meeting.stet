@@ -1,0 +1,86 @@
+// What the drives do when they meet. Each choice here uses only what's at the stop.
+import ./calendar { Hour }
+import ./cargo { Cargo }
+import ./network { Carrier, Network }
+import ./province { Line, Place }
+import ./timetable { drops_off }
+
+// Delivers or hands on the files that end their ride here. Returns those that are new to the shelf.
+pub fn unload(edit network: Network, line: Line, stop: Place, now: Hour) -> List<Cargo> {
+  vehicle = Carrier.vehicle(line)
+  files = copy network.drive(vehicle).files
+  arriving = files.filter(file => file.destination() == stop and not network.shelf(stop).has(file))
+  for file in arriving { network.apply(:deliver(vehicle, file), now) }
+
+  // The news comes first, since its receipts may free room on the school's drive.
+  swap_news(edit network, stop, now)
+  for file in files {
+    if drops_off(line, stop, file.destination()) {
+      move(edit network, vehicle, :library(stop), file, now)
+    }
+  }
+
+  arriving
+}
+
+// Takes on the files that this vehicle can bring nearer. `ahead` has the stops that it will make
+// before it's next here.
+pub fn pick_up(edit network: Network, line: Line, stop: Place, ahead: [Place], now: Hour) {
+  (school, vehicle) = (Carrier.library(stop), Carrier.vehicle(line))
+  for file in copy network.drive(school).files {
+    goal = file.destination()
+    if drops_off(line, stop, goal) or not ahead.any(next => drops_off(line, next, goal)) {
+      continue
+    }
+
+    if file is :request(_) { make_room(edit network, vehicle, file, now) }
+
+    // A school keeps its own request until the receipt comes, and sends it by every road.
+    if file.errand().school == stop {
+      network.apply(:hand(school, vehicle, file), now)
+    } else {
+      move(edit network, school, vehicle, file, now)
+    }
+  }
+}
+
+fn move(edit network: Network, from: Carrier, to: Carrier, file: Cargo, now: Hour) {
+  network.apply(:hand(from, to, file), now)
+  if network.holds(to, file) { network.apply(:erase(from, file), now) }
+}
+
+// Everyone at the stop gets the newest report of each place, and erases what's known to have
+// arrived.
+pub fn swap_news(edit network: Network, stop: Place, now: Hour) {
+  library = Carrier.library(stop)
+  vehicles = Line.all
+    .map(line => Carrier.vehicle(line))
+    .filter(vehicle => network.position(vehicle) == :at(stop))
+  network.apply(:write_report(stop), now)
+  for about in Place.all {
+    for vehicle in vehicles { network.apply(:pass_report(vehicle, library, about), now) }
+    for vehicle in vehicles { network.apply(:pass_report(library, vehicle, about), now) }
+  }
+
+  for carrier in vehicles + [library] {
+    for file in copy network.drive(carrier).files {
+      if network.has_receipt(carrier, file) { network.apply(:erase(carrier, file), now) }
+    }
+  }
+}
+
+// Erases parts until the file fits. The last one loaded was the least urgent, so it goes first.
+pub fn make_room(edit network: Network, carrier: Carrier, file: Cargo, now: Hour) {
+  if network.holds(carrier, file) { return }
+  for spare in network.drive(carrier).files.reversed() {
+    if network.drive(carrier).room() >= file.megabytes() { return }
+    if spare is :part(_, _) { network.apply(:erase(carrier, spare), now) }
+  }
+}
+
+// Erases all that the rules allow, and returns how many files that was.
+pub fn wipe(edit network: Network, carrier: Carrier, now: Hour) -> Int {
+  files = copy network.drive(carrier).files
+  for file in files { network.apply(:erase(carrier, file), now) }
+  files.size - network.drive(carrier).files.size
+}
