@@ -96,9 +96,12 @@ pub fn Dispatcher.note_sent(edit self, part: Cargo, line: Line, now: Hour) {
 }
 
 // A vehicle comes home with receipts from all of its stops, so a part that it was to deliver itself
-// has either been confirmed or been erased on the way.
-pub fn Dispatcher.note_return(edit self, line: Line) {
+// has either been confirmed or been erased on the way. One that's still aboard found no room at the
+// school where it was to change vehicles.
+pub fn Dispatcher.note_return(edit self, line: Line, still_aboard: [Cargo]) {
   for part, edit shipments in @ledger {
-    shipments.retain(shipment => shipment.line != line or not line.calls_at(part.destination()))
+    if line.calls_at(part.destination()) or still_aboard.has(part) {
+      shipments.retain(shipment => shipment.line != line)
+    }
   }
 }

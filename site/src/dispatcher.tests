@@ -75,15 +75,22 @@ test "a second copy never goes by the same road" {
 
 test "a part is sent again if its bus comes home without a receipt" {
   var dispatcher = after_sending(poems, bus)
-  dispatcher.note_return(:ider_bus)
+  dispatcher.note_return(:ider_bus, [])
   expect dispatcher.plan(bus, knowing([poems]), Policy {}).reasons() == [:sent_again, :sent_again]
 }
 
 test "a part that was left for the Dune mail is only sent again when patience runs out" {
   remote = Request { ..poems, school: :urgamal }
   var dispatcher = after_sending(remote, mail)
-  dispatcher.note_return(:north_mail)
+  dispatcher.note_return(:north_mail, [])
   later = Departure { ..mail, hour: mail.hour + 8 * day }
   expect dispatcher.plan(later, knowing([remote]), Policy { patience_days: 9 }).picks == []
   expect dispatcher.plan(later, knowing([remote]), Policy { patience_days: 8 }).picks.size == 2
+}
+
+test "a part that found no room at Yaruu is sent again at once" {
+  remote = Request { ..poems, school: :urgamal }
+  var dispatcher = after_sending(remote, mail)
+  dispatcher.note_return(:north_mail, [:part(remote, 1)])
+  expect dispatcher.plan(mail, knowing([remote]), Policy {}).picks.map(pick => pick.index) == [1]
 }

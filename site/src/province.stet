@@ -77,6 +77,16 @@ pub fn Line.legs(self) -> List<Leg> {
   out + back
 }
 
+// The stops from the end of this leg on, until the vehicle is back where the leg began.
+pub fn Line.stops_before_return(self, leg: Int) -> List<Place> {
+  legs = @legs()
+  stops = legs[leg..].map(later => later.to)
+  stops[..(stops.find(legs[leg].from) else stops.size)]
+}
+
+expect Line.ider_bus.stops_before_return(1) == [:tosontsengel]
+expect Line.ider_bus.stops_before_return(2) == [:ider, :uliastai]
+
 test "every trip is unbroken, and ends where it began" (line: Line) {
   var place = line.home()
   for leg in line.legs() {

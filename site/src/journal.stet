@@ -1,0 +1,32 @@
+import ./calendar { Hour }
+import ./cargo { Request }
+import ./dispatcher { Plan }
+import ./province { Line, Place, Road }
+
+pub type Event =
+  | loaded(Line, Plan)
+  | canceled(Line, Road)
+  | missed_trip(Line)  // The vehicle wasn't home in time.
+  | snowed_in(Line, Road)
+  | came_home(line: Line, requests: Int)
+  | became_readable(Request)
+
+pub data Entry { key id: Int, hour: Hour, place: Place, event: Event }
+
+pub data Journal { entries: List<Entry> = [] }
+
+pub fn Journal.add(edit self, hour: Hour, place: Place, take event: Event) {
+  @entries.push(Entry { id: @entries.size, hour, place, event })
+}
+
+pub fn Journal.trips_canceled(self) -> Int {
+  @entries.count(entry => entry.event is :canceled(_, _) | :missed_trip(_))
+}
+
+// Counts the parts that left town when a copy of them had been sent before.
+pub fn Journal.extra_copies(self) -> Int {
+  @entries.sum(entry => match entry.event {
+    :loaded(_, plan) => plan.picks.count(pick => pick.reason != :first_copy)
+    else => 0
+  })
+}

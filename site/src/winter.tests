@@ -1,0 +1,78 @@
+import ./calendar { day, spring }
+import ./policy { Copies }
+
+fn snowless(wishes: List<Request>) -> Winter {
+  Winter { ..Winter(Setup { seed: 1 }), weather: Weather {}, wishes }
+}
+
+const poems = Request { id: 1, school: :tosontsengel, book: :native_land, asked: 5 }
+
+test "a book takes two round trips of the bus, and its receipt comes later still" {
+  var winter = snowless([poems])
+
+  // The bus leaves at 31, is in Tosontsengel at 46, stays the night, and is home at 54 + 15.
+  winter.run_until(69, Policy {})
+  expect knowledge.in_town(winter.network).arrival(:request(poems)) == 69
+
+  // It leaves again at 103.
+  winter.run_until(140, Policy {})
+  expect winter.network.shelf(:tosontsengel).readable_since(poems) == 118
+  expect knowledge.in_town(winter.network).readable_since(poems) is none
+  winter.run_until(141, Policy {})
+  expect knowledge.in_town(winter.network).readable_since(poems) == 118
+}
+
+test "a second copy by the lake road beats a bus that's snowed in below the pass" {
+  // With one copy, the pass is clear at 100 + 48 + 120, and the bus crosses it at dawn.
+  for (copies, readable) in [(Copies.single, 270 + 8), (Copies.worthwhile, 128 + 24)] {
+    var winter = snowless([poems])
+    winter.run_until(100, Policy { copies })
+    winter.meddle(:blizzard(:north_pass))
+    winter.run_until(310, Policy { copies })
+    expect winter.network.shelf(:tosontsengel).readable_since(poems) == readable
+    expect winter.journal.trips_canceled() == 2
+    expect winter.journal.extra_copies() == if copies == :single { 0 } else { 2 }
+  }
+}
+
+test "snow on the first road cancels a trip" {
+  var winter = snowless([])
+  winter.meddle(:blizzard(:ider_valley))
+  winter.run_until(102, Policy {})
+  expect winter.journal.trips_canceled() == 1
+  expect winter.network.position(:vehicle(:ider_bus)) == :at(town)
+    and winter.trip(:ider_bus).until == 103
+}
+
+test "a school never asks for a book twice" {
+  var winter = Winter(Setup { seed: 1 })
+  for book in Book.all[..] + Book.all { winter.meddle(:wish(:otgon, book)) }
+  winter.run_until(20 * day, Policy {})
+  expect winter.network.requests.count(request => request.school == :otgon) == Book.all.size
+}
+
+test "once the snow and the asking stop, every book is confirmed and every drive empties" {
+  set_time_limit(120s)
+  var winter = Winter(Setup {
+    seed: each(1, 2),
+    severity: :dzud,
+    drives: each(DriveSize.small, DriveSize.large),
+  })
+
+  policy = Policy { copies: each(Copies.single, Copies.always) }
+  for date in 0..100 {
+    winter.run_until(date * day + 12, policy)
+    if date % 5 == 0 {
+      winter.meddle(:wipe(:vehicle(Line.all[date % Line.all.size])))
+    }
+
+    winter.meddle(:wipe(:library(Place.all[date % Place.all.size])))
+  }
+
+  winter.run_until(4 * spring, policy)
+  known = knowledge.in_town(winter.network)
+  expect winter.wishes == [] and winter.network.requests.size > 100
+  expect winter.network.requests.all(request => known.readable_since(request) is not none)
+  expect Place.all.all(place => winter.network.drive(:library(place)).used() == 0)
+  expect Line.all.all(line => winter.network.drive(:vehicle(line)).used() == 0)
+}
