@@ -36,16 +36,29 @@ pub fn Dispatcher.plan(self, departure: Departure, known: Knowledge, policy: Pol
 
   in_turn = known.requests.sorted_by(request => policy.turn(request))
   options = in_turn.flat_map(request => @options(request, departure, known, policy))
-  wanted = options.filter(pick => match pick.reason {
-    :second_copy(_, saved) => policy.wants_second_copy(saved)
-    else => true
-  })
+  wanted = options.filter(pick => pick.standing(departure.line, policy) == :in_turn)
+    + options.filter(pick => pick.standing(departure.line, policy) == :spare_room)
 
   fitting = min(wanted.size, departure.free_megabytes / part_size)
   Plan {
     picks: wanted[..fitting],
     left_behind: wanted.size - fitting,
     not_worth_copying: options.size - wanted.size,
+  }
+}
+
+type Standing = in_turn | spare_room | declined
+
+// A second copy on a full drive leaves another part waiting for the line's next trip. Unless it
+// saves more than that wait, it only gets room that nothing else wants.
+fn Pick.standing(self, line: Line, policy: Policy) -> Standing {
+  :second_copy(_, saved) = @reason else return :in_turn
+  match policy.copies {
+    :single => :declined
+    :always => :in_turn
+    :worthwhile if saved < policy.least_hours_saved => :declined
+    :worthwhile if saved > line.every_days * day or policy.is_rushed(@request) => :in_turn
+    :worthwhile => :spare_room
   }
 }
 

@@ -67,6 +67,20 @@ test "a second copy goes round a pass only if it's expected to save enough" {
   expect dispatcher.plan(snowy, known, Policy { copies: :single }).picks == []
 }
 
+test "a second copy only pushes out a first one if it saves more than the next trip would cost" {
+  dispatcher = after_sending(essays, bus)
+  known = knowing([poems, essays])
+  small = Departure { ..mail, forecast: snowy_pass, free_megabytes: 16 }
+  expect dispatcher.plan(small, known, Policy {}).ids() == [2, 2]
+
+  // A day later it would save 86 hours, and the mail runs every 96.
+  later = Departure { ..small, hour: mail.hour + day }
+  expect dispatcher.plan(later, known, Policy {}).ids() == [1, 1]
+  expect dispatcher.plan(later, known, Policy { rushed: [2] }).ids() == [2, 2]
+  expect dispatcher.plan(Departure { ..later, free_megabytes: 24 }, known, Policy {}).ids()
+    == [1, 1, 2]
+}
+
 test "a second copy never goes by the same road" {
   dispatcher = after_sending(poems, bus)
   expect dispatcher.plan(mail, knowing([poems]), Policy { copies: :always }).picks.size == 2

@@ -28,11 +28,3 @@ pub fn Policy.turn(self, request: Request) -> (Bool, Hour, Int) {
   rank = @subjects.find(request.book.subject) else @subjects.size
   (not @is_rushed(request), request.asked + rank * days_per_rank * day, request.id)
 }
-
-pub fn Policy.wants_second_copy(self, hours_saved: Int) -> Bool {
-  match @copies {
-    :single => false
-    :worthwhile => hours_saved >= @least_hours_saved
-    :always => true
-  }
-}
