@@ -1,13 +1,13 @@
-// Time is counted in whole hours from midnight on 21 November.
+// Time is counted in whole hours from midnight on 18 November.
 pub type Hour = Int
 
 pub const day = 24
 
 // The coordinator takes over on the morning of 1 December, with files already on the road.
-pub const opening = 10 * day + 9
+pub const opening = 13 * day + 9
 
 // The winter ends at the midnight that begins 1 March.
-pub const spring = 100 * day
+pub const spring = 103 * day
 
 const dawn = 6
 const dusk = 20
@@ -21,11 +21,11 @@ pub fn daylight_from(hour: Hour) -> Hour {
 pub fn date(hour: Hour) -> Text {
   days = hour / day
   match days {
-    0..=9 => "{days + 21} Nov"
-    10..=40 => "{days - 9} Dec"
-    41..=71 => "{days - 40} Jan"
-    72..=99 => "{days - 71} Feb"
-    else => "{days - 99} Mar"
+    0..=12 => "{days + 18} Nov"
+    13..=43 => "{days - 12} Dec"
+    44..=74 => "{days - 43} Jan"
+    75..=102 => "{days - 74} Feb"
+    else => "{days - 102} Mar"
   }
 }
 
@@ -33,7 +33,16 @@ pub fn time(hour: Hour) -> Text { "{(hour % day).zero_pad(2)}:00" }
 
 pub fn in_days(hours: Int) -> Text { "{(F64(hours) / F64(day)).to_fixed(1)} days" }
 
-expect [date(0), date(opening), date(41 * day - 1)] == ["21 Nov", "1 Dec", "31 Dec"]
-expect [date(41 * day), date(spring - 1), date(spring)] == ["1 Jan", "28 Feb", "1 Mar"]
+pub fn roughly(hours: Int) -> Text {
+  if hours < day {
+    hours.with_noun("hour", "hours")
+  } else {
+    (hours / day).with_noun("day", "days")
+  }
+}
+
+expect [1, 23, 47, 48].map(roughly) == ["1 hour", "23 hours", "1 day", "2 days"]
+expect [date(0), date(opening), date(44 * day - 1)] == ["18 Nov", "1 Dec", "31 Dec"]
+expect [date(44 * day), date(spring - 1), date(spring)] == ["1 Jan", "28 Feb", "1 Mar"]
 expect time(opening) == "09:00" and in_days(36) == "1.5 days"
 expect [3, 6, 20, 21].map(daylight_from) == [6, 6, 20, 30]

@@ -19,7 +19,7 @@ pub fn wishes(seed: Int) -> List<Request> {
         requests.push(Request { id: request_id(school, book), school, book, asked })
       }
 
-      date += rng.between(1, 8)
+      date += rng.between(1, 6)
     }
   }
 

@@ -36,3 +36,7 @@ pub fn Knowledge.parts_arrived(self, request: Request) -> Int {
 pub fn Knowledge.readable_since(self, request: Request) -> Hour? {
   @reports[Int(request.school)].receipts.readable_since(request)
 }
+
+pub fn Knowledge.awaited_at(self, school: Place) -> List<Request> {
+  @requests.filter(request => request.school == school and @readable_since(request) is none)
+}

@@ -68,3 +68,8 @@ pub fn Forecast.threatens(self, road: Road, hour: Hour) -> Bool {
 pub fn Forecast.is_snowing(self, road: Road, hour: Hour) -> Bool {
   @warnings.any(warning => warning.begins <= hour < warning.ends and warning.roads.has(road))
 }
+
+// Whether the road may be shut at this hour or at any later one that's been forecast.
+pub fn Forecast.threatens_from(self, road: Road, hour: Hour) -> Bool {
+  @warnings.any(warning => warning.threatens(road, max(hour, warning.begins)))
+}

@@ -21,6 +21,9 @@ pub table DriveSize | megabytes: Size {
 
 pub data Setup { seed: Int, severity: Severity = :hard, drives: DriveSize = :medium }
 
+// This winter opens with a storm on the north pass, and a bus heading into it.
+pub const first_setup = Setup { seed: 301 }
+
 // A vehicle is driving this leg of its trip, or waiting to, from `since` until `until`.
 pub data Trip {
   leg: Int = 0,

@@ -1,0 +1,73 @@
+// The page's state.
+import ./calendar { day, opening, spring }
+import ./geometry { Whereabouts }
+import ./knowledge
+import ./network { Carrier }
+import ./policy { Policy }
+import ./province { Line, Road }
+import ./winter { Setup, Winter, first_setup }
+
+pub table Speed | label: Str | hours_a_second: F64 {
+  slow          | "1×"       | 4.0
+  brisk         | "4×"       | 16.0
+  fast          | "16×"      | 64.0
+}
+
+pub table Lens | label: Str {
+  truth        | "As it really is"
+  town         | "As you know it"
+}
+
+pub type Selection = carrier(Carrier) | road(Road)
+
+pub var policy = Policy {}
+pub var world = opened(first_setup, Policy {})
+pub var is_playing = true
+pub var speed = Speed.slow
+pub var lens = Lens.truth
+pub var selection: Selection? = none
+
+// The winter moves an hour at a time. This is how much of the next hour the animation has shown.
+var part_hour = 0.0
+
+pub live now = @world.now
+pub live exact_hour = F64(@now) + @part_hour
+pub live is_over = @now >= spring
+pub live known = knowledge.in_town(@world.network)
+pub live truth = knowledge.in_truth(@world.network, @now)
+pub live shown = if @lens == :town { @known } else { @truth }
+pub live forecast = @world.weather.forecast(@now)
+
+fn opened(setup: Setup, first_policy: Policy) -> Winter {
+  var fresh = Winter(setup)
+  fresh.run_until(opening, first_policy)
+  fresh
+}
+
+task play {
+  run while @is_playing and not @is_over
+
+  var last_frame = await Window.next_frame()
+  loop {
+    frame = await Window.next_frame()
+
+    // A hidden tab gets no frames, and shouldn't leap ahead when it's shown again.
+    seconds = min(frame - last_frame, 250.0) / 1000.0
+    last_frame = frame
+    hours = @part_hour + seconds * @speed.hours_a_second
+    @part_hour = hours - hours.floor()
+    if hours >= 1.0 { advance(hours.floor().to_int_clamped(1, day)) }
+  }
+}
+
+pub fn advance(hours: Int) { @world.run_until(min(@world.now + hours, spring), @policy) }
+
+pub fn toggle_playing() { @is_playing = not @is_playing }
+pub fn set_speed(chosen: Speed) { @speed = chosen }
+pub fn set_lens(chosen: Lens) { @lens = chosen }
+pub fn select(chosen: Selection) { @selection = chosen }
+
+// It's none for a vehicle that the town has lost track of.
+pub fn whereabouts(line: Line) -> Whereabouts? {
+  if @lens == :town { geometry.presumed(@world, line) } else { geometry.actual(@world, line) }
+}

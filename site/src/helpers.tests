@@ -1,0 +1,52 @@
+// Plays the first winter without the page, and reads answers straight off its shelves. None of this
+// uses the code that works out what the page shows.
+import test_tabs { BrowserTab, open_tab }
+import ./calendar { day, opening }
+import ./cargo { Request }
+import ./policy { Policy }
+import ./province { Place, town }
+import ./shelf { Shelf }
+import ./winter { Winter, first_setup }
+
+pub fn paused_after(days: Int) -> BrowserTab {
+  tab = open_tab("/")
+  tab.click("Pause")
+  skip_days(tab, days)
+  tab
+}
+
+pub fn skip_days(tab: BrowserTab, days: Int) {
+  for _ in 0..days { tab.click("Next day") }
+}
+
+pub fn world_after(days: Int, policy: Policy = Policy {}) -> Winter {
+  var world = Winter(first_setup)
+  world.run_until(opening, Policy {})
+  world.run_until(opening + days * day, policy)
+  world
+}
+
+pub data Count { awaited: Int = 0, waits: List<Int> = [] }
+
+pub fn true_count(world: Winter, school: Place) -> Count {
+  count(world.network.requests, school, world.network.shelf(school))
+}
+
+pub fn known_count(world: Winter, school: Place) -> Count {
+  heard = world.network.requests.filter(request => world.network.has_arrived(:request(request)))
+  count(heard, school, world.network.report(:library(town), school).receipts.value)
+}
+
+fn count(requests: [Request], school: Place, shelf: Shelf) -> Count {
+  var found = Count {}
+  for request in requests.filter(request => request.school == school) {
+    times = request.parts().filter_map(part => shelf.arrivals.get(part))
+    if times.size < request.book.parts {
+      found.awaited += 1
+    } else {
+      found.waits.push((times.max() else 0) - request.asked)
+    }
+  }
+
+  found
+}

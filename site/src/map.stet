@@ -1,0 +1,167 @@
+import ./calendar { day }
+import ./console { Selection }
+import ./drive { Drive }
+import ./geometry { along, control_point }
+import ./province { Line, Place, Road, schools, town }
+import ./scenery { Scenery, Schoolhouse, Snowcloud, TownLibrary, VehicleBody }
+
+const most_spines = 8
+
+pub view ProvinceMap() {
+  <svg
+    viewBox="0 0 1000 600"
+    role="group"
+    aria-label="Map of the province"
+    class.presumed={console.lens == :town}
+  >
+    <g class="scenery"><Scenery/></g>
+    for road in Road.all { <MapRoad road={road}/> }
+    for road in Road.all {
+      if console.forecast.is_snowing(road, console.now) {
+        middle = along(road, 0.5)
+        <g class="storm" transform="translate({middle.x} {middle.y})"><Snowcloud/></g>
+      }
+    }
+    <Town/>
+    for school in schools { <School school={school}/> }
+    for line in Line.all { <Vehicle line={line}/> }
+  </svg>
+}
+
+view Selectable(what: Selection, label: Str, children: view()) {
+  <g
+    class="selectable"
+    role="button"
+    tabindex="0"
+    aria-label={label}
+    aria-pressed={console.selection == what}
+    on.click={console.select(what)}
+    on.keydown.enter={console.select(what)}
+    on.keydown.space.prevent={console.select(what)}
+  >
+    children()
+  </g>
+}
+
+view MapRoad(road: Road) {
+  // From town she can see only the roads that start there.
+  live is_seen = console.lens == :truth or road.from == town
+  live is_shut = @is_seen and console.world.weather.is_shut(road, console.now)
+  live is_at_risk = console.forecast.threatens_from(road, console.now)
+
+  (from, control, to, middle) = (road.from, control_point(road), road.to, along(road, 0.5))
+
+  <path
+    class="road"
+    class.shut={@is_shut}
+    d="M{from.x} {from.y}Q{control.x} {control.y} {to.x} {to.y}"
+  />
+  <Selectable what={:road(road)} label="Road {road.label()}">
+    <g
+      class="sign"
+      class.shut={@is_shut}
+      class.at-risk={@is_at_risk}
+      transform="translate({middle.x} {middle.y})"
+    >
+      <circle class="halo" r="16"/>
+      <circle class="plate" r={if @is_shut or @is_at_risk { 9 } else { 4 }}/>
+      if @is_shut { <text y="4.5">"×"</text> } else if @is_at_risk { <text y="4.5">"!"</text> }
+    </g>
+  </Selectable>
+}
+
+view Town() {
+  <g transform="translate({town.x} {town.y})">
+    <Selectable what={:carrier(:library(town))} label="{town.label} library">
+      <circle class="halo ground" r="35"/>
+      <TownLibrary/>
+    </Selectable>
+    <text class="name town" x="-80" y="-46">{town.label}</text>
+    <text class="news" x="-80" y="-30">"you are here"</text>
+  </g>
+}
+
+// Each caption is placed clear of the roads.
+table caption_offset(school: Place) -> (Int, Int) {
+  :yaruu or :urgamal => (-14, -50)
+  :tosontsengel      => (30, -52)
+  :shiluustei        => (-92, 4)
+  :otgon             => (34, -50)
+  :ider              => (18, 44)
+  else               => (0, 44)
+}
+
+view School(school: Place) {
+  live awaited = console.shown.awaited_at(school)
+  live age = console.now - console.known.news_from(school)
+
+  (x, y) = caption_offset(school)
+
+  <g class="school" data-school={school.name} transform="translate({school.x} {school.y})">
+    <Selectable what={:carrier(:library(school))} label="{school.label} school">
+      <circle class="halo ground" r="24"/>
+      <Schoolhouse/>
+    </Selectable>
+    <g transform="translate({x} {y})">
+      <text class="name">{school.label}</text>
+      <text class="news" class.stale={@age >= 5 * day} y="16">
+        "news {calendar.roughly(@age)} old"
+      </text>
+      <g transform="translate({min(@awaited.size, most_spines) * -6} {if y < 0 { -36 } else { 23 }})">
+        for i, request in @awaited[..min(@awaited.size, most_spines)] {
+          filled = 18 * console.shown.parts_arrived(request) / request.book.parts
+          <g class="spine subject-{request.book.subject.name}" data-tip={request.book.title}>
+            <rect class="cover" x={i * 12 + 1} width="9" height="18" rx="1.5"/>
+            <rect class="pages" x={i * 12 + 1} y={18 - filled} width="9" height={filled}/>
+          </g>
+        }
+        if @awaited.size > most_spines {
+          <text class="news" x={most_spines * 12 + 14} y="14">
+            "+{@awaited.size - most_spines}"
+          </text>
+        }
+      </g>
+    </g>
+  </g>
+}
+
+view Vehicle(line: Line) {
+  live whereabouts = console.whereabouts(line)
+
+  if @whereabouts is some(seen) {
+    point = seen.point(console.exact_hour)
+    <g
+      class="vehicle"
+      class.guess={seen.is_guess}
+      data-tip={line.label}
+      transform="translate({point.x.to_fixed(1)} {(point.y - 6.0).to_fixed(1)})"
+    >
+      <Selectable what={:carrier(:vehicle(line))} label="{line.label} on the map">
+        <circle class="halo" cy="-4" r="27"/>
+        <g transform="scale({if seen.leg().to.x < seen.leg().from.x { -1 } else { 1 }} 1)">
+          <VehicleBody is_bus={line.is_bus}/>
+        </g>
+        if seen.is_guess {
+          <text class="name" y="-16">"?"</text>
+        } else {
+          <RoofLoad drive={console.world.network.drive(:vehicle(line))}/>
+        }
+      </Selectable>
+    </g>
+  }
+}
+
+// The drive's files are drawn as parcels on the roof, five to a layer.
+view RoofLoad(drive: Drive) {
+  for i, file in drive.files key i {
+    <rect
+      class="parcel subject-{file.errand().book.subject.name}"
+      class.request={file is :request(_)}
+      x={i % 5 * 6 - 15}
+      y={-18 - i / 5 * 6}
+      width="6"
+      height="6"
+      rx="1"
+    />
+  }
+}
