@@ -4,6 +4,12 @@ h1 { margin: 0; font-size: 26px; line-height: 1.15 }
 hgroup p { margin: 0; color: var(--faint) }
 main { display: grid; grid-template-columns: minmax(0, 1fr) 370px; gap: 12px }
 
+.across { grid-column: 1 / -1; min-width: 0 }
+
+/* The map sets the height of the row, and the side panel scrolls within it. */
+aside { display: flex; flex-direction: column; contain: size; overflow: hidden }
+.side { flex: 1; min-height: 0; overflow-y: auto; padding: 12px 16px }
+
 .map { overflow: hidden }
 .map-bar { display: flex; flex-wrap: wrap; justify-content: space-between; align-items: center; gap: 8px; padding: 6px 12px 6px 6px }
 .legend { display: flex; flex-wrap: wrap; gap: 2px 12px; margin: 0; padding: 0; font-size: 12px; color: var(--faint) }
@@ -18,4 +24,5 @@ main { display: grid; grid-template-columns: minmax(0, 1fr) 370px; gap: 12px }
 @media (max-width: 1000px) {
   .page { padding-inline: 10px }
   main { grid-template-columns: minmax(0, 1fr) }
+  aside { contain: none; height: 480px }
 }

@@ -1,6 +1,8 @@
 import extra/zoomable { Zoomable }
 import widgets/tooltips
 import ./console { Lens }
+import ./fleet { Fleet }
+import ./journal_list { JournalList }
 import ./map { ProvinceMap }
 import ./toolbar { Toolbar }
 
@@ -15,6 +17,8 @@ view Page() {
     </header>
     <main>
       <MapPanel/>
+      <aside class="panel"><div class="side"><JournalList/></div></aside>
+      <div class="across"><Fleet/></div>
     </main>
     <tooltips.Tooltips/>
   </div>

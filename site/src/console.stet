@@ -4,7 +4,7 @@ import ./geometry { Whereabouts }
 import ./knowledge
 import ./network { Carrier }
 import ./policy { Policy }
-import ./province { Line, Road }
+import ./province { Line, Road, town }
 import ./winter { Setup, Winter, first_setup }
 
 pub table Speed | label: Str | hours_a_second: F64 {
@@ -70,4 +70,8 @@ pub fn select(chosen: Selection) { @selection = chosen }
 // It's none for a vehicle that the town has lost track of.
 pub fn whereabouts(line: Line) -> Whereabouts? {
   if @lens == :town { geometry.presumed(@world, line) } else { geometry.actual(@world, line) }
+}
+
+pub fn can_see(carrier: Carrier) -> Bool {
+  @lens == :truth or @world.network.position(carrier) == :at(town)
 }

@@ -1,5 +1,5 @@
 import ./calendar { Hour }
-import ./cargo { Request }
+import ./cargo { Cargo, Request }
 import ./dispatcher { Plan }
 import ./province { Line, Place, Road }
 
@@ -10,6 +10,8 @@ pub type Event =
   | snowed_in(Line, Road)
   | came_home(line: Line, requests: Int)
   | became_readable(Request)
+  | cleared(copies: Int)  // Receipts let a school erase these.
+  | made_room(erased: Cargo)
 
 pub data Entry { key id: Int, hour: Hour, place: Place, event: Event }
 

@@ -1,6 +1,6 @@
 // What the drives do when they meet. Each choice here uses only what's at the stop.
 import ./calendar { Hour }
-import ./cargo { Cargo }
+import ./cargo { Cargo, Request, request_size }
 import ./network { Carrier, Network }
 import ./province { Line, Place }
 import ./timetable { drops_off }
@@ -24,8 +24,15 @@ pub fn unload(edit network: Network, line: Line, stop: Place, now: Hour) -> List
 }
 
 // Takes on the files that this vehicle can bring nearer. `ahead` has the stops that it will make
-// before it's next here.
-pub fn pick_up(edit network: Network, line: Line, stop: Place, ahead: [Place], now: Hour) {
+// before it's next here. Returns the parts that were erased to make room.
+pub fn pick_up(
+  edit network: Network,
+  line: Line,
+  stop: Place,
+  ahead: [Place],
+  now: Hour,
+) -> ignorable List<Cargo> {
+  var erased = List<Cargo>()
   (school, vehicle) = (Carrier.library(stop), Carrier.vehicle(line))
   for file in copy network.drive(school).files {
     goal = file.destination()
@@ -33,7 +40,9 @@ pub fn pick_up(edit network: Network, line: Line, stop: Place, ahead: [Place], n
       continue
     }
 
-    if file is :request(_) { make_room(edit network, vehicle, file, now) }
+    if file is :request(request) and make_room(edit network, vehicle, request, now) is some(part) {
+      erased.push(part)
+    }
 
     // A school keeps its own request until the receipt comes, and sends it by every road.
     if file.errand().school == stop {
@@ -42,6 +51,8 @@ pub fn pick_up(edit network: Network, line: Line, stop: Place, ahead: [Place], n
       move(edit network, school, vehicle, file, now)
     }
   }
+
+  erased
 }
 
 fn move(edit network: Network, from: Carrier, to: Carrier, file: Cargo, now: Hour) {
@@ -69,13 +80,14 @@ pub fn swap_news(edit network: Network, stop: Place, now: Hour) {
   }
 }
 
-// Erases parts until the file fits. The last one loaded was the least urgent, so it goes first.
-pub fn make_room(edit network: Network, carrier: Carrier, file: Cargo, now: Hour) {
-  if network.holds(carrier, file) { return }
-  for spare in network.drive(carrier).files.reversed() {
-    if network.drive(carrier).room() >= file.megabytes() { return }
-    if spare is :part(_, _) { network.apply(:erase(carrier, spare), now) }
-  }
+// Erases a part if a request wouldn't otherwise fit, and returns it. The last one loaded was the
+// least urgent.
+pub fn make_room(edit network: Network, carrier: Carrier, request: Request, now: Hour) -> Cargo? {
+  drive = network.drive(carrier)
+  if drive.room() >= request_size or drive.files.has(:request(request)) { return none }
+  spare = try drive.files.last_where(file => file is :part(_, _))
+  network.apply(:erase(carrier, spare), now)
+  spare
 }
 
 // Erases all that the rules allow, and returns how many files that was.

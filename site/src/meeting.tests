@@ -1,4 +1,3 @@
-import ./cargo { Request }
 import ./province { Road, town }
 
 const atlas = Request { id: 1, school: :urgamal, book: :atlas, asked: 0 }

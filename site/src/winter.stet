@@ -89,7 +89,8 @@ pub fn Winter.plan(self, line: Line, hour: Hour, policy: Policy) -> Plan {
 // A wish that doesn't fit on the school's drive is tried again each hour.
 fn Winter.write_requests(edit self) {
   for wish in @wishes.filter(wish => wish.asked <= @now) {
-    meeting.make_room(edit @network, :library(wish.school), :request(wish), @now)
+    erased = meeting.make_room(edit @network, :library(wish.school), wish, @now)
+    if erased is some(part) { @journal.add(@now, wish.school, :made_room(part)) }
     if @network.apply(:ask(wish), @now) { @wishes.retain(other => other.id != wish.id) }
   }
 }
@@ -131,7 +132,10 @@ fn Winter.depart(edit self, line: Line, leg: Leg, policy: Policy) {
   if leg.from == town {
     @load(line, policy)
   } else {
-    meeting.pick_up(edit @network, line, leg.from, line.stops_before_return(trip.leg), @now)
+    ahead = line.stops_before_return(trip.leg)
+    for part in meeting.pick_up(edit @network, line, leg.from, ahead, @now) {
+      @journal.add(@now, leg.from, :made_room(part))
+    }
   }
 
   @network.apply(:depart(line, leg.road), @now)
@@ -152,7 +156,10 @@ fn Winter.load(edit self, line: Line, policy: Policy) {
 
 fn Winter.arrive(edit self, line: Line, stop: Place) {
   @network.apply(:arrive(line), @now)
+  kept = copy @network.drive(:library(stop)).files
   delivered = meeting.unload(edit @network, line, stop, @now)
+  cleared = kept.count(file => not @network.holds(:library(stop), file))
+  if cleared > 0 { @journal.add(@now, stop, :cleared(cleared)) }
   if stop == town {
     @dispatcher.note_return(line, @network.drive(:vehicle(line)).files)
     _ = meeting.wipe(edit @network, :vehicle(line), @now)

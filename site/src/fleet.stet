@@ -1,0 +1,43 @@
+import ./console
+import ./network { Carrier }
+import ./pieces { DriveGauge, UnseenGauge }
+import ./province { Line }
+import ./scenery { VehicleBody }
+import ./wording
+
+pub view Fleet() {
+  <section class="fleet" aria-label="Vehicles">
+    for line in Line.all { <VehicleCard line={line}/> }
+  </section>
+}
+
+view VehicleCard(line: Line) {
+  live vehicle = Carrier.vehicle(line)
+  live whereabouts = console.whereabouts(line)
+
+  <button
+    class="plain panel"
+    data-line={line.name}
+    aria-pressed={console.selection == :carrier(@vehicle)}
+    on.click={console.select(:carrier(@vehicle))}
+  >
+    <span class="title">
+      <svg viewBox="-20 -14 40 25" width="32" aria-hidden="true">
+        <VehicleBody is_bus={line.is_bus}/>
+      </svg>
+      <b>{line.label}</b>
+      if console.can_see(@vehicle) {
+        drive = console.world.network.drive(@vehicle)
+        <small>"{drive.used()}/{drive.capacity} MB"</small>
+      }
+    </span>
+    if console.can_see(@vehicle) {
+      <DriveGauge drive={console.world.network.drive(@vehicle)}/>
+    } else {
+      <UnseenGauge/>
+    }
+    <span class="doing" class.trouble={@whereabouts?.trip.is_snowed_in else true}>
+      {wording.status(@whereabouts)}
+    </span>
+  </button>
+}

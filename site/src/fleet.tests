@@ -1,0 +1,23 @@
+import test_tabs { css }
+import ./helpers { paused_after }
+
+with test_tabs
+
+test "each card says where its vehicle is, and draws the files on its drive" {
+  tab = paused_after(0)
+
+  // The Otgon bus left with fourteen parts, and has delivered four.
+  expect tab.texts(css("[data-line=otgon_bus] small")) == ["80/112 MB"]
+  expect tab.count(css("[data-line=otgon_bus] .subject-science")) == 4
+  expect tab.count(css("[data-line=otgon_bus] .subject-languages")) == 6
+  expect tab.texts(css(".doing"))[..3]
+    == ["Driving to Ider", "Snowed in at Tsagaankhairkhan", "Leaves 2 Dec, 10:00"]
+}
+
+test "the town sees only the drive that's parked outside" {
+  tab = paused_after(0)
+  tab.click("As you know it")
+  expect tab.texts(css(".fleet small")) == ["0/112 MB"]
+  expect tab.texts(css(".doing"))[..3]
+    == ["Should be heading to Ider", "Overdue, with no word", "Leaves 2 Dec, 10:00"]
+}

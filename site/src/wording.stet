@@ -1,0 +1,88 @@
+// Puts the simulation into sentences.
+import ./calendar { date, in_days, time }
+import ./cargo { Cargo, Request }
+import ./dispatcher { Plan, Reason }
+import ./geometry { Whereabouts }
+import ./journal { Entry }
+
+pub fn parts(count: Int) -> Text { count.with_noun("part", "parts") }
+
+pub fn headline(entry: Entry) -> Text {
+  place = entry.place.label
+  match entry.event {
+    :loaded(line, plan) if plan.picks.is_empty() => "{line.label} left with an empty drive"
+    :loaded(line, plan) => "{line.label} left with {parts(plan.picks.size)}"
+    :canceled(line, road) => "{line.label} canceled: snow has shut the road to {road.to.label}"
+    :missed_trip(line) => "{line.label} canceled: it isn't back from its last trip"
+    :snowed_in(line, road) =>
+      "{line.label} is snowed in at {place}, by the {road.terrain.label.lower_ascii()}"
+    :came_home(line, 0) => "{line.label} is back with news, but no new requests"
+    :came_home(line, count) =>
+      "{line.label} is back with news and {count.with_noun("new request", "new requests")}"
+    :became_readable(request) =>
+      "{place} can read “{request.book.title}”, after {in_days(entry.hour - request.asked)}"
+    :cleared(count) => "Receipts let {place} erase {count.with_noun("copy", "copies")}"
+    :made_room(part) =>
+      "A part of “{part.errand().book.title}” was erased at {place} to fit a request"
+  }
+}
+
+// The parts of one book that go for one reason.
+pub data Batch { request: Request, reason: Reason, count: Int }
+
+pub fn batches(plan: Plan) -> List<Batch> {
+  var counts = Map<(Request, Reason), Int>()
+  for pick in plan.picks { counts.get_or_insert((pick.request, pick.reason), 0) += 1 }
+  counts.map((group, count) => Batch { request: group.0, reason: group.1, count })
+}
+
+pub fn why(reason: Reason) -> Text? {
+  match reason {
+    :first_copy => none
+    :sent_again => "Sent again, since no receipt came."
+    :second_copy(line, hours) =>
+      "Second copy, backing up the {line.label}. Expected to save {in_days(hours)}."
+  }
+}
+
+pub fn leftovers(plan: Plan) -> Text {
+  var sentences = List<Text>()
+  if plan.left_behind > 0 {
+    sentences.push("Drive full: no room for {parts(plan.left_behind)}.")
+  }
+
+  if plan.not_worth_copying > 0 {
+    sentences.push(
+      "No second copy for {parts(plan.not_worth_copying)} already sent by another road."
+    )
+  }
+
+  sentences.join(" ")
+}
+
+pub fn status(whereabouts: Whereabouts?) -> Text {
+  seen = whereabouts else return "Overdue, with no word"
+  (leg, trip) = (seen.leg(), seen.trip)
+  if seen.is_guess {
+    if seen.is_driving {
+      "Should be heading to {leg.to.label}"
+    } else {
+      "Should be at {leg.from.label}"
+    }
+  } else if seen.is_driving {
+    "Driving to {leg.to.label}"
+  } else if trip.is_snowed_in {
+    "Snowed in at {leg.from.label}"
+  } else if trip.leg == 0 {
+    "Leaves {date(trip.until)}, {time(trip.until)}"
+  } else {
+    "Stopped at {leg.from.label}"
+  }
+}
+
+pub fn file_name(file: Cargo) -> Text {
+  match file {
+    :request(_) => "Request"
+    :part(request, index) => "Part {index + 1} of {request.book.parts}"
+  }
+}
