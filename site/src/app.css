@@ -8,6 +8,7 @@ main { display: grid; grid-template-columns: minmax(0, 1fr) 370px; gap: 12px }
 
 /* The map sets the height of the row, and the side panel scrolls within it. */
 aside { display: flex; flex-direction: column; contain: size; overflow: hidden }
+.tab-row { flex: none; margin: 0; padding-inline: 16px }
 .side { flex: 1; min-height: 0; overflow-y: auto; padding: 12px 16px }
 
 .map { overflow: hidden }

@@ -1,9 +1,11 @@
 import extra/zoomable { Zoomable }
+import widgets/tabs
 import widgets/tooltips
-import ./console { Lens }
+import ./console { Lens, Side }
 import ./fleet { Fleet }
 import ./journal_list { JournalList }
 import ./map { ProvinceMap }
+import ./priorities { Priorities }
 import ./toolbar { Toolbar }
 
 view Page() {
@@ -17,11 +19,32 @@ view Page() {
     </header>
     <main>
       <MapPanel/>
-      <aside class="panel"><div class="side"><JournalList/></div></aside>
+      <SidePanel/>
       <div class="across"><Fleet/></div>
     </main>
     <tooltips.Tooltips/>
   </div>
+}
+
+view SidePanel() {
+  <aside class="panel">
+    <tabs.Tabs
+      id="side"
+      class="tab-row"
+      aria-label="Console"
+      items={Side.all}
+      selected={console.side}
+      on.select={console.show_side(value)}
+    >
+      view label(side) { {side.label} }
+    </tabs.Tabs>
+    <tabs.Panel id="side" class="side" key={console.side}>
+      match console.side {
+        :journal => <JournalList/>
+        :priorities => <Priorities/>
+      }
+    </tabs.Panel>
+  </aside>
 }
 
 view MapPanel() {

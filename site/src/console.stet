@@ -18,6 +18,11 @@ pub table Lens | label: Str {
   town         | "As you know it"
 }
 
+pub table Side | label: Str {
+  journal      | "Journal"
+  priorities   | "Priorities"
+}
+
 pub type Selection = carrier(Carrier) | road(Road)
 
 pub var policy = Policy {}
@@ -25,6 +30,7 @@ pub var world = opened(first_setup, Policy {})
 pub var is_playing = true
 pub var speed = Speed.slow
 pub var lens = Lens.truth
+pub var side = Side.journal
 pub var selection: Selection? = none
 
 // The winter moves an hour at a time. This is how much of the next hour the animation has shown.
@@ -65,6 +71,8 @@ pub fn advance(hours: Int) { @world.run_until(min(@world.now + hours, spring), @
 pub fn toggle_playing() { @is_playing = not @is_playing }
 pub fn set_speed(chosen: Speed) { @speed = chosen }
 pub fn set_lens(chosen: Lens) { @lens = chosen }
+pub fn set_policy(chosen: Policy) { @policy = chosen }
+pub fn show_side(chosen: Side) { @side = chosen }
 pub fn select(chosen: Selection) { @selection = chosen }
 
 // It's none for a vehicle that the town has lost track of.

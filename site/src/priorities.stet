@@ -1,0 +1,85 @@
+import extra/sortable { Sortable }
+import ./calendar { in_days }
+import ./catalog { Subject }
+import ./console
+import ./policy { Copies, Policy, days_per_rank }
+
+pub view Priorities() {
+  <div class="priorities">
+    <SubjectOrder/>
+    <SecondCopies/>
+    <p class="hint">"Changes apply to the next load. Nothing can reach a vehicle that has left."</p>
+  </div>
+}
+
+view SubjectOrder() {
+  fn reorder(move: sortable.Move<Subject>) {
+    var subjects = console.policy.subjects
+    move.apply(edit subjects, subject => subject)
+    console.set_policy(Policy { ..console.policy, subjects })
+  }
+
+  <section>
+    <h2>"What goes first"</h2>
+    <p class="hint">
+      "Drag to reorder. Each step up is worth {days_per_rank} days of waiting, so an old request still gets its turn."
+    </p>
+    <Sortable
+      items={console.policy.subjects}
+      id={subject => subject}
+      name={subject => subject.label}
+      label="Subjects"
+      on.move={reorder(value)}
+    >
+      view row(subject) {
+        <span class="subject subject-{subject.name}">
+          <b>{subject.label}</b>
+        </span>
+      }
+    </Sortable>
+  </section>
+}
+
+view SecondCopies() {
+  <section>
+    <h2>"A second copy by another road"</h2>
+    <div class="segmented" role="group" aria-label="Second copies">
+      for copies in Copies.all {
+        <button
+          aria-pressed={console.policy.copies == copies}
+          on.click={console.set_policy(Policy { ..console.policy, copies })}
+        >
+          {copies.label}
+        </button>
+      }
+    </div>
+    <label>
+      <span>
+        "Worthwhile if it should save " <b>{in_days(console.policy.least_hours_saved)}</b>
+      </span>
+      <input
+        id="worthwhile"
+        type="range"
+        min="12"
+        max="144"
+        step="12"
+        disabled={console.policy.copies != :worthwhile}
+        value={console.policy.least_hours_saved}
+        on.input={console.set_policy(Policy { ..console.policy, least_hours_saved: value })}
+      />
+    </label>
+    <label>
+      <span>
+        "Send again after " <b>"{console.policy.patience_days} days"</b> " with no receipt"
+      </span>
+      <input
+        id="patience"
+        type="range"
+        min="3"
+        max="30"
+        value={console.policy.patience_days}
+        on.input={console.set_policy(Policy { ..console.policy, patience_days: value })}
+      />
+    </label>
+  </section>
+}

@@ -1,0 +1,44 @@
+import test_tabs { BrowserTab, css }
+import ./helpers { paused_after, skip_days, world_after }
+import ./wording
+
+with test_tabs
+
+const days = 9
+
+// The journal has to be that of a winter that was played with this policy, and not with the first.
+fn expect_run_by(tab: BrowserTab, policy: Policy) {
+  skip_days(tab, days)
+  tab.click("Journal")
+  expect tab.texts(css(".headline")) == headlines(policy)
+  expect headlines(policy) != headlines(Policy {})
+}
+
+fn headlines(policy: Policy) -> List<Text> {
+  world_after(days, policy: policy).journal.entries.reversed()[..40].map(wording.headline)
+}
+
+test "moving stories to the top changes what's carried" {
+  tab = paused_after(0)
+  tab.click("Priorities")
+  tab.drag(css(".subject.subject-stories"), css(".subject.subject-exams"))
+  expect tab.texts(css(".subject b"))[..2] == ["Stories", "Exam papers"]
+  expect_run_by(tab, Policy { subjects: [:stories, :exams, :health, :science, :languages] })
+}
+
+test "second copies can be turned off" {
+  tab = paused_after(0)
+  tab.click("Priorities")
+  tab.click("Never")
+  expect tab.is_disabled(css("#worthwhile"))
+  expect_run_by(tab, Policy { copies: :single })
+}
+
+test "the sliders set what's worthwhile, and how long to wait for a receipt" {
+  tab = paused_after(0)
+  tab.click("Priorities")
+  tab.type(css("#worthwhile"), "144")
+  tab.type(css("#patience"), "3")
+  expect tab.texts(css(".priorities label b")) == ["6.0 days", "3 days"]
+  expect_run_by(tab, Policy { least_hours_saved: 144, patience_days: 3 })
+}
