@@ -27,3 +27,4 @@ html, body { background: var(--paper); color: var(--ink) }
 .panel { background: var(--panel); border: 1px solid var(--rule); border-radius: 12px; min-width: 0 }
 .hint { margin: 0; font-size: 12.5px; line-height: 1.4; color: var(--faint) }
 h2 { margin: 0; font-size: 17px }
+h3 { margin: 0; font: 600 13px var(--font-sans) }

@@ -2,6 +2,7 @@ import extra/zoomable { Zoomable }
 import widgets/tabs
 import widgets/tooltips
 import ./console { Lens, Side }
+import ./details { Details }
 import ./fleet { Fleet }
 import ./journal_list { JournalList }
 import ./map { ProvinceMap }
@@ -42,6 +43,7 @@ view SidePanel() {
       match console.side {
         :journal => <JournalList/>
         :priorities => <Priorities/>
+        :details => <Details/>
       }
     </tabs.Panel>
   </aside>

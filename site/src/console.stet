@@ -1,5 +1,6 @@
 // The page's state.
 import ./calendar { day, opening, spring }
+import ./cargo { Request }
 import ./geometry { Whereabouts }
 import ./knowledge
 import ./network { Carrier }
@@ -21,6 +22,13 @@ pub table Lens | label: Str {
 pub table Side | label: Str {
   journal      | "Journal"
   priorities   | "Priorities"
+  details      | "Details"
+}
+
+pub table Condition | label: Str {
+  open              | "Open, with no snow forecast."
+  warned            | "The radio has a snow warning for this road."
+  shut              | "Shut by snow."
 }
 
 pub type Selection = carrier(Carrier) | road(Road)
@@ -73,7 +81,11 @@ pub fn set_speed(chosen: Speed) { @speed = chosen }
 pub fn set_lens(chosen: Lens) { @lens = chosen }
 pub fn set_policy(chosen: Policy) { @policy = chosen }
 pub fn show_side(chosen: Side) { @side = chosen }
-pub fn select(chosen: Selection) { @selection = chosen }
+
+pub fn select(chosen: Selection) {
+  @selection = chosen
+  @side = :details
+}
 
 // It's none for a vehicle that the town has lost track of.
 pub fn whereabouts(line: Line) -> Whereabouts? {
@@ -82,4 +94,19 @@ pub fn whereabouts(line: Line) -> Whereabouts? {
 
 pub fn can_see(carrier: Carrier) -> Bool {
   @lens == :truth or @world.network.position(carrier) == :at(town)
+}
+
+// From town she can see only the roads that start there.
+pub fn condition(road: Road) -> Condition {
+  is_seen = @lens == :truth or road.from == town
+  if is_seen and @world.weather.is_shut(road, @now) { return :shut }
+  if @forecast.threatens_from(road, @now) { :warned } else { :open }
+}
+
+pub fn toggle_rush(request: Request) {
+  if @policy.is_rushed(request) {
+    @policy.rushed.retain(id => id != request.id)
+  } else {
+    @policy.rushed.push(request.id)
+  }
 }

@@ -37,6 +37,18 @@ pub fn Knowledge.readable_since(self, request: Request) -> Hour? {
   @reports[Int(request.school)].receipts.readable_since(request)
 }
 
+pub fn Knowledge.is_awaited(self, request: Request) -> Bool {
+  @readable_since(request) is none and @requests.has(request)
+}
+
+pub fn Knowledge.awaited(self) -> List<Request> {
+  @requests.filter(request => @readable_since(request) is none)
+}
+
 pub fn Knowledge.awaited_at(self, school: Place) -> List<Request> {
   @requests.filter(request => request.school == school and @readable_since(request) is none)
+}
+
+pub fn Knowledge.readable_at(self, school: Place) -> List<Request> {
+  @requests.filter(request => request.school == school and @readable_since(request) is not none)
 }

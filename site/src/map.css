@@ -10,13 +10,14 @@ text { text-anchor: middle; fill: var(--ink) }
 .news { font-size: 13px; fill: var(--faint) }
 .news.stale { fill: var(--stale); font-weight: 700 }
 
+.verge { fill: none; stroke: transparent; stroke-width: 22 }
 .road { fill: none; stroke: light-dark(#a08d70, #8d8068); stroke-width: 3; stroke-linecap: round }
-.road.shut { stroke: var(--alarm); stroke-dasharray: 1 8 }
+.road.is-shut { stroke: var(--alarm); stroke-dasharray: 1 8 }
 .plate { fill: var(--snow); stroke: light-dark(#a08d70, #8d8068); stroke-width: 2 }
 .sign text { font-size: 13px; font-weight: 700; fill: #22303f }
-.at-risk .plate { fill: #ffd979; stroke: #a86a12; stroke-width: 1 }
-.shut .plate { fill: #b5312a; stroke: #fff }
-.shut text { fill: #fff }
+.is-warned .plate { fill: #ffd979; stroke: #a86a12; stroke-width: 1 }
+.is-shut .plate { fill: #b5312a; stroke: #fff }
+.is-shut text { fill: #fff }
 
 .selectable { cursor: pointer; outline: none }
 .halo { fill: transparent }

@@ -44,28 +44,24 @@ view Selectable(what: Selection, label: Str, children: view()) {
 }
 
 view MapRoad(road: Road) {
-  // From town she can see only the roads that start there.
-  live is_seen = console.lens == :truth or road.from == town
-  live is_shut = @is_seen and console.world.weather.is_shut(road, console.now)
-  live is_at_risk = console.forecast.threatens_from(road, console.now)
+  live condition = console.condition(road)
 
   (from, control, to, middle) = (road.from, control_point(road), road.to, along(road, 0.5))
 
-  <path
-    class="road"
-    class.shut={@is_shut}
-    d="M{from.x} {from.y}Q{control.x} {control.y} {to.x} {to.y}"
-  />
   <Selectable what={:road(road)} label="Road {road.label()}">
-    <g
-      class="sign"
-      class.shut={@is_shut}
-      class.at-risk={@is_at_risk}
-      transform="translate({middle.x} {middle.y})"
-    >
+    <path class="verge" d="M{from.x} {from.y}Q{control.x} {control.y} {to.x} {to.y}"/>
+    <path
+      class="road is-{@condition.name}"
+      d="M{from.x} {from.y}Q{control.x} {control.y} {to.x} {to.y}"
+    />
+    <g class="sign is-{@condition.name}" transform="translate({middle.x} {middle.y})">
       <circle class="halo" r="16"/>
-      <circle class="plate" r={if @is_shut or @is_at_risk { 9 } else { 4 }}/>
-      if @is_shut { <text y="4.5">"×"</text> } else if @is_at_risk { <text y="4.5">"!"</text> }
+      <circle class="plate" r={if @condition == :open { 4 } else { 9 }}/>
+      if @condition != :open {
+        <text y="4.5">
+          if @condition == :shut { "×" } else { "!" }
+        </text>
+      }
     </g>
   </Selectable>
 }

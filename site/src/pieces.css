@@ -12,3 +12,9 @@
 small, .leftovers { font-size: 12px; color: var(--faint) }
 .why { margin: 0 0 0 12px; font-size: 12px; color: var(--stale) }
 .leftovers { margin: 2px 0 0 }
+
+.pips { display: inline-flex; gap: 2px }
+.pips i { width: 9px; height: 12px; border: 1px solid var(--subject); border-radius: 2px }
+.pips .arrived { background: repeating-linear-gradient(135deg, var(--subject) 0 1.5px, transparent 0 3.5px) }
+.pips .confirmed { background: var(--subject) }
+.rush[aria-pressed="true"] { background: var(--primary); color: var(--primary-foreground) }

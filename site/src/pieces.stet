@@ -1,7 +1,9 @@
 // Small views that several panels use.
 import ./cargo { Request }
+import ./console
 import ./dispatcher { Plan }
 import ./drive { Drive }
+import ./knowledge { Knowledge }
 import ./wording
 
 pub view BookTitle(request: Request) {
@@ -38,4 +40,34 @@ pub view Manifest(plan: Plan) {
   leftovers = wording.leftovers(plan)
 
   if leftovers != "" { <p class="leftovers">{leftovers}</p> }
+}
+
+// A solid pip is a part with a receipt in town, and a striped one has arrived without her knowing.
+pub view PartPips(request: Request, seen: Knowledge) {
+  <span
+    class="pips subject-{request.book.subject.name}"
+    role="img"
+    aria-label="{seen.parts_arrived(request)} of {request.book.parts} parts arrived"
+  >
+    for i, part in request.parts() key i {
+      <i
+        class.arrived={seen.has_arrived(part)}
+        class.confirmed={console.known.has_arrived(part)}
+      ></i>
+    }
+  </span>
+}
+
+// She can only rush a request that she has heard of, and believes to be open.
+pub view RushButton(request: Request) {
+  if console.known.is_awaited(request) {
+    <button
+      class="small rush"
+      aria-label="Rush {request.book.title} to {request.school.label}"
+      aria-pressed={console.policy.is_rushed(request)}
+      on.click={console.toggle_rush(request)}
+    >
+      "Rush"
+    </button>
+  }
 }

@@ -4,6 +4,7 @@ import ./cargo { Cargo, Request }
 import ./dispatcher { Plan, Reason }
 import ./geometry { Whereabouts }
 import ./journal { Entry }
+import ./network { Carrier, Network }
 
 pub fn parts(count: Int) -> Text { count.with_noun("part", "parts") }
 
@@ -85,4 +86,19 @@ pub fn file_name(file: Cargo) -> Text {
     :request(_) => "Request"
     :part(request, index) => "Part {index + 1} of {request.book.parts}"
   }
+}
+
+// Describes a drive, with a line for each request on it and one for the parts of each book.
+pub fn contents(network: Network, carrier: Carrier) -> List<(Request, Text)> {
+  var lines = List<(Request, Text)>(), part_counts = Map<Request, Int>()
+  for file in network.drive(carrier).files {
+    match file {
+      :request(request) if network.may_erase(carrier, file) =>
+        lines.push((request, "request, spare copy"))
+      :request(request) => lines.push((request, "request, must be kept"))
+      :part(request, _) => part_counts.get_or_insert(request, 0) += 1
+    }
+  }
+
+  lines + part_counts.map((request, count) => (request, "{parts(count)} → {request.school.label}"))
 }

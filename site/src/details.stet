@@ -1,0 +1,135 @@
+// What the side panel says about the school, vehicle or road that's selected.
+import ./calendar { date, roughly }
+import ./console
+import ./network { Carrier }
+import ./pieces { BookTitle, DriveGauge, Manifest, PartPips, RushButton, UnseenGauge }
+import ./province { Line, Place, Road, town }
+import ./wording
+
+pub view Details() {
+  <div class="details" key={console.selection}>
+    match console.selection {
+      none => <p class="empty">"Choose a school, a vehicle or a road on the map."</p>
+      some(:road(road)) => <RoadDetails road={road}/>
+      some(:carrier(:vehicle(line))) => <VehicleDetails line={line}/>
+      some(:carrier(:library(place))) if place == town => <TownDetails/>
+      some(:carrier(:library(school))) => <SchoolDetails school={school}/>
+    }
+  </div>
+}
+
+view TownDetails() {
+  live queue = console.known.awaited().sorted_by(request => console.policy.turn(request))
+
+  <header>
+    <h2>"{town.label} library"</h2>
+    <p class="hint">
+      "These requests have reached you, and aren't confirmed as delivered. They're served from the top."
+    </p>
+  </header>
+  <ul class="rows queue">
+    for request in @queue {
+      <li>
+        <span><BookTitle request={request}/><small>" → {request.school.label}"</small></span>
+        <RushButton request={request}/>
+      </li>
+    }
+  </ul>
+  if @queue.is_empty() {
+    <p class="empty">"Every request that you know of has been answered."</p>
+  }
+}
+
+view SchoolDetails(school: Place) {
+  live heard = console.known.news_from(school)
+  live readable = console.shown.readable_at(school)
+  live awaited = console.shown.awaited_at(school)
+
+  <header>
+    <h2>"{school.label} school"</h2>
+    <p class="hint">
+      "Your latest news left there on {date(@heard)}, {roughly(console.now - @heard)} ago."
+    </p>
+  </header>
+  <section>
+    <h3>"{@readable.size.with_noun("book", "books")} readable"</h3>
+    <div class="shelf">
+      for request in @readable {
+        <i
+          class="subject-{request.book.subject.name}"
+          role="img"
+          aria-label={request.book.title}
+          data-tip={request.book.title}
+          style.height="{18 + 3 * request.book.parts}px"
+        ></i>
+      }
+    </div>
+  </section>
+  <section>
+    <h3>"{@awaited.size} awaited"</h3>
+    <ul class="rows awaited">
+      for request in @awaited {
+        <li>
+          <BookTitle request={request}/>
+          <PartPips request={request} seen={console.shown}/>
+          <RushButton request={request}/>
+        </li>
+      }
+    </ul>
+  </section>
+  <DriveContents carrier={:library(school)}/>
+}
+
+view VehicleDetails(line: Line) {
+  live stops = line.roads().map(road => "{road.to.label}").join(" – ")
+
+  <header>
+    <h2>{line.label}</h2>
+    <p class="hint">"{line.home().label} – {@stops} and back, every {line.every_days} days."</p>
+    <p>{wording.status(console.whereabouts(line))}</p>
+  </header>
+  if console.world.network.position(:vehicle(line)) == :at(town) { <NextLoad line={line}/> }
+  <DriveContents carrier={:vehicle(line)}/>
+}
+
+view NextLoad(line: Line) {
+  live plan = console.world.plan(line, console.world.trip(line).until, console.policy)
+
+  <section class="next-load">
+    <h3>"Next load, if no more news comes"</h3>
+    if @plan.picks.is_empty() { <p class="hint">"Nothing needs to go this way."</p> }
+    <Manifest plan={@plan}/>
+  </section>
+}
+
+view DriveContents(carrier: Carrier) {
+  <section class="drive">
+    if console.can_see(carrier) {
+      drive = console.world.network.drive(carrier)
+      <h3>"Drive: {drive.used()} of {drive.capacity} MB"</h3>
+      <DriveGauge drive={drive}/>
+      <ul class="rows">
+        for (request, text) in wording.contents(console.world.network, carrier)
+            key (request.id, text) {
+          <li><BookTitle request={request}/><small>{text}</small></li>
+        }
+      </ul>
+    } else {
+      <h3>"Drive"</h3>
+      <UnseenGauge/>
+      <p class="hint">"You can't see this drive from town."</p>
+    }
+  </section>
+}
+
+view RoadDetails(road: Road) {
+  terrain = road.terrain
+
+  <header>
+    <h2>{road.label()}</h2>
+    <p class="hint">
+      "{terrain.label}, {road.hours} hours to drive. A storm shuts it {terrain.shut_percent}% of the time, and it takes {roughly(terrain.clearing_hours)} to clear."
+    </p>
+    <p class="condition">{console.condition(road).label}</p>
+  </header>
+}
