@@ -12,6 +12,7 @@
   --rule: light-dark(#ddd5c5, #333c49);
   --well: light-dark(#e9e3d6, #2b333f);
   --snow: light-dark(#edf2f5, #1d2937);
+  --hearsay: light-dark(#f6edd6, #322d20);
   --alarm: light-dark(#b5312a, #ff8d80);
   --stale: light-dark(#96590a, #f0b660);
 }

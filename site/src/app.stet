@@ -7,6 +7,7 @@ import ./fleet { Fleet }
 import ./journal_list { JournalList }
 import ./map { ProvinceMap }
 import ./priorities { Priorities }
+import ./results { Results }
 import ./toolbar { Toolbar }
 
 view Page() {
@@ -22,6 +23,7 @@ view Page() {
       <MapPanel/>
       <SidePanel/>
       <div class="across"><Fleet/></div>
+      <div class="across"><Results/></div>
     </main>
     <tooltips.Tooltips/>
   </div>

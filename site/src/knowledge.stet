@@ -1,8 +1,11 @@
 // One view of the province: the town's, which is out of date, or the truth.
-import ./calendar { Hour }
+import ./calendar { Hour, day }
 import ./cargo { Cargo, Request }
 import ./network { Network, Report }
 import ./province { Place, town }
+
+// News this old is pointed out.
+pub const stale_hours = 5 * day
 
 pub data Knowledge { requests: List<Request>, reports: List<Report> }
 

@@ -1,6 +1,6 @@
 svg { display: block; width: 100%; background: var(--snow); user-select: none }
 .scenery { transition: opacity 400ms }
-.presumed { background: light-dark(#f4ecd9, #292720) }
+.presumed { background: var(--hearsay) }
 .presumed .scenery { opacity: 0.35 }
 
 text { text-anchor: middle; fill: var(--ink) }
@@ -8,7 +8,7 @@ text { text-anchor: middle; fill: var(--ink) }
 .name { font: 700 16px var(--font-heading) }
 .name.town { font-size: 20px }
 .news { font-size: 13px; fill: var(--faint) }
-.news.stale { fill: var(--stale); font-weight: 700 }
+.news.stale { fill: var(--alarm); font-weight: 700 }
 
 .verge { fill: none; stroke: transparent; stroke-width: 22 }
 .road { fill: none; stroke: light-dark(#a08d70, #8d8068); stroke-width: 3; stroke-linecap: round }

@@ -1,7 +1,8 @@
-import ./calendar { day }
+import ./calendar
 import ./console { Selection }
 import ./drive { Drive }
 import ./geometry { along, control_point }
+import ./knowledge { stale_hours }
 import ./province { Line, Place, Road, schools, town }
 import ./scenery { Scenery, Schoolhouse, Snowcloud, TownLibrary, VehicleBody }
 
@@ -100,7 +101,7 @@ view School(school: Place) {
     </Selectable>
     <g transform="translate({x} {y})">
       <text class="name">{school.label}</text>
-      <text class="news" class.stale={@age >= 5 * day} y="16">
+      <text class="news" class.stale={@age >= stale_hours} y="16">
         "news {calendar.roughly(@age)} old"
       </text>
       <g transform="translate({min(@awaited.size, most_spines) * -6} {if y < 0 { -36 } else { 23 }})">

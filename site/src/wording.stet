@@ -102,3 +102,5 @@ pub fn contents(network: Network, carrier: Carrier) -> List<(Request, Text)> {
 
   lines + part_counts.map((request, count) => (request, "{parts(count)} → {request.school.label}"))
 }
+
+pub fn days_or_dash(hours: Int?) -> Text { hours.map(in_days) else "–" }

@@ -1,0 +1,45 @@
+import test_tabs { css }
+import ./helpers { known_count, paused_after, true_count, world_after }
+import ./province { schools, town }
+
+with test_tabs
+
+fn mean(hours: [Int]) -> Text {
+  if hours.is_empty() { return "–" }
+  "{((F64(hours.sum()) / F64(hours.size)).round() / 24.0).to_fixed(1)} days"
+}
+
+test "each school's figures and dots agree with its shelf, and with the town's last report" {
+  days = each(0, 11)
+  (tab, world) = (paused_after(days), world_after(days))
+  for i, school in schools {
+    (known, truth) = (known_count(world, school), true_count(world, school))
+    row = "tbody tr:nth-child({i + 1})"
+    expect tab.texts(css("{row} .age"))
+      == [mean([world.now - world.network.report(:library(town), school).written])]
+    expect tab.texts(css("{row} .pair")) == [
+      "{known.awaited} / {truth.awaited}",
+      "{known.waits.size} / {truth.waits.size}",
+      "{mean(known.waits)} / {mean(truth.waits)}",
+    ]
+    expect tab.count(css("{row} .dots i")) == truth.waits.size
+    expect tab.count(css("{row} .dots .confirmed")) == known.waits.size
+  }
+}
+
+test "a dot's place on the fortnight's axis is its delivery time" {
+  tab = paused_after(0)
+  axis = tab.bounding_box(css("tbody tr:first-child .dots"))
+  dot = tab.bounding_box(css("[data-tip='The Horse Doctor: 9.1 days']"))
+  expect ((dot.x + dot.width / 2.0 - axis.x) / axis.width * 14.0 - 9.1).abs() < 0.1
+}
+
+test "a request can be looked up, and shows a delivery that the town hasn't heard of" {
+  tab = paused_after(0)
+  tab.click("Every request")
+  tab.type(css("input[type=search]"), "urgamal horse doctor")
+  test_tabs.wait(1s)
+  expect tab.texts(css(".stage")) == ["Readable, unknown to you"]
+  expect tab.texts(css(".wait")) == ["9.1 days"]
+  expect tab.count(css("td .arrived")) == 7
+}
