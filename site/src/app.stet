@@ -1,5 +1,6 @@
 import extra/zoomable { Zoomable }
 import widgets/tabs
+import widgets/toasts
 import widgets/tooltips
 import ./console { Lens, Side }
 import ./details { Details }
@@ -25,6 +26,7 @@ view Page() {
       <div class="across"><Fleet/></div>
       <div class="across"><Results/></div>
     </main>
+    <toasts.ToastList/>
     <tooltips.Tooltips/>
   </div>
 }

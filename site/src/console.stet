@@ -6,7 +6,7 @@ import ./knowledge
 import ./network { Carrier }
 import ./policy { Policy }
 import ./province { Line, Road, town }
-import ./winter { Setup, Winter, first_setup }
+import ./winter { Mischief, Setup, Winter, first_setup }
 
 pub table Speed | label: Str | hours_a_second: F64 {
   slow          | "1×"       | 4.0
@@ -110,3 +110,5 @@ pub fn toggle_rush(request: Request) {
     @policy.rushed.push(request.id)
   }
 }
+
+pub fn meddle(mischief: Mischief) { @world.meddle(mischief) }

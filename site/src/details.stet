@@ -1,6 +1,7 @@
 // What the side panel says about the school, vehicle or road that's selected.
 import ./calendar { date, roughly }
 import ./console
+import ./meddling { Meddling }
 import ./network { Carrier }
 import ./pieces { BookTitle, DriveGauge, Manifest, PartPips, RushButton, UnseenGauge }
 import ./province { Line, Place, Road, town }
@@ -15,6 +16,7 @@ pub view Details() {
       some(:carrier(:library(place))) if place == town => <TownDetails/>
       some(:carrier(:library(school))) => <SchoolDetails school={school}/>
     }
+    if console.selection is some(selection) { <Meddling selection={selection}/> }
   </div>
 }
 

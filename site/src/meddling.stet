@@ -1,0 +1,79 @@
+// Controls that make things happen far from town. The coordinator couldn't do that, so they're only
+// offered while the page shows the truth.
+import icons { Icon }
+import widgets/toasts
+import ./catalog { Book }
+import ./console { Selection }
+import ./network { Carrier }
+import ./province { Place, Road, town }
+
+pub view Meddling(selection: Selection) {
+  if console.lens == :truth and not console.is_over and selection != :carrier(:library(town)) {
+    <section>
+      <h3>"Try it out"</h3>
+      match selection {
+        :road(road) => <Blizzard road={road}/>
+        :carrier(carrier) => {
+          if carrier is :library(school) { <AskForBook school={school}/> }
+          <Wipe carrier={carrier}/>
+        }
+      }
+    </section>
+  }
+}
+
+view Blizzard(road: Road) {
+  <button disabled={console.condition(road) == :shut} on.click={console.meddle(:blizzard(road))}>
+    <Icon name={icons.snowflake}/>"Send a blizzard"
+  </button>
+}
+
+view AskForBook(school: Place) {
+  var chosen = ""
+  live asked =
+    console.truth.requests.filter(request => request.school == school).map(request => request.book)
+  live unasked = Book.all.filter(book => not @asked.has(book))
+
+  // The pupils may ask for the chosen book themselves while the form is open.
+  live wanted = @unasked.first_where(book => book.name == @chosen)
+
+  fn ask() {
+    book = @wanted else return
+    console.meddle(:wish(school, book))
+  }
+
+  <form on.submit={ask()}>
+    <select
+      aria-label="Book to ask for"
+      value={if @wanted is none { "" } else { @chosen }}
+      on.change={@chosen = value}
+    >
+      <option value="">
+        if @unasked.is_empty() { "Every book has been asked for" } else { "Choose a book…" }
+      </option>
+      for book in @unasked {
+        <option value={book.name}>"{book.title} ({book.parts} parts)"</option>
+      }
+    </select>
+    <button disabled={@wanted is none}>"Ask for it"</button>
+  </form>
+}
+
+view Wipe(carrier: Carrier) {
+  live file_count = console.world.network.drive(carrier).files.size
+
+  fn wipe() {
+    before = @file_count
+    console.meddle(:wipe(carrier))
+    var message = "Erased {(before - @file_count).with_noun("file", "files")}."
+    if @file_count > 0 {
+      message += " Kept {@file_count.with_noun("request", "requests")} that may have no other copy."
+    }
+
+    toasts.show(message)
+  }
+
+  <button disabled={@file_count == 0} on.click={wipe()}>
+    <Icon name={icons.eraser}/>"Erase all that can be erased"
+  </button>
+}
