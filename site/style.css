@@ -13,6 +13,7 @@
   --well: light-dark(#e9e3d6, #2b333f);
   --snow: light-dark(#edf2f5, #1d2937);
   --hearsay: light-dark(#f6edd6, #322d20);
+  --good: light-dark(#23734b, #6fd3a0);
   --alarm: light-dark(#b5312a, #ff8d80);
   --stale: light-dark(#96590a, #f0b660);
 }

@@ -6,6 +6,7 @@ import ./knowledge
 import ./network { Carrier }
 import ./policy { Policy }
 import ./province { Line, Road, town }
+import ./rivals { Rivals }
 import ./winter { Mischief, Setup, Winter, first_setup }
 
 pub table Speed | label: Str | hours_a_second: F64 {
@@ -34,7 +35,8 @@ pub table Condition | label: Str {
 pub type Selection = carrier(Carrier) | road(Road)
 
 pub var policy = Policy {}
-pub var world = opened(first_setup, Policy {})
+pub var world = opened(first_setup)
+pub var others = Rivals(opened(first_setup))
 pub var is_playing = true
 pub var speed = Speed.slow
 pub var lens = Lens.truth
@@ -52,9 +54,9 @@ pub live truth = knowledge.in_truth(@world.network, @now)
 pub live shown = if @lens == :town { @known } else { @truth }
 pub live forecast = @world.weather.forecast(@now)
 
-fn opened(setup: Setup, first_policy: Policy) -> Winter {
+fn opened(setup: Setup) -> Winter {
   var fresh = Winter(setup)
-  fresh.run_until(opening, first_policy)
+  fresh.run_until(opening, Policy {})
   fresh
 }
 
@@ -74,7 +76,11 @@ task play {
   }
 }
 
-pub fn advance(hours: Int) { @world.run_until(min(@world.now + hours, spring), @policy) }
+pub fn advance(hours: Int) {
+  hour = min(@now + hours, spring)
+  @world.run_until(hour, @policy)
+  @others.run_until(hour)
+}
 
 pub fn toggle_playing() { @is_playing = not @is_playing }
 pub fn set_speed(chosen: Speed) { @speed = chosen }
@@ -111,4 +117,7 @@ pub fn toggle_rush(request: Request) {
   }
 }
 
-pub fn meddle(mischief: Mischief) { @world.meddle(mischief) }
+pub fn meddle(mischief: Mischief) {
+  @world.meddle(mischief)
+  @others.meddle(mischief)
+}

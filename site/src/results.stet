@@ -1,10 +1,12 @@
 import widgets/tabs
 import ./request_table { RequestTable }
+import ./rival_table { RivalTable }
 import ./school_table { SchoolTable }
 
 table Sheet | label: Str {
   schools   | "School by school"
   requests  | "Every request"
+  rivals    | "What if?"
 }
 
 pub view Results() {
@@ -24,6 +26,7 @@ pub view Results() {
       match @sheet {
         :schools => <SchoolTable/>
         :requests => <RequestTable/>
+        :rivals => <RivalTable/>
       }
     </tabs.Panel>
   </section>

@@ -1,6 +1,10 @@
 import test_tabs { css }
+import ./cargo { Request }
+import ./catalog { Subject }
 import ./helpers { known_count, paused_after, true_count, world_after }
+import ./policy { Policy }
 import ./province { schools, town }
+import ./winter { Winter }
 
 with test_tabs
 
@@ -42,4 +46,34 @@ test "a request can be looked up, and shows a delivery that the town hasn't hear
   expect tab.texts(css(".stage")) == ["Readable, unknown to you"]
   expect tab.texts(css(".wait")) == ["9.1 days"]
   expect tab.count(css("td .arrived")) == 7
+}
+
+// The table's waits in order: all books, those beyond the passes, and then each subject's.
+fn average_waits(world: Winter) -> List<Int> {
+  all = world.network.requests
+  groups = [all, all.filter(request => request.school is :otgon | :tosontsengel)]
+    + Subject.all.map(subject => all.filter(request => request.book.subject == subject))
+  groups.map(group => {
+    total = group.sum(request => finish(world, request) - request.asked)
+    (F64(total) / F64(group.size)).round().to_int() else panic("The group is empty.")
+  })
+}
+
+fn finish(world: Winter, request: Request) -> Int {
+  shelf = world.network.shelf(request.school)
+  request.parts().map(part => shelf.arrivals.get(part) else world.now).max() else 0
+}
+
+test "a rival's row has its own winter's waits, and how far they are from yours" {
+  tab = paused_after(20)
+  tab.click("What if?")
+  yours = average_waits(world_after(20))
+  theirs = average_waits(world_after(20, policy: Policy { copies: :always }))
+  expect yours != theirs
+  expect tab.texts(css("tbody tr:first-child > *"))[3..] == yours.map(hours => mean([hours]))
+  for i, cell in tab.texts(css("tbody tr:last-child > *"))[3..] {
+    gap = theirs[i] - yours[i]
+    note = if gap > 0 { "+{gap} h " } else if gap < 0 { "−{-gap} h " } else { "" }
+    expect cell == note + mean([theirs[i]])
+  }
 }

@@ -1,0 +1,55 @@
+import extra/data_table { column }
+import ./calendar { in_days }
+import ./catalog { Subject }
+import ./console
+import ./rivals { Score, score }
+
+pub view RivalTable() {
+  live yours = score("Your winter", console.world)
+  live rows = [@yours] + console.others.scores()
+  live columns = [
+    column("name", "Policy"),
+    column("readable", "Readable"),
+    column("extra_copies", "Extra copies sent"),
+    column("overall", "All books"),
+    column("beyond_passes", "Beyond the passes"),
+  ] + Subject.all.map(subject => column(subject.name, subject.label))
+  live table = data_table.table(@rows, row => row.name, @columns)
+
+  <p class="hint">
+    "Four other coordinators face the same storms and requests. Times are average waits, counting books that are still on their way, with the hours gained or lost against yours."
+  </p>
+  <data_table.Table table={@table} label="Other policies">
+    view cell(row, field) {
+      match field {
+        "name" => <b>{row.name}</b>
+        "readable" => "{row.readable}"
+        "extra_copies" => "{row.extra_copies}"
+        else => <Wait hours={wait_in(row, field)} yours={wait_in(@yours, field)}/>
+      }
+    }
+  </data_table.Table>
+}
+
+fn wait_in(row: Score, field: Str) -> Int? {
+  subject = Subject.from_name(field)
+    else return if field == "overall" { row.overall } else { row.beyond_passes }
+  match subject {
+    :exams => row.exams
+    :health => row.health
+    :science => row.science
+    :languages => row.languages
+    :stories => row.stories
+  }
+}
+
+view Wait(hours: Int?, yours: Int?) {
+  if hours is some(wait) {
+    gap = wait - (yours else wait)
+    if gap < 0 { <small class="sooner">"−{-gap} h "</small> }
+    if gap > 0 { <small class="later">"+{gap} h "</small> }
+    "{in_days(wait)}"
+  } else {
+    "–"
+  }
+}

@@ -1,0 +1,85 @@
+// Other policies play the same winter alongside the coordinator, with the same storms and requests.
+import fields
+import ./calendar { Hour }
+import ./cargo { Request }
+import ./figures { average }
+import ./policy { Policy }
+import ./province { Road }
+import ./winter { Mischief, Winter }
+
+table Rival    | label: Str {
+  untouched    | "Settings left alone"
+  oldest_first | "Oldest request first"
+  single       | "Never a second copy"
+  always       | "Always a second copy"
+}
+
+table policy_of(rival: Rival) -> Policy {
+  :untouched    => Policy {}
+  :oldest_first => Policy { subjects: [] }
+  :single       => Policy { copies: :single }
+  :always       => Policy { copies: :always }
+}
+
+pub type Rivals { winters: List<Winter> }
+
+pub fn Rivals.new(start: Winter) -> Rivals {
+  Rivals { winters: List.filled(Rival.all.size, start) }
+}
+
+pub fn Rivals.run_until(edit self, hour: Hour) {
+  for rival in Rival.all { @winters[Int(rival)].run_until(hour, policy_of(rival)) }
+}
+
+pub fn Rivals.meddle(edit self, mischief: Mischief) {
+  for edit world in @winters { world.meddle(mischief) }
+}
+
+pub fn Rivals.scores(self) -> List<Score> {
+  Rival.all.map(rival => score(rival.label, @winters[Int(rival)]))
+}
+
+// The optional fields are average waits in hours. A book that hasn't come counts with its wait so
+// far, or a policy could look good by never delivering the hard ones.
+pub data Score {
+  name: Text,
+  readable: Int,
+  extra_copies: Int,
+  overall: Int?,
+  beyond_passes: Int?,
+  exams: Int?,
+  health: Int?,
+  science: Int?,
+  languages: Int?,
+  stories: Int?,
+}
+
+pub Score is fields.Fields
+
+pub fn score(name: Str, world: Winter) -> Score {
+  Score {
+    name,
+    readable: world.network.requests.count(
+      request => world.network.shelf(request.school).can_read(request)
+    ),
+    extra_copies: world.journal.extra_copies(),
+    overall: average_wait(world, _ => true),
+    beyond_passes: average_wait(world, is_beyond_pass),
+    exams: average_wait(world, request => request.book.subject == :exams),
+    health: average_wait(world, request => request.book.subject == :health),
+    science: average_wait(world, request => request.book.subject == :science),
+    languages: average_wait(world, request => request.book.subject == :languages),
+    stories: average_wait(world, request => request.book.subject == :stories),
+  }
+}
+
+fn is_beyond_pass(request: Request) -> Bool {
+  Road.all.any(road => road.terrain == :pass and road.to == request.school)
+}
+
+fn average_wait(world: Winter, is_counted: fn(Request) -> Bool) -> Int? {
+  average(world.network.requests.filter(is_counted).map(request => {
+    readable = world.network.shelf(request.school).readable_since(request)
+    (readable else world.now) - request.asked
+  }))
+}
