@@ -1,5 +1,5 @@
-.page { max-width: 1480px; margin: 0 auto; padding: 14px 20px 40px }
-header { display: flex; flex-wrap: wrap; justify-content: space-between; align-items: center; gap: 10px 24px; margin-bottom: 12px }
+.page { max-width: 1480px; margin: 0 auto; padding: 0 20px 40px }
+header { display: flex; flex-wrap: wrap; justify-content: space-between; align-items: center; gap: 10px 24px; padding-block: 12px; background: var(--paper) }
 h1 { margin: 0; font-size: 26px; line-height: 1.15 }
 hgroup p { margin: 0; color: var(--faint) }
 main { display: grid; grid-template-columns: minmax(0, 1fr) 370px; gap: 12px }
@@ -21,6 +21,11 @@ aside { display: flex; flex-direction: column; contain: size; overflow: hidden }
 .legend .awaited { height: 15px; border: 1.5px solid var(--subject); background: linear-gradient(transparent 60%, var(--subject) 0) }
 .legend .sign { width: 15px; height: 15px; border-radius: 50%; background: #ffd979; color: #22303f; font: 700 11px/15px var(--font-sans); text-align: center }
 .legend .shut { background: #b5312a; color: #fff }
+
+/* The clock stays in reach from the tables. */
+@media (min-width: 1200px) {
+  header { position: sticky; top: 0; z-index: 5 }
+}
 
 @media (max-width: 1000px) {
   .page { padding-inline: 10px }

@@ -1,34 +1,57 @@
 import extra/zoomable { Zoomable }
+import widgets/shortcuts
 import widgets/tabs
 import widgets/toasts
 import widgets/tooltips
+import ./calendar { day }
 import ./console { Lens, Side }
 import ./details { Details }
+import ./ending { Ending }
 import ./fleet { Fleet }
+import ./guide { Guide }
 import ./journal_list { JournalList }
 import ./map { ProvinceMap }
+import ./new_winter { NewWinter }
 import ./priorities { Priorities }
 import ./results { Results }
 import ./toolbar { Toolbar }
 
 view Page() {
-  <div class="page">
+  var keys = shortcuts.Listener()
+
+  <div
+    class="page"
+    on.keydown={if @keys.press(event, guide.commands) is some(shortcut) { run(shortcut) }}
+  >
     <header>
       <hgroup>
         <h1>"Books Carried by Bus"</h1>
-        <p>"Eight Mongolian schools have no internet. Their libraries ride the winter roads."</p>
+        <p>"Eight Mongolian schools have no internet. You send their books by road."</p>
       </hgroup>
       <Toolbar/>
     </header>
     <main>
+      if console.is_over {
+        <div class="across"><Ending on.again={console.show_overlay(:new_winter)}/></div>
+      }
       <MapPanel/>
       <SidePanel/>
       <div class="across"><Fleet/></div>
       <div class="across"><Results/></div>
     </main>
+    if console.overlay == :guide { <Guide on.close={console.show_overlay(none)}/> }
+    if console.overlay == :new_winter { <NewWinter on.close={console.show_overlay(none)}/> }
     <toasts.ToastList/>
     <tooltips.Tooltips/>
   </div>
+}
+
+fn run(shortcut: guide.Shortcut) {
+  match shortcut {
+    :play_or_pause => console.toggle_playing()
+    :next_day => console.advance(day)
+    :switch_lens => console.set_lens(if console.lens == :truth { :town } else { :truth })
+  }
 }
 
 view SidePanel() {

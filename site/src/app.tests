@@ -37,3 +37,71 @@ test "the town's map hides a shut pass, and the loads of vehicles that are out o
   tab.click("As you know it")
   expect tab.texts(pass) == ["!"] and tab.count(parcels) == 0
 }
+
+test "the winter stops at spring with its totals, and another can begin" {
+  set_time_limit(120s)
+  (tab, world) = (paused_after(90), world_after(90))
+  tab.press("n")
+  expect tab.texts(css(".clock p")) == ["1 Mar 00:00"] and tab.is_disabled("Play")
+  totals = tab.texts(css("[role=status] dd"))
+  readable = schools.sum(school => true_count(world, school).waits.size)
+  expect totals[0] == "{readable} of {world.network.requests.size}"
+  expect totals[1] == "{schools.sum(school => known_count(world, school).waits.size)}"
+  expect totals[3] == "{world.journal.trips_canceled()}"
+  tab.click("What if?")
+  expect totals[2] == tab.texts(css("tbody tr:first-child > *"))[3]
+
+  tab.click("Play another winter")
+  tab.type("Drives on the vehicles", "small")
+  tab.click("Begin")
+  expect tab.texts(css(".clock p")) == ["1 Dec 09:00"] and not tab.is_visible("Play another winter")
+  expect tab.texts(css(".fleet small")).count(text => text.ends_with("/64 MB")) == 6
+}
+
+test "the same winter can be played again, without the last one's rushes" {
+  tab = paused_after(0)
+  journal = tab.texts(css(".headline"))
+  tab.press_in("Uliastai library", "enter")
+  tab.click(css(".queue li:last-child button"))
+  expect tab.count(css(".queue [aria-pressed=true]")) == 1
+  tab.click("Next day")
+  tab.click("New winter")
+  tab.click(css("dialog input[type=checkbox]"))
+  tab.click("Begin")
+  expect tab.count(css(".queue [aria-pressed=true]")) == 0
+  tab.click("Journal")
+  expect tab.texts(css(".headline")) == journal
+}
+
+test "time waits while a dialog is open, and closing it changes nothing" {
+  tab = open_tab("/")
+  tab.click("Next day")
+  tab.click(each("New winter", "How it works"))
+  wait(3s)
+  tab.press("escape")
+  wait(1100ms)
+  expect tab.texts(css(".clock p")) == ["2 Dec 13:00"]
+}
+
+test "the keys pause, skip a day and switch the view" {
+  tab = open_tab("/")
+  for key in ["p", "n", "v"] { tab.press(key) }
+  wait(1s)
+  expect tab.texts(css(".clock p")) == ["2 Dec 09:00"]
+  expect tab.attribute("As you know it", "aria-pressed") == "true"
+}
+
+test "every table fits a phone" {
+  tab = paused_after(0)
+  tab.resize(390, 800)
+  for sheet in ["School by school", "Every request", "What if?"] {
+    tab.click(sheet)
+    expect not tab.overflows_horizontally(css("html"))
+  }
+}
+
+test "random use never breaks the page" {
+  set_time_limit(120s)
+  tab = paused_after(0)
+  tab.run_random_steps(120)
+}

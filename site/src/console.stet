@@ -32,8 +32,10 @@ pub table Condition | label: Str {
   shut              | "Shut by snow."
 }
 
+pub type Overlay = guide | new_winter
 pub type Selection = carrier(Carrier) | road(Road)
 
+pub var setup = first_setup
 pub var policy = Policy {}
 pub var world = opened(first_setup)
 pub var others = Rivals(opened(first_setup))
@@ -41,6 +43,7 @@ pub var is_playing = true
 pub var speed = Speed.slow
 pub var lens = Lens.truth
 pub var side = Side.journal
+pub var overlay: Overlay? = none
 pub var selection: Selection? = none
 
 // The winter moves an hour at a time. This is how much of the next hour the animation has shown.
@@ -61,7 +64,7 @@ fn opened(setup: Setup) -> Winter {
 }
 
 task play {
-  run while @is_playing and not @is_over
+  run while @is_playing and not @is_over and @overlay is none
 
   var last_frame = await Window.next_frame()
   loop {
@@ -86,6 +89,7 @@ pub fn toggle_playing() { @is_playing = not @is_playing }
 pub fn set_speed(chosen: Speed) { @speed = chosen }
 pub fn set_lens(chosen: Lens) { @lens = chosen }
 pub fn set_policy(chosen: Policy) { @policy = chosen }
+pub fn show_overlay(chosen: Overlay?) { @overlay = chosen }
 pub fn show_side(chosen: Side) { @side = chosen }
 
 pub fn select(chosen: Selection) {
@@ -120,4 +124,13 @@ pub fn toggle_rush(request: Request) {
 pub fn meddle(mischief: Mischief) {
   @world.meddle(mischief)
   @others.meddle(mischief)
+}
+
+pub fn begin_winter(chosen: Setup) {
+  @setup = chosen
+  @world = opened(chosen)
+  @others = Rivals(@world)
+  @policy.rushed = []
+  @part_hour = 0.0
+  @is_playing = true
 }

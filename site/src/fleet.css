@@ -3,7 +3,7 @@ button { display: grid; grid-template-columns: minmax(0, 1fr); align-content: st
 button:hover, button[aria-pressed="true"] { border-color: var(--primary-text) }
 .title { display: flex; flex-wrap: wrap; align-items: center; gap: 0 6px }
 small { margin-left: auto; font-size: 11px; color: var(--faint); font-variant-numeric: tabular-nums }
-.doing { font-size: 12.5px; color: var(--faint) }
+.doing { overflow: hidden; text-overflow: ellipsis; white-space: nowrap; font-size: 12.5px; color: var(--faint) }
 .trouble { color: var(--alarm); font-weight: 600 }
 
 @media (max-width: 1270px) {
@@ -13,4 +13,5 @@ small { margin-left: auto; font-size: 11px; color: var(--faint); font-variant-nu
 @media (max-width: 640px) {
   .fleet { grid-template-columns: repeat(2, minmax(0, 1fr)) }
   small { display: none }
+  .doing { min-height: 2lh; white-space: normal }
 }

@@ -19,5 +19,5 @@ test "the town sees only the drive that's parked outside" {
   tab.click("As you know it")
   expect tab.texts(css(".fleet small")) == ["0/112 MB"]
   expect tab.texts(css(".doing"))[..3]
-    == ["Should be heading to Ider", "Overdue, with no word", "Leaves 2 Dec, 10:00"]
+    == ["Due next at Ider", "Overdue, with no word", "Leaves 2 Dec, 10:00"]
 }

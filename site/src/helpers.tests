@@ -1,7 +1,7 @@
 // Plays the first winter without the page, and reads answers straight off its shelves. None of this
 // uses the code that works out what the page shows.
 import test_tabs { BrowserTab, open_tab }
-import ./calendar { day, opening }
+import ./calendar { day, opening, spring }
 import ./cargo { Request }
 import ./policy { Policy }
 import ./province { Place, town }
@@ -22,7 +22,7 @@ pub fn skip_days(tab: BrowserTab, days: Int) {
 pub fn world_after(days: Int, policy: Policy = Policy {}) -> Winter {
   var world = Winter(first_setup)
   world.run_until(opening, Policy {})
-  world.run_until(opening + days * day, policy)
+  world.run_until(min(opening + days * day, spring), policy)
   world
 }
 

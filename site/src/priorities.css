@@ -3,6 +3,5 @@ section { display: grid; gap: 8px }
 .subject { display: flex; flex: 1; align-items: center; gap: 8px }
 .subject::before { content: ""; width: 9px; height: 18px; border-radius: 2px; background: var(--subject) }
 .subject b { font-weight: 500 }
-.subject small { margin-left: auto; color: var(--faint) }
 label { gap: 0; font-weight: 400 }
 input { width: 100% }

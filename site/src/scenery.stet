@@ -19,7 +19,7 @@ const dunes = [
 ]
 
 const camps = [
-  (250.0, 75.0), (272.0, 82.0), (350.0, 545.0), (620.0, 490.0), (640.0, 497.0), (185.0, 545.0),
+  (250.0, 75.0), (272.0, 82.0), (300.0, 560.0), (620.0, 490.0), (640.0, 497.0), (185.0, 545.0),
 ]
 
 pub view Scenery() {

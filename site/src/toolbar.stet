@@ -29,5 +29,11 @@ pub view Toolbar() {
     <button disabled={console.is_over} on.click={console.advance(day)}>
       <Icon name={icons.skip_forward}/>"Next day"
     </button>
+    <button class="ghost" on.click={console.show_overlay(:new_winter)}>
+      <Icon name={icons.rotate_ccw}/>"New winter"
+    </button>
+    <button class="ghost" on.click={console.show_overlay(:guide)}>
+      <Icon name={icons.info}/>"How it works"
+    </button>
   </div>
 }

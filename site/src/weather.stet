@@ -5,10 +5,10 @@ import ./province { Road }
 // The radio announces a storm this long before it begins.
 const warning_hours = 3 * day
 
-pub table Severity | label: Str    | hours_between_storms: Int {
-  mild             | "Mild winter" | 170
-  hard             | "Hard winter" | 80
-  dzud             | "Dzud"        | 42
+pub table Severity | label: Str                | hours_between_storms: Int {
+  mild             | "Mild winter"             | 170
+  hard             | "Hard winter"             | 80
+  dzud             | "Dzud, the cruelest kind" | 42
 }
 
 // What the radio says of a storm. It doesn't say which roads the snow will shut.

@@ -65,11 +65,7 @@ pub fn status(whereabouts: Whereabouts?) -> Text {
   seen = whereabouts else return "Overdue, with no word"
   (leg, trip) = (seen.leg(), seen.trip)
   if seen.is_guess {
-    if seen.is_driving {
-      "Should be heading to {leg.to.label}"
-    } else {
-      "Should be at {leg.from.label}"
-    }
+    if seen.is_driving { "Due next at {leg.to.label}" } else { "Should be at {leg.from.label}" }
   } else if seen.is_driving {
     "Driving to {leg.to.label}"
   } else if trip.is_snowed_in {

@@ -1,0 +1,25 @@
+import ./console
+import ./rivals { score }
+import ./wording { days_or_dash }
+
+pub view Ending(on.again) {
+  live yours = score("Your winter", console.world)
+
+  <section class="panel" role="status">
+    <hgroup>
+      <h2>"Spring has come"</h2>
+      <p class="hint">"“What if?”, below, shows how other policies fared."</p>
+    </hgroup>
+    <dl>
+      <div>
+        <dt>"Books readable"</dt><dd>"{@yours.readable} of {console.truth.requests.size}"</dd>
+      </div>
+      <div>
+        <dt>"Known to you"</dt><dd>{console.known.requests.size - console.known.awaited().size}</dd>
+      </div>
+      <div><dt>"Average wait"</dt><dd>{days_or_dash(@yours.overall)}</dd></div>
+      <div><dt>"Trips canceled"</dt><dd>{console.world.journal.trips_canceled()}</dd></div>
+    </dl>
+    <button class="primary" on.click={on.again()}>"Play another winter"</button>
+  </section>
+}
