@@ -1,6 +1,6 @@
 @import "stet/look";
 
-@palette { color: #1f5f9e; gray: warm }
+@palette { color: #1f5f9e; gray: neutral }
 
 :root {
   --font-heading: "Iowan Old Style", "Palatino Linotype", Palatino, Georgia, serif;
@@ -18,6 +18,7 @@
   --stale: light-dark(#96590a, #f0b660);
 }
 
+html { scroll-padding-top: 90px }
 html, body { background: var(--paper); color: var(--ink) }
 
 .subject-exams { --subject: #d1495b }
@@ -30,3 +31,4 @@ html, body { background: var(--paper); color: var(--ink) }
 .hint { margin: 0; font-size: 12.5px; line-height: 1.4; color: var(--faint) }
 h2 { margin: 0; font-size: 17px }
 h3 { margin: 0; font: 600 13px var(--font-sans) }
+dialog { background: var(--panel) }

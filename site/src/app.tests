@@ -51,6 +51,9 @@ test "the winter stops at spring with its totals, and another can begin" {
   tab.click("What if?")
   expect totals[2] == tab.texts(css("tbody tr:first-child > *"))[3]
 
+  tab.press_in("Yaruu school", "enter")
+  expect not tab.overflows_horizontally(css(".details"))
+
   tab.click("Play another winter")
   tab.type("Drives on the vehicles", "small")
   tab.click("Begin")

@@ -1,6 +1,6 @@
 pub table Subject | label: Str {
   exams           | "Exam papers"
-  health          | "Health and herding"
+  health          | "Health & herds"
   science         | "Science"
   languages       | "Languages"
   stories         | "Stories"

@@ -1,5 +1,5 @@
-.details { display: grid; gap: 16px }
-header, section { display: grid; gap: 5px }
+.details { display: grid; grid-template-columns: minmax(0, 1fr); gap: 16px }
+header, section { display: grid; grid-template-columns: minmax(0, 1fr); gap: 5px }
 p { margin: 0 }
 .rows { display: grid; gap: 4px; margin: 0; padding: 0; font-size: 13px }
 .rows li { display: flex; align-items: center; gap: 8px; margin: 0 }

@@ -5,7 +5,7 @@ import ./wording { days_or_dash }
 pub view Ending(on.again) {
   live yours = score("Your winter", console.world)
 
-  <section class="panel" role="status">
+  <section class="panel" role="status" tabindex="-1" autofocus>
     <hgroup>
       <h2>"Spring has come"</h2>
       <p class="hint">"“What if?”, below, shows how other policies fared."</p>

@@ -11,7 +11,7 @@ test "each card says where its vehicle is, and draws the files on its drive" {
   expect tab.count(css("[data-line=otgon_bus] .subject-science")) == 4
   expect tab.count(css("[data-line=otgon_bus] .subject-languages")) == 6
   expect tab.texts(css(".doing"))[..3]
-    == ["Driving to Ider", "Snowed in at Tsagaankhairkhan", "Leaves 2 Dec, 10:00"]
+    == ["Driving to Ider", "Stuck at Tsagaankhairkhan", "Leaves 2 Dec, 10:00"]
 }
 
 test "the town sees only the drive that's parked outside" {

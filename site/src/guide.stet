@@ -35,7 +35,7 @@ pub view Guide(on.close) {
       </p>
       <h3>"Try this"</h3>
       <p>
-        "Click a mountain road and send a blizzard, then watch the journal as the next mail truck is loaded."
+        "Click a mountain road ahead of a loaded bus, and send a blizzard. Then watch the journal as the next mail truck is loaded."
       </p>
       <shortcuts.Sheet commands={commands}/>
       <button class="primary" on.click={on.close()}>"Back to the map"</button>

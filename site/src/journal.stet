@@ -25,10 +25,9 @@ pub fn Journal.trips_canceled(self) -> Int {
   @entries.count(entry => entry.event is :canceled(_, _) | :missed_trip(_))
 }
 
-// Counts the parts that left town when a copy of them had been sent before.
-pub fn Journal.extra_copies(self) -> Int {
-  @entries.sum(entry => match entry.event {
-    :loaded(_, plan) => plan.picks.count(pick => pick.reason != :first_copy)
+pub fn Journal.second_copies_after(self, hour: Hour) -> Int {
+  @entries.filter(entry => entry.hour > hour).sum(entry => match entry.event {
+    :loaded(_, plan) => plan.picks.count(pick => pick.reason is :second_copy(_, _))
     else => 0
   })
 }

@@ -31,3 +31,10 @@ text { text-anchor: middle; fill: var(--ink) }
 .parcel.request { fill: var(--ink) }
 .guess { opacity: 0.55 }
 .storm { pointer-events: none }
+
+/* On a phone the names are enlarged in place of the news, and the zoom buttons get a strip below. */
+@media (max-width: 640px) {
+  svg { box-sizing: content-box; padding-bottom: 36px }
+  .name, .name.town { font-size: 25px; translate: 0 8px }
+  .news { display: none }
+}

@@ -80,7 +80,8 @@ view Town() {
 
 // Each caption is placed clear of the roads.
 table caption_offset(school: Place) -> (Int, Int) {
-  :yaruu or :urgamal => (-14, -50)
+  :yaruu => (-32, -50)
+  :urgamal => (-22, -50)
   :tosontsengel      => (30, -52)
   :shiluustei        => (-92, 4)
   :otgon             => (34, -50)

@@ -70,6 +70,10 @@ test "a rival's row has its own winter's waits, and how far they are from yours"
   yours = average_waits(world_after(20))
   theirs = average_waits(world_after(20, policy: Policy { copies: :always }))
   expect yours != theirs
+  readable = schools.sum(school => true_count(world_after(20), school).waits.size)
+  expect tab.texts(css("tbody tr:first-child > *"))[..2] == ["Your winter", "{readable}"]
+  never_copied = tab.texts(css("tbody tr > :nth-child(3)")).map(cell => cell == "0")
+  expect never_copied == [false, false, false, true, false]
   expect tab.texts(css("tbody tr:first-child > *"))[3..] == yours.map(hours => mean([hours]))
   for i, cell in tab.texts(css("tbody tr:last-child > *"))[3..] {
     gap = theirs[i] - yours[i]

@@ -10,21 +10,21 @@ pub view RivalTable() {
   live columns = [
     column("name", "Policy"),
     column("readable", "Readable"),
-    column("extra_copies", "Extra copies sent"),
+    column("second_copies", "Second copies"),
     column("overall", "All books"),
-    column("beyond_passes", "Beyond the passes"),
+    column("beyond_passes", "Over a pass"),
   ] + Subject.all.map(subject => column(subject.name, subject.label))
   live table = data_table.table(@rows, row => row.name, @columns)
 
   <p class="hint">
-    "Four other coordinators face the same storms and requests. Times are average waits, counting books that are still on their way, with the hours gained or lost against yours."
+    "Four other coordinators took over on 1 December, and face the same storms and requests. Times are average waits, counting books that are still on their way, with the hours gained or lost against yours."
   </p>
   <data_table.Table table={@table} label="Other policies">
     view cell(row, field) {
       match field {
         "name" => <b>{row.name}</b>
         "readable" => "{row.readable}"
-        "extra_copies" => "{row.extra_copies}"
+        "second_copies" => "{row.second_copies}"
         else => <Wait hours={wait_in(row, field)} yours={wait_in(@yours, field)}/>
       }
     }

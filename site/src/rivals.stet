@@ -1,6 +1,6 @@
 // Other policies play the same winter alongside the coordinator, with the same storms and requests.
 import fields
-import ./calendar { Hour }
+import ./calendar { Hour, opening }
 import ./cargo { Request }
 import ./figures { average }
 import ./policy { Policy }
@@ -44,7 +44,7 @@ pub fn Rivals.scores(self) -> List<Score> {
 pub data Score {
   name: Text,
   readable: Int,
-  extra_copies: Int,
+  second_copies: Int,
   overall: Int?,
   beyond_passes: Int?,
   exams: Int?,
@@ -62,7 +62,7 @@ pub fn score(name: Str, world: Winter) -> Score {
     readable: world.network.requests.count(
       request => world.network.shelf(request.school).can_read(request)
     ),
-    extra_copies: world.journal.extra_copies(),
+    second_copies: world.journal.second_copies_after(opening),
     overall: average_wait(world, _ => true),
     beyond_passes: average_wait(world, is_beyond_pass),
     exams: average_wait(world, request => request.book.subject == :exams),

@@ -1,4 +1,3 @@
-import ./calendar { opening }
 import ./winter { first_setup }
 
 test "a rival with the same policy has the same winter, mischief and all" {

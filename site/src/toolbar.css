@@ -4,3 +4,10 @@
 .clock b { font: 700 20px var(--font-heading); color: var(--ink) }
 progress { display: block; width: 100%; height: 4px; margin-top: 3px }
 .play { min-width: 92px }
+
+@media (max-width: 640px) {
+  .toolbar { gap: 6px }
+  .clock { width: 112px; margin: 0 }
+  button { padding-inline: 8px }
+  .play { min-width: 82px }
+}

@@ -31,7 +31,7 @@ test "a second copy by the lake road beats a bus that's snowed in below the pass
     winter.run_until(310, Policy { copies })
     expect winter.network.shelf(:tosontsengel).readable_since(poems) == readable
     expect winter.journal.trips_canceled() == 2
-    expect winter.journal.extra_copies() == if copies == :single { 0 } else { 2 }
+    expect winter.journal.second_copies_after(0) == if copies == :single { 0 } else { 2 }
   }
 }
 

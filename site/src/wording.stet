@@ -69,7 +69,7 @@ pub fn status(whereabouts: Whereabouts?) -> Text {
   } else if seen.is_driving {
     "Driving to {leg.to.label}"
   } else if trip.is_snowed_in {
-    "Snowed in at {leg.from.label}"
+    "Stuck at {leg.from.label}"
   } else if trip.leg == 0 {
     "Leaves {date(trip.until)}, {time(trip.until)}"
   } else {
