@@ -80,13 +80,13 @@ view Town() {
 
 // Each caption is placed clear of the roads.
 table caption_offset(school: Place) -> (Int, Int) {
-  :yaruu => (-32, -50)
-  :urgamal => (-22, -50)
-  :tosontsengel      => (30, -52)
-  :shiluustei        => (-92, 4)
-  :otgon             => (34, -50)
-  :ider              => (18, 44)
-  else               => (0, 44)
+  :yaruu        => (-32, -50)
+  :urgamal      => (-22, -50)
+  :tosontsengel => (30, -52)
+  :shiluustei   => (-92, 4)
+  :otgon        => (34, -50)
+  :ider         => (18, 44)
+  else          => (0, 44)
 }
 
 view School(school: Place) {

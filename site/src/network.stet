@@ -95,6 +95,8 @@ pub fn Network.holds(self, carrier: Carrier, file: Cargo) -> Bool {
 pub fn Network.has_arrived(self, file: Cargo) -> Bool { @shelf(file.destination()).has(file) }
 
 pub fn Network.has_receipt(self, holder: Carrier, file: Cargo) -> Bool {
+  claim if result { @has_arrived(file) }
+
   @report(holder, file.destination()).receipts.has(file)
 }
 
@@ -119,6 +121,15 @@ pub fn Network.may_erase(self, carrier: Carrier, file: Cargo) -> Bool {
 spec fn Network.meet(self, first: Carrier, second: Carrier) -> Bool {
   any place: Place {
     @position(first) == :at(place) and @position(second) == :at(place)
+  }
+}
+
+spec fn is_one_move(from: Position, to: Position) -> Bool {
+  match (from, to) {
+    (:at(start), :driving(road, end)) =>
+      (start, end) == (road.from, road.to) or (start, end) == (road.to, road.from)
+    (:driving(_, end), :at(place)) => place == end
+    else => false
   }
 }
 
@@ -166,6 +177,34 @@ pub fn Network.apply(edit self, step: Step, now: Hour) -> ignorable Bool {
       }
     }
   }
+
+  // A file only leaves a drive by being erased, and no drive grows to fit more.
+  claim every carrier: Carrier {
+    @drive(carrier).capacity == before.drive(carrier).capacity and every file: Cargo {
+      if before.holds(carrier, file) and not @holds(carrier, file) { step == :erase(carrier, file) }
+    }
+  }
+
+  // Libraries stay put, and a vehicle gets from place to place only by a road between the two.
+  claim every carrier: Carrier {
+    @position(carrier) == before.position(carrier)
+      or (carrier is :vehicle(_) and is_one_move(before.position(carrier), @position(carrier)))
+  }
+
+  // The rules aren't kept by refusing everything. Carriers that meet can exchange files.
+  claim match step {
+    :hand(from, to, file) => result
+      == (before.meet(from, to)
+        and before.holds(from, file)
+        and not before.holds(to, file)
+        and file.megabytes() <= before.drive(to).room())
+    :deliver(from, file) =>
+      result == (before.meet(from, :library(file.destination())) and before.holds(from, file))
+    else => true
+  }
+
+  claim if result and step is :hand(_, to, file) { @holds(to, file) }
+  claim if result and step is :deliver(_, file) { @has_arrived(file) }
 
   // A request that was accepted stays among those that mustn't be lost.
   claim @requests

@@ -76,3 +76,45 @@ test "once the snow and the asking stop, every book is confirmed and every drive
   expect Place.all.all(place => winter.network.drive(:library(place)).used() == 0)
   expect Line.all.all(line => winter.network.drive(:vehicle(line)).used() == 0)
 }
+
+test "no vehicle sets out on a shut road, or drives one faster than it takes" {
+  var winter = Winter(Setup { seed: each(0..4), severity: :dzud })
+  var departures = Map<Line, Hour>()
+  for hour in 1..=spring {
+    before = Line.all.map(line => winter.network.position(:vehicle(line)))
+    winter.run_until(hour, Policy {})
+    for line in Line.all {
+      match (before[Int(line)], winter.network.position(:vehicle(line))) {
+        (:at(_), :driving(road, _)) => {
+          expect not winter.weather.is_shut(road, hour)
+          departures[line] = hour
+        }
+        (:driving(road, _), :at(_)) => expect departures.get(line) == hour - road.hours
+        else => {}
+      }
+    }
+  }
+}
+
+test "the console's plan isn't changed by what happens out of its sight" {
+  var winter = Winter(first_setup)
+
+  // By now the South mail is home with new requests.
+  winter.run_until(calendar.opening + day, Policy {})
+  plan = winter.plan(:south_mail, winter.now, Policy {})
+  winter.meddle(:wipe(:vehicle(:otgon_bus)))
+  for book in Book.all { winter.meddle(:wish(:otgon, book)) }
+  expect plan.picks != [] and winter.plan(:south_mail, winter.now, Policy {}) == plan
+}
+
+test "a relay school's full drive gives up parts for its pupils' requests" {
+  var winter = snowless([Request { id: 1, school: :urgamal, book: :atlas, asked: 1 }])
+  relays: List<Place> = [:yaruu, :aldarkhaan]
+  while relays.all(relay => winter.network.drive(:library(relay)).room() > 0) {
+    winter.run_until(winter.now + 1, Policy {})
+  }
+
+  for relay in relays { winter.meddle(:wish(relay, :jangar)) }
+  expect winter.network.requests.size == 3
+  expect winter.journal.entries.count(entry => entry.event is :made_room(:part(_, 7))) == 1
+}
