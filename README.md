@@ -34,7 +34,7 @@ These are **only tested**:
 - Vehicles keep their timetables, take each road's full time, and don't set out on a shut road.
 - Which parts the console chooses: their order, second copies, resends, and that it goes only by what the town knows.
 - Every book gets through in the end, even if drives are wiped along the way.
-- All that the page shows. Its tests read back the tables, the counts on the map, the journal and the drives. The scenery, the snow clouds and the lengths of the bars have only been looked at.
+- All that the page shows. Its tests read back the tables, the counts on the map, the journal and the drives. The scenery, the snow clouds and the request table's bars have only been looked at.
 
 ## What I decided
 

@@ -21,3 +21,13 @@ test "the town sees only the drive that's parked outside" {
   expect tab.texts(css(".doing"))[..3]
     == ["Due next at Ider", "Overdue, with no word", "Leaves 2 Dec, 10:00"]
 }
+
+test "a part takes a fourteenth of the gauge, however full the drive is" {
+  tab = paused_after(0)
+  for line in ["otgon_bus", "north_mail"] {
+    gauge = tab.bounding_box(css("[data-line={line}] .gauge"))
+    part = tab.bounding_box(css("[data-line={line}] .gauge i:first-child"))
+    inner_width = gauge.width - 2.0 * (part.x - gauge.x)
+    expect (part.width * 14.0 - inner_width).abs() < 1.0
+  }
+}

@@ -23,3 +23,9 @@ test "the town's journal leaves out what happened elsewhere" {
   tab.click("As you know it")
   expect not tab.is_visible(delivery) and tab.is_visible("North mail left with 14 parts")
 }
+
+test "a full drive says how much it left behind" {
+  // The South mail took four of a book's six parts, and the Otgon bus two of another's six.
+  full = paused_after(0).texts(css(".leftovers")).filter(text => text.starts_with("Drive full"))
+  expect full[..2] == ["Drive full: no room for 2 parts.", "Drive full: no room for 4 parts."]
+}

@@ -81,3 +81,17 @@ test "a rival's row has its own winter's waits, and how far they are from yours"
     expect cell == note + mean([theirs[i]])
   }
 }
+
+test "the rivals join a new winter, and suffer the same blizzard" {
+  tab = paused_after(0)
+  tab.click("New winter")
+  tab.type("Drives on the vehicles", "small")
+  tab.click(css("dialog input[type=checkbox]"))
+  tab.click("Begin")
+  tab.press_in("Road Uliastai – Aldarkhaan", "enter")
+  tab.click("Send a blizzard")
+  helpers.skip_days(tab, 6)
+  tab.click("What if?")
+  expect tab.texts(css("tbody tr:nth-child(2) > *"))[1..]
+    == tab.texts(css("tbody tr:nth-child(1) > *"))[1..]
+}

@@ -118,3 +118,11 @@ test "a relay school's full drive gives up parts for its pupils' requests" {
   expect winter.network.requests.size == 3
   expect winter.journal.entries.count(entry => entry.event is :made_room(:part(_, 7))) == 1
 }
+
+test "parts that are erased on the road go again on the bus's next trip" {
+  var winter = snowless([poems])
+  winter.run_until(104, Policy {})
+  winter.meddle(:wipe(:vehicle(:ider_bus)))
+  winter.run_until(200, Policy {})
+  expect winter.network.shelf(:tosontsengel).readable_since(poems) == 118 + 3 * day
+}
