@@ -11,6 +11,8 @@
   --faint: light-dark(#566575, #a3b0bf);
   --rule: light-dark(#ddd5c5, #333c49);
   --well: light-dark(#e9e3d6, #2b333f);
+  --secondary: var(--well);
+  --muted: var(--well);
   --snow: light-dark(#edf2f5, #1d2937);
   --hearsay: light-dark(#f6edd6, #322d20);
   --good: light-dark(#23734b, #6fd3a0);
