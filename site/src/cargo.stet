@@ -22,6 +22,18 @@ pub fn Cargo.destination(self) -> Place {
   }
 }
 
+// The rules about drives and shelves all count on these two methods.
+claim every request: Request {
+  Cargo.request(request).megabytes() == 1 and Cargo.request(request).destination() == town
+}
+
+claim every request: Request {
+  every index: Int {
+    Cargo.part(request, index).megabytes() == 8
+      and Cargo.part(request, index).destination() == request.school
+  }
+}
+
 // The request that this file is, or that it helps to answer.
 pub fn Cargo.errand(self) -> Request {
   match self {
@@ -30,5 +42,7 @@ pub fn Cargo.errand(self) -> Request {
 }
 
 pub fn Request.parts(self) -> List<Cargo> {
+  claim result.size == @book.parts and every index, part in result { part == :part(self, index) }
+
   List.filled_by(@book.parts, index => Cargo.part(self, index))
 }

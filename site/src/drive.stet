@@ -8,7 +8,11 @@ pub fn Drive.new(capacity: Size) -> Drive { Drive { capacity, files: [] } }
 
 pub fn Drive.used(self) -> Int { @files.sum(file => file.megabytes()) }
 
-pub fn Drive.room(self) -> Int { @capacity - @used() }
+pub fn Drive.room(self) -> Int {
+  claim result + @files.sum(file => file.megabytes()) == @capacity
+
+  @capacity - @used()
+}
 
 // Returns false if the file is there already, or doesn't fit.
 pub fn Drive.add(edit self, file: Cargo) -> Bool {
