@@ -49,11 +49,11 @@ pub var selection: Selection? = none
 // The winter moves an hour at a time. This is how much of the next hour the animation has shown.
 var part_hour = 0.0
 
-pub live now = @world.now
+pub live now = @world.now()
 pub live exact_hour = F64(@now) + @part_hour
 pub live is_over = @now >= spring
 pub live known = knowledge.in_town(@world.network)
-pub live truth = knowledge.in_truth(@world.network, @now)
+pub live truth = knowledge.in_truth(@world.network)
 pub live shown = if @lens == :town { @known } else { @truth }
 pub live forecast = @world.weather.forecast(@now)
 

@@ -16,10 +16,10 @@ pub fn in_town(network: Network) -> Knowledge {
   }
 }
 
-pub fn in_truth(network: Network, now: Hour) -> Knowledge {
+pub fn in_truth(network: Network) -> Knowledge {
   Knowledge {
     requests: network.requests,
-    reports: Place.all.map(place => network.fresh_report(place, now)),
+    reports: Place.all.map(place => network.fresh_report(place)),
   }
 }
 

@@ -1,22 +1,21 @@
 // What the drives do when they meet. Each choice here uses only what's at the stop.
-import ./calendar { Hour }
 import ./cargo { Cargo, Request, request_size }
 import ./network { Carrier, Network }
 import ./province { Line, Place }
 import ./timetable { drops_off }
 
 // Delivers or hands on the files that end their ride here. Returns those that are new to the shelf.
-pub fn unload(edit network: Network, line: Line, stop: Place, now: Hour) -> List<Cargo> {
+pub fn unload(edit network: Network, line: Line, stop: Place) -> List<Cargo> {
   vehicle = Carrier.vehicle(line)
   files = copy network.drive(vehicle).files
   arriving = files.filter(file => file.destination() == stop and not network.shelf(stop).has(file))
-  for file in arriving { network.apply(:deliver(vehicle, file), now) }
+  for file in arriving { network.apply(:deliver(vehicle, file)) }
 
   // The news comes first, since its receipts may free room on the school's drive.
-  swap_news(edit network, stop, now)
+  swap_news(edit network, stop)
   for file in files {
     if drops_off(line, stop, file.destination()) {
-      move(edit network, vehicle, :library(stop), file, now)
+      move(edit network, vehicle, :library(stop), file)
     }
   }
 
@@ -30,7 +29,6 @@ pub fn pick_up(
   line: Line,
   stop: Place,
   ahead: [Place],
-  now: Hour,
 ) -> ignorable List<Cargo> {
   var erased = List<Cargo>()
   (school, vehicle) = (Carrier.library(stop), Carrier.vehicle(line))
@@ -40,59 +38,59 @@ pub fn pick_up(
       continue
     }
 
-    if file is :request(request) and make_room(edit network, vehicle, request, now) is some(part) {
+    if file is :request(request) and make_room(edit network, vehicle, request) is some(part) {
       erased.push(part)
     }
 
     // A school keeps its own request until the receipt comes, and sends it by every road.
     if file.errand().school == stop {
-      network.apply(:hand(school, vehicle, file), now)
+      network.apply(:hand(school, vehicle, file))
     } else {
-      move(edit network, school, vehicle, file, now)
+      move(edit network, school, vehicle, file)
     }
   }
 
   erased
 }
 
-fn move(edit network: Network, from: Carrier, to: Carrier, file: Cargo, now: Hour) {
-  network.apply(:hand(from, to, file), now)
-  if network.holds(to, file) { network.apply(:erase(from, file), now) }
+fn move(edit network: Network, from: Carrier, to: Carrier, file: Cargo) {
+  network.apply(:hand(from, to, file))
+  if network.holds(to, file) { network.apply(:erase(from, file)) }
 }
 
 // Everyone at the stop gets the newest report of each place, and erases what's known to have
 // arrived.
-pub fn swap_news(edit network: Network, stop: Place, now: Hour) {
+pub fn swap_news(edit network: Network, stop: Place) {
   library = Carrier.library(stop)
   vehicles = Line.all
     .map(line => Carrier.vehicle(line))
     .filter(vehicle => network.position(vehicle) == :at(stop))
-  network.apply(:write_report(stop), now)
+  network.apply(:write_report(stop))
   for about in Place.all {
-    for vehicle in vehicles { network.apply(:pass_report(vehicle, library, about), now) }
-    for vehicle in vehicles { network.apply(:pass_report(library, vehicle, about), now) }
+    for vehicle in vehicles { network.apply(:pass_report(vehicle, library, about)) }
+    for vehicle in vehicles { network.apply(:pass_report(library, vehicle, about)) }
   }
 
   for carrier in vehicles + [library] {
     for file in copy network.drive(carrier).files {
-      if network.has_receipt(carrier, file) { network.apply(:erase(carrier, file), now) }
+      if network.has_receipt(carrier, file) { network.apply(:erase(carrier, file)) }
     }
   }
 }
 
 // Erases a part if a request wouldn't otherwise fit, and returns it. The last one loaded was the
 // least urgent.
-pub fn make_room(edit network: Network, carrier: Carrier, request: Request, now: Hour) -> Cargo? {
+pub fn make_room(edit network: Network, carrier: Carrier, request: Request) -> Cargo? {
   drive = network.drive(carrier)
   if drive.room() >= request_size or drive.files.has(:request(request)) { return none }
   spare = try drive.files.last_where(file => file is :part(_, _))
-  network.apply(:erase(carrier, spare), now)
+  network.apply(:erase(carrier, spare))
   spare
 }
 
 // Erases all that the rules allow, and returns how many files that was.
-pub fn wipe(edit network: Network, carrier: Carrier, now: Hour) -> Int {
+pub fn wipe(edit network: Network, carrier: Carrier) -> Int {
   files = copy network.drive(carrier).files
-  for file in files { network.apply(:erase(carrier, file), now) }
+  for file in files { network.apply(:erase(carrier, file)) }
   files.size - network.drive(carrier).files.size
 }

@@ -1,5 +1,6 @@
-// Where every carrier, file and receipt is. `Network.apply` is the only way to change any of it, so
-// the rules here hold whatever the dispatcher, the drivers or the page may try.
+// Where every carrier, file and receipt is, and what time it is. `Network.apply` is the only way to
+// change any of it, so the rules here hold whatever the dispatcher, the drivers or the page may
+// try.
 import ./calendar { Hour }
 import ./cargo { Cargo, Request }
 import ./drive { Drive }
@@ -15,6 +16,7 @@ pub type Position = at(Place) | driving(road: Road, to: Place)
 pub data Report { written: Hour, receipts: Frozen<Shelf> }
 
 pub type Step =
+  | tick  // An hour passes.
   | depart(line: Line, road: Road)
   | arrive(Line)
   | ask(Request)                                    // A school writes a request on its own drive.
@@ -36,6 +38,7 @@ fn Carrier.slot(self) -> Int {
 }
 
 pub type Network {
+  pub readonly now: Hour = 0,
   positions: List<Position>,
   drives: List<Drive>,
   reports: List<List<Report>>,
@@ -84,8 +87,8 @@ pub fn Network.report(self, holder: Carrier, about: Place) -> read Report {
 }
 
 // The report that a library would write now.
-pub fn Network.fresh_report(self, place: Place, now: Hour) -> Report {
-  Report { written: now, receipts: @shelves[Int(place)] }
+pub fn Network.fresh_report(self, place: Place) -> Report {
+  Report { written: @now, receipts: @shelves[Int(place)] }
 }
 
 pub fn Network.holds(self, carrier: Carrier, file: Cargo) -> Bool {
@@ -134,7 +137,7 @@ spec fn is_one_move(from: Position, to: Position) -> Bool {
 }
 
 // Takes the step if the rules allow it, and returns whether they did.
-pub fn Network.apply(edit self, step: Step, now: Hour) -> ignorable Bool {
+pub fn Network.apply(edit self, step: Step) -> ignorable Bool {
   spec before = old self
   claim result or identical(self, before)
 
@@ -210,17 +213,26 @@ pub fn Network.apply(edit self, step: Step, now: Hour) -> ignorable Bool {
   claim @requests
     == if result and step is :ask(request) { before.requests + [request] } else { before.requests }
 
+  // Time only goes forward, an hour at a time.
+  claim @now == before.now + if step == :tick { 1 } else { 0 }
+
   match step {
+    :tick => @tick()
     :depart(line, road) => @depart(line, road)
     :arrive(line) => @arrive(line)
     :ask(request) => @ask(request)
     :load(line, request, index) => @load(line, request, index)
     :hand(from, to, file) => @hand(from, to, file)
-    :deliver(from, file) => @deliver(from, file, now)
-    :write_report(place) => @write_report(place, now)
+    :deliver(from, file) => @deliver(from, file)
+    :write_report(place) => @write_report(place)
     :pass_report(from, to, about) => @pass_report(from, to, about)
     :erase(from, file) => @erase(from, file)
   }
+}
+
+fn Network.tick(edit self) -> Bool {
+  @now += 1
+  true
 }
 
 fn Network.depart(edit self, line: Line, road: Road) -> Bool {
@@ -254,15 +266,15 @@ fn Network.hand(edit self, from: Carrier, to: Carrier, file: Cargo) -> Bool {
   @drives[to.slot()].add(file)
 }
 
-fn Network.deliver(edit self, from: Carrier, file: Cargo, now: Hour) -> Bool {
+fn Network.deliver(edit self, from: Carrier, file: Cargo) -> Bool {
   place = file.destination()
   if not @are_together(from, :library(place)) or not @holds(from, file) { return false }
-  @shelves[Int(place)] = Frozen.of(@shelf(place).adding(file, now))
+  @shelves[Int(place)] = Frozen.of(@shelf(place).adding(file, @now))
   true
 }
 
-fn Network.write_report(edit self, place: Place, now: Hour) -> Bool {
-  @reports[Carrier.library(place).slot()][Int(place)] = @fresh_report(place, now)
+fn Network.write_report(edit self, place: Place) -> Bool {
+  @reports[Carrier.library(place).slot()][Int(place)] = @fresh_report(place)
   true
 }
 

@@ -5,11 +5,11 @@ const school = Carrier.library(:ider)
 const office = Carrier.library(town)
 
 fn Network.allow(edit self, steps: [Step]) {
-  for step in steps { expect @apply(step, 1) }
+  for step in steps { expect @apply(step) }
 }
 
 fn Network.refuse(edit self, steps: [Step]) {
-  for step in steps { expect not @apply(step, 1) }
+  for step in steps { expect not @apply(step) }
 }
 
 fn Network.cross_valley(edit self) {

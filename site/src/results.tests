@@ -20,7 +20,7 @@ test "each school's figures and dots agree with its shelf, and with the town's l
     (known, truth) = (known_count(world, school), true_count(world, school))
     row = "tbody tr:nth-child({i + 1})"
     expect tab.texts(css("{row} .age"))
-      == [mean([world.now - world.network.report(:library(town), school).written])]
+      == [mean([world.now() - world.network.report(:library(town), school).written])]
     expect tab.texts(css("{row} .pair")) == [
       "{known.awaited} / {truth.awaited}",
       "{known.waits.size} / {truth.waits.size}",
@@ -61,7 +61,7 @@ fn average_waits(world: Winter) -> List<Int> {
 
 fn finish(world: Winter, request: Request) -> Int {
   shelf = world.network.shelf(request.school)
-  request.parts().map(part => shelf.arrivals.get(part) else world.now).max() else 0
+  request.parts().map(part => shelf.arrivals.get(part) else world.now()).max() else 0
 }
 
 test "a rival's row has its own winter's waits, and how far they are from yours" {

@@ -80,6 +80,6 @@ fn is_beyond_pass(request: Request) -> Bool {
 fn average_wait(world: Winter, is_counted: fn(Request) -> Bool) -> Int? {
   average(world.network.requests.filter(is_counted).map(request => {
     readable = world.network.shelf(request.school).readable_since(request)
-    (readable else world.now) - request.asked
+    (readable else world.now()) - request.asked
   }))
 }

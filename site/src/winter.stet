@@ -37,7 +37,6 @@ pub data Trip {
 pub type Mischief = blizzard(Road) | wish(school: Place, book: Book) | wipe(Carrier)
 
 pub type Winter {
-  pub readonly now: Hour = 0,
   pub readonly network: Network,
   pub readonly weather: Weather,
   pub readonly journal: Journal = Journal {},
@@ -55,11 +54,13 @@ pub fn Winter.new(setup: Setup) -> Winter {
   }
 }
 
+pub fn Winter.now(self) -> Hour { @network.now }
+
 pub fn Winter.trip(self, line: Line) -> Trip { @trips[Int(line)] }
 
 pub fn Winter.run_until(edit self, hour: Hour, policy: Policy) {
-  while @now < hour {
-    @now += 1
+  while @now() < hour {
+    @network.apply(:tick)
     @write_requests()
     for line in Line.all { @run_line(line, policy) }
   }
@@ -67,13 +68,13 @@ pub fn Winter.run_until(edit self, hour: Hour, policy: Policy) {
 
 pub fn Winter.meddle(edit self, mischief: Mischief) {
   match mischief {
-    :blizzard(road) => @weather.add_blizzard(road, @now)
-    :wipe(carrier) => _ = meeting.wipe(edit @network, carrier, @now)
+    :blizzard(road) => @weather.add_blizzard(road, @now())
+    :wipe(carrier) => _ = meeting.wipe(edit @network, carrier)
     :wish(school, book) => {
       id = demand.request_id(school, book)
       if @network.requests.any(request => request.id == id) { return }
       @wishes.retain(wish => wish.id != id)
-      @wishes.push(Request { id, school, book, asked: @now })
+      @wishes.push(Request { id, school, book, asked: @now() })
       @write_requests()
     }
   }
@@ -82,31 +83,31 @@ pub fn Winter.meddle(edit self, mischief: Mischief) {
 // What the console would put on this line's empty drive at that hour, if no more news came.
 pub fn Winter.plan(self, line: Line, hour: Hour, policy: Policy) -> Plan {
   free_megabytes = @network.drive(:vehicle(line)).capacity
-  departure = Departure { line, hour, free_megabytes, forecast: @weather.forecast(@now) }
+  departure = Departure { line, hour, free_megabytes, forecast: @weather.forecast(@now()) }
   @dispatcher.plan(departure, knowledge.in_town(@network), policy)
 }
 
 // A wish that doesn't fit on the school's drive is tried again each hour.
 fn Winter.write_requests(edit self) {
-  for wish in @wishes.filter(wish => wish.asked <= @now) {
-    erased = meeting.make_room(edit @network, :library(wish.school), wish, @now)
-    if erased is some(part) { @journal.add(@now, wish.school, :made_room(part)) }
-    if @network.apply(:ask(wish), @now) { @wishes.retain(other => other.id != wish.id) }
+  for wish in @wishes.filter(wish => wish.asked <= @now()) {
+    erased = meeting.make_room(edit @network, :library(wish.school), wish)
+    if erased is some(part) { @journal.add(@now(), wish.school, :made_room(part)) }
+    if @network.apply(:ask(wish)) { @wishes.retain(other => other.id != wish.id) }
   }
 }
 
 fn Winter.run_line(edit self, line: Line, policy: Policy) {
   trip = @trip(line)
   is_driving = @network.position(:vehicle(line)) is :driving(_, _)
-  if (is_driving or trip.leg > 0) and next_departure(line, @now) == @now {
-    @journal.add(@now, line.home(), :missed_trip(line))
+  if (is_driving or trip.leg > 0) and next_departure(line, @now()) == @now() {
+    @journal.add(@now(), line.home(), :missed_trip(line))
   }
 
-  if @now < trip.until { return }
+  if @now() < trip.until { return }
   leg = line.legs()[trip.leg]
   if is_driving {
     @arrive(line, leg.to)
-  } else if @weather.is_shut(leg.road, @now) {
+  } else if @weather.is_shut(leg.road, @now()) {
     @wait_for_road(line, leg)
   } else {
     @depart(line, leg, policy)
@@ -115,65 +116,67 @@ fn Winter.run_line(edit self, line: Line, policy: Policy) {
 
 // Snow cancels a trip that hasn't begun. One that has is held up until the road is cleared.
 fn Winter.wait_for_road(edit self, line: Line, leg: Leg) {
+  now = @now()
   edit trip = @trips[Int(line)]
   if trip.leg == 0 {
-    @journal.add(@now, leg.from, :canceled(line, leg.road))
-    trip.until = next_departure(line, @now + 1)
+    @journal.add(now, leg.from, :canceled(line, leg.road))
+    trip.until = next_departure(line, now + 1)
   } else {
-    if not trip.is_snowed_in { @journal.add(@now, leg.from, :snowed_in(line, leg.road)) }
+    if not trip.is_snowed_in { @journal.add(now, leg.from, :snowed_in(line, leg.road)) }
     trip.is_snowed_in = true
-    trip.until = daylight_from(@now + 1)
+    trip.until = daylight_from(now + 1)
   }
 }
 
 fn Winter.depart(edit self, line: Line, leg: Leg, policy: Policy) {
   trip = @trip(line)
-  meeting.swap_news(edit @network, leg.from, @now)
+  meeting.swap_news(edit @network, leg.from)
   if leg.from == town {
     @load(line, policy)
   } else {
     ahead = line.stops_before_return(trip.leg)
-    for part in meeting.pick_up(edit @network, line, leg.from, ahead, @now) {
-      @journal.add(@now, leg.from, :made_room(part))
+    for part in meeting.pick_up(edit @network, line, leg.from, ahead) {
+      @journal.add(@now(), leg.from, :made_room(part))
     }
   }
 
-  @network.apply(:depart(line, leg.road), @now)
-  set_out = if trip.leg == 0 { @now } else { trip.set_out }
-  @trips[Int(line)] = Trip { leg: trip.leg, set_out, since: @now, until: @now + leg.road.hours }
+  @network.apply(:depart(line, leg.road))
+  set_out = if trip.leg == 0 { @now() } else { trip.set_out }
+  @trips[Int(line)] = Trip { leg: trip.leg, set_out, since: @now(), until: @now() + leg.road.hours }
 }
 
 fn Winter.load(edit self, line: Line, policy: Policy) {
-  plan = @plan(line, @now, policy)
+  plan = @plan(line, @now(), policy)
   for pick in plan.picks {
-    is_loaded = @network.apply(:load(line, pick.request, pick.index), @now)
+    is_loaded = @network.apply(:load(line, pick.request, pick.index))
     if not is_loaded { panic("The plan has a part that can't be loaded.") }
-    @dispatcher.note_sent(pick.file(), line, @now)
+    @dispatcher.note_sent(pick.file(), line, @now())
   }
 
-  @journal.add(@now, town, :loaded(line, plan))
+  @journal.add(@now(), town, :loaded(line, plan))
 }
 
 fn Winter.arrive(edit self, line: Line, stop: Place) {
-  @network.apply(:arrive(line), @now)
+  @network.apply(:arrive(line))
   kept = copy @network.drive(:library(stop)).files
-  delivered = meeting.unload(edit @network, line, stop, @now)
+  delivered = meeting.unload(edit @network, line, stop)
   cleared = kept.count(file => not @network.holds(:library(stop), file))
-  if cleared > 0 { @journal.add(@now, stop, :cleared(cleared)) }
+  if cleared > 0 { @journal.add(@now(), stop, :cleared(cleared)) }
   if stop == town {
     @dispatcher.note_return(line, @network.drive(:vehicle(line)).files)
-    _ = meeting.wipe(edit @network, :vehicle(line), @now)
-    @journal.add(@now, town, :came_home(line, delivered.size))
+    _ = meeting.wipe(edit @network, :vehicle(line))
+    @journal.add(@now(), town, :came_home(line, delivered.size))
   }
 
   for request in Set.of(delivered.map(file => file.errand())) {
     if @network.shelf(stop).can_read(request) {
-      @journal.add(@now, stop, :became_readable(request))
+      @journal.add(@now(), stop, :became_readable(request))
     }
   }
 
+  now = @now()
   edit trip = @trips[Int(line)]
   trip.leg = (trip.leg + 1) % line.legs().size
-  trip.since = @now
-  trip.until = if trip.leg == 0 { next_departure(line, @now + 1) } else { after_rest(@now) }
+  trip.since = now
+  trip.until = if trip.leg == 0 { next_departure(line, now + 1) } else { after_rest(now) }
 }

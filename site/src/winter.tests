@@ -101,17 +101,17 @@ test "the console's plan isn't changed by what happens out of its sight" {
 
   // By now the South mail is home with new requests.
   winter.run_until(calendar.opening + day, Policy {})
-  plan = winter.plan(:south_mail, winter.now, Policy {})
+  plan = winter.plan(:south_mail, winter.now(), Policy {})
   winter.meddle(:wipe(:vehicle(:otgon_bus)))
   for book in Book.all { winter.meddle(:wish(:otgon, book)) }
-  expect plan.picks != [] and winter.plan(:south_mail, winter.now, Policy {}) == plan
+  expect plan.picks != [] and winter.plan(:south_mail, winter.now(), Policy {}) == plan
 }
 
 test "a relay school's full drive gives up parts for its pupils' requests" {
   var winter = snowless([Request { id: 1, school: :urgamal, book: :atlas, asked: 1 }])
   relays: List<Place> = [:yaruu, :aldarkhaan]
   while relays.all(relay => winter.network.drive(:library(relay)).room() > 0) {
-    winter.run_until(winter.now + 1, Policy {})
+    winter.run_until(winter.now() + 1, Policy {})
   }
 
   for relay in relays { winter.meddle(:wish(relay, :jangar)) }
