@@ -37,6 +37,14 @@ fn Carrier.slot(self) -> Int {
   }
 }
 
+spec fn carrier_in(slot: Int) -> Carrier {
+  if slot < place_count {
+    :library(Place.all[slot])
+  } else {
+    :vehicle(Line.all[slot - place_count])
+  }
+}
+
 pub type Network {
   pub readonly now: Hour = 0,
   positions: List<Position>,
@@ -52,6 +60,21 @@ pub type Network {
   claim every request in @requests {
     @has_arrived(:request(request)) or @drives.any(drive => drive.files.has(:request(request)))
   }
+  // Every part on a drive or a shelf is a real part of a book that the town has been asked for.
+  claim every slot in 0..carrier_count {
+    every request: Request {
+      every index: Int {
+        if @drives[slot].files.has(:part(request, index)) { @is_wanted(request, index) }
+      }
+    }
+  }
+  claim every place in 0..place_count {
+    every request: Request {
+      every index: Int {
+        if @shelves[place].has(:part(request, index)) { @is_wanted(request, index) }
+      }
+    }
+  }
   // Nobody holds a receipt for a file that hasn't arrived.
   claim every slot in 0..carrier_count {
     every place in 0..place_count {
@@ -62,6 +85,19 @@ pub type Network {
   }
 
 pub fn Network.new(vehicle_megabytes: Size) -> Network {
+  claim result.now == 0 and result.requests == []
+  claim every carrier: Carrier { result.drive(carrier).files == [] }
+  claim every place: Place {
+    result.position(:library(place)) == :at(place)
+      and result.drive(:library(place)).capacity == 64
+      and every file: Cargo { not result.shelf(place).has(file) }
+  }
+
+  claim every line: Line {
+    result.position(:vehicle(line)) == :at(line.home())
+      and result.drive(:vehicle(line)).capacity == vehicle_megabytes
+  }
+
   blank = Report { written: 0, receipts: Frozen.of(Shelf()) }
   libraries = Place.all.map(place => Position.at(place))
   vehicles = Line.all.map(line => Position.at(line.home()))
@@ -112,8 +148,11 @@ fn Network.are_together(self, first: Carrier, second: Carrier) -> Bool {
 // A carrier can't see who else has a request, so it needs evidence on the spot: the town's receipt,
 // or another copy at the same stop. A part can always go, since the town keeps the original.
 pub fn Network.may_erase(self, carrier: Carrier, file: Cargo) -> Bool {
+  claim result == @is_spare(carrier, file)
+
   if file is :part(_, _) or @has_receipt(carrier, file) { return true }
   for slot in 0..carrier_count {
+    prove carrier_in(slot).slot() == slot
     is_beside = slot != carrier.slot() and is_same_stop(@positions[slot], @position(carrier))
     if is_beside and @drives[slot].files.has(file) { return true }
   }
@@ -136,10 +175,46 @@ spec fn is_one_move(from: Position, to: Position) -> Bool {
   }
 }
 
+spec fn Network.can_take(self, carrier: Carrier, file: Cargo) -> Bool {
+  not @holds(carrier, file) and file.megabytes() <= @drive(carrier).room()
+}
+
+// Whether the town has been asked for this book, and the book has such a part.
+spec fn Network.is_wanted(self, request: Request, index: Int) -> Bool {
+  @shelf(town).has(:request(request)) and 0 <= index < request.book.parts
+}
+
+spec fn Network.is_spare(self, carrier: Carrier, file: Cargo) -> Bool {
+  file is :part(_, _) or @report(carrier, town).receipts.has(file) or any other: Carrier {
+    other != carrier and @meet(carrier, other) and @holds(other, file)
+  }
+}
+
+spec fn Network.allows(self, step: Step) -> Bool {
+  match step {
+    :tick | :write_report(_) => true
+    :depart(line, road) =>
+      @position(:vehicle(line)) == :at(road.from) or @position(:vehicle(line)) == :at(road.to)
+    :arrive(line) => @position(:vehicle(line)) is :driving(_, _)
+    :ask(request) => @can_take(:library(request.school), :request(request))
+    :load(line, request, index) => @meet(:vehicle(line), :library(town))
+      and @is_wanted(request, index)
+      and @can_take(:vehicle(line), :part(request, index))
+    :hand(from, to, file) => @meet(from, to) and @holds(from, file) and @can_take(to, file)
+    :deliver(from, file) => @meet(from, :library(file.destination())) and @holds(from, file)
+    :pass_report(from, to, about) =>
+      @meet(from, to) and @report(from, about).is_newer_than(@report(to, about))
+    :erase(from, file) => @holds(from, file) and @is_spare(from, file)
+  }
+}
+
 // Takes the step if the rules allow it, and returns whether they did.
 pub fn Network.apply(edit self, step: Step) -> ignorable Bool {
   spec before = old self
   claim result or identical(self, before)
+
+  // The rules aren't kept by refusing everything.
+  claim result == before.allows(step)
 
   // A drive only gains a file from a carrier that it's meeting, or a part from the town's
   // originals.
@@ -148,8 +223,11 @@ pub fn Network.apply(edit self, step: Step) -> ignorable Bool {
       if @holds(carrier, file) and not before.holds(carrier, file) {
         match step {
           :ask(request) => file == :request(request) and carrier == :library(request.school)
-          :load(_, _, _) => file is :part(_, _) and before.meet(carrier, :library(town))
-          :hand(giver, _, _) => before.holds(giver, file) and before.meet(carrier, giver)
+          :load(line, request, index) => (carrier, file) == (:vehicle(line), :part(request, index))
+            and before.meet(carrier, :library(town))
+          :hand(giver, taker, handed) => (carrier, file) == (taker, handed)
+            and before.holds(giver, file)
+            and before.meet(carrier, giver)
           else => false
         }
       }
@@ -160,7 +238,8 @@ pub fn Network.apply(edit self, step: Step) -> ignorable Bool {
   claim every place: Place {
     every file: Cargo {
       if @shelf(place).has(file) != before.shelf(place).has(file) {
-        step is :deliver(giver, _)
+        step is :deliver(giver, delivered)
+          and file == delivered
           and before.holds(giver, file)
           and before.meet(giver, :library(place))
           and place == file.destination()
@@ -191,23 +270,22 @@ pub fn Network.apply(edit self, step: Step) -> ignorable Bool {
   // Libraries stay put, and a vehicle gets from place to place only by a road between the two.
   claim every carrier: Carrier {
     @position(carrier) == before.position(carrier)
-      or (carrier is :vehicle(_) and is_one_move(before.position(carrier), @position(carrier)))
+      or (step is :depart(line, _) | :arrive(line)
+        and carrier == :vehicle(line)
+        and is_one_move(before.position(carrier), @position(carrier)))
   }
 
-  // The rules aren't kept by refusing everything. Carriers that meet can exchange files.
-  claim match step {
-    :hand(from, to, file) => result
-      == (before.meet(from, to)
-        and before.holds(from, file)
-        and not before.holds(to, file)
-        and file.megabytes() <= before.drive(to).room())
-    :deliver(from, file) =>
-      result == (before.meet(from, :library(file.destination())) and before.holds(from, file))
+  // A step that's taken does its job.
+  claim not result or match step {
+    :depart(line, road) => @position(:vehicle(line)) is :driving(driven, _) and driven == road
+    :arrive(line) => @position(:vehicle(line)) is :at(_)
+    :ask(request) => @holds(:library(request.school), :request(request))
+    :load(line, request, index) => @holds(:vehicle(line), :part(request, index))
+    :hand(_, to, file) => @holds(to, file)
+    :deliver(_, file) => @has_arrived(file)
+    :erase(from, file) => not @holds(from, file)
     else => true
   }
-
-  claim if result and step is :hand(_, to, file) { @holds(to, file) }
-  claim if result and step is :deliver(_, file) { @has_arrived(file) }
 
   // A request that was accepted stays among those that mustn't be lost.
   claim @requests

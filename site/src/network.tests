@@ -38,6 +38,15 @@ test "of two copies at one stop, only one can be erased" {
   network.refuse([:erase(bus, slip)])
 }
 
+test "a copy that's on the road, or at another stop, is no reason to erase a request" {
+  var network = Network(16)
+  network.cross_valley()
+  network.allow([:ask(poems), :hand(school, bus, slip), :depart(:ider_bus, :north_pass)])
+  network.refuse([:erase(school, slip), :erase(bus, slip)])
+  network.allow([:arrive(:ider_bus)])
+  network.refuse([:erase(school, slip), :erase(bus, slip)])
+}
+
 test "a school keeps a delivered request until the receipt comes back" {
   var network = Network(16)
   network.cross_valley()
