@@ -60,19 +60,34 @@ pub type Network {
   claim every request in @requests {
     @has_arrived(:request(request)) or @drives.any(drive => drive.files.has(:request(request)))
   }
-  // Every part on a drive or a shelf is a real part of a book that the town has been asked for.
+  // No file is made up, and none arrives before it was asked for, or in the future.
+  claim every request in @requests { request.asked <= @now }
   claim every slot in 0..carrier_count {
-    every request: Request {
-      every index: Int {
-        if @drives[slot].files.has(:part(request, index)) { @is_wanted(request, index) }
+    every file: Cargo { not @drives[slot].files.has(file) or @is_genuine(file) }
+  }
+  claim every place in 0..place_count {
+    every file: Cargo {
+      if @shelves[place].arrivals.get(file) is some(hour) {
+        @is_genuine(file)
+          and Int(file.destination()) == place
+          and file.errand().asked <= hour <= @now
       }
     }
   }
-  claim every place in 0..place_count {
-    every request: Request {
-      every index: Int {
-        if @shelves[place].has(:part(request, index)) { @is_wanted(request, index) }
-      }
+  // News may be old, but it's never wrong.
+  claim every slot in 0..carrier_count {
+    every place in 0..place_count {
+      @reports[slot][place].is_true_of(@shelves[place].value, @now)
+    }
+  }
+  // A place's reports are copies of one growing list, so the longer of two has all that the other
+  // has.
+  claim every slot in 0..carrier_count {
+    every place in 0..place_count {
+      is_early_copy(@reports[slot][place].receipts.value, @shelves[place].value)
+        and every other in 0..carrier_count {
+          are_of_one_list(@reports[slot][place], @reports[other][place])
+        }
     }
   }
   // Nobody holds a receipt for a file that hasn't arrived.
@@ -83,6 +98,40 @@ pub type Network {
       }
     }
   }
+
+// Whether the town has been asked for this book, and the book has such a part.
+spec fn Network.is_wanted(self, request: Request, index: Int) -> Bool {
+  @shelf(town).has(:request(request)) and 0 <= index < request.book.parts
+}
+
+spec fn Network.is_genuine(self, file: Cargo) -> Bool {
+  @requests.has(file.errand()) and if file is :part(request, index) { @is_wanted(request, index) }
+}
+
+// Whether this is what the shelf held at some moment of the hour that's on the report.
+spec fn Report.is_true_of(self, shelf: Shelf, now: Hour) -> Bool {
+  0 <= @written <= now and every file: Cargo {
+    match @receipts.arrivals.get(file) {
+      some(hour) => hour <= @written and shelf.arrivals.get(file) == hour
+      none => (shelf.arrivals.get(file) else now) >= @written
+    }
+  }
+}
+
+spec fn is_within(first: Shelf, second: Shelf) -> Bool {
+  every file: Cargo { not first.has(file) or second.has(file) }
+}
+
+spec fn is_early_copy(early: Shelf, late: Shelf) -> Bool {
+  is_within(early, late)
+    and early.arrivals.size <= late.arrivals.size
+    and (early.arrivals.size == late.arrivals.size) == is_within(late, early)
+}
+
+spec fn are_of_one_list(first: Report, second: Report) -> Bool {
+  is_early_copy(first.receipts.value, second.receipts.value)
+    or is_early_copy(second.receipts.value, first.receipts.value)
+}
 
 pub fn Network.new(vehicle_megabytes: Size) -> Network {
   claim result.now == 0 and result.requests == []
@@ -179,15 +228,16 @@ spec fn Network.can_take(self, carrier: Carrier, file: Cargo) -> Bool {
   not @holds(carrier, file) and file.megabytes() <= @drive(carrier).room()
 }
 
-// Whether the town has been asked for this book, and the book has such a part.
-spec fn Network.is_wanted(self, request: Request, index: Int) -> Bool {
-  @shelf(town).has(:request(request)) and 0 <= index < request.book.parts
-}
-
 spec fn Network.is_spare(self, carrier: Carrier, file: Cargo) -> Bool {
   file is :part(_, _) or @report(carrier, town).receipts.has(file) or any other: Carrier {
     other != carrier and @meet(carrier, other) and @holds(other, file)
   }
+}
+
+// Whether this report is dated later than the other, or has a receipt that the other lacks.
+spec fn Report.adds_to(self, other: Report) -> Bool {
+  @written > other.written
+    or any file: Cargo { @receipts.has(file) and not other.receipts.has(file) }
 }
 
 spec fn Network.allows(self, step: Step) -> Bool {
@@ -196,14 +246,15 @@ spec fn Network.allows(self, step: Step) -> Bool {
     :depart(line, road) =>
       @position(:vehicle(line)) == :at(road.from) or @position(:vehicle(line)) == :at(road.to)
     :arrive(line) => @position(:vehicle(line)) is :driving(_, _)
-    :ask(request) => @can_take(:library(request.school), :request(request))
+    :ask(request) =>
+      request.asked <= @now and @can_take(:library(request.school), :request(request))
     :load(line, request, index) => @meet(:vehicle(line), :library(town))
       and @is_wanted(request, index)
       and @can_take(:vehicle(line), :part(request, index))
     :hand(from, to, file) => @meet(from, to) and @holds(from, file) and @can_take(to, file)
     :deliver(from, file) => @meet(from, :library(file.destination())) and @holds(from, file)
     :pass_report(from, to, about) =>
-      @meet(from, to) and @report(from, about).is_newer_than(@report(to, about))
+      @meet(from, to) and @report(from, about).adds_to(@report(to, about))
     :erase(from, file) => @holds(from, file) and @is_spare(from, file)
   }
 }
@@ -252,10 +303,27 @@ pub fn Network.apply(edit self, step: Step) -> ignorable Bool {
   claim every holder: Carrier {
     every about: Place {
       identical(@report(holder, about), before.report(holder, about)) or match step {
-        :write_report(_) => holder == :library(about)
-        :pass_report(giver, _, _) => before.meet(holder, giver)
+        :write_report(place) => (holder, about) == (:library(place), place)
+        :pass_report(giver, taker, place) => (holder, about) == (taker, place)
+          and before.meet(holder, giver)
           and identical(@report(holder, about), before.report(giver, about))
         else => false
+      }
+    }
+  }
+
+  // Nobody's news gets older, and nobody loses a receipt.
+  claim every holder: Carrier {
+    every about: Place {
+      not before.report(holder, about).adds_to(@report(holder, about))
+    }
+  }
+
+  // A file's time is the hour of its first delivery.
+  claim every place: Place {
+    every file: Cargo {
+      if @shelf(place).arrivals.get(file) is some(hour) {
+        hour == (before.shelf(place).arrivals.get(file) else @now)
       }
     }
   }
@@ -277,14 +345,17 @@ pub fn Network.apply(edit self, step: Step) -> ignorable Bool {
 
   // A step that's taken does its job.
   claim not result or match step {
+    :tick => true
     :depart(line, road) => @position(:vehicle(line)) is :driving(driven, _) and driven == road
     :arrive(line) => @position(:vehicle(line)) is :at(_)
     :ask(request) => @holds(:library(request.school), :request(request))
     :load(line, request, index) => @holds(:vehicle(line), :part(request, index))
     :hand(_, to, file) => @holds(to, file)
     :deliver(_, file) => @has_arrived(file)
+    :write_report(place) => @report(:library(place), place).written == @now
+      and identical(@report(:library(place), place).receipts.value, @shelf(place))
+    :pass_report(from, to, about) => identical(@report(to, about), before.report(from, about))
     :erase(from, file) => not @holds(from, file)
-    else => true
   }
 
   // A request that was accepted stays among those that mustn't be lost.
@@ -328,6 +399,7 @@ fn Network.arrive(edit self, line: Line) -> Bool {
 }
 
 fn Network.ask(edit self, request: Request) -> Bool {
+  if request.asked > @now { return false }
   if not @drives[Carrier.library(request.school).slot()].add(:request(request)) { return false }
   @requests.push(request)
   true
@@ -359,6 +431,9 @@ fn Network.write_report(edit self, place: Place) -> Bool {
 fn Network.pass_report(edit self, from: Carrier, to: Carrier, about: Place) -> Bool {
   report = @report(from, about)
   if not @are_together(from, to) or not report.is_newer_than(@report(to, about)) { return false }
+
+  // A later date, or a longer list, means that no receipt is lost.
+  prove is_within(@report(to, about).receipts.value, report.receipts.value)
   @reports[to.slot()][Int(about)] = report
   true
 }

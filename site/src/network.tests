@@ -69,3 +69,32 @@ test "the town only loads real parts, of books that it has been asked for" {
   network.allow([:deliver(bus, slip), :load(:ider_bus, poems, 0)])
   network.refuse([:load(:ider_bus, poems, 2), :load(:dune_mail, poems, 1)])
 }
+
+test "a request can't be dated in the future" {
+  var network = Network(16)
+  early = Request { ..poems, asked: 1 }
+  network.refuse([:ask(early)])
+  network.allow([:tick, :ask(early)])
+}
+
+test "a list has the hour that it was written, and only a later one replaces it" {
+  var network = Network(16)
+  network.allow([:tick, :write_report(town), :pass_report(office, bus, town)])
+  network.allow([:tick, :tick, :write_report(town)])
+  network.refuse([:pass_report(bus, office, town)])
+  expect network.report(bus, town).written == 1 and network.report(office, town).written == 3
+  network.allow([:pass_report(office, bus, town)])
+  network.refuse([:pass_report(office, bus, town)])
+}
+
+test "of two lists from the same hour, the longer one wins" {
+  var network = Network(16)
+  network.cross_valley()
+  network.allow([:ask(poems), :hand(school, bus, slip), :tick])
+  network.cross_valley()
+  network.allow([:write_report(town), :pass_report(office, bus, town)])
+  network.allow([:deliver(bus, slip), :write_report(town)])
+  network.refuse([:pass_report(bus, office, town)])
+  network.allow([:pass_report(office, bus, town)])
+  expect network.has_receipt(bus, slip)
+}
