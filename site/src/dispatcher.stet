@@ -28,58 +28,15 @@ pub fn Dispatcher.new() -> Dispatcher { Dispatcher { ledger: Map() } }
 
 pub fn Pick.file(self) -> Cargo { :part(@request, @index) }
 
-// The copies of a part that may still arrive, going by the ledger.
-spec fn Dispatcher.on_the_way(self, part: Cargo, hour: Hour, policy: Policy) -> [Shipment] {
-  (@ledger.get(part) else []).filter(shipment => hour - shipment.left < policy.patience_days * day)
-}
-
-// Whether the town has no receipt for this part of the book, and the vehicle goes the right way.
-spec fn could_help(request: Request, index: Int, departure: Departure, known: Knowledge) -> Bool {
-  0 <= index < request.book.parts
-    and not known.has_arrived(:part(request, index))
-    and estimate(departure.line, departure.hour, request.school, departure.forecast) is not none
-}
-
-spec fn Dispatcher.is_needed(
-  self,
-  request: Request,
-  index: Int,
-  departure: Departure,
-  known: Knowledge,
-  policy: Policy,
-) -> Bool {
-  could_help(request, index, departure, known)
-    and @on_the_way(:part(request, index), departure.hour, policy).is_empty()
-}
-
-// A part goes beside a copy that's on its way only as a second copy, and by another line.
-spec fn Dispatcher.is_true_reason(
-  self,
-  reason: Reason,
-  part: Cargo,
-  departure: Departure,
-  policy: Policy,
-) -> Bool {
-  copies = @on_the_way(part, departure.hour, policy)
-  match reason {
-    :first_copy => not @ledger.has(part)
-    :sent_again => @ledger.has(part) and copies.is_empty()
-    :second_copy(line, _) => copies.size == 1 and copies[0].line == line and line != departure.line
-  }
-}
-
 pub fn Dispatcher.plan(self, departure: Departure, known: Knowledge, policy: Policy) -> Plan {
+  spec facts = Facts { dispatcher: self, departure, known, policy }
   claim result.picks.size * part_size <= departure.free_megabytes
 
   // Nothing is left behind while there's room for it.
   claim result.left_behind == 0 or (result.picks.size + 1) * part_size > departure.free_megabytes
 
   // Every part that goes is one that a school is waiting for, as far as the town knows.
-  claim every pick in result.picks {
-    known.requests.has(pick.request)
-      and could_help(pick.request, pick.index, departure, known)
-      and @is_true_reason(pick.reason, :part(pick.request, pick.index), departure, policy)
-  }
+  claim every pick in result.picks { known.requests.has(pick.request) and facts.justifies(pick) }
 
   // A second copy only goes if the coordinator's settings allow it.
   claim every pick in result.picks {
@@ -89,38 +46,71 @@ pub fn Dispatcher.plan(self, departure: Departure, known: Knowledge, policy: Pol
     }
   }
 
-  // No part is forgotten. If none is said to be left behind, each that's needed is aboard.
+  // A needed part only waits if the plan says that the drive is full, and then no part with a later
+  // turn goes.
   claim every request in known.requests {
-    every index in 0..request.book.parts {
-      if result.left_behind == 0 and @is_needed(request, index, departure, known, policy) {
-        any pick in result.picks { pick.request == request and pick.index == index }
-      }
+    facts.is_served(request, result.picks)
+      or (result.left_behind > 0
+        and every pick in result.picks { policy.turn(pick.request) <= policy.turn(request) })
+  }
+
+  // Each needed part is counted, as aboard or as left behind. Any others are second copies.
+  spec needed = known.requests.sum(request => facts.needed_count(request))
+  claim result.left_behind >= 0 and result.picks.size + result.left_behind >= needed
+  claim policy.copies != :single or result.picks.size + result.left_behind == needed
+
+  fill(@queue(departure, known, policy), departure, policy)
+}
+
+// Lists all that this vehicle could usefully take, with the most urgent first.
+fn Dispatcher.queue(self, departure: Departure, known: Knowledge, policy: Policy) -> List<Pick> {
+  spec facts = Facts { dispatcher: self, departure, known, policy }
+  claim is_in_turn(result, policy)
+  claim every pick in result { known.requests.has(pick.request) and facts.justifies(pick) }
+  claim every request in known.requests { facts.is_served(request, result) }
+  claim only_copies(result) == known.requests.sum(request => facts.needed_count(request))
+
+  requests = known.requests.sorted_by(request => policy.turn(request))
+  var picks = List<Pick>()
+  for at, request in requests {
+    invariant is_in_turn(picks, policy)
+    invariant every pick in picks {
+      every later in at..requests.size { policy.turn(pick.request) <= policy.turn(requests[later]) }
+    }
+
+    invariant every pick in picks { known.requests.has(pick.request) and facts.justifies(pick) }
+    invariant every done in requests[..at] { facts.is_served(done, picks) }
+    invariant only_copies(picks) == requests[..at].sum(done => facts.needed_count(done))
+
+    picks.append(@options(request, departure, known, policy))
+  }
+
+  picks
+}
+
+// Takes as many of the options as are wanted and fit.
+fn fill(options: [Pick], departure: Departure, policy: Policy) -> Plan {
+  proved require is_in_turn(options, policy)
+  spec declined = options.count(pick => pick.standing(departure.line, policy) == :declined)
+  claim result.not_worth_copying == declined
+  claim result.picks.size == min(options.size - declined, departure.free_megabytes / part_size)
+  claim result.picks.size + result.left_behind + declined == options.size
+  claim result.picks.size + result.left_behind >= only_copies(options)
+  claim policy.copies != :single or result.picks.size + result.left_behind == only_copies(options)
+  claim every pick in result.picks {
+    options.has(pick) and pick.standing(departure.line, policy) != :declined
+  }
+
+  claim every option in options {
+    if option.is_only_copy() and not result.picks.has(option) {
+      result.left_behind > 0
+        and every pick in result.picks { policy.turn(pick.request) <= policy.turn(option.request) }
     }
   }
 
-  in_turn = known.requests.sorted_by(request => policy.turn(request))
-  options = in_turn.flat_map(request => @options(request, departure, known, policy))
-  prove every pick in options {
-    known.requests.has(pick.request)
-      and could_help(pick.request, pick.index, departure, known)
-      and @is_true_reason(pick.reason, :part(pick.request, pick.index), departure, policy)
-  }
-
-  prove every request in in_turn {
-    every index in 0..request.book.parts {
-      if @is_needed(request, index, departure, known, policy) {
-        any pick in options {
-          pick.request == request and pick.index == index and pick.reason is not :second_copy(_, _)
-        }
-      }
-    }
-  }
-
-  wanted = options.filter(pick => pick.standing(departure.line, policy) == :in_turn)
-    + options.filter(pick => pick.standing(departure.line, policy) == :spare_room)
-
-  prove every pick in wanted { options.has(pick) }
-  prove every pick in options { pick.reason is :second_copy(_, _) or wanted.has(pick) }
+  in_turn = options.filter(pick => pick.standing(departure.line, policy) == :in_turn)
+  prove is_in_turn(in_turn, policy)
+  wanted = in_turn + options.filter(pick => pick.standing(departure.line, policy) == :spare_room)
   fitting = min(wanted.size, departure.free_megabytes / part_size)
   Plan {
     picks: wanted[..fitting],
@@ -152,17 +142,9 @@ fn Dispatcher.options(
   known: Knowledge,
   policy: Policy,
 ) -> List<Pick> {
-  claim every pick in result {
-    pick.request == request
-      and could_help(request, pick.index, departure, known)
-      and @is_true_reason(pick.reason, :part(request, pick.index), departure, policy)
-  }
-
-  claim every index in 0..request.book.parts {
-    if @is_needed(request, index, departure, known, policy) {
-      any pick in result { pick.index == index }
-    }
-  }
+  spec facts = Facts { dispatcher: self, departure, known, policy }
+  claim every pick in result { pick.request == request and facts.justifies(pick) }
+  claim facts.is_served(request, result) and only_copies(result) == facts.needed_count(request)
 
   if known.readable_since(request) is not none { return [] }
   this_way =
@@ -170,10 +152,10 @@ fn Dispatcher.options(
 
   var picks = List<Pick>()
   for index, part in request.parts() {
+    invariant only_copies(picks)
+      == range_list(0, index).count(done => facts.is_needed(request, done))
     invariant every done in 0..index {
-      if @is_needed(request, done, departure, known, policy) {
-        any pick in picks { pick.index == done }
-      }
+      not facts.is_needed(request, done) or has_only_copy(picks, request, done)
     }
 
     if known.has_arrived(part) { continue }
@@ -191,10 +173,11 @@ fn Dispatcher.reason_to_send(
   this_way: Estimate,
   policy: Policy,
 ) -> Reason? {
+  spec copies = @on_the_way(part, departure.hour, policy)
   claim if result is some(reason) {
     @is_true_reason(reason, part, departure, policy)
   } else {
-    not @on_the_way(part, departure.hour, policy).is_empty()
+    not copies.is_empty()
   }
 
   shipments = @ledger.get(part) else return :first_copy
@@ -221,6 +204,82 @@ pub fn Dispatcher.note_return(edit self, line: Line, still_aboard: [Cargo]) {
   for part, edit shipments in @ledger {
     if line.calls_at(part.destination()) or still_aboard.has(part) {
       shipments.retain(shipment => shipment.line != line)
+    }
+  }
+}
+
+// The rest of this file defines the words that the claims above use.
+
+spec data Facts { dispatcher: Dispatcher, departure: Departure, known: Knowledge, policy: Policy }
+
+// The copies of a part that may still arrive, going by the ledger.
+spec fn Dispatcher.on_the_way(self, part: Cargo, hour: Hour, policy: Policy) -> [Shipment] {
+  (@ledger.get(part) else []).filter(shipment => hour - shipment.left < policy.patience_days * day)
+}
+
+// A part goes beside a copy that's on its way only as a second copy, and by another line.
+spec fn Dispatcher.is_true_reason(
+  self,
+  reason: Reason,
+  part: Cargo,
+  departure: Departure,
+  policy: Policy,
+) -> Bool {
+  copies = @on_the_way(part, departure.hour, policy)
+  match reason {
+    :first_copy => not @ledger.has(part)
+    :sent_again => @ledger.has(part) and copies.is_empty()
+    :second_copy(line, _) => copies.size == 1 and copies[0].line == line and line != departure.line
+  }
+}
+
+// Whether the town has no receipt for this part of the book, and the vehicle goes the right way.
+spec fn Facts.could_help(self, request: Request, index: Int) -> Bool {
+  0 <= index < request.book.parts
+    and not @known.has_arrived(:part(request, index))
+    and estimate(@departure.line, @departure.hour, request.school, @departure.forecast) is not none
+}
+
+spec fn Facts.justifies(self, pick: Pick) -> Bool {
+  @could_help(pick.request, pick.index)
+    and @dispatcher.is_true_reason(
+      pick.reason,
+      :part(pick.request, pick.index),
+      @departure,
+      @policy,
+    )
+}
+
+spec fn Facts.is_needed(self, request: Request, index: Int) -> Bool {
+  @could_help(request, index)
+    and @dispatcher.on_the_way(:part(request, index), @departure.hour, @policy).is_empty()
+}
+
+spec fn Facts.needed_count(self, request: Request) -> Int {
+  range_list(0, request.book.parts).count(index => @is_needed(request, index))
+}
+
+// Whether the picks have every part of this book that's needed.
+spec fn Facts.is_served(self, request: Request, picks: [Pick]) -> Bool {
+  every index in 0..request.book.parts {
+    not @is_needed(request, index) or has_only_copy(picks, request, index)
+  }
+}
+
+spec fn Pick.is_only_copy(self) -> Bool { @reason is not :second_copy(_, _) }
+
+spec fn only_copies(picks: [Pick]) -> Int { picks.count(pick => pick.is_only_copy()) }
+
+spec fn has_only_copy(picks: [Pick], request: Request, index: Int) -> Bool {
+  any pick in picks {
+    pick.request == request and pick.index == index and pick.is_only_copy()
+  }
+}
+
+spec fn is_in_turn(picks: [Pick], policy: Policy) -> Bool {
+  every later in 0..picks.size {
+    every earlier in 0..later {
+      policy.turn(picks[earlier].request) <= policy.turn(picks[later].request)
     }
   }
 }

@@ -28,3 +28,23 @@ pub fn Policy.turn(self, request: Request) -> (Bool, Hour, Int) {
   rank = @subjects.find(request.book.subject) else @subjects.size
   (not @is_rushed(request), request.asked + rank * days_per_rank * day, request.id)
 }
+
+// A rushed book goes first. Otherwise, each place further down the list of subjects costs four
+// days.
+pub proof fn turns_follow_the_priorities(policy: Policy, first: Request, second: Request) {
+  spec goes_first = policy.turn(first) < policy.turn(second)
+  spec (is_first_rushed, is_second_rushed) =
+    (policy.rushed.has(first.id), policy.rushed.has(second.id))
+  claim if is_first_rushed != is_second_rushed { goes_first == is_first_rushed }
+  claim if is_first_rushed == is_second_rushed
+      and policy.subjects.find(first.book.subject) is some(first_rank)
+      and policy.subjects.find(second.book.subject) is some(second_rank)
+      and first.asked - second.asked < (second_rank - first_rank) * 4 * 24 {
+    goes_first
+  }
+
+  // So whatever its subject, an old request isn't overtaken for ever by new ones.
+  claim if not is_second_rushed and second.asked - first.asked > policy.subjects.size * 4 * 24 {
+    goes_first
+  }
+}
