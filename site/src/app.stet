@@ -4,7 +4,7 @@ import widgets/tabs
 import widgets/toasts
 import widgets/tooltips
 import ./calendar { day }
-import ./console { Lens, Side }
+import ./console { Side }
 import ./details { Details }
 import ./ending { Ending }
 import ./fleet { Fleet }
@@ -14,6 +14,7 @@ import ./map { ProvinceMap }
 import ./new_winter { NewWinter }
 import ./priorities { Priorities }
 import ./results { Results }
+import ./sight { Lens }
 import ./toolbar { Toolbar }
 
 view Page() {

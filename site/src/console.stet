@@ -1,12 +1,16 @@
 // The page's state.
 import ./calendar { day, opening, spring }
 import ./cargo { Request }
+import ./dispatcher { Plan }
+import ./drive { Drive }
 import ./geometry { Whereabouts }
+import ./journal { Entry }
 import ./knowledge
 import ./network { Carrier }
 import ./policy { Policy }
-import ./province { Line, Road, town }
-import ./rivals { Rivals }
+import ./province { Line, Road }
+import ./rivals { Rivals, Score }
+import ./sight { Condition, Lens }
 import ./winter { Mischief, Setup, Winter, first_setup }
 
 pub table Speed | label: Str | hours_a_second: F64 {
@@ -15,21 +19,10 @@ pub table Speed | label: Str | hours_a_second: F64 {
   fast          | "16×"      | 64.0
 }
 
-pub table Lens | label: Str {
-  truth        | "As it really is"
-  town         | "As you know it"
-}
-
 pub table Side | label: Str {
   journal      | "Journal"
   priorities   | "Priorities"
   details      | "Details"
-}
-
-pub table Condition | label: Str {
-  open              | "Open, with no snow forecast."
-  warned            | "The radio has a snow warning for this road."
-  shut              | "Shut by snow."
 }
 
 pub type Overlay = guide | new_winter
@@ -37,7 +30,6 @@ pub type Selection = carrier(Carrier) | road(Road)
 
 pub var setup = first_setup
 pub var policy = Policy {}
-pub var world = opened(first_setup)
 pub var others = Rivals(opened(first_setup))
 pub var is_playing = true
 pub var speed = Speed.slow
@@ -45,6 +37,9 @@ pub var lens = Lens.truth
 pub var side = Side.journal
 pub var overlay: Overlay? = none
 pub var selection: Selection? = none
+
+// This is private, so that a view can't look past the lens by mistake.
+var world = opened(first_setup)
 
 // The winter moves an hour at a time. This is how much of the next hour the animation has shown.
 var part_hour = 0.0
@@ -97,21 +92,16 @@ pub fn select(chosen: Selection) {
   @side = :details
 }
 
-// It's none for a vehicle that the town has lost track of.
-pub fn whereabouts(line: Line) -> Whereabouts? {
-  if @lens == :town { geometry.presumed(@world, line) } else { geometry.actual(@world, line) }
-}
+pub fn whereabouts(line: Line) -> Whereabouts? { @lens.whereabouts(@world, line) }
+pub fn drive(carrier: Carrier) -> Drive? { @lens.drive(@world, carrier) }
+pub fn contents(carrier: Carrier) -> List<(Request, Text)> { @lens.contents(@world, carrier) }
+pub fn condition(road: Road) -> Condition { @lens.condition(@world, road) }
+pub fn entries() -> List<Entry> { @lens.entries(@world) }
+pub fn next_load(line: Line) -> Plan? { sight.next_load(@world, line, @policy) }
 
-pub fn can_see(carrier: Carrier) -> Bool {
-  @lens == :truth or @world.network.position(carrier) == :at(town)
-}
-
-// From town she can see only the roads that start there.
-pub fn condition(road: Road) -> Condition {
-  is_seen = @lens == :truth or road.from == town
-  if is_seen and @world.weather.is_shut(road, @now) { return :shut }
-  if @forecast.threatens_from(road, @now) { :warned } else { :open }
-}
+// These are the true totals, whatever the lens.
+pub fn score() -> Score { rivals.score("Your winter", @world) }
+pub fn trips_canceled() -> Int { @world.journal.trips_canceled() }
 
 pub fn toggle_rush(request: Request) {
   if @policy.is_rushed(request) {

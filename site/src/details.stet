@@ -1,6 +1,7 @@
 // What the side panel says about the school, vehicle or road that's selected.
 import ./calendar { date, roughly }
 import ./console
+import ./dispatcher { Plan }
 import ./meddling { Meddling }
 import ./network { Carrier }
 import ./pieces { BookTitle, DriveGauge, Manifest, PartPips, RushButton, UnseenGauge }
@@ -84,35 +85,32 @@ view SchoolDetails(school: Place) {
 
 view VehicleDetails(line: Line) {
   live stops = line.roads().map(road => "{road.to.label}").join(" – ")
+  live next_load = console.next_load(line)
 
   <header>
     <h2>{line.label}</h2>
     <p class="hint">"{line.home().label} – {@stops} and back, every {line.every_days} days."</p>
     <p>{wording.status(console.whereabouts(line))}</p>
   </header>
-  if console.world.network.position(:vehicle(line)) == :at(town) { <NextLoad line={line}/> }
+  if @next_load is some(plan) { <NextLoad plan={plan}/> }
   <DriveContents carrier={:vehicle(line)}/>
 }
 
-view NextLoad(line: Line) {
-  live plan = console.world.plan(line, console.world.trip(line).until, console.policy)
-
+view NextLoad(plan: Plan) {
   <section class="next-load">
     <h3>"Next load, if no more news comes"</h3>
-    if @plan.picks.is_empty() { <p class="hint">"Nothing needs to go this way."</p> }
-    <Manifest plan={@plan}/>
+    if plan.picks.is_empty() { <p class="hint">"Nothing needs to go this way."</p> }
+    <Manifest plan={plan}/>
   </section>
 }
 
 view DriveContents(carrier: Carrier) {
   <section class="drive">
-    if console.can_see(carrier) {
-      drive = console.world.network.drive(carrier)
+    if console.drive(carrier) is some(drive) {
       <h3>"Drive: {drive.used()} of {drive.capacity} MB"</h3>
       <DriveGauge drive={drive}/>
       <ul class="rows">
-        for (request, text) in wording.contents(console.world.network, carrier)
-            key (request.id, text) {
+        for (request, text) in console.contents(carrier) key (request.id, text) {
           <li><BookTitle request={request}/><small>{text}</small></li>
         }
       </ul>

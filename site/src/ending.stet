@@ -1,9 +1,8 @@
 import ./console
-import ./rivals { score }
 import ./wording { days_or_dash }
 
 pub view Ending(on.again) {
-  live yours = score("Your winter", console.world)
+  live yours = console.score()
 
   <section class="panel" role="status" tabindex="-1" autofocus>
     <hgroup>
@@ -18,7 +17,7 @@ pub view Ending(on.again) {
         <dt>"Known to you"</dt><dd>{console.known.requests.size - console.known.awaited().size}</dd>
       </div>
       <div><dt>"Average wait"</dt><dd>{days_or_dash(@yours.overall)}</dd></div>
-      <div><dt>"Trips canceled"</dt><dd>{console.world.journal.trips_canceled()}</dd></div>
+      <div><dt>"Trips canceled"</dt><dd>{console.trips_canceled()}</dd></div>
     </dl>
     <button class="primary" on.click={on.again()}>"Play another winter"</button>
   </section>

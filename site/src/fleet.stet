@@ -13,6 +13,7 @@ pub view Fleet() {
 
 view VehicleCard(line: Line) {
   live vehicle = Carrier.vehicle(line)
+  live drive = console.drive(@vehicle)
   live whereabouts = console.whereabouts(line)
 
   <button
@@ -26,13 +27,12 @@ view VehicleCard(line: Line) {
         <VehicleBody is_bus={line.is_bus}/>
       </svg>
       <b>{line.label}</b>
-      if console.can_see(@vehicle) {
-        drive = console.world.network.drive(@vehicle)
+      if @drive is some(drive) {
         <small>"{drive.used()}/{drive.capacity} MB"</small>
       }
     </span>
-    if console.can_see(@vehicle) {
-      <DriveGauge drive={console.world.network.drive(@vehicle)}/>
+    if @drive is some(drive) {
+      <DriveGauge drive={drive}/>
     } else {
       <UnseenGauge/>
     }

@@ -9,8 +9,7 @@ import ./wording
 const most_entries = 40
 
 pub view JournalList() {
-  live seen =
-    console.world.journal.entries.filter(entry => console.lens == :truth or entry.place == town)
+  live seen = console.entries()
 
   <ol class="journal" aria-label="Latest events">
     for entry in @seen[max(@seen.size - most_entries, 0)..].reversed() {

@@ -125,6 +125,7 @@ view School(school: Place) {
 
 view Vehicle(line: Line) {
   live whereabouts = console.whereabouts(line)
+  live drive = console.drive(:vehicle(line))
 
   if @whereabouts is some(seen) {
     point = seen.point(console.exact_hour)
@@ -139,10 +140,10 @@ view Vehicle(line: Line) {
         <g transform="scale({if seen.leg().to.x < seen.leg().from.x { -1 } else { 1 }} 1)">
           <VehicleBody is_bus={line.is_bus}/>
         </g>
-        if seen.is_guess {
-          <text class="name" y="-16">"?"</text>
+        if @drive is some(drive) {
+          <RoofLoad drive={drive}/>
         } else {
-          <RoofLoad drive={console.world.network.drive(:vehicle(line))}/>
+          <text class="name" y="-16">"?"</text>
         }
       </Selectable>
     </g>

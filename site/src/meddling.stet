@@ -60,7 +60,7 @@ view AskForBook(school: Place) {
 }
 
 view Wipe(carrier: Carrier) {
-  live file_count = console.world.network.drive(carrier).files.size
+  live file_count = console.drive(carrier)?.files.size else 0
 
   fn wipe() {
     before = @file_count

@@ -2,10 +2,10 @@ import extra/data_table { column }
 import ./calendar { in_days }
 import ./catalog { Subject }
 import ./console
-import ./rivals { Score, score }
+import ./rivals { Score }
 
 pub view RivalTable() {
-  live yours = score("Your winter", console.world)
+  live yours = console.score()
   live rows = [@yours] + console.others.scores()
   live columns = [
     column("name", "Policy"),
