@@ -57,17 +57,24 @@ pub fn actual(world: Winter, line: Line) -> Whereabouts {
 pub fn presumed(world: Winter, line: Line) -> Whereabouts? {
   if world.network.position(:vehicle(line)) == :at(town) { return actual(world, line) }
   last_due = next_departure(line, world.now() - line.every_days * calendar.day + 1)
-  var hour = if line.home() == town { world.trip(line).set_out } else { last_due }
-  var arrived = hour
+  by_timetable(
+    line,
+    if line.home() == town { world.trip(line).set_out } else { last_due },
+    world.now(),
+  )
+}
+
+fn by_timetable(line: Line, set_out: Hour, now: Hour) -> Whereabouts? {
+  var hour = set_out, arrived = set_out
   for index, leg in line.legs() {
-    if world.now() < hour { return guess(line, index, arrived, hour, false) }
+    if now < hour { return guess(line, index, arrived, hour, false) }
     arrived = hour + leg.road.hours
-    if world.now() < arrived { return guess(line, index, hour, arrived, true) }
+    if now < arrived { return guess(line, index, hour, arrived, true) }
     hour = after_rest(arrived)
   }
 
   if line.home() == town { return none }
-  guess(line, 0, arrived, next_departure(line, world.now()), false)
+  guess(line, 0, arrived, next_departure(line, now), false)
 }
 
 fn guess(line: Line, leg: Int, since: Hour, until: Hour, is_driving: Bool) -> Whereabouts {

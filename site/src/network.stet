@@ -56,6 +56,7 @@ pub type Network {
   claim @positions.size == carrier_count and @drives.size == carrier_count
   claim @reports.size == carrier_count and @shelves.size == place_count
   claim every slot in 0..carrier_count { @reports[slot].size == place_count }
+  claim every place: Place { @position(:library(place)) == :at(place) }
   // No request is ever lost. It has reached town, or else some drive still holds it.
   claim every request in @requests {
     @has_arrived(:request(request)) or @drives.any(drive => drive.files.has(:request(request)))

@@ -1,13 +1,13 @@
 // What the map, the side panel and the vehicles' cards may show of a winter, through each lens.
-import ./cargo { Request }
+import ./cargo { Cargo, Request }
 import ./dispatcher { Plan }
 import ./drive { Drive }
 import ./geometry { Whereabouts }
 import ./journal { Entry }
-import ./network { Carrier }
+import ./network { Carrier, Network }
 import ./policy { Policy }
 import ./province { Line, Road, town }
-import ./winter { Winter }
+import ./winter { Winter, look_alike_in_town }
 import ./wording
 
 pub table Lens | label: Str {
@@ -35,7 +35,12 @@ pub fn Lens.drive(self, world: Winter, carrier: Carrier) -> Drive? {
 }
 
 pub fn Lens.contents(self, world: Winter, carrier: Carrier) -> List<(Request, Text)> {
-  if @can_see(world, carrier) { wording.contents(world.network, carrier) } else { [] }
+  if not @can_see(world, carrier) { return [] }
+  wording.contents(world.network.drive(carrier).files, spare_files(world.network, carrier))
+}
+
+fn spare_files(network: Network, carrier: Carrier) -> List<Cargo> {
+  network.drive(carrier).files.filter(file => network.may_erase(carrier, file))
 }
 
 // From town she can see only the roads that start there.
@@ -50,6 +55,8 @@ pub fn Lens.condition(self, world: Winter, road: Road) -> Condition {
 }
 
 pub fn Lens.entries(self, world: Winter) -> List<Entry> {
+  claim self == :truth or every entry in result { entry.place == town }
+
   world.journal.entries.filter(entry => self == :truth or entry.place == town)
 }
 
@@ -57,4 +64,47 @@ pub fn Lens.entries(self, world: Winter) -> List<Entry> {
 pub fn next_load(world: Winter, line: Line, policy: Policy) -> Plan? {
   if world.network.position(:vehicle(line)) != :at(town) { return none }
   world.plan(line, world.trip(line).until, policy)
+}
+
+// "As you know it" shows the same, whatever may be happening out of the town's sight.
+pub proof fn the_town_sees_no_further(
+  a: Winter,
+  b: Winter,
+  line: Line,
+  road: Road,
+  policy: Policy,
+) {
+  require look_alike_in_town(a, b)
+  claim if Lens.town.whereabouts(a, line) returns in_a
+      and Lens.town.whereabouts(b, line) returns in_b {
+    in_a == in_b
+  }
+
+  claim Lens.town.condition(a, road) == Lens.town.condition(b, road)
+  claim if next_load(a, line, policy) returns in_a and next_load(b, line, policy) returns in_b {
+    identical(in_a, in_b)
+  }
+
+  prove winter.is_alike_in_town(:vehicle(line), a.network, b.network)
+
+  winter.plans_go_by_the_town(a, b, line, a.trip(line).until, policy)
+}
+
+pub proof fn the_town_sees_no_other_drive(a: Winter, b: Winter, carrier: Carrier) {
+  require look_alike_in_town(a, b)
+  claim identical(Lens.town.drive(a, carrier), Lens.town.drive(b, carrier))
+  claim identical(Lens.town.contents(a, carrier), Lens.town.contents(b, carrier))
+
+  if a.network.position(carrier) == :at(town) {
+    spec files = a.network.drive(carrier).files
+    prove every file in files {
+      a.network.may_erase(carrier, file) == b.network.may_erase(carrier, file)
+    }
+
+    filter_same(
+      files,
+      file => a.network.may_erase(carrier, file),
+      file => b.network.may_erase(carrier, file),
+    )
+  }
 }

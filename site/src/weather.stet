@@ -57,6 +57,15 @@ pub fn Weather.is_shut(self, road: Road, hour: Hour) -> Bool {
 }
 
 pub fn Weather.forecast(self, now: Hour) -> Forecast {
+  // The radio tells of each storm three days ahead, and no sooner. It passes on only the warning.
+  claim every warning in result.warnings {
+    warning.begins <= now + 3 * 24 and any storm in @storms { storm.warning == warning }
+  }
+
+  claim every storm in @storms {
+    storm.warning.begins > now + 3 * 24 or result.warnings.has(storm.warning)
+  }
+
   announced = @storms.filter(storm => storm.warning.begins <= now + warning_hours)
   Forecast { warnings: announced.map(storm => storm.warning) }
 }

@@ -87,6 +87,42 @@ pub fn Winter.plan(self, line: Line, hour: Hour, policy: Policy) -> Plan {
   @dispatcher.plan(departure, knowledge.in_town(@network), policy)
 }
 
+// Whether two winters agree on all that the town can know: the clock, the radio, its own roads,
+// shelf and ledger, the carriers that are in town, and when its vehicles set out. They may differ
+// in all else.
+pub spec fn look_alike_in_town(a: Winter, b: Winter) -> Bool {
+  a.now() == b.now()
+    and identical(a.weather.forecast(a.now()), b.weather.forecast(b.now()))
+    and identical(a.network.shelf(town), b.network.shelf(town))
+    and identical(a.dispatcher, b.dispatcher)
+    and (every road: Road {
+      road.from != town or a.weather.is_shut(road, a.now()) == b.weather.is_shut(road, b.now())
+    })
+    and (every carrier: Carrier { is_alike_in_town(carrier, a.network, b.network) })
+    and every line: Line {
+      (line.home() != town or a.trip(line).set_out == b.trip(line).set_out)
+        and (a.network.position(:vehicle(line)) != :at(town) or a.trip(line) == b.trip(line))
+    }
+}
+
+pub spec fn is_alike_in_town(carrier: Carrier, a: Network, b: Network) -> Bool {
+  is_in_town = a.position(carrier) == :at(town)
+  is_in_town == (b.position(carrier) == :at(town))
+    and a.drive(carrier).capacity == b.drive(carrier).capacity
+    and if is_in_town {
+      identical(a.drive(carrier), b.drive(carrier)) and every about: Place {
+        identical(a.report(carrier, about), b.report(carrier, about))
+      }
+    }
+}
+
+// The console's choices don't depend on anything that's out of the town's sight.
+pub proof fn plans_go_by_the_town(a: Winter, b: Winter, line: Line, hour: Hour, policy: Policy) {
+  require look_alike_in_town(a, b)
+  claim identical(knowledge.in_town(a.network), knowledge.in_town(b.network))
+  claim identical(a.plan(line, hour, policy), b.plan(line, hour, policy))
+}
+
 // A wish that doesn't fit on the school's drive is tried again each hour.
 fn Winter.write_requests(edit self) {
   for wish in @wishes.filter(wish => wish.asked <= @now()) {

@@ -4,7 +4,6 @@ import ./cargo { Cargo, Request }
 import ./dispatcher { Plan, Reason }
 import ./geometry { Whereabouts }
 import ./journal { Entry }
-import ./network { Carrier, Network }
 
 pub fn parts(count: Int) -> Text { count.with_noun("part", "parts") }
 
@@ -85,12 +84,11 @@ pub fn file_name(file: Cargo) -> Text {
 }
 
 // Describes a drive, with a line for each request on it and one for the parts of each book.
-pub fn contents(network: Network, carrier: Carrier) -> List<(Request, Text)> {
+pub fn contents(files: [Cargo], spare: [Cargo]) -> List<(Request, Text)> {
   var lines = List<(Request, Text)>(), part_counts = Map<Request, Int>()
-  for file in network.drive(carrier).files {
+  for file in files {
     match file {
-      :request(request) if network.may_erase(carrier, file) =>
-        lines.push((request, "request, spare copy"))
+      :request(request) if spare.has(file) => lines.push((request, "request, spare copy"))
       :request(request) => lines.push((request, "request, must be kept"))
       :part(request, _) => part_counts.get_or_insert(request, 0) += 1
     }
