@@ -3,10 +3,14 @@
 import test_tabs { BrowserTab, open_tab }
 import ./calendar { day, opening, spring }
 import ./cargo { Request }
+import ./network { Carrier }
 import ./policy { Policy }
-import ./province { Place, town }
+import ./province { Line, Place, town }
 import ./shelf { Shelf }
 import ./winter { Winter, first_setup }
+
+pub const carriers: List<Carrier> =
+  Place.all.map(place => Carrier.library(place)) + Line.all.map(line => Carrier.vehicle(line))
 
 pub fn paused_after(days: Int) -> BrowserTab {
   tab = open_tab("/")

@@ -3,15 +3,13 @@
 import random
 import ./calendar { Hour, spring }
 import ./catalog { Book }
+import ./helpers { carriers }
 import ./journal { Event }
 import ./knowledge { Knowledge }
 import ./policy { Copies }
-import ./province { Place, schools }
+import ./province { schools }
 import ./weather { Severity }
 import ./winter { DriveSize, Setup }
-
-const carriers: List<Carrier> =
-  Place.all.map(place => Carrier.library(place)) + Line.all.map(line => Carrier.vehicle(line))
 
 data Picture {
   known: Knowledge,

@@ -1,0 +1,147 @@
+// Watches whole winters from outside, hour by hour. The network's proofs say what a step may do,
+// and these checks say that the winter takes the steps that it should.
+import random
+import ./calendar { Hour, day, spring }
+import ./cargo { Cargo, Request }
+import ./catalog { Subject }
+import ./demand
+import ./helpers { carriers }
+import ./journal { Entry }
+import ./knowledge
+import ./network { Carrier, Network }
+import ./policy { Copies, Policy }
+import ./province { Line, Place, Road, town }
+import ./weather { Severity }
+import ./winter { DriveSize, Setup, Winter }
+
+// A plain model of the news: for each carrier, the hour at which its latest word left each place.
+type Gossip { dates: Map<(Carrier, Place), Hour> = Map() }
+
+fn Gossip.date(self, holder: Carrier, about: Place) -> Hour { @dates.get((holder, about)) else 0 }
+
+fn Gossip.share(edit self, stop: Place, present: [Carrier], now: Hour) {
+  for about in Place.all {
+    latest = if about == stop { now } else { present.map(one => @date(one, about)).max() else 0 }
+    for carrier in present { @dates[(carrier, about)] = latest }
+  }
+}
+
+// Those at a stop talk whenever a vehicle comes or goes. Within an hour, the lines move in order.
+fn Gossip.follow(edit self, before: Network, after: Network) {
+  var positions = Map.of(carriers, carrier => (carrier, before.position(carrier)))
+  for vehicle in Line.all.map(line => Carrier.vehicle(line)) {
+    (from, to) = (before.position(vehicle), after.position(vehicle))
+    if from == to { continue }
+    :at(stop) = (if from is :at(_) { from } else { to }) else panic("It went from road to road.")
+    positions[vehicle] = :at(stop)
+    @share(stop, carriers.filter(carrier => positions.get(carrier) == :at(stop)), after.now)
+    positions[vehicle] = to
+  }
+}
+
+fn check_arrival(line: Line, stop: Place, before: Network, after: Network) {
+  vehicle = Carrier.vehicle(line)
+  for file in before.drive(vehicle).files {
+    if file.destination() == stop { expect after.has_arrived(file) }
+
+    // A file that's on its way isn't dropped, except in town or to make room for a request.
+    is_kept = after.has_arrived(file) or carriers.any(carrier => after.holds(carrier, file))
+    expect is_kept or stop == town or after.drive(:library(stop)).room() < 8
+  }
+
+  // A copy goes as soon as its receipt catches up with it.
+  for carrier in [vehicle, :library(stop)] {
+    expect not after.drive(carrier).files.any(file => after.has_receipt(carrier, file))
+  }
+}
+
+fn check_departure(
+  line: Line,
+  stop: Place,
+  road: Road,
+  before: Network,
+  world: Winter,
+  events: [Entry],
+) {
+  (network, vehicle) = (world.network, Carrier.vehicle(line))
+  expect line.roads().has(road) and not world.weather.is_shut(road, world.now())
+  if stop == line.home() {
+    expect (world.now() - line.first_hour) % (line.every_days * day) == 0
+  }
+
+  // It leaves town with just what the journal says.
+  loads = events.filter_map(entry => {
+    :loaded(loaded, plan) = entry.event else return none
+    if loaded == line { plan.picks.map(pick => Cargo.part(pick.request, pick.index)) } else { none }
+  })
+
+  if stop == town { expect loads == [network.drive(vehicle).files] } else { expect loads == [] }
+
+  // A vehicle that's heading for town takes each request that was waiting when the hour began.
+  if network.position(vehicle) == :driving(road, town) {
+    for file in before.drive(:library(stop)).files {
+      expect file is :part(_, _) or network.holds(vehicle, file) or network.has_arrived(file)
+    }
+  }
+}
+
+fn last_arrival(network: Network, request: Request) -> Hour? {
+  var hours = List<Hour>()
+  for index in 0..request.book.parts {
+    hours.push(try network.shelf(request.school).arrivals.get(:part(request, index)))
+  }
+
+  hours.max()
+}
+
+test "at every hour, files and news have gone as far as the vehicles could take them" {
+  set_time_limit(120s)
+  (severity, drives) = (each(Severity.mild, :hard, :dzud), each(DriveSize.small, :medium, :large))
+  seed = 3 * Int(severity) + Int(drives)
+  var world = Winter(Setup { seed, severity, drives }), gossip = Gossip {}, policy = Policy {}
+  var rng = random.new(seed)
+  for hour in 1..=spring {
+    (before, entry_count) = (copy world.network, world.journal.entries.size)
+    world.run_until(hour, policy)
+    (after, events) = (world.network, world.journal.entries[entry_count..])
+    expect events.all(entry => entry.hour == hour)
+    expect after.requests[before.requests.size..].all(request => request.asked == hour)
+
+    gossip.follow(before, after)
+    known = knowledge.in_town(after)
+    expect Place.all.all(place => known.news_from(place) == gossip.date(:library(town), place))
+    for line in Line.all {
+      match (before.position(:vehicle(line)), after.position(:vehicle(line))) {
+        (:driving(_, _), :at(stop)) => check_arrival(line, stop, before, after)
+        (:at(stop), :driving(road, _)) => check_departure(line, stop, road, before, world, events)
+        else => {}
+      }
+    }
+
+    if rng.below(2 * day) == 0 { world.meddle(:wipe(carriers[rng.below(carriers.size)])) }
+    if rng.below(9 * day) == 0 { world.meddle(:blizzard(Road.all[rng.below(Road.all.size)])) }
+    if rng.below(5 * day) == 0 {
+      policy = Policy {
+        subjects: rng.sample(Subject.all, Subject.all.size),
+        rushed: rng.sample(known.requests, min(known.requests.size, 5)).map(request => request.id),
+        copies: Copies.all[rng.below(Copies.all.size)],
+        least_hours_saved: rng.between(12, 144),
+        patience_days: rng.between(3, 30),
+      }
+    }
+  }
+
+  expect world.network.requests == demand.wishes(seed)
+
+  // The journal announces each book once, in the hour that its last part came.
+  announced = world.journal.entries.filter_map(entry => {
+    :became_readable(request) = entry.event else return none
+    (request.id, entry.hour)
+  })
+
+  readable = world.network.requests.filter_map(
+    request => (request.id, try last_arrival(world.network, request))
+  )
+
+  expect readable.size > 20 and announced.sorted() == readable.sorted()
+}
