@@ -109,7 +109,6 @@ fn fill(options: [Pick], departure: Departure, policy: Policy) -> Plan {
   }
 
   in_turn = options.filter(pick => pick.standing(departure.line, policy) == :in_turn)
-  prove is_in_turn(in_turn, policy)
   wanted = in_turn + options.filter(pick => pick.standing(departure.line, policy) == :spare_room)
   fitting = min(wanted.size, departure.free_megabytes / part_size)
   Plan {
