@@ -85,6 +85,46 @@ fn check_departure(
   }
 }
 
+// The copies that left town, and that she can't yet know to be lost.
+type Sent { part: Cargo, line: Line, left: Hour }
+
+fn check_resends(edit sent: List<Sent>, events: [Entry], before: Network, policy: Policy) {
+  for entry in events {
+    match entry.event {
+      :came_home(line, _) => sent.retain(
+        one => one.line != line
+          or not (line.calls_at(one.part.destination()) or before.holds(:vehicle(line), one.part))
+      )
+      :loaded(line, plan) => for pick in plan.picks {
+        part = Cargo.part(pick.request, pick.index)
+        recent = sent.filter(
+          one => one.part == part and entry.hour < one.left + policy.patience_days * day
+        )
+        expect recent.map(one => one.line)
+          == if pick.reason is :second_copy(first, _) { [first] } else { List<Line>() }
+        sent.push(Sent { part, line, left: entry.hour })
+      }
+      else => {}
+    }
+  }
+}
+
+// The journal's counts of new requests, and of copies that receipts let a school erase.
+fn check_counts(events: [Entry], before: Network, after: Network) {
+  expect events.sum(entry => if entry.event is :came_home(_, count) { count } else { 0 })
+    == after.shelf(town).arrivals.size - before.shelf(town).arrivals.size
+  for school in Place.all {
+    cleared = events.sum(entry => if entry.place == school and entry.event is :cleared(count) {
+      count
+    } else {
+      0
+    })
+
+    expect cleared == before.drive(:library(school)).files
+      .count(file => after.has_receipt(:library(school), file))
+  }
+}
+
 fn last_arrival(network: Network, request: Request) -> Hour? {
   var hours = List<Hour>()
   for index in 0..request.book.parts {
@@ -99,13 +139,16 @@ test "at every hour, files and news have gone as far as the vehicles could take 
   (severity, drives) = (each(Severity.mild, :hard, :dzud), each(DriveSize.small, :medium, :large))
   seed = 3 * Int(severity) + Int(drives)
   var world = Winter(Setup { seed, severity, drives }), gossip = Gossip {}, policy = Policy {}
-  var rng = random.new(seed)
+  var rng = random.new(seed), sent = List<Sent>()
   for hour in 1..=spring {
     (before, entry_count) = (copy world.network, world.journal.entries.size)
     world.run_until(hour, policy)
     (after, events) = (world.network, world.journal.entries[entry_count..])
     expect events.all(entry => entry.hour == hour)
     expect after.requests[before.requests.size..].all(request => request.asked == hour)
+
+    check_resends(edit sent, events, before, policy)
+    check_counts(events, before, after)
 
     gossip.follow(before, after)
     known = knowledge.in_town(after)

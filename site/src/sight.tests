@@ -99,3 +99,15 @@ test "the town notices nothing until a vehicle could have brought word" {
 
   expect kept > 0
 }
+
+test "a request is only called a spare copy while another is at the same stop" {
+  atlas = Request { id: 1, school: :ider, book: :atlas, asked: 0 }
+  (school, bus) = (Carrier.library(:ider), Carrier.vehicle(:ider_bus))
+  var network = Network(16)
+  expect network.apply(:depart(:ider_bus, :ider_valley)) and network.apply(:arrive(:ider_bus))
+  expect network.apply(:ask(atlas)) and network.apply(:hand(school, bus, :request(atlas)))
+  files = copy network.drive(school).files
+  expect wording.contents(files, spare_files(network, school)) == [(atlas, "request, spare copy")]
+  expect network.apply(:depart(:ider_bus, :ider_valley))
+  expect wording.contents(files, spare_files(network, school)) == [(atlas, "request, must be kept")]
+}

@@ -31,7 +31,8 @@ fn expect_only_old_news(tab: BrowserTab, world: Winter, school: Place) {
 
   on_map = "[data-school={school.name}]"
   age = calendar.roughly(world.now() - report.written)
-  expect tab.texts(css("{on_map} .news"))[0] == "news {age} old"
+  overflow: List<Text> = if awaited.size > 8 { ["+{awaited.size - 8}"] } else { [] }
+  expect tab.texts(css("{on_map} .news")) == ["news {age} old"] + overflow
   expect tab.count(css("{on_map} .spine")) == min(awaited.size, 8)
   for i, request in awaited[..min(awaited.size, 8)] {
     pages = css("{on_map} .spine:nth-of-type({i + 1}) .pages")
@@ -43,7 +44,10 @@ fn expect_only_old_news(tab: BrowserTab, world: Winter, school: Place) {
   expect tab.texts(css(".details .awaited .book")) == awaited.map(request => "{request.book.title}")
   expect tab.count(css(".details .arrived")) == arrived.sum()
   expect tab.count(css(".details .confirmed")) == arrived.sum()
-  expect tab.count(css(".details .shelf i")) == asked.size - awaited.size
+  readable = asked.size - awaited.size
+  expect tab.count(css(".details .shelf i")) == readable
+  expect tab.texts(css(".details h3"))
+    == ["{readable.with_noun("book", "books")} readable", "{awaited.size} awaited", "Drive"]
   expect tab.count(css(".details .drive li")) == 0
 }
 

@@ -127,7 +127,8 @@ test "parts that are erased on the road go again on the bus's next trip" {
   expect winter.network.shelf(:tosontsengel).readable_since(poems) == 118 + 3 * day
 }
 
-// The same winter with the same radio warnings, but the snow shuts just those far roads that it spared.
+// The same winter with the same radio warnings, but the snow shuts just those far roads that it
+// spared.
 pub fn with_other_snow(winter: Winter) -> Winter {
   storms = winter.weather.storms.map(storm => weather.Storm {
     ..storm,
