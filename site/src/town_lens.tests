@@ -7,7 +7,7 @@ import ./policy { Policy }
 import ./province { Line, Place, schools, town }
 import ./weather { Severity }
 import ./winter { DriveSize, Setup, Winter, first_setup }
-import ./catalog
+import ./catalog { Book }
 
 with test_tabs
 
@@ -20,6 +20,16 @@ fn replay_with(severity: Severity, drives: DriveSize) -> BrowserTab {
   tab.click("Begin")
   tab.click("Pause")
   tab
+}
+
+fn ask_for_another(tab: BrowserTab, world: Winter, school: Place) -> Book {
+  asked = world.network.requests.filter(request => request.school == school)
+  book = Book.all.first_where(book => asked.all(request => request.book != book))
+    else panic("It has asked for every book.")
+  tab.press_in("{school.label} school", "enter")
+  tab.type("Book to ask for", book.name)
+  tab.click("Ask for it")
+  book
 }
 
 fn expect_only_old_news(tab: BrowserTab, world: Winter, school: Place) {
@@ -55,8 +65,15 @@ test "through a winter, the town's lens has each school as its last report left 
   set_time_limit(120s)
   (severity, drives) = each((Severity.dzud, DriveSize.small), (Severity.mild, DriveSize.large))
   tab = replay_with(severity, drives)
-  tab.click("As you know it")
   var world = Winter(Setup { ..first_setup, severity, drives })
+  world.run_until(opening, Policy {})
+
+  // This gives Urgamal more awaited books than the map has room for.
+  for _ in 0..20 {
+    world.meddle(:wish(:urgamal, ask_for_another(tab, world, :urgamal)))
+  }
+
+  tab.click("As you know it")
   for days in 0..=77 by 11 {
     world.run_until(opening + days * day, Policy {})
     for school in schools { expect_only_old_news(tab, world, school) }
@@ -107,14 +124,7 @@ test "erasing far drives and asking for books changes nothing in the town's lens
     if tab.is_enabled("Erase all that can be erased") { tab.click("Erase all that can be erased") }
   }
 
-  for school in schools {
-    asked = world.network.requests.filter(request => request.school == school)
-    book = catalog.Book.all.first_where(book => asked.all(request => request.book != book))
-    tab.press_in("{school.label} school", "enter")
-    tab.type("Book to ask for", book?.name else panic("It has asked for every book."))
-    tab.click("Ask for it")
-  }
-
+  for school in schools { _ = ask_for_another(tab, world, school) }
   expect everything_shown(tab) != in_truth
   tab.click("As you know it")
   expect everything_shown(tab) == in_town
