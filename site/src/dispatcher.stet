@@ -56,7 +56,7 @@ pub fn Dispatcher.plan(self, departure: Departure, known: Knowledge, policy: Pol
 
   // Each needed part is counted, as aboard or as left behind. Any others are second copies.
   spec needed = known.requests.sum(request => facts.needed_count(request))
-  claim result.left_behind >= 0 and result.picks.size + result.left_behind >= needed
+  claim result.left_behind >= 0 and only_copies(result.picks) + result.left_behind >= needed
   claim policy.copies != :single or result.picks.size + result.left_behind == needed
 
   fill(@queue(departure, known, policy), departure, policy)
@@ -95,7 +95,7 @@ fn fill(options: [Pick], departure: Departure, policy: Policy) -> Plan {
   claim result.not_worth_copying == declined
   claim result.picks.size == min(options.size - declined, departure.free_megabytes / part_size)
   claim result.picks.size + result.left_behind + declined == options.size
-  claim result.picks.size + result.left_behind >= only_copies(options)
+  claim only_copies(result.picks) + result.left_behind >= only_copies(options)
   claim policy.copies != :single or result.picks.size + result.left_behind == only_copies(options)
   claim every pick in result.picks {
     options.has(pick) and pick.standing(departure.line, policy) != :declined

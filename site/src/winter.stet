@@ -1,6 +1,6 @@
 // One winter in the province, which is played an hour at a time.
 import ./calendar { Hour, daylight_from }
-import ./cargo { Request }
+import ./cargo { Request, part_size }
 import ./catalog { Book }
 import ./demand
 import ./dispatcher { Departure, Dispatcher, Plan }
@@ -82,6 +82,12 @@ pub fn Winter.meddle(edit self, mischief: Mischief) {
 
 // What the console would put on this line's empty drive at that hour, if no more news came.
 pub fn Winter.plan(self, line: Line, hour: Hour, policy: Policy) -> Plan {
+  claim result.picks.size * part_size <= @network.drive(:vehicle(line)).capacity
+  claim every pick in result.picks {
+    @network.has_arrived(:request(pick.request))
+      and not @network.has_receipt(:library(town), :part(pick.request, pick.index))
+  }
+
   free_megabytes = @network.drive(:vehicle(line)).capacity
   departure = Departure { line, hour, free_megabytes, forecast: @weather.forecast(@now()) }
   @dispatcher.plan(departure, knowledge.in_town(@network), policy)
