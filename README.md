@@ -11,7 +11,7 @@ It's a page with no server, written in Stet. Stet's pages are experimental, and 
 ## Using it
 
 - **Watch.** The journal says what the console put on each drive and why, and when copies were erased. P pauses, and N skips a day.
-- **Switch to "As you know it"** (V) to see only what has reached town. The tables below the map always show the truth too.
+- **Switch to "As you know it"** (V) to see only what has reached town. The tables below the map, and the totals in spring, always show the truth too.
 - **Set priorities.** Drag the subjects into order, rush a book, and say when a second copy or a resend is worth its room.
 - **Click** a school, a vehicle or a road to look inside, ask for a book, erase a drive or send a blizzard.
 - **Compare.** "What if?" plays four other policies through the same storms and requests. "New winter" changes the weather and the size of the drives.
@@ -20,21 +20,40 @@ Nothing is saved, so a reload begins the first winter again.
 
 ## The rules
 
-Every file, receipt and vehicle is in one value, which only `Network.apply` (site/src/network.stet) can change. These are **proved**, for any sequence of steps:
+### Proved
 
-- **Files and receipts move only when their carriers meet,** which means being at the same place, and not on a road. Requests begin at their school, parts in town, and receipts at the library that got the file. A vehicle changes places only by a road between them. When carriers do meet, a file that fits can be handed over.
+Every file, receipt and vehicle, and the clock, is in one value, which only `Network.apply` (site/src/network.stet) can change. These hold for any sequence of steps:
+
+- **Files and receipts move only when their carriers meet,** which means being at the same place, and not on a road. Requests begin at their school, parts in town, and receipts at the library that got the file. A vehicle changes places only by a road between them.
 - **A book is readable exactly when all its parts are on the school's shelf** (shelf.stet), and nothing leaves a shelf.
-- **No drive is overfilled** (drive.stet).
-- **The last copy of an undelivered request is never erased.** Every request that a school has written has reached town, or is still on some drive.
-- Nobody holds a receipt for a file that hasn't arrived.
-- A planned load fits the room that it's given, and only reports parts as left behind if no more would fit (dispatcher.stet).
+- **No drive is overfilled** (drive.stet), counting 1 MB for a request and 8 for a part.
+- **The last copy of an undelivered request is never erased.** Every request that a school has written has reached town, or is still on some drive. A carrier erases a request only if it has the town's receipt, or another copy is at the same stop.
+- **Only real parts travel,** of books whose requests have reached town.
+- **News may be old, but it's never wrong.** A library's list has the hour at which it was written, and just what was on the shelf then. Nobody's news gets older, and nobody loses a receipt. So the coordinator knows of all that reached a school before the date of her news, and of nothing after it (knowledge.stet).
+- **A delivery ends at the hour when the book's last missing part arrives.** A part that arrives twice keeps its first time, and any time that the coordinator hears of is the true one.
+- **The rules aren't kept by refusing.** Each kind of step succeeds exactly when its conditions are met, and then does its job. A new network has empty drives and shelves, with its vehicles at home.
 
-These are **only tested**:
+These hold for every planned load (dispatcher.stet and policy.stet):
 
-- Vehicles keep their timetables, take each road's full time, and don't set out on a shut road.
-- Which parts the console chooses: their order, second copies, resends, and that it goes only by what the town knows.
+- It fits the room that it's given. Each part is of a book that the town was asked for, and has no receipt in town.
+- A part is *needed* if the vehicle goes its way, no receipt has come and the ledger has no copy on the way. A needed part only waits if the drive is full, and then it's counted as left behind, and no part with a later turn goes. Rushed books have the first turns, and each place down the list of subjects costs four days.
+- A part that's on its way only goes again as a second copy, by another line, and only if the settings allow it.
+
+**The console goes only by what the town knows** (winter.stet and sight.stet). Take two winters that agree on the clock, the radio, the drives' sizes, the town's own roads, shelf and ledger, the carriers that are in town, and when its vehicles set out. They get the same plans, and "As you know it" is given the same news, vehicles, drives and roads. Its journal has only entries that are marked as the town's. The radio tells of no storm more than three days ahead.
+
+The proofs say nothing of a call that panics or never ends.
+
+### Only tested
+
+- **That the winter takes the steps that it should.** Vehicles keep their timetables, take each road's full time, and don't set out on a shut road. At each stop they deliver, take on requests, swap news and erase what has a receipt. audit.tests follows nine winters hour by hour, with wiped drives, blizzards and changes of policy.
+- **That nothing from out of sight gets into the ledger, or into the town's entries in the journal.** sight.tests forks twelve winters again and again, changes something far away, and compares the two until a vehicle could have brought word.
+- Which schools a line can serve, how much time a second copy should save, and whether it pushes other parts off a full drive. The proofs of a plan take the timetable's answers, and the ledger, as given.
 - Every book gets through in the end, even if drives are wiped along the way.
-- All that the page shows. Its tests read back the tables, the counts on the map, the journal and the drives. The scenery, the snow clouds and the request table's bars have only been looked at.
+- **All that the page draws,** and the tables' ages, waits and averages. Its tests read back the tables, the counts on the map, the journal and the drives, and town_lens.tests reads "As you know it" back through two winters. The scenery, the snow clouds and the request table's bars have only been looked at.
+
+### Checked as it runs
+
+Each part of a plan has to load, or the page panics. That would catch a plan that names a part twice, or a drive that wasn't emptied in town.
 
 ## What I decided
 
@@ -46,6 +65,6 @@ These are **only tested**:
 
 ## The code
 
-All of it is in site/src. The rules have no vars or views: `network`, `drive` and `shelf` keep the promises above, `dispatcher` and `timetable` plan loads, `meeting` runs a stop, and `winter` runs the clock. `console` has the page's state, and `app` lays out the views.
+All of it is in site/src. The rules have no vars or views: `network`, `drive` and `shelf` keep the promises above, `dispatcher` and `timetable` plan loads, `meeting` runs a stop, `winter` plays each hour, and `sight` says what each lens may show. `console` has the page's state, and keeps the winter private, so a view has to ask for the truth by name. `app` lays out the views. proofs/found has the prover's saved searches.
 
 The page uses Stet's look, icons, data_table, sortable, zoomable, dialog, tabs, toasts, tooltips and shortcuts. It leaves out panes, because the map keeps its shape and the side panel goes under it on a phone. It leaves out combobox and menus, because each choice is a short, fixed list that suits a plain select.
