@@ -49,3 +49,12 @@ test "a bus leaves with the load that was shown for it" {
   test_tabs.wait(600ms)
   expect planned != [] and tab.texts(css(".drive .book")) == planned
 }
+
+test "a load that's shown leaves out the parts that an earlier bus will take" {
+  // On 13 December the Ider bus leaves for Tosontsengel an hour before the North mail.
+  tab = paused_after(11)
+  tab.click(css("[data-line=north_mail]"))
+  planned = tab.texts(css(".next-load .book"))
+  tab.click("Next day")
+  expect planned != [] and tab.texts(css(".drive .book")) == planned
+}
