@@ -8,7 +8,7 @@ import ./journal { Event }
 import ./knowledge { Knowledge }
 import ./policy { Copies }
 import ./province { schools }
-import ./weather { Severity }
+import ./weather { Forecast, Severity }
 import ./winter { DriveSize, Setup }
 
 data Picture {
@@ -110,4 +110,45 @@ test "a request is only called a spare copy while another is at the same stop" {
   expect wording.contents(files, spare_files(network, school)) == [(atlas, "request, spare copy")]
   expect network.apply(:depart(:ider_bus, :ider_valley))
   expect wording.contents(files, spare_files(network, school)) == [(atlas, "request, must be kept")]
+}
+
+// What she hears without a vehicle coming home: the radio, and the state of the town's own roads.
+fn snow_news(world: Winter) -> (Forecast, List<Condition>) {
+  own_roads = Road.all.filter(road => road.from == town)
+  (world.weather.forecast(world.now()), own_roads.map(road => Lens.town.condition(world, road)))
+}
+
+test "until news comes, the load that's shown for a vehicle stays the same, and is the one it takes" {
+  set_time_limit(120s)
+  (severity, drives, copies) = each(
+    (Severity.mild, DriveSize.small, Copies.always),
+    (Severity.hard, DriveSize.medium, Copies.worthwhile),
+    (Severity.dzud, DriveSize.large, Copies.single),
+  )
+  var world = Winter(Setup { seed: Int(severity), severity, drives })
+  var shown = Map<Line, Plan>(), checked = 0
+  policy = Policy { copies }
+  for hour in 1..=spring {
+    for line in Line.all {
+      plan = next_load(world, line, policy) else continue
+      expect shown.get_or_insert(line, plan) == plan
+    }
+
+    (heard, entry_count) = (snow_news(world), world.journal.entries.size)
+    world.run_until(hour, policy)
+    if snow_news(world) != heard { shown.clear() }
+    for entry in world.journal.entries[entry_count..] {
+      match entry.event {
+        :came_home(_, _) => shown.clear()
+        :canceled(line, _) => _ = shown.swap_remove(line)
+        :loaded(line, plan) => if shown.swap_remove(line) is some(promised) {
+          expect plan == promised
+          checked += 1
+        }
+        else => {}
+      }
+    }
+  }
+
+  expect checked > 50
 }
