@@ -62,6 +62,33 @@ pub fn Dispatcher.plan(self, departure: Departure, known: Knowledge, policy: Pol
   fill(@queue(departure, known, policy), departure, policy)
 }
 
+// Plans a load that may be days ahead. The other lines that are expected to leave first take their
+// parts first, and within an hour the lines go in order.
+pub fn Dispatcher.plan_in_turn(
+  self,
+  departure: Departure,
+  expected: [Departure?],
+  known: Knowledge,
+  policy: Policy,
+) -> Plan {
+  earlier = expected
+    .filter_map(other => other)
+    .filter(other => other.line != departure.line and other.order() < departure.order())
+
+  // A load that's leaving now has nothing before it, and needs no copy of the ledger.
+  if earlier.is_empty() { return @plan(departure, known, policy) }
+  var later = self
+  for other in earlier.sorted_by(other => other.order()) {
+    for pick in later.plan(other, known, policy).picks {
+      later.note_sent(pick.file(), other.line, other.hour)
+    }
+  }
+
+  later.plan(departure, known, policy)
+}
+
+fn Departure.order(self) -> (Hour, Int) { (@hour, Int(@line)) }
+
 // Lists all that this vehicle could usefully take, with the most urgent first.
 fn Dispatcher.queue(self, departure: Departure, known: Knowledge, policy: Policy) -> List<Pick> {
   spec facts = Facts { dispatcher: self, departure, known, policy }

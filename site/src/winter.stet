@@ -88,9 +88,26 @@ pub fn Winter.plan(self, line: Line, hour: Hour, policy: Policy) -> Plan {
       and not @network.has_receipt(:library(town), :part(pick.request, pick.index))
   }
 
+  known = knowledge.in_town(@network)
+  @dispatcher.plan_in_turn(@departure(line, hour), @expected_departures(), known, policy)
+}
+
+fn Winter.departure(self, line: Line, hour: Hour) -> Departure {
   free_megabytes = @network.drive(:vehicle(line)).capacity
-  departure = Departure { line, hour, free_megabytes, forecast: @weather.forecast(@now()) }
-  @dispatcher.plan(departure, knowledge.in_town(@network), policy)
+  Departure { line, hour, free_megabytes, forecast: @weather.forecast(@now()) }
+}
+
+fn Winter.expected_departures(self) -> List<Departure?> {
+  Line.all.map(line => @expected_departure(line))
+}
+
+// It's none if the vehicle is away, or its road is shut and the radio says it may still be then.
+fn Winter.expected_departure(self, line: Line) -> Departure? {
+  road = line.roads()[0]
+  if road.from != town or @network.position(:vehicle(line)) != :at(town) { return none }
+  due = @departure(line, @trip(line).until)
+  if @weather.is_shut(road, @now()) and due.forecast.threatens(road, due.hour) { return none }
+  due
 }
 
 // Whether two winters agree on all that the town can know: the clock, the radio, its own roads,
@@ -126,7 +143,19 @@ pub spec fn is_alike_in_town(carrier: Carrier, a: Network, b: Network) -> Bool {
 pub proof fn plans_go_by_the_town(a: Winter, b: Winter, line: Line, hour: Hour, policy: Policy) {
   require look_alike_in_town(a, b)
   claim identical(knowledge.in_town(a.network), knowledge.in_town(b.network))
-  claim identical(a.plan(line, hour, policy), b.plan(line, hour, policy))
+  claim if a.plan(line, hour, policy) returns in_a and b.plan(line, hour, policy) returns in_b {
+    identical(in_a, in_b)
+  }
+
+  prove every other: Line {
+    if a.expected_departure(other) returns in_a and b.expected_departure(other) returns in_b {
+      identical(in_a, in_b)
+    }
+  }
+
+  prove if a.expected_departures() returns in_a and b.expected_departures() returns in_b {
+    identical(in_a, in_b)
+  }
 }
 
 // A wish that doesn't fit on the school's drive is tried again each hour.

@@ -44,6 +44,19 @@ test "snow on the first road cancels a trip" {
     and winter.trip(:ider_bus).until == 103
 }
 
+test "a plan counts on an earlier bus, unless its road is shut and may not be cleared in time" {
+  // The request is in town at 69. The Ider bus is due out at 103, and the North mail at 128. A
+  // blizzard shuts the bus's valley for 60 hours.
+  (blizzard, parts_by_mail) = each((43, 0), (44, 2))
+  var winter = snowless([poems])
+  winter.run_until(90, Policy {})
+  winter.weather.add_blizzard(:ider_valley, blizzard)
+  plan = winter.plan(:north_mail, 128, Policy {})
+  expect plan.picks.size == parts_by_mail
+  winter.run_until(128, Policy {})
+  expect winter.network.drive(:vehicle(:north_mail)).files == plan.picks.map(pick => pick.file())
+}
+
 test "a school never asks for a book twice" {
   var winter = Winter(Setup { seed: 1 })
   for book in Book.all[..] + Book.all { winter.meddle(:wish(:otgon, book)) }
