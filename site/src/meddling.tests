@@ -54,3 +54,23 @@ test "a choice that the pupils get to first is cleared from the form" {
   skip_days(tab, 7)
   expect tab.is_disabled("Ask for it") and tab.value("Book to ask for") == ""
 }
+
+test "a request from Urgamal catches the next bus, though Aldarkhaan's drive is full of parts" {
+  set_time_limit(120s)
+  tab = paused_after(0)
+  tab.click("New winter")
+  tab.type("Drives on the vehicles", "large")
+  tab.click(css("dialog input[type=checkbox]"))
+  tab.click("Begin")
+  tab.click("Pause")
+  skip_days(tab, 56)
+  tab.press_in("Aldarkhaan school", "enter")
+  expect tab.texts(css(".clock p")) == ["26 Jan 09:00"] and tab.is_visible("Drive: 64 of 64 MB")
+  tab.press_in("Urgamal school", "enter")
+  tab.type("Book to ask for", "maths_papers")
+  tab.click("Ask for it")
+
+  // The Dune mail is at Aldarkhaan on the 27th, and the West bus is back from there on the 29th.
+  skip_days(tab, 3)
+  expect tab.is_visible("Rush Past Papers in Maths to Urgamal")
+}
