@@ -3,7 +3,7 @@
 import random
 import ./calendar { Hour, day, spring }
 import ./cargo { Cargo, Request }
-import ./catalog { Subject }
+import ./catalog { Book, Subject }
 import ./demand
 import ./helpers { carriers }
 import ./journal { Entry }
@@ -187,4 +187,53 @@ test "at every hour, files and news have gone as far as the vehicles could take 
   )
 
   expect readable.size > 20 and announced.sorted() == readable.sorted()
+}
+
+// Whether a vehicle from town calls here, so that a request has no need to ride any further.
+fn is_served_from_town(stop: Place) -> Bool {
+  Line.all.any(line => line.calls_at(stop) and line.calls_at(town))
+}
+
+test "however full the drives are, no request misses a vehicle to town or is carried away from one" {
+  set_time_limit(120s)
+  var tight_changes = 0
+  for seed in 0..6 {
+    setup = Setup { seed, severity: Severity.all[seed % 3], drives: DriveSize.all[seed / 2] }
+    var world = Winter(setup), rng = random.new(seed)
+    for hour in 1..=50 * day {
+      // Urgamal asks for more than usual, which keeps the drives on its way full of parts.
+      if rng.below(day) == 0 {
+        world.meddle(:wish(:urgamal, Book.all[rng.below(Book.all.size)]))
+      }
+
+      before = copy world.network
+      world.run_until(hour, Policy {})
+      for line in Line.all {
+        (vehicle, after) = (Carrier.vehicle(line), world.network)
+        match (before.position(vehicle), after.position(vehicle)) {
+          (:at(stop), :driving(_, next)) if next == town => {
+            here = carriers.filter(carrier => before.position(carrier) == :at(stop))
+            for file in here.flat_map(carrier => requests_on(before, carrier)) {
+              expect after.holds(vehicle, file) or after.has_arrived(file)
+            }
+          }
+          (:at(stop), :driving(_, _)) if is_served_from_town(stop) and not line.calls_at(town) => {
+            expect requests_on(after, vehicle) == []
+          }
+          (:driving(_, _), :at(stop)) if not line.calls_at(town) => {
+            if requests_on(before, vehicle).size > before.drive(:library(stop)).room() {
+              tight_changes += 1
+            }
+          }
+          else => {}
+        }
+      }
+    }
+  }
+
+  expect tight_changes >= 3
+}
+
+fn requests_on(network: Network, carrier: Carrier) -> List<Cargo> {
+  network.drive(carrier).files.filter(file => file is :request(_))
 }
