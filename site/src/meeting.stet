@@ -14,12 +14,25 @@ pub fn unload(edit network: Network, line: Line, stop: Place) -> List<Cargo> {
   // The news comes first, since its receipts may free room on the school's drive.
   swap_news(edit network, stop)
   for file in files {
-    if drops_off(line, stop, file.destination()) {
-      move(edit network, vehicle, :library(stop), file)
+    if not drops_off(line, stop, file.destination()) { continue }
+    if file is :request(_) and network.holds(vehicle, file) {
+      trade_for_room(edit network, line, stop)
     }
+
+    move(edit network, vehicle, :library(stop), file)
   }
 
   arriving
+}
+
+// If the school has no room for a request, the vehicle takes on a part that it was to take anyway.
+// Erasing one would cost its book many days, since the town wouldn't know.
+fn trade_for_room(edit network: Network, line: Line, stop: Place) {
+  drive = network.drive(:library(stop))
+  if drive.room() >= request_size { return }
+  part = drive.files.first_where(file => file is :part(_, _) and line.calls_at(file.destination()))
+    else return
+  move(edit network, :library(stop), :vehicle(line), part)
 }
 
 // Takes on the files that this vehicle can bring nearer. `ahead` has the stops that it will make

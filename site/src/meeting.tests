@@ -52,6 +52,21 @@ test "a full truck gives up its last part to take a request" {
   expect network.holds(relay, :request(poems))
 }
 
+test "a full school trades a part for a request, and nothing is erased" {
+  var network = atlas_loaded()
+  drive_along(edit network, :north_mail, :yaruu_valley, 50)
+  stars = Request { id: 3, school: :urgamal, book: :stars, asked: 0 }
+  network.apply(:ask(stars))
+
+  // The Dune mail fetches the request without taking on the atlas first.
+  expect network.apply(:depart(:dune_mail, :north_dunes)) and network.apply(:arrive(:dune_mail))
+  drive_along(edit network, :dune_mail, :north_dunes, 60)
+  expect network.drive(relay).files == atlas.parts()[1..] + [Cargo.request(stars)]
+  expect network.drive(:vehicle(:dune_mail)).files == [:part(atlas, 0)]
+  drive_along(edit network, :dune_mail, :north_dunes, 70)
+  expect network.shelf(:urgamal).readable_since(atlas) == 70
+}
+
 test "wiping a drive spares the only copy of a request" {
   var network = atlas_loaded()
   network.apply(:ask(poems))

@@ -231,7 +231,7 @@ fn Winter.arrive(edit self, line: Line, stop: Place) {
   @network.apply(:arrive(line))
   kept = copy @network.drive(:library(stop)).files
   delivered = meeting.unload(edit @network, line, stop)
-  cleared = kept.count(file => not @network.holds(:library(stop), file))
+  cleared = kept.count(file => @network.has_receipt(:library(stop), file))
   if cleared > 0 { @journal.add(@now(), stop, :cleared(cleared)) }
   if stop == town {
     @dispatcher.note_return(line, @network.drive(:vehicle(line)).files)
