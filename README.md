@@ -8,12 +8,22 @@ It's a page with no server, written in Stet. Stet's pages are experimental, and 
     stet prove
     stet test
 
+## Questions for the owner
+
+The spec leaves these open.
+
+1. **Should the console allow for the small drives at Yaruu and Aldarkhaan?** Urgamal's parts change vehicles there, and each drive holds eight. The console may send more, and the rest ride back to town while other books wait. On 1 January of the first winter, the West bus leaves four parts behind and brings five back. A cap would free that room, and "a needed part only waits if the drive is full" would need an exception.
+2. **Should the town hear that a part was erased to fit a request?** A part for Urgamal only goes again when "Send again after" runs out, so its book can be two weeks late. Erasures could travel with the receipts.
+3. **Should the journal tell of what vehicles erase?** It says nothing of their spare copies, or of the parts that ride back to town.
+4. **Should "As you know it" hide the truth in the tables and in spring's totals?** They show it, so that the two can be compared.
+5. **Should a winter be saved?** A reload loses it, and the priorities too.
+
 ## Using it
 
-- **Watch.** The journal says what the console put on each drive and why, and when copies were erased. P pauses, and N skips a day.
+- **Watch.** The journal says what the console put on each drive and why, when receipts let a school erase copies, and when a part was erased to fit a request. P pauses, and N skips a day.
 - **Switch to "As you know it"** (V) to see only what has reached town. The tables below the map, and the totals in spring, always show the truth too.
 - **Set priorities.** Drag the subjects into order, rush a book, and say when a second copy or a resend is worth its room.
-- **Click** a school, a vehicle or a road to look inside, ask for a book, erase a drive or send a blizzard.
+- **Click** a school, a vehicle or a road to look inside, ask for a book, erase a drive or send a blizzard. A vehicle in town shows its next load, allowing for those that leave before it.
 - **Compare.** "What if?" plays four other policies through the same storms and requests. "New winter" changes the weather and the size of the drives.
 
 Nothing is saved, so a reload begins the first winter again.
@@ -36,16 +46,18 @@ Every file, receipt and vehicle, and the clock, is in one value, which only `Net
 These hold for every planned load (dispatcher.stet and policy.stet):
 
 - It fits the room that it's given. Each part is of a book that the town was asked for, and has no receipt in town.
-- A part is *needed* if the vehicle goes its way, no receipt has come and the ledger has no copy on the way. A needed part only waits if the drive is full, and then it's counted as left behind, and no part with a later turn goes. Rushed books have the first turns, and each place down the list of subjects costs four days.
+- A copy is *on its way* if the town's ledger has it, and it left less than "Send again after" ago. After that the part may go again, even if second copies are turned off and the first is only held up.
+- A part is *needed* if the vehicle goes its way, no receipt has come and no copy is on its way. A needed part only waits if the drive is full, and then it's counted as left behind, and no part with a later turn goes. Rushed books have the first turns, and each place down the list of subjects costs four days.
 - A part that's on its way only goes again as a second copy, by another line, and only if the settings allow it.
 
-**The console goes only by what the town knows** (winter.stet and sight.stet). Take two winters that agree on the clock, the radio, the drives' sizes, the town's own roads, shelf and ledger, the carriers that are in town, and when its vehicles set out. They get the same plans, and "As you know it" is given the same news, vehicles, drives and roads. Its journal has only entries that are marked as the town's. The radio tells of no storm more than three days ahead.
+**The console goes only by what the town knows** (winter.stet and sight.stet). That's the clock, the radio, the drives' sizes, the town's own roads, shelf and ledger, the carriers that are in town, and when its vehicles set out. Nothing else can change a plan, or the news, vehicles, drives and roads that "As you know it" is given. Its journal has only entries that are marked as the town's. The radio tells of no storm more than three days ahead.
 
 The proofs say nothing of a call that panics or never ends.
 
 ### Only tested
 
-- **That the winter takes the steps that it should.** Vehicles keep their timetables, take each road's full time, and don't set out on a shut road. At each stop they deliver, take on requests, swap news and erase what has a receipt. audit.tests follows nine winters hour by hour, with wiped drives, blizzards and changes of policy.
+- **That the winter takes the steps that it should.** Vehicles keep their timetables, take each road's full time, and don't set out on a shut road. At each stop they deliver, take on requests, swap news and erase what has a receipt. audit.tests follows nine winters hour by hour, with wiped drives, blizzards and changes of policy. In six more it checks that full drives never make a request miss a vehicle to town.
+- **That a vehicle takes the load that was shown for it,** unless the priorities change, a vehicle comes home or there's news of snow. sight.tests checks that at every hour of three winters.
 - **That nothing from out of sight gets into the ledger, or into the town's entries in the journal.** sight.tests forks twelve winters again and again, changes something far away, and compares the two until a vehicle could have brought word.
 - Which schools a line can serve, how much time a second copy should save, and whether it pushes other parts off a full drive. The proofs of a plan take the timetable's answers, and the ledger, as given.
 - Every book gets through in the end, even if drives are wiped along the way.
@@ -58,7 +70,7 @@ Each part of a plan has to load, or the page panics. That would catch a plan tha
 ## What I decided
 
 - A request takes 1 MB and a part takes 8. Receipts take no room: each library writes a dated list of what it has, and the newer list replaces the older at every meeting.
-- A carrier can't know about copies that it can't see. So it erases a request only if it has the town's receipt, or if another copy is at the same stop. A part can be erased to fit a request, since the town has the original.
+- A carrier can't know about copies that it can't see. So it erases a request only if it has the town's receipt, or if another copy is at the same stop. A part can be erased to fit a request, since the town has the original. When the Dune mail brings a request to a full school, it takes a part in exchange instead.
 - Snow on a trip's first road cancels it. Further on, the vehicle waits, and misses any trips that fall due. One that's already on a road gets through.
 - The radio forecasts storms for three days, but not which roads they'll shut. A second copy's worth is an estimate from that, so in a given winter it may not pay.
 - November is played with the usual settings before you take over.
