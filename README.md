@@ -8,25 +8,19 @@ It's a page with no server, written in Stet. Stet's pages are experimental, and 
     stet prove
     stet test
 
-## Questions for the owner
-
-The spec leaves these open.
-
-1. **Should the console allow for the small drives at Yaruu and Aldarkhaan?** Urgamal's parts change vehicles there, and each drive holds eight. The console may send more, and the rest ride back to town while other books wait. On 1 January of the first winter, the West bus leaves four parts behind and brings five back. A cap would free that room, and "a needed part only waits if the drive is full" would need an exception.
-2. **Should the town hear that a part was erased to fit a request?** A part for Urgamal only goes again when "Send again after" runs out, so its book can be two weeks late. Erasures could travel with the receipts.
-3. **Should the journal tell of what vehicles erase?** It says nothing of their spare copies, or of the parts that ride back to town.
-4. **Should "As you know it" hide the truth in the tables and in spring's totals?** They show it, so that the two can be compared.
-5. **Should a winter be saved?** A reload loses it, and the priorities too.
-
 ## Using it
 
 - **Watch.** The journal says what the console put on each drive and why, when receipts let a school erase copies, and when a part was erased to fit a request. P pauses, and N skips a day.
 - **Switch to "As you know it"** (V) to see only what has reached town. The tables below the map, and the totals in spring, always show the truth too.
 - **Set priorities.** Drag the subjects into order, rush a book, and say when a second copy or a resend is worth its room.
-- **Click** a school, a vehicle or a road to look inside, ask for a book, erase a drive or send a blizzard. A vehicle in town shows its next load, allowing for those that leave before it.
+- **Click** a school, a vehicle or a road to look inside, ask for a book, erase a drive or send a blizzard. A drive's list gives each part's number, in rising order. A vehicle in town shows its next load, allowing for those that leave before it.
 - **Compare.** "What if?" plays four other policies through the same storms and requests. "New winter" changes the weather and the size of the drives.
 
-Nothing is saved, so a reload begins the first winter again.
+The browser keeps your winter, and a reload changes nothing: it goes on as it would have without one.
+
+- A reload or a later visit opens it paused, at the same hour and under the same lens, with all that you did. If it was playing, its clock may be up to a day behind.
+- "New winter" replaces it. Two tabs each play their own winter, and the one that saved last is kept, whole.
+- If what was kept can't be read, or couldn't have been played, the first winter opens with a notice. If the browser won't keep it, the page says so once and plays on.
 
 ## The rules
 
@@ -74,6 +68,10 @@ Each part of a plan has to load, or the page panics. That would catch a plan tha
 - Snow on a trip's first road cancels it. Further on, the vehicle waits, and misses any trips that fall due. One that's already on a road gets through.
 - The radio forecasts storms for three days, but not which roads they'll shut. A second copy's worth is an estimate from that, so in a given winter it may not pay.
 - November is played with the usual settings before you take over.
+- Urgamal's parts aren't capped, though the drives at Yaruu and Aldarkhaan hold only eight, and the rest ride back to town. The owner tried eight a trip over 20 winters: Urgamal's average wait rose from 254 hours to 265, and the other schools gained nothing.
+- The town isn't told when a part is erased to fit a request, which happens about once a winter. So a part for Urgamal that's erased only goes again when "Send again after" runs out, and with the usual 12 days its book can be two weeks late or more.
+- The journal doesn't tell of the spare copies that vehicles erase.
+- The tables and spring's totals show the truth under both lenses, so that the two can be compared.
 
 ## The code
 
