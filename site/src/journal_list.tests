@@ -1,5 +1,5 @@
-import test_tabs { css }
-import ./helpers { paused_after }
+import test_tabs { BrowserTab, css }
+import ./helpers { paused_after, skip_days }
 
 with test_tabs
 
@@ -28,4 +28,54 @@ test "a full drive says how much it left behind" {
   // The South mail took four of a book's six parts, and the Otgon bus two of another's six.
   full = paused_after(0).texts(css(".leftovers")).filter(text => text.starts_with("Drive full"))
   expect full[..2] == ["Drive full: no room for 2 parts.", "Drive full: no room for 4 parts."]
+}
+
+// The list of books in the journal's entry that begins with these words.
+fn books_under(tab: BrowserTab, beginning: Str) -> List<Text> {
+  at = tab.texts(css(".journal > li")).find_where(entry => entry.starts_with(beginning))
+    else panic("The journal has no such entry.")
+  tab.texts(css(".journal > li:nth-child({at + 1}) li"))
+}
+
+test "a bus that comes home with parts lists them, and says which school had no room" {
+  tab = paused_after(8)
+  tab.click(each("As it really is", "As you know it"))
+  back = "West bus is back with news and 1 new request"
+  expect tab.texts(css(".journal > li", showing: "West bus is back"))[..2] == [
+    "9 Dec, 04:00 {back} Brought back, since Aldarkhaan had no room: Mongol Script 3 of 5 → Urgamal",
+    "6 Dec, 04:00 {back}",
+  ]
+}
+
+test "parts that rode back go again for that reason, in the next load and then in the journal" {
+  tab = paused_after(10)
+  again = "Mongol Script 3 of 5 → Urgamal Sent again, since Aldarkhaan had no room for it."
+  tab.click(css("[data-line=west_bus]"))
+  expect tab.texts(css(".next-load li")).has(again)
+  skip_days(tab, 1)
+  tab.click("Journal")
+  expect books_under(tab, "11 Dec, 10:00 West bus left").has(again)
+}
+
+test "when both copies ride back, the school of the later one is named" {
+  tab = paused_after(15)
+  stars = "Stars over the Steppe 2 of 6 → Urgamal"
+  expect books_under(tab, "15 Dec, 04:00 West bus is back").has(stars)
+  expect books_under(tab, "15 Dec, 13:00 North mail is back").has(stars)
+  skip_days(tab, 2)
+  expect books_under(tab, "17 Dec, 08:00 North mail left")
+    .has("{stars} Sent again, since Yaruu had no room for it.")
+  expect books_under(tab, "17 Dec, 10:00 West bus left")
+    .any(book => book.starts_with("{stars} Second copy, backing up the North mail. Expected to"))
+}
+
+test "a part that rode back while another copy was on its way goes again for want of a receipt" {
+  set_time_limit(120s)
+  tab = paused_after(38)
+  expect books_under(tab, "8 Jan, 04:00 West bus is back")
+    .any(book => book.starts_with("Writing an Essay"))
+  skip_days(tab, 10)
+  expect books_under(tab, "18 Jan, 08:00 North mail left").any(book => {
+    book.starts_with("Writing an Essay") and book.ends_with("Sent again, since no receipt came.")
+  })
 }
