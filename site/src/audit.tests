@@ -13,6 +13,7 @@ import ./policy { Copies, Policy }
 import ./province { Line, Place, Road, town }
 import ./weather { Severity }
 import ./winter { DriveSize, Setup, Winter }
+import ./wording
 
 // A plain model of the news: for each carrier, the hour at which its latest word left each place.
 type Gossip { dates: Map<(Carrier, Place), Hour> = Map() }
@@ -85,24 +86,72 @@ fn check_departure(
   }
 }
 
-// The copies that left town, and that she can't yet know to be lost.
 type Sent { part: Cargo, line: Line, left: Hour }
 
-fn check_resends(edit sent: List<Sent>, events: [Entry], before: Network, policy: Policy) {
+// A plain model of what became of the parts that left town.
+type Fates {
+  sent: List<Sent> = [],  // She can't yet know these to be lost.
+  refused_at: Map<Sent, Place> = Map(),
+  blamed: Map<Cargo, Place> = Map(),  // The school that the next resend has to name.
+}
+
+fn Fates.on_the_way(self, part: Cargo, hour: Hour, policy: Policy) -> List<Sent> {
+  @sent.filter(one => one.part == part and hour < one.left + policy.patience_days * day)
+}
+
+fn Fates.aboard(self, line: Line, part: Cargo) -> Sent? {
+  @sent.last_where(one => one.line == line and one.part == part)
+}
+
+// Notes the parts that were to change to the Dune mail here, and found the school's drive full.
+fn Fates.watch_stop(edit self, line: Line, stop: Place, after: Network) {
+  if not Line.dune_mail.calls_at(stop) or after.drive(:library(stop)).room() >= 8 { return }
+  for file in after.drive(:vehicle(line)).files {
+    if file.destination() == :urgamal and @aboard(line, file) is some(one) {
+      @refused_at[one] = stop
+    }
+  }
+}
+
+fn Fates.come_home(edit self, line: Line, before: Network, after: Network, policy: Policy) {
+  for file in before.drive(:vehicle(line)).files {
+    if after.has_receipt(:library(town), file) { continue }
+    one = @aboard(line, file) else panic("It came home with a part that it never took.")
+    school = @refused_at.get(one) else panic("No school was seen to turn this part away.")
+    _ = @blamed.swap_remove(file)
+    if @on_the_way(file, after.now, policy).all(other => other == one) { @blamed[file] = school }
+  }
+
+  @sent.retain(
+    one => one.line != line
+      or not (line.calls_at(one.part.destination()) or before.holds(:vehicle(line), one.part))
+  )
+}
+
+fn Fates.check_resends(
+  edit self,
+  events: [Entry],
+  before: Network,
+  after: Network,
+  policy: Policy,
+) {
   for entry in events {
     match entry.event {
-      :came_home(line, _) => sent.retain(
-        one => one.line != line
-          or not (line.calls_at(one.part.destination()) or before.holds(:vehicle(line), one.part))
-      )
+      :came_home(line, _) => @come_home(line, before, after, policy)
       :loaded(line, plan) => for pick in plan.picks {
         part = Cargo.part(pick.request, pick.index)
-        recent = sent.filter(
-          one => one.part == part and entry.hour < one.left + policy.patience_days * day
-        )
-        expect recent.map(one => one.line)
+        expect @on_the_way(part, entry.hour, policy).map(one => one.line)
           == if pick.reason is :second_copy(first, _) { [first] } else { List<Line>() }
-        sent.push(Sent { part, line, left: entry.hour })
+        why = match @blamed.swap_remove(part) {
+          some(school) => "Sent again, since {school.label} had no room for it."
+          none => "Sent again, since no receipt came."
+        }
+
+        if pick.reason is not :first_copy | :second_copy(_, _) {
+          expect wording.why(pick.reason) == why
+        }
+
+        @sent.push(Sent { part, line, left: entry.hour })
       }
       else => {}
     }
@@ -139,7 +188,7 @@ test "at every hour, files and news have gone as far as the vehicles could take 
   (severity, drives) = (each(Severity.mild, :hard, :dzud), each(DriveSize.small, :medium, :large))
   seed = 3 * Int(severity) + Int(drives)
   var world = Winter(Setup { seed, severity, drives }), gossip = Gossip {}, policy = Policy {}
-  var rng = random.new(seed), sent = List<Sent>()
+  var rng = random.new(seed), fates = Fates {}
   for hour in 1..=spring {
     (before, entry_count) = (copy world.network, world.journal.entries.size)
     world.run_until(hour, policy)
@@ -147,7 +196,7 @@ test "at every hour, files and news have gone as far as the vehicles could take 
     expect events.all(entry => entry.hour == hour)
     expect after.requests[before.requests.size..].all(request => request.asked == hour)
 
-    check_resends(edit sent, events, before, policy)
+    fates.check_resends(events, before, after, policy)
     check_counts(events, before, after)
 
     gossip.follow(before, after)
@@ -155,7 +204,10 @@ test "at every hour, files and news have gone as far as the vehicles could take 
     expect Place.all.all(place => known.news_from(place) == gossip.date(:library(town), place))
     for line in Line.all {
       match (before.position(:vehicle(line)), after.position(:vehicle(line))) {
-        (:driving(_, _), :at(stop)) => check_arrival(line, stop, before, after)
+        (:driving(_, _), :at(stop)) => {
+          check_arrival(line, stop, before, after)
+          fates.watch_stop(line, stop, after)
+        }
         (:at(stop), :driving(road, _)) => check_departure(line, stop, road, before, world, events)
         else => {}
       }

@@ -1,5 +1,10 @@
 import test_tabs { BrowserTab, css }
-import ./helpers { paused_after, skip_days }
+import ./calendar { date, day, spring, time }
+import ./cargo { Cargo }
+import ./helpers { paused_after, skip_days, world_after }
+import ./network { Carrier }
+import ./policy { Policy }
+import ./province { Line, town }
 
 with test_tabs
 
@@ -78,4 +83,45 @@ test "a part that rode back while another copy was on its way goes again for wan
   expect books_under(tab, "18 Jan, 08:00 North mail left").any(book => {
     book.starts_with("Writing an Essay") and book.ends_with("Sent again, since no receipt came.")
   })
+}
+
+// What a homecoming's entry has to say after its headline.
+fn listed(line: Line, parts: [Cargo]) -> Text {
+  if parts.is_empty() { return "" }
+  var text =
+    " Brought back, since {if line == :west_bus { "Aldarkhaan" } else { "Yaruu" }} had no room:"
+  for request in Set.of(parts.map(part => part.errand())) {
+    count = parts.count(part => part.errand() == request)
+    text += " {request.book.title} {count} of {request.book.parts} → {request.school.label}"
+  }
+
+  text
+}
+
+test "all winter, each homecoming lists just what was aboard with no receipt in town" {
+  set_time_limit(120s)
+  tab = paused_after(0)
+  var world = world_after(0), counts = List<Int>()
+  while world.now() < spring {
+    before = copy world.network
+    if before.now % day == 9 { tab.click("Next day") }
+    world.run_until(before.now + 1, Policy {})
+    for line in Line.all {
+      vehicle = Carrier.vehicle(line)
+      if before.position(vehicle) == :at(town) or world.network.position(vehicle) != :at(town) {
+        continue
+      }
+
+      parts = before.drive(vehicle).files
+        .filter(file => not world.network.has_receipt(:library(town), file))
+      when = "{date(world.now())}, {time(world.now())} {line.label} is back"
+      [entry] = tab.texts(css(".journal > li")).filter(entry => entry.starts_with(when))
+        else panic("The journal doesn't have this homecoming once.")
+      list = entry.cut_text(" request").1 else panic("The headline has changed.")
+      expect (list.strip_prefix("s") else list) == listed(line, parts)
+      if not parts.is_empty() { counts.push(parts.size) }
+    }
+  }
+
+  expect (counts.size, counts.sum()) == (20, 49)
 }
