@@ -113,11 +113,20 @@ fn Fates.watch_stop(edit self, line: Line, stop: Place, after: Network) {
   }
 }
 
-fn Fates.come_home(edit self, line: Line, before: Network, after: Network, policy: Policy) {
+// Returns the parts that came back, and the school that turned each away.
+fn Fates.come_home(
+  edit self,
+  line: Line,
+  before: Network,
+  after: Network,
+  policy: Policy,
+) -> Map<Cargo, Place> {
+  var brought_back = Map<Cargo, Place>()
   for file in before.drive(:vehicle(line)).files {
     if after.has_receipt(:library(town), file) { continue }
     one = @aboard(line, file) else panic("It came home with a part that it never took.")
     school = @refused_at.get(one) else panic("No school was seen to turn this part away.")
+    brought_back[file] = school
     _ = @blamed.swap_remove(file)
     if @on_the_way(file, after.now, policy).all(other => other == one) { @blamed[file] = school }
   }
@@ -126,6 +135,8 @@ fn Fates.come_home(edit self, line: Line, before: Network, after: Network, polic
     one => one.line != line
       or not (line.calls_at(one.part.destination()) or before.holds(:vehicle(line), one.part))
   )
+
+  brought_back
 }
 
 fn Fates.check_resends(
@@ -137,7 +148,11 @@ fn Fates.check_resends(
 ) {
   for entry in events {
     match entry.event {
-      :came_home(line, _) => @come_home(line, before, after, policy)
+      :came_home(line, _, brought_back) => {
+        expect before.position(:vehicle(line)) != :at(town)
+          and after.position(:vehicle(line)) == :at(town)
+        expect brought_back == @come_home(line, before, after, policy)
+      }
       :loaded(line, plan) => for pick in plan.picks {
         part = Cargo.part(pick.request, pick.index)
         expect @on_the_way(part, entry.hour, policy).map(one => one.line)
@@ -160,7 +175,7 @@ fn Fates.check_resends(
 
 // The journal's counts of new requests, and of copies that receipts let a school erase.
 fn check_counts(events: [Entry], before: Network, after: Network) {
-  expect events.sum(entry => if entry.event is :came_home(_, count) { count } else { 0 })
+  expect events.sum(entry => if entry.event is :came_home(_, count, _) { count } else { 0 })
     == after.shelf(town).arrivals.size - before.shelf(town).arrivals.size
   for school in Place.all {
     cleared = events.sum(entry => if entry.place == school and entry.event is :cleared(count) {

@@ -4,18 +4,29 @@ import ./calendar { Hour, day }
 import ./cargo { Cargo, Request, part_size }
 import ./knowledge { Knowledge }
 import ./policy { Policy }
-import ./province { Line }
+import ./province { Line, Place }
 import ./timetable { Estimate, estimate, hours_saved }
 import ./weather { Forecast }
 
 type Shipment { line: Line, left: Hour }
 
-// The ledger has a key for every part that was ever sent, and the copies that may be on their way.
-pub type Dispatcher { ledger: Map<Cargo, List<Shipment>> }
+pub type Dispatcher {
+  // This has a key for every part that was ever sent, and the copies that may be on their way.
+  ledger: Map<Cargo, List<Shipment>>,
+
+  // The parts that rode back while no other copy was on its way, and haven't been sent since. Each
+  // has the school that had no room for it.
+  turned_back: Map<Cargo, Place> = Map(),
+}
 
 pub data Departure { line: Line, hour: Hour, free_megabytes: Size, forecast: Forecast }
 
-pub type Reason = first_copy | sent_again | second_copy(backs_up: Line, hours_saved: Int)
+pub type Reason =
+  | first_copy
+  | no_receipt
+  | no_room(school: Place)
+  | second_copy(backs_up: Line, hours_saved: Int)
+
 pub data Pick { request: Request, index: Int, reason: Reason }
 
 pub data Plan {
@@ -207,10 +218,8 @@ fn Dispatcher.reason_to_send(
   }
 
   shipments = @ledger.get(part) else return :first_copy
-  hoped_for =
-    shipments.filter(shipment => departure.hour - shipment.left < policy.patience_days * day)
-  match hoped_for {
-    [] => :sent_again
+  match shipments.filter(shipment => shipment.is_hoped_for(departure.hour, policy)) {
+    [] => if @turned_back.get(part) is some(school) { :no_room(school) } else { :no_receipt }
     [first] if first.line != departure.line => {
       first_way = try estimate(first.line, first.left, part.destination(), departure.forecast)
       :second_copy(first.line, hours_saved(first_way, this_way))
@@ -219,19 +228,60 @@ fn Dispatcher.reason_to_send(
   }
 }
 
+fn Shipment.is_hoped_for(self, hour: Hour, policy: Policy) -> Bool {
+  hour - @left < policy.patience_days * day
+}
+
 pub fn Dispatcher.note_sent(edit self, part: Cargo, line: Line, now: Hour) {
+  claim every file: Cargo {
+    @turned_back.get(file) == if file == part { none } else { old @turned_back.get(file) }
+  }
+
+  _ = @turned_back.swap_remove(part)
   @ledger.get_or_insert(part, []).push(Shipment { line, left: now })
 }
 
 // A vehicle comes home with receipts from all of its stops, so a part that it was to deliver itself
-// has either been confirmed or been erased on the way. One that's still aboard found no room at the
-// school where it was to change vehicles.
-pub fn Dispatcher.note_return(edit self, line: Line, still_aboard: [Cargo]) {
+// has either been confirmed or been erased on the way. `brought_back` has those that are still
+// aboard, each with the school that had no room for it.
+pub fn Dispatcher.note_return(
+  edit self,
+  line: Line,
+  brought_back: Map<Cargo, Place>,
+  now: Hour,
+  policy: Policy,
+) {
+  // A school is only blamed for a part that came back, while no other copy was on its way.
+  claim every part: Cargo {
+    @turned_back.get(part) == match brought_back.get(part) {
+      some(school) => if old @has_other_copy(part, line, now, policy) { none } else { school }
+      none => old @turned_back.get(part)
+    }
+  }
+
+  for part, school in brought_back {
+    if @has_other_copy(part, line, now, policy) {
+      _ = @turned_back.swap_remove(part)
+    } else {
+      @turned_back[part] = school
+    }
+  }
+
   for part, edit shipments in @ledger {
-    if line.calls_at(part.destination()) or still_aboard.has(part) {
+    if line.calls_at(part.destination()) or brought_back.has(part) {
       shipments.retain(shipment => shipment.line != line)
     }
   }
+}
+
+// Whether a copy is on its way, besides the one that this line took last.
+fn Dispatcher.has_other_copy(self, part: Cargo, line: Line, now: Hour, policy: Policy) -> Bool {
+  spec last = (@ledger.get(part) else []).last_where(shipment => shipment.line == line)
+  claim result == any other in @on_the_way(part, now, policy) { other != last }
+
+  shipments = @ledger.get(part) else return false
+  aboard = shipments.last_where(shipment => shipment.line == line)
+  shipments.any(shipment => shipment != aboard and shipment.is_hoped_for(now, policy))
 }
 
 // The rest of this file defines the words that the claims above use.
@@ -254,7 +304,8 @@ spec fn Dispatcher.is_true_reason(
   copies = @on_the_way(part, departure.hour, policy)
   match reason {
     :first_copy => not @ledger.has(part)
-    :sent_again => @ledger.has(part) and copies.is_empty()
+    :no_receipt => @ledger.has(part) and copies.is_empty() and not @turned_back.has(part)
+    :no_room(school) => @ledger.has(part) and copies.is_empty() and @turned_back.get(part) == school
     :second_copy(line, _) => copies.size == 1 and copies[0].line == line and line != departure.line
   }
 }

@@ -1,11 +1,11 @@
 import ./network { Report }
-import ./province { Place }
 import ./shelf { Shelf }
 import ./weather { Warning }
 
 // Both books have two parts.
 const poems = Request { id: 1, school: :tosontsengel, book: :native_land, asked: 0 }
 const essays = Request { id: 2, school: :tosontsengel, book: :essays, asked: 20 }
+const remote = Request { ..poems, school: :urgamal }
 
 const bus = Departure { line: :ider_bus, hour: 31, free_megabytes: 64, forecast: Forecast {} }
 const mail = Departure { ..bus, line: :north_mail, hour: 32 }
@@ -89,22 +89,58 @@ test "a second copy never goes by the same road" {
 
 test "a part is sent again if its bus comes home without a receipt" {
   var dispatcher = after_sending(poems, bus)
-  dispatcher.note_return(:ider_bus, [])
-  expect dispatcher.plan(bus, knowing([poems]), Policy {}).reasons() == [:sent_again, :sent_again]
+  dispatcher.note_return(:ider_bus, Map(), 69, Policy {})
+  expect dispatcher.plan(bus, knowing([poems]), Policy {}).reasons() == [:no_receipt, :no_receipt]
 }
 
 test "a part that was left for the Dune mail is only sent again when patience runs out" {
-  remote = Request { ..poems, school: :urgamal }
   var dispatcher = after_sending(remote, mail)
-  dispatcher.note_return(:north_mail, [])
+  dispatcher.note_return(:north_mail, Map(), 85, Policy {})
   later = Departure { ..mail, hour: mail.hour + 8 * day }
   expect dispatcher.plan(later, knowing([remote]), Policy { patience_days: 9 }).picks == []
   expect dispatcher.plan(later, knowing([remote]), Policy { patience_days: 8 }).picks.size == 2
 }
 
 test "a part that found no room at Yaruu is sent again at once" {
-  remote = Request { ..poems, school: :urgamal }
   var dispatcher = after_sending(remote, mail)
-  dispatcher.note_return(:north_mail, [:part(remote, 1)])
-  expect dispatcher.plan(mail, knowing([remote]), Policy {}).picks.map(pick => pick.index) == [1]
+  dispatcher.note_return(:north_mail, last_part_from(:yaruu), 85, Policy {})
+  expect dispatcher.plan(mail, knowing([remote]), Policy {}).picks
+    == [Pick { request: remote, index: 1, reason: :no_room(:yaruu) }]
+}
+
+fn last_part_from(school: Place) -> Map<Cargo, Place> {
+  Map.of([Cargo.part(remote, 1)], part => (part, school))
+}
+
+// Why the last part goes, long after every copy has been given up.
+fn Dispatcher.last_reason(self) -> Reason? {
+  @plan(Departure { ..mail, hour: 50 * day }, knowing([remote]), Policy {}).reasons().last()
+}
+
+test "a full school isn't blamed once the part has been sent again" {
+  var dispatcher = after_sending(remote, mail)
+  dispatcher.note_return(:north_mail, last_part_from(:yaruu), 85, Policy {})
+  expect dispatcher.last_reason() == :no_room(:yaruu)
+  dispatcher.note_sent(:part(remote, 1), :west_bus, 130)
+  expect dispatcher.last_reason() == :no_receipt
+}
+
+test "nor is it blamed if another copy was on its way, by the patience of that hour" {
+  // The other copy left five days before this one came back, and may have gone by the same bus.
+  (patience_days, reason) = each((5, Reason.no_room(:aldarkhaan)), (6, Reason.no_receipt))
+  var dispatcher =
+    after_sending(remote, Departure { ..mail, line: each(Line.north_mail, :west_bus) })
+  dispatcher.note_sent(:part(remote, 1), :west_bus, mail.hour + 4 * day)
+  home = mail.hour + 5 * day
+  dispatcher.note_return(:west_bus, last_part_from(:aldarkhaan), home, Policy { patience_days })
+  expect dispatcher.last_reason() == reason
+}
+
+test "the copy that came back last decides, even if an earlier one had blamed its school" {
+  var dispatcher = after_sending(remote, mail)
+  dispatcher.note_sent(:part(remote, 1), :west_bus, 58)
+  dispatcher.note_return(:west_bus, last_part_from(:aldarkhaan), 200, Policy { patience_days: 3 })
+  expect dispatcher.last_reason() == :no_room(:aldarkhaan)
+  dispatcher.note_return(:north_mail, last_part_from(:yaruu), 201, Policy {})
+  expect dispatcher.last_reason() == :no_room(:yaruu)
 }

@@ -8,7 +8,8 @@ pub type Event =
   | canceled(Line, Road)
   | missed_trip(Line)  // The vehicle wasn't home in time.
   | snowed_in(Line, Road)
-  | came_home(line: Line, requests: Int)
+  // Each part that's brought back is listed with the school that had no room for it.
+  | came_home(line: Line, requests: Int, brought_back: Map<Cargo, Place>)
   | became_readable(Request)
   | cleared(copies: Int)  // Receipts let a school erase these.
   | made_room(erased: Cargo)

@@ -2,7 +2,7 @@ import icons { Icon }
 import ./calendar { date, time }
 import ./console
 import ./journal { Event }
-import ./pieces { Manifest }
+import ./pieces { BroughtBack, Manifest }
 import ./province { town }
 import ./wording
 
@@ -22,6 +22,7 @@ pub view JournalList() {
           </p>
           <p class="headline">{wording.headline(entry)}</p>
           if entry.event is :loaded(_, plan) { <Manifest plan={plan}/> }
+          if entry.event is :came_home(_, _, parts) { <BroughtBack parts={parts}/> }
         </div>
       </li>
     }
@@ -31,7 +32,7 @@ pub view JournalList() {
 view EventIcon(event: Event) {
   match event {
     :loaded(_, _) => <span class="mark sent"><Icon name={icons.bus}/></span>
-    :came_home(_, _) => <span class="mark sent"><Icon name={icons.mail}/></span>
+    :came_home(_, _, _) => <span class="mark sent"><Icon name={icons.mail}/></span>
     :became_readable(_) => <span class="mark readable"><Icon name={icons.book_open}/></span>
     :cleared(_) | :made_room(_) => <span class="mark"><Icon name={icons.eraser}/></span>
     else => <span class="mark snow"><Icon name={icons.snowflake}/></span>

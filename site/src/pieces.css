@@ -12,6 +12,7 @@
 small, .leftovers { font-size: 12px; color: var(--faint) }
 .why { margin: 0 0 0 12px; font-size: 12px; color: var(--stale) }
 .leftovers { margin: 2px 0 0 }
+.brought-back { margin: 2px 0 0; font-size: 12px; color: var(--stale) }
 
 .pips { display: inline-flex; gap: 2px }
 .pips i { width: 9px; height: 12px; border: 1px solid var(--subject); border-radius: 2px }

@@ -1,9 +1,10 @@
 // Small views that several panels use.
-import ./cargo { Request }
+import ./cargo { Cargo, Request }
 import ./console
 import ./dispatcher { Plan }
 import ./drive { Drive }
 import ./knowledge { Knowledge }
+import ./province { Place }
 import ./wording
 
 pub view BookTitle(request: Request) {
@@ -30,8 +31,7 @@ pub view Manifest(plan: Plan) {
   <ul class="manifest">
     for i, batch in wording.batches(plan) key i {
       <li>
-        <BookTitle request={batch.request}/>
-        <small>" {batch.count} of {batch.request.book.parts} → {batch.request.school.label}"</small>
+        <BookParts request={batch.request} count={batch.count}/>
         if wording.why(batch.reason) is some(why) { <p class="why">{why}</p> }
       </li>
     }
@@ -40,6 +40,22 @@ pub view Manifest(plan: Plan) {
   leftovers = wording.leftovers(plan)
 
   if leftovers != "" { <p class="leftovers">{leftovers}</p> }
+}
+
+pub view BroughtBack(parts: Map<Cargo, Place>) {
+  for school, books in wording.returns(parts) {
+    <p class="brought-back">"Brought back, since {school.label} had no room:"</p>
+    <ul class="manifest">
+      for request, count in books {
+        <li><BookParts request={request} count={count}/></li>
+      }
+    </ul>
+  }
+}
+
+view BookParts(request: Request, count: Int) {
+  <BookTitle request={request}/>
+  <small>" {count} of {request.book.parts} → {request.school.label}"</small>
 }
 
 // A solid pip is a part with a receipt in town, and a striped one has arrived without her knowing.

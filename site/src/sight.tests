@@ -139,7 +139,7 @@ test "until news comes, the load that's shown for a vehicle stays the same, and 
     if snow_news(world) != heard { shown.clear() }
     for entry in world.journal.entries[entry_count..] {
       match entry.event {
-        :came_home(_, _) => shown.clear()
+        :came_home(_, _, _) => shown.clear()
         :canceled(line, _) => _ = shown.swap_remove(line)
         :loaded(line, plan) => if shown.swap_remove(line) is some(promised) {
           expect plan == promised

@@ -20,7 +20,8 @@ pub fn drops_off(line: Line, stop: Place, destination: Place) -> Bool {
   line.calls_at(stop) and onward_line(stop, destination) is not none
 }
 
-fn drop_off(line: Line, school: Place) -> Place? {
+// Where this line leaves that school's parts.
+pub fn drop_off(line: Line, school: Place) -> Place? {
   schools.first_where(stop => drops_off(line, stop, school))
 }
 

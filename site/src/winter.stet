@@ -1,6 +1,6 @@
 // One winter in the province, which is played an hour at a time.
 import ./calendar { Hour, daylight_from }
-import ./cargo { Request, part_size }
+import ./cargo { Cargo, Request, part_size }
 import ./catalog { Book }
 import ./demand
 import ./dispatcher { Departure, Dispatcher, Plan }
@@ -10,7 +10,7 @@ import ./meeting
 import ./network { Carrier, Network }
 import ./policy { Policy }
 import ./province { Leg, Line, Place, Road, town }
-import ./timetable { after_rest, next_departure }
+import ./timetable { after_rest, drop_off, next_departure }
 import ./weather { Severity, Weather }
 
 pub table DriveSize | megabytes: Size {
@@ -177,7 +177,7 @@ fn Winter.run_line(edit self, line: Line, policy: Policy) {
   if @now() < trip.until { return }
   leg = line.legs()[trip.leg]
   if is_driving {
-    @arrive(line, leg.to)
+    @arrive(line, leg.to, policy)
   } else if @weather.is_shut(leg.road, @now()) {
     @wait_for_road(line, leg)
   } else {
@@ -227,18 +227,13 @@ fn Winter.load(edit self, line: Line, policy: Policy) {
   @journal.add(@now(), town, :loaded(line, plan))
 }
 
-fn Winter.arrive(edit self, line: Line, stop: Place) {
+fn Winter.arrive(edit self, line: Line, stop: Place, policy: Policy) {
   @network.apply(:arrive(line))
   kept = copy @network.drive(:library(stop)).files
   delivered = meeting.unload(edit @network, line, stop)
   cleared = kept.count(file => @network.has_receipt(:library(stop), file))
   if cleared > 0 { @journal.add(@now(), stop, :cleared(cleared)) }
-  if stop == town {
-    @dispatcher.note_return(line, @network.drive(:vehicle(line)).files)
-    _ = meeting.wipe(edit @network, :vehicle(line))
-    @journal.add(@now(), town, :came_home(line, delivered.size))
-  }
-
+  if stop == town { @come_home(line, delivered.size, policy) }
   for request in Set.of(delivered.map(file => file.errand())) {
     if @network.shelf(stop).can_read(request) {
       @journal.add(@now(), stop, :became_readable(request))
@@ -250,4 +245,26 @@ fn Winter.arrive(edit self, line: Line, stop: Place) {
   trip.leg = (trip.leg + 1) % line.legs().size
   trip.since = now
   trip.until = if trip.leg == 0 { next_departure(line, now + 1) } else { after_rest(now) }
+}
+
+// Unloading in town erases all that has a receipt. A part that's left found no room at the school
+// where it was to change vehicles.
+fn Winter.come_home(edit self, line: Line, new_requests: Int, policy: Policy) {
+  require @network.position(:vehicle(line)) == :at(town)
+
+  // The journal says that just those parts came back that the town took off the vehicle.
+  claim @journal.entries.size == old @journal.entries.size + 1
+  claim @journal.entries.last() is some(entry)
+    and entry.place == town
+    and entry.event is :came_home(home, _, parts)
+    and home == line
+    and every file: Cargo { parts.has(file) == old @network.holds(:vehicle(line), file) }
+
+  brought_back = Map.of(@network.drive(:vehicle(line)).files, part => {
+    (part, drop_off(line, part.destination()) else panic("The part went the wrong way."))
+  })
+
+  @dispatcher.note_return(line, brought_back, @now(), policy)
+  _ = meeting.wipe(edit @network, :vehicle(line))
+  @journal.add(@now(), town, :came_home(line, new_requests, brought_back))
 }

@@ -4,6 +4,7 @@ import ./cargo { Cargo, Request }
 import ./dispatcher { Plan, Reason }
 import ./geometry { Whereabouts }
 import ./journal { Entry }
+import ./province { Place }
 
 pub fn parts(count: Int) -> Text { count.with_noun("part", "parts") }
 
@@ -16,8 +17,8 @@ pub fn headline(entry: Entry) -> Text {
     :missed_trip(line) => "{line.label} canceled: it isn't back from its last trip"
     :snowed_in(line, road) =>
       "{line.label} is snowed in at {place}, by the {road.terrain.label.lower_ascii()}"
-    :came_home(line, 0) => "{line.label} is back with news, but no new requests"
-    :came_home(line, count) =>
+    :came_home(line, 0, _) => "{line.label} is back with news, but no new requests"
+    :came_home(line, count, _) =>
       "{line.label} is back with news and {count.with_noun("new request", "new requests")}"
     :became_readable(request) =>
       "{place} can read “{request.book.title}”, after {in_days(entry.hour - request.asked)}"
@@ -36,10 +37,21 @@ pub fn batches(plan: Plan) -> List<Batch> {
   counts.map((group, count) => Batch { request: group.0, reason: group.1, count })
 }
 
+// For each school that had no room, how many parts of each book came back.
+pub fn returns(brought_back: Map<Cargo, Place>) -> Map<Place, Map<Request, Int>> {
+  var counts = Map<Place, Map<Request, Int>>()
+  for part, school in brought_back {
+    counts.get_or_insert(school, Map()).get_or_insert(part.errand(), 0) += 1
+  }
+
+  counts
+}
+
 pub fn why(reason: Reason) -> Text? {
   match reason {
     :first_copy => none
-    :sent_again => "Sent again, since no receipt came."
+    :no_receipt => "Sent again, since no receipt came."
+    :no_room(school) => "Sent again, since {school.label} had no room for it."
     :second_copy(line, hours) =>
       "Second copy, backing up the {line.label}. Expected to save {in_days(hours)}."
   }
