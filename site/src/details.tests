@@ -28,7 +28,18 @@ test "a school shows the parts that have come, before the town hears of them" {
 test "a vehicle's details list what it carries" {
   tab = paused_after(0)
   tab.click(css("[data-line=otgon_bus]"))
-  expect tab.texts(css(".drive li small")) == ["4 parts → Otgon", "6 parts → Otgon"]
+  expect tab.texts(css(".drive li small"))
+    == ["parts 1, 2, 3, 4 of 4 → Otgon", "parts 1, 2, 3, 4, 5, 6 of 6 → Otgon"]
+}
+
+test "a school's drive gives the numbers of the parts that wait there" {
+  tab = paused_after(8)
+  tab.press_in("Aldarkhaan school", "enter")
+  expect tab.texts(css(".drive li")) == [
+    "First Steps in English request, must be kept",
+    "Olympiad Problems parts 1, 2, 3, 4, 5 of 5 → Urgamal",
+    "Mongol Script parts 1, 2 of 5 → Urgamal",
+  ]
 }
 
 test "a rushed request goes to the top of the queue, and back when it's pressed again" {

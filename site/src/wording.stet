@@ -97,16 +97,29 @@ pub fn file_name(file: Cargo) -> Text {
 
 // Describes a drive, with a line for each request on it and one for the parts of each book.
 pub fn contents(files: [Cargo], spare: [Cargo]) -> List<(Request, Text)> {
-  var lines = List<(Request, Text)>(), part_counts = Map<Request, Int>()
+  var lines = List<(Request, Text)>(), numbers = Map<Request, List<Int>>()
   for file in files {
     match file {
       :request(request) if spare.has(file) => lines.push((request, "request, spare copy"))
       :request(request) => lines.push((request, "request, must be kept"))
-      :part(request, _) => part_counts.get_or_insert(request, 0) += 1
+      :part(request, index) => numbers.get_or_insert(request, []).push(index + 1)
     }
   }
 
-  lines + part_counts.map((request, count) => (request, "{parts(count)} → {request.school.label}"))
+  lines + numbers.map((request, held) => (request, numbered_parts(request, held)))
+}
+
+fn numbered_parts(request: Request, numbers: [Int]) -> Text {
+  noun = if numbers.size == 1 { "part" } else { "parts" }
+  list = numbers.sorted().map(number => "{number}").join(", ")
+  "{noun} {list} of {request.book.parts} → {request.school.label}"
+}
+
+test "a drive's list gives each book's parts in rising order, however they were loaded" {
+  atlas = Request { id: 1, school: :urgamal, book: :atlas, asked: 0 }
+  other = Request { ..atlas, id: 2, school: :yaruu }
+  expect contents([:part(atlas, 6), :part(other, 7), :part(atlas, 0), :part(atlas, 2)], [])
+    == [(atlas, "parts 1, 3, 7 of 8 → Urgamal"), (other, "part 8 of 8 → Yaruu")]
 }
 
 pub fn days_or_dash(hours: Int?) -> Text { hours.map(in_days) else "–" }
