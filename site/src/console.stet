@@ -1,17 +1,17 @@
 // The page's state.
-import ./calendar { day, opening, spring }
+import ./calendar { day, spring }
 import ./cargo { Request }
 import ./dispatcher { Plan }
 import ./drive { Drive }
+import ./game { Game, Move }
 import ./geometry { Whereabouts }
 import ./journal { Entry }
 import ./knowledge
 import ./network { Carrier }
-import ./policy { Policy }
 import ./province { Line, Road }
-import ./rivals { Rivals, Score }
+import ./rivals { Score }
 import ./sight { Condition, Lens }
-import ./winter { Mischief, Setup, Winter, first_setup }
+import ./winter { Mischief, Setup, first_setup }
 
 pub table Speed | label: Str | hours_a_second: F64 {
   slow          | "1×"       | 4.0
@@ -28,9 +28,6 @@ pub table Side | label: Str {
 pub type Overlay = guide | new_winter
 pub type Selection = carrier(Carrier) | road(Road)
 
-pub var setup = first_setup
-pub var policy = Policy {}
-pub var others = Rivals(opened(first_setup))
 pub var is_playing = true
 pub var speed = Speed.slow
 pub var lens = Lens.truth
@@ -39,24 +36,20 @@ pub var overlay: Overlay? = none
 pub var selection: Selection? = none
 
 // This is private, so that a view can't look past the lens by mistake.
-var world = opened(first_setup)
+var game = Game(first_setup)
 
 // The winter moves an hour at a time. This is how much of the next hour the animation has shown.
 var part_hour = 0.0
 
-pub live now = @world.now()
+pub live setup = @game.history.setup
+pub live policy = @game.policy
+pub live now = @game.world.now()
 pub live exact_hour = F64(@now) + @part_hour
 pub live is_over = @now >= spring
-pub live known = knowledge.in_town(@world.network)
-pub live truth = knowledge.in_truth(@world.network)
+pub live known = knowledge.in_town(@game.world.network)
+pub live truth = knowledge.in_truth(@game.world.network)
 pub live shown = if @lens == :town { @known } else { @truth }
-pub live forecast = @world.weather.forecast(@now)
-
-fn opened(setup: Setup) -> Winter {
-  var fresh = Winter(setup)
-  fresh.run_until(opening, Policy {})
-  fresh
-}
+pub live forecast = @game.world.weather.forecast(@now)
 
 task play {
   run while @is_playing and not @is_over and @overlay is none
@@ -74,16 +67,11 @@ task play {
   }
 }
 
-pub fn advance(hours: Int) {
-  hour = min(@now + hours, spring)
-  @world.run_until(hour, @policy)
-  @others.run_until(hour)
-}
+pub fn advance(hours: Int) { @game.make(:wait(min(hours, spring - @now))) }
 
 pub fn toggle_playing() { @is_playing = not @is_playing }
 pub fn set_speed(chosen: Speed) { @speed = chosen }
 pub fn set_lens(chosen: Lens) { @lens = chosen }
-pub fn set_policy(chosen: Policy) { @policy = chosen }
 pub fn show_overlay(chosen: Overlay?) { @overlay = chosen }
 pub fn show_side(chosen: Side) { @side = chosen }
 
@@ -92,35 +80,24 @@ pub fn select(chosen: Selection) {
   @side = :details
 }
 
-pub fn whereabouts(line: Line) -> Whereabouts? { @lens.whereabouts(@world, line) }
-pub fn drive(carrier: Carrier) -> Drive? { @lens.drive(@world, carrier) }
-pub fn contents(carrier: Carrier) -> List<(Request, Text)> { @lens.contents(@world, carrier) }
-pub fn condition(road: Road) -> Condition { @lens.condition(@world, road) }
-pub fn entries() -> List<Entry> { @lens.entries(@world) }
-pub fn next_load(line: Line) -> Plan? { sight.next_load(@world, line, @policy) }
+pub fn whereabouts(line: Line) -> Whereabouts? { @lens.whereabouts(@game.world, line) }
+pub fn drive(carrier: Carrier) -> Drive? { @lens.drive(@game.world, carrier) }
+pub fn contents(carrier: Carrier) -> List<(Request, Text)> { @lens.contents(@game.world, carrier) }
+pub fn condition(road: Road) -> Condition { @lens.condition(@game.world, road) }
+pub fn entries() -> List<Entry> { @lens.entries(@game.world) }
+pub fn next_load(line: Line) -> Plan? { sight.next_load(@game.world, line, @policy) }
 
 // These are the true totals, whatever the lens.
-pub fn score() -> Score { rivals.score("Your winter", @world) }
-pub fn trips_canceled() -> Int { @world.journal.trips_canceled() }
+pub fn score() -> Score { rivals.score("Your winter", @game.world) }
+pub fn trips_canceled() -> Int { @game.world.journal.trips_canceled() }
+pub fn rival_scores() -> List<Score> { @game.others.scores() }
 
-pub fn toggle_rush(request: Request) {
-  if @policy.is_rushed(request) {
-    @policy.rushed.retain(id => id != request.id)
-  } else {
-    @policy.rushed.push(request.id)
-  }
-}
-
-pub fn meddle(mischief: Mischief) {
-  @world.meddle(mischief)
-  @others.meddle(mischief)
-}
+pub fn toggle_rush(request: Request) { make(:toggle_rush(request.id)) }
+pub fn meddle(mischief: Mischief) { make(:meddle(mischief)) }
+pub fn make(move: Move) { @game.make(move) }
 
 pub fn begin_winter(chosen: Setup) {
-  @setup = chosen
-  @world = opened(chosen)
-  @others = Rivals(@world)
-  @policy.rushed = []
+  @game = @game.next_winter(chosen)
   @part_hour = 0.0
   @is_playing = true
 }

@@ -13,6 +13,15 @@ pub table Copies | label: Str {
   always         | "Always"
 }
 
+pub data Slider { low: Int, high: Int, step: Int }
+
+pub const hours_saved_slider = Slider { low: 12, high: 144, step: 12 }
+pub const patience_slider = Slider { low: 3, high: 30, step: 1 }
+
+pub fn Slider.offers(self, value: Int) -> Bool {
+  @low <= value <= @high and (value - @low) % @step == 0
+}
+
 pub data Policy {
   subjects: List<Subject> = Subject.all,
   rushed: List<Int> = [],  // These are requests' ids.

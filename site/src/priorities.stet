@@ -2,7 +2,7 @@ import extra/sortable { Sortable }
 import ./calendar { in_days }
 import ./catalog { Subject }
 import ./console
-import ./policy { Copies, Policy, days_per_rank }
+import ./policy { Copies, days_per_rank, hours_saved_slider, patience_slider }
 
 pub view Priorities() {
   <div class="priorities">
@@ -16,7 +16,7 @@ view SubjectOrder() {
   fn reorder(move: sortable.Move<Subject>) {
     var subjects = console.policy.subjects
     move.apply(edit subjects, subject => subject)
-    console.set_policy(Policy { ..console.policy, subjects })
+    console.make(:reorder(subjects))
   }
 
   <section>
@@ -47,7 +47,7 @@ view SecondCopies() {
       for copies in Copies.all {
         <button
           aria-pressed={console.policy.copies == copies}
-          on.click={console.set_policy(Policy { ..console.policy, copies })}
+          on.click={console.make(:set_copies(copies))}
         >
           {copies.label}
         </button>
@@ -60,12 +60,12 @@ view SecondCopies() {
       <input
         id="worthwhile"
         type="range"
-        min="12"
-        max="144"
-        step="12"
+        min={hours_saved_slider.low}
+        max={hours_saved_slider.high}
+        step={hours_saved_slider.step}
         disabled={console.policy.copies != :worthwhile}
         value={console.policy.least_hours_saved}
-        on.input={console.set_policy(Policy { ..console.policy, least_hours_saved: value })}
+        on.input={console.make(:set_least_hours_saved(value))}
       />
     </label>
     <label>
@@ -75,10 +75,11 @@ view SecondCopies() {
       <input
         id="patience"
         type="range"
-        min="3"
-        max="30"
+        min={patience_slider.low}
+        max={patience_slider.high}
+        step={patience_slider.step}
         value={console.policy.patience_days}
-        on.input={console.set_policy(Policy { ..console.policy, patience_days: value })}
+        on.input={console.make(:set_patience_days(value))}
       />
     </label>
   </section>

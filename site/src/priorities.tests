@@ -1,5 +1,6 @@
 import test_tabs { BrowserTab, css }
 import ./helpers { paused_after, skip_days, world_after }
+import ./policy { Policy }
 import ./wording
 
 with test_tabs

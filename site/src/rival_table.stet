@@ -6,7 +6,7 @@ import ./rivals { Score }
 
 pub view RivalTable() {
   live yours = console.score()
-  live rows = [@yours] + console.others.scores()
+  live rows = [@yours] + console.rival_scores()
   live columns = [
     column("name", "Policy"),
     column("readable", "Readable"),

@@ -1,0 +1,70 @@
+import ./calendar { day }
+import ./demand
+import ./province { Road }
+import ./winter { first_setup }
+
+fn first_game(days: Int) -> Game {
+  var game = Game(first_setup)
+  expect game.make(:wait(days * day))
+  game
+}
+
+test "a move that the page wouldn't offer is refused, and changes nothing" {
+  var game = first_game(8)
+  (known, asked) = (knowledge.in_town(game.world.network), copy game.world.network.requests)
+  unheard = asked.first_where(request => not known.requests.has(request)) else panic("None is.")
+  confirmed = known.readable_at(:ider)[0]
+  expect game.make(:meddle(:blizzard(:west_road)))
+  before = copy game
+  refused: List<Move> = [
+    :wait(0),
+    :wait(-1),
+    :wait(spring - game.world.now() + 1),
+    :wait(Int.max_value()),
+    :reorder([]),
+    :reorder([:exams, :health, :science, :languages, :exams]),
+    :reorder([:exams, :health, :science, :languages, :stories, :exams]),
+    :set_least_hours_saved(0),
+    :set_least_hours_saved(25),
+    :set_least_hours_saved(156),
+    :set_patience_days(2),
+    :set_patience_days(31),
+    :toggle_rush(-1),
+    :toggle_rush(unheard.id),
+    :toggle_rush(confirmed.id),
+    :meddle(:blizzard(:west_road)),
+    :meddle(:wish(town, :atlas)),
+    :meddle(:wish(:aldarkhaan, :jangar)),
+    :meddle(:wipe(:library(town))),
+    :meddle(:wipe(:vehicle(:west_bus))),
+  ]
+
+  for move in refused { expect not game.make(move) and game == before }
+}
+
+test "in spring she can still set priorities, but can't wait or meddle" {
+  var game = Game(first_setup)
+  expect game.make(:wait(spring - opening))
+  expect game.make(:set_patience_days(30)) and game.make(:set_least_hours_saved(12))
+  expect not game.make(:wait(1)) and not game.make(:meddle(:wish(:ider, :atlas)))
+  expect Road.all.all(road => not game.allows(:meddle(:blizzard(road))))
+}
+
+test "a new winter has her priorities, without the rushed books" {
+  var game = first_game(8)
+  subjects = Subject.all.reversed()
+  for move in [
+    Move.reorder(subjects),
+    :set_copies(:always),
+    :set_least_hours_saved(144),
+    :set_patience_days(3),
+    :toggle_rush(demand.request_id(:aldarkhaan, :jangar)),
+  ] {
+    expect game.make(move)
+  }
+
+  next = game.next_winter(first_setup)
+  expect next.policy
+    == Policy { subjects, copies: :always, least_hours_saved: 144, patience_days: 3 }
+  expect next.world == Game(first_setup).world
+}
