@@ -1,4 +1,5 @@
 // The page's state.
+import widgets/toasts
 import ./calendar { day, spring }
 import ./cargo { Request }
 import ./dispatcher { Plan }
@@ -6,6 +7,7 @@ import ./drive { Drive }
 import ./game { Game, Move }
 import ./geometry { Whereabouts }
 import ./journal { Entry }
+import ./kept
 import ./knowledge
 import ./network { Carrier }
 import ./province { Line, Road }
@@ -28,15 +30,21 @@ pub table Side | label: Str {
 pub type Overlay = guide | new_winter
 pub type Selection = carrier(Carrier) | road(Road)
 
-pub var is_playing = true
+const storage_key = "winter"
+
+// This is only read as the page opens, so each tab then plays its own winter.
+var found = kept.read(Storage.get(:local, storage_key))
+var has_failed_to_keep = false
+
+pub var is_playing = @found is not :winter(_, _)
 pub var speed = Speed.slow
-pub var lens = Lens.truth
+pub var lens = if @found is :winter(_, kept_lens) { kept_lens } else { Lens.truth }
 pub var side = Side.journal
 pub var overlay: Overlay? = none
 pub var selection: Selection? = none
 
 // This is private, so that a view can't look past the lens by mistake.
-var game = Game(first_setup)
+var game = if @found is :winter(resumed, _) { resumed } else { Game(first_setup) }
 
 // The winter moves an hour at a time. This is how much of the next hour the animation has shown.
 var part_hour = 0.0
@@ -50,6 +58,24 @@ pub live known = knowledge.in_town(@game.world.network)
 pub live truth = knowledge.in_truth(@game.world.network)
 pub live shown = if @lens == :town { @known } else { @truth }
 pub live forecast = @game.world.weather.forecast(@now)
+
+task begin_visit {
+  if @found is :unreadable {
+    warn("Your saved winter couldn't be read, so this is the first winter again.")
+  }
+
+  if @found is not :winter(_, _) { keep() }
+}
+
+fn keep() {
+  if Storage.set(:local, storage_key, kept.write(@game, @lens)) or @has_failed_to_keep { return }
+  @has_failed_to_keep = true
+  warn(
+    "This browser won't save your winter. You can play on, but a reload will lose your progress."
+  )
+}
+
+fn warn(notice: Str) { toasts.show(notice, kind: :warning, duration: 0s) }
 
 task play {
   run while @is_playing and not @is_over and @overlay is none
@@ -67,11 +93,24 @@ task play {
   }
 }
 
-pub fn advance(hours: Int) { @game.make(:wait(min(hours, spring - @now))) }
+// A running clock is only saved as it passes midnight, which is also when the winter ends.
+pub fn advance(hours: Int) {
+  date = @now / day
+  @game.make(:wait(min(hours, spring - @now)))
+  if @now / day != date { keep() }
+}
 
-pub fn toggle_playing() { @is_playing = not @is_playing }
+pub fn toggle_playing() {
+  @is_playing = not @is_playing
+  keep()
+}
+
+pub fn set_lens(chosen: Lens) {
+  @lens = chosen
+  keep()
+}
+
 pub fn set_speed(chosen: Speed) { @speed = chosen }
-pub fn set_lens(chosen: Lens) { @lens = chosen }
 pub fn show_overlay(chosen: Overlay?) { @overlay = chosen }
 pub fn show_side(chosen: Side) { @side = chosen }
 
@@ -94,10 +133,15 @@ pub fn rival_scores() -> List<Score> { @game.others.scores() }
 
 pub fn toggle_rush(request: Request) { make(:toggle_rush(request.id)) }
 pub fn meddle(mischief: Mischief) { make(:meddle(mischief)) }
-pub fn make(move: Move) { @game.make(move) }
+
+pub fn make(move: Move) {
+  @game.make(move)
+  keep()
+}
 
 pub fn begin_winter(chosen: Setup) {
   @game = @game.next_winter(chosen)
   @part_hour = 0.0
   @is_playing = true
+  keep()
 }

@@ -6,7 +6,7 @@ import ./knowledge
 import ./policy { Copies, Policy, hours_saved_slider, patience_slider }
 import ./province { town }
 import ./rivals { Rivals }
-import ./winter { Mischief, Setup, Winter }
+import ./winter { Mischief, Setup, Winter, seed_count }
 
 pub type Move =
   | wait(hours: Int)
@@ -30,6 +30,17 @@ pub fn Game.new(setup: Setup) -> Game {
   var world = Winter(setup)
   world.run_until(opening, Policy {})
   Game { history: History { setup, moves: [] }, others: Rivals(world), world }
+}
+
+// It's none if the history couldn't have been played.
+pub fn replay(history: History) -> Game? {
+  if not (0 <= history.setup.seed < seed_count) { return none }
+  var game = Game(history.setup)
+  for move in history.moves {
+    if not game.make(move) { return none }
+  }
+
+  game
 }
 
 // Her priorities carry over to a new winter, apart from the rushed books.

@@ -2,7 +2,7 @@ import widgets/dialog
 import ./cargo { part_size }
 import ./console
 import ./weather { Severity }
-import ./winter { DriveSize, Setup }
+import ./winter { DriveSize, Setup, seed_count }
 
 pub view NewWinter(on.close) {
   var severity = console.setup.severity
@@ -10,7 +10,7 @@ pub view NewWinter(on.close) {
   var is_same_luck = false
 
   fn begin() {
-    seed = if @is_same_luck { console.setup.seed } else { Random.below(1_000_000) }
+    seed = if @is_same_luck { console.setup.seed } else { Random.below(seed_count) }
     console.begin_winter(Setup { seed, severity: @severity, drives: @drives })
     on.close()
   }

@@ -19,6 +19,8 @@ pub table DriveSize | megabytes: Size {
   large             | 192
 }
 
+pub const seed_count = 1_000_000
+
 pub data Setup { seed: Int, severity: Severity = :hard, drives: DriveSize = :medium }
 
 // This winter opens with a storm on the north pass, and a bus heading into it.

@@ -1,0 +1,221 @@
+import test_tabs { BrowserTab, css, open_blank_tab, open_tab, wait }
+import ./helpers { paused_after, skip_days }
+
+with test_tabs
+
+const unreadable = "Your saved winter couldn't be read, so this is the first winter again."
+
+const unsaved =
+  "This browser won't save your winter. You can play on, but a reload will lose your progress."
+
+fn clock(tab: BrowserTab) -> Text { tab.texts(css(".clock p")).join(" ") }
+
+fn totals(tab: BrowserTab) -> List<Text> { tab.texts(css("[role=status] dd")) }
+
+fn is_paused_at(tab: BrowserTab, time: Str) -> Bool {
+  wait(1s)
+  clock(tab) == time and tab.is_visible("Play")
+}
+
+// The map, the vehicles, the side panel and the three tables.
+fn everything_shown(tab: BrowserTab) -> List<Text> {
+  var texts = tab.texts(css(".map svg")) + tab.texts(css(".fleet")) + totals(tab)
+  tab.press_in("Uliastai library", "enter")
+  for name in ["Details", "Priorities", "Journal"] {
+    tab.click(name)
+    texts.append(tab.texts(css(".side")) + tab.texts(css("[aria-pressed=true]")))
+    texts.append(tab.texts(css(".queue li:has([aria-pressed=true])")))
+  }
+
+  for name in ["What if?", "Every request", "School by school"] {
+    tab.click(name)
+    texts.append(tab.texts(css("tbody tr")))
+  }
+
+  texts
+}
+
+fn meddled_until_14_december(browser: Str) -> BrowserTab {
+  tab = open_tab("/", browser: browser)
+  tab.click("Pause")
+  skip_days(tab, 8)
+  tab.click("Priorities")
+  tab.click("Never")
+  tab.press_in("Aldarkhaan school", "enter")
+  tab.click("Rush The Epic of Jangar to Aldarkhaan")
+  tab.press_in("Road Urgamal – Yaruu", "enter")
+  tab.click("Send a blizzard")
+  tab.press_in("Aldarkhaan school", "enter")
+  tab.click("Erase all that can be erased")
+  skip_days(tab, 5)
+  tab.click("As you know it")
+  tab
+}
+
+test "a reload keeps all that she did, and the winter ends as it would have without one" {
+  set_time_limit(240s)
+  (tab, other) = (meddled_until_14_december("hers"), meddled_until_14_december("never reloaded"))
+  tab.reload()
+  expect is_paused_at(tab, "14 Dec 09:00")
+  expect tab.attribute("As you know it", "aria-pressed") == "true"
+  expect tab.has_text(css(".journal"), "Second copy, backing up")
+  expect everything_shown(tab) == everything_shown(other)
+
+  for one in [tab, other] { skip_days(one, 77) }
+  expect totals(tab).size == 4 and everything_shown(tab) == everything_shown(other)
+}
+
+type Deed = subjects | copies | worthwhile | patience | rush | wish | wipe | snow | lens
+
+test "each thing that she does is kept at once, even while the clock runs" {
+  set_time_limit(120s)
+  tab = open_tab("/")
+  wait(1100ms)
+  match each(Deed.all) {
+    :subjects => {
+      tab.click("Priorities")
+      tab.drag(css(".subject.subject-stories"), css(".subject.subject-exams"))
+    }
+    :copies => for target in ["Priorities", "Always"] { tab.click(target) }
+    :worthwhile => {
+      tab.click("Priorities")
+      tab.type(css("#worthwhile"), "144")
+    }
+    :patience => {
+      tab.click("Priorities")
+      tab.type(css("#patience"), "3")
+    }
+    :rush => {
+      tab.press_in("Uliastai library", "enter")
+      tab.click(css(".queue li:last-child button"))
+    }
+    :wish => {
+      tab.press_in("Urgamal school", "enter")
+      tab.type("Book to ask for", "maths_papers")
+      tab.click("Ask for it")
+    }
+    :wipe => {
+      tab.click(css("[data-line=ider_bus]"))
+      tab.click("Erase all that can be erased")
+    }
+    :snow => {
+      tab.press_in("Road Uliastai – Aldarkhaan", "enter")
+      tab.click("Send a blizzard")
+    }
+    :lens => tab.press("v")
+  }
+
+  // The second tab has only what was saved before the first was paused.
+  later = open_tab("/")
+  tab.click("Pause")
+  expect everything_shown(later) == everything_shown(tab) and is_paused_at(later, "1 Dec 13:00")
+}
+
+test "a winter that's reloaded every tenth day has the same totals, and opens at them" {
+  set_time_limit(240s)
+  tab = paused_after(0)
+  for _ in 0..9 {
+    skip_days(tab, 10)
+    tab.reload()
+  }
+
+  expect clock(tab) == "1 Mar 00:00" and totals(tab) == ["222 of 233", "218", "6.3 days", "27"]
+  tab.click("Play another winter")
+  tab.click("Begin")
+  tab.reload()
+  expect is_paused_at(tab, "1 Dec 09:00") and totals(tab) == []
+}
+
+test "a running clock comes back paused and less than a day behind, and a paused one exactly" {
+  tab = open_tab("/")
+  tab.reload()
+  expect is_paused_at(tab, "1 Dec 09:00")
+  tab.click("Play")
+  wait(9600ms)
+  expect clock(tab) == "2 Dec 23:00"
+  tab.reload()
+  expect is_paused_at(tab, "2 Dec 00:00")
+  tab.click("Play")
+  wait(1100ms)
+  tab.click("Pause")
+  tab.close()
+  expect is_paused_at(open_tab("/"), "2 Dec 04:00")
+}
+
+test "a new winter replaces the kept one, and has her priorities" {
+  tab = paused_after(8)
+  tab.click("Priorities")
+  tab.type(css("#patience"), "20")
+  tab.click("New winter")
+  tab.type("Drives on the vehicles", "large")
+  tab.click("Begin")
+  tab.click("Pause")
+  before = everything_shown(tab)
+  tab.reload()
+  expect is_paused_at(tab, "1 Dec 09:00") and everything_shown(tab) == before
+  expect tab.texts(css(".fleet small")).count(text => text.ends_with("/192 MB")) == 6
+  tab.click("Priorities")
+  expect tab.value(css("#patience")) == "20"
+}
+
+test "two tabs each play their own winter, and the one that saved last is kept whole" {
+  first = paused_after(2)
+  second = open_tab("/")
+  second.click("Priorities")
+  second.click("Never")
+  skip_days(first, 3)
+  skip_days(second, 1)
+  expect is_paused_at(first, "6 Dec 09:00") and is_paused_at(second, "4 Dec 09:00")
+  expect everything_shown(open_tab("/")) == everything_shown(second)
+
+  skip_days(first, 1)
+  second.reload()
+  expect everything_shown(second) == everything_shown(first)
+  expect everything_shown(second) == everything_shown(untouched_after(6))
+}
+
+fn untouched_after(days: Int) -> BrowserTab {
+  tab = open_tab("/", browser: "another")
+  tab.click("Pause")
+  skip_days(tab, days)
+  tab
+}
+
+test "if what was kept is nonsense, or couldn't have been played, the first winter opens and says so" {
+  tab = paused_after(3)
+  saved = tab.stored(:local, storage_key) else panic("Nothing was kept.")
+  tab.store(:local, storage_key, each("nonsense", saved.replace("24", "2400")))
+  tab.reload()
+  expect clock(tab) == "1 Dec 09:00" and tab.is_visible(unreadable)
+  tab.click("Pause")
+  tab.click("Next day")
+  tab.reload()
+  expect is_paused_at(tab, "2 Dec 09:00") and not tab.is_visible(unreadable)
+}
+
+test "a first visit plays, with no notice" {
+  tab = open_tab("/")
+  wait(1100ms)
+  expect clock(tab) == "1 Dec 13:00" and tab.count(css("[data-kind]")) == 0
+}
+
+test "if the browser won't keep the winter, the page says so once and plays on" {
+  tab = open_blank_tab()
+  is_full_at_first = each(true, false)
+  tab.set_storage_full(is_full_at_first)
+  tab.visit("/")
+  tab.click("Pause")
+  expect tab.is_visible(unsaved) == is_full_at_first
+  tab.set_storage_full(true)
+  skip_days(tab, 3)
+  expect clock(tab) == "4 Dec 09:00" and tab.count(css("[data-kind]", showing: unsaved)) == 1
+  tab.click(css("[data-kind] button"))
+  skip_days(tab, 1)
+  expect is_paused_at(tab, "5 Dec 09:00") and not tab.is_visible(unsaved)
+
+  // Nothing is missing once there's room again.
+  tab.set_storage_full(false)
+  skip_days(tab, 1)
+  tab.reload()
+  expect is_paused_at(tab, "6 Dec 09:00")
+}
