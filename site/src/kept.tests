@@ -1,0 +1,84 @@
+import random
+import ./calendar { day, opening, spring }
+import ./catalog { Book, Subject }
+import ./game { Move }
+import ./helpers { carriers }
+import ./knowledge
+import ./policy { Copies }
+import ./province { Road, schools }
+import ./rivals
+import ./weather { Severity }
+import ./winter { DriveSize, Setup, first_setup }
+
+fn pick<T: Copy>(edit rng: random.Rng, choices: [T]) -> T { choices[rng.below(choices.size)] }
+
+// Some of these will be refused.
+fn any_move(edit rng: random.Rng, played: Game) -> Move {
+  match rng.below(12) {
+    0 => :reorder(rng.sample(Subject.all, Subject.all.size))
+    1 => :set_copies(pick(edit rng, Copies.all))
+    2 => :set_least_hours_saved(6 * rng.below(26))
+    3 => :set_patience_days(rng.below(33))
+    4 => :toggle_rush(pick(edit rng, played.world.network.requests).id)
+    5 => :toggle_rush(played.policy.rushed.last() else 0)
+    6 => :meddle(:blizzard(pick(edit rng, Road.all)))
+    7 => :meddle(:wish(pick(edit rng, schools), pick(edit rng, Book.all)))
+    8 => :meddle(:wipe(pick(edit rng, carriers)))
+    else => :wait(min(rng.between(1, 2 * day), spring - played.world.now()))
+  }
+}
+
+test "whatever she does, and whenever she stops, the game that's read back is the same one" {
+  set_time_limit(120s)
+  seed = each(0..3)
+  var rng = random.new(seed)
+  var played = Game(Setup { seed, severity: Severity.all[seed], drives: DriveSize.all[seed] })
+  for count in [0, 1, 30, 100, 400] {
+    for _ in 0..count { played.make(any_move(edit rng, played)) }
+    lens = pick(edit rng, Lens.all)
+    expect read(write(played, lens)) == :winter(played, lens)
+  }
+
+  expect played.world.now() == spring
+}
+
+// This was saved by the first version that saved anything.
+const saved = `{"history":{"setup":{"seed":301,"severity":"hard","drives":"medium"},"moves":[`
+  + `{"wait":192},{"set_copies":"single"},{"toggle_rush":175},{"set_least_hours_saved":36},`
+  + `{"reorder":["stories","exams","health","science","languages"]},{"set_patience_days":9},`
+  + `{"meddle":{"blizzard":"north_dunes"}},{"meddle":{"wipe":{"library":"aldarkhaan"}}},`
+  + `{"meddle":{"wish":["otgon","atlas"]}},{"wait":1959}]},"lens":"town"}`
+
+// A saved winter is played again under today's rules, so changing them would rewrite her past.
+test "a winter that was saved earlier still ends as it did" {
+  :winter(played, lens) = read(saved) else panic("It wasn't read.")
+  score = rivals.score("", played.world)
+  expect lens == :town and played.world.now() == spring
+  expect (score.readable, score.overall, played.world.journal.entries.size) == (222, some(157), 688)
+}
+
+test "a saved winter is refused whole if any of it is damaged or couldn't have happened" {
+  (good, bad) = each(
+    (saved, ""),
+    (saved, "\{}"),
+    (saved, "null"),
+    (`"town"}`, `"town"`),
+    (`"town"`, `"hindsight"`),
+    (`301`, `-1`),
+    (`301`, `1000000`),
+    (`"medium"`, `"huge"`),
+    (`192`, `-192`),
+    (`192`, `9223372036854775807`),
+    (`1959`, `1960`),
+    (`1959}`, `1959},{"meddle":{"blizzard":"lake_road"}}`),
+    (`175`, `240`),
+    (`"stories",`, ""),
+    (`:9}`, `:0}`),
+    (`"aldarkhaan"`, `"uliastai"`),
+    (`"otgon"`, `"uliastai"`),
+  )
+
+  expect saved.contains(good) and read(saved.replace(good, bad)) == :unreadable
+}
+
+expect read(none) == :nothing
