@@ -50,14 +50,14 @@ var game = if @found is :winter(resumed, _) { resumed } else { Game(first_setup)
 var part_hour = 0.0
 
 pub live setup = @game.history.setup
-pub live policy = @game.policy
-pub live now = @game.world.now()
+pub live policy = @game.state.policy
+pub live now = @game.state.world.now()
 pub live exact_hour = F64(@now) + @part_hour
 pub live is_over = @now >= spring
-pub live known = knowledge.in_town(@game.world.network)
-pub live truth = knowledge.in_truth(@game.world.network)
+pub live known = knowledge.in_town(@game.state.world.network)
+pub live truth = knowledge.in_truth(@game.state.world.network)
 pub live shown = if @lens == :town { @known } else { @truth }
-pub live forecast = @game.world.weather.forecast(@now)
+pub live forecast = @game.state.world.weather.forecast(@now)
 
 task begin_visit {
   if @found is :unreadable {
@@ -119,17 +119,21 @@ pub fn select(chosen: Selection) {
   @side = :details
 }
 
-pub fn whereabouts(line: Line) -> Whereabouts? { @lens.whereabouts(@game.world, line) }
-pub fn drive(carrier: Carrier) -> Drive? { @lens.drive(@game.world, carrier) }
-pub fn contents(carrier: Carrier) -> List<(Request, Text)> { @lens.contents(@game.world, carrier) }
-pub fn condition(road: Road) -> Condition { @lens.condition(@game.world, road) }
-pub fn entries() -> List<Entry> { @lens.entries(@game.world) }
-pub fn next_load(line: Line) -> Plan? { sight.next_load(@game.world, line, @policy) }
+pub fn whereabouts(line: Line) -> Whereabouts? { @lens.whereabouts(@game.state.world, line) }
+pub fn drive(carrier: Carrier) -> Drive? { @lens.drive(@game.state.world, carrier) }
+
+pub fn contents(carrier: Carrier) -> List<(Request, Text)> {
+  @lens.contents(@game.state.world, carrier)
+}
+
+pub fn condition(road: Road) -> Condition { @lens.condition(@game.state.world, road) }
+pub fn entries() -> List<Entry> { @lens.entries(@game.state.world) }
+pub fn next_load(line: Line) -> Plan? { sight.next_load(@game.state.world, line, @policy) }
 
 // These are the true totals, whatever the lens.
-pub fn score() -> Score { rivals.score("Your winter", @game.world) }
-pub fn trips_canceled() -> Int { @game.world.journal.trips_canceled() }
-pub fn rival_scores() -> List<Score> { @game.others.scores() }
+pub fn score() -> Score { rivals.score("Your winter", @game.state.world) }
+pub fn trips_canceled() -> Int { @game.state.world.journal.trips_canceled() }
+pub fn rival_scores() -> List<Score> { @game.state.others.scores() }
 
 pub fn toggle_rush(request: Request) { make(:toggle_rush(request.id)) }
 pub fn meddle(mischief: Mischief) { make(:meddle(mischief)) }

@@ -6,7 +6,7 @@ import ./knowledge
 import ./policy { Copies, Policy, hours_saved_slider, patience_slider }
 import ./province { town }
 import ./rivals { Rivals }
-import ./winter { Mischief, Setup, Winter, seed_count }
+import ./winter { Mischief, Setup, Winter }
 
 pub type Move =
   | wait(hours: Int)
@@ -19,25 +19,50 @@ pub type Move =
 
 pub data History { setup: Setup, moves: List<Move> }
 
-pub type Game {
-  pub readonly history: History,
-  pub readonly policy: Policy = Policy {},
+pub type State {
+  pub readonly policy: Policy,
   pub readonly world: Winter,
   pub readonly others: Rivals,
 }
 
+pub type Game { pub readonly history: History, pub readonly state: State }
+  // All of a game follows from its history, so nothing else has to be saved.
+  claim identical(outcome(@history.setup, @history.moves), some(@state))
+
 pub fn Game.new(setup: Setup) -> Game {
-  var world = Winter(setup)
-  world.run_until(opening, Policy {})
-  Game { history: History { setup, moves: [] }, others: Rivals(world), world }
+  claim result.history == History { setup, moves: [] }
+
+  Game { history: History { setup, moves: [] }, state: State(setup) }
+}
+
+// Makes the move if it's one that the page could offer now, and returns whether it was.
+pub fn Game.make(edit self, move: Move) -> ignorable Bool {
+  claim result == old @state.allows(move)
+  claim @history.setup == old @history.setup
+  claim if result {
+    @history.moves == old @history.moves + [move]
+  } else {
+    identical(self, old self)
+  }
+
+  if not @state.make(move) { return false }
+  @history.moves.push(move)
+  true
 }
 
 // It's none if the history couldn't have been played.
 pub fn replay(history: History) -> Game? {
-  if not (0 <= history.setup.seed < seed_count) { return none }
+  claim if result is some(game) { game.history == history }
+  claim (result is none) == (outcome(history.setup, history.moves) is none)
+
   var game = Game(history.setup)
-  for move in history.moves {
-    if not game.make(move) { return none }
+  for at, move in history.moves {
+    invariant game.history.setup == history.setup and game.history.moves == history.moves[..at]
+
+    if not game.make(move) {
+      proof stays_refused(history.setup, history.moves, at + 1)
+      return none
+    }
   }
 
   game
@@ -46,15 +71,20 @@ pub fn replay(history: History) -> Game? {
 // Her priorities carry over to a new winter, apart from the rushed books.
 pub fn Game.next_winter(self, setup: Setup) -> Game {
   var next = Game(setup)
-  next.make(:reorder(@policy.subjects))
-  next.make(:set_copies(@policy.copies))
-  next.make(:set_least_hours_saved(@policy.least_hours_saved))
-  next.make(:set_patience_days(@policy.patience_days))
+  next.make(:reorder(@state.policy.subjects))
+  next.make(:set_copies(@state.policy.copies))
+  next.make(:set_least_hours_saved(@state.policy.least_hours_saved))
+  next.make(:set_patience_days(@state.policy.patience_days))
   next
 }
 
-// Makes the move if it's one that the page could offer now, and returns whether it was.
-pub fn Game.make(edit self, move: Move) -> ignorable Bool {
+fn State.new(setup: Setup) -> State {
+  var world = Winter(setup)
+  world.run_until(opening, Policy {})
+  State { policy: Policy {}, others: Rivals(world), world }
+}
+
+fn State.make(edit self, move: Move) -> Bool {
   if not @allows(move) { return false }
   match move {
     :wait(hours) => {
@@ -73,11 +103,10 @@ pub fn Game.make(edit self, move: Move) -> ignorable Bool {
     }
   }
 
-  @history.moves.push(move)
   true
 }
 
-fn Game.allows(self, move: Move) -> Bool {
+fn State.allows(self, move: Move) -> Bool {
   match move {
     :wait(hours) => 1 <= hours <= spring - @world.now()
     :reorder(subjects) =>
@@ -90,7 +119,7 @@ fn Game.allows(self, move: Move) -> Bool {
   }
 }
 
-fn Game.offers(self, mischief: Mischief) -> Bool {
+fn State.offers(self, mischief: Mischief) -> Bool {
   network = @world.network
   match mischief {
     :blizzard(road) => not @world.weather.is_shut(road, @world.now())
@@ -98,4 +127,26 @@ fn Game.offers(self, mischief: Mischief) -> Bool {
       and not network.requests.any(request => request.school == school and request.book == book)
     :wipe(carrier) => carrier != :library(town) and not network.drive(carrier).files.is_empty()
   }
+}
+
+// The rest of this file defines the words that the claims above use.
+
+// Where these moves lead. It's none if one of them is refused.
+spec fn outcome(setup: Setup, moves: [Move]) -> State? {
+  last = moves.last() else return before_any_move(setup)
+  after(try outcome(setup, moves[..moves.size - 1]), last)
+}
+
+fn before_any_move(setup: Setup) -> State? { State(setup) }
+
+fn after(state: State, move: Move) -> State? {
+  var next = state
+  if next.make(move) { next } else { none }
+}
+
+proof fn stays_refused(setup: Setup, moves: [Move], count: Int) {
+  require 0 <= count <= moves.size and outcome(setup, moves[..count]) is none
+  claim outcome(setup, moves) is none
+
+  if count < moves.size { stays_refused(setup, moves, count + 1) }
 }

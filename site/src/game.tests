@@ -11,7 +11,8 @@ fn first_game(days: Int) -> Game {
 
 test "a move that the page wouldn't offer is refused, and changes nothing" {
   var game = first_game(8)
-  (known, asked) = (knowledge.in_town(game.world.network), copy game.world.network.requests)
+  (known, asked) =
+    (knowledge.in_town(game.state.world.network), copy game.state.world.network.requests)
   unheard = asked.first_where(request => not known.requests.has(request)) else panic("None is.")
   confirmed = known.readable_at(:ider)[0]
   expect game.make(:meddle(:blizzard(:west_road)))
@@ -19,7 +20,7 @@ test "a move that the page wouldn't offer is refused, and changes nothing" {
   refused: List<Move> = [
     :wait(0),
     :wait(-1),
-    :wait(spring - game.world.now() + 1),
+    :wait(spring - game.state.world.now() + 1),
     :wait(Int.max_value()),
     :reorder([]),
     :reorder([:exams, :health, :science, :languages, :exams]),
@@ -47,7 +48,7 @@ test "in spring she can still set priorities, but can't wait or meddle" {
   expect game.make(:wait(spring - opening))
   expect game.make(:set_patience_days(30)) and game.make(:set_least_hours_saved(12))
   expect not game.make(:wait(1)) and not game.make(:meddle(:wish(:ider, :atlas)))
-  expect Road.all.all(road => not game.allows(:meddle(:blizzard(road))))
+  expect Road.all.all(road => not game.state.allows(:meddle(:blizzard(road))))
 }
 
 test "a new winter has her priorities, without the rushed books" {
@@ -64,7 +65,7 @@ test "a new winter has her priorities, without the rushed books" {
   }
 
   next = game.next_winter(first_setup)
-  expect next.policy
+  expect next.state.policy
     == Policy { subjects, copies: :always, least_hours_saved: 144, patience_days: 3 }
-  expect next.world == Game(first_setup).world
+  expect next.state.world == Game(first_setup).state.world
 }

@@ -1,5 +1,5 @@
-// What the browser keeps. It has no drives or shelves to trust, only moves, which are played again
-// under the rules.
+// What the browser keeps. It has no drives or shelves to trust, only moves. They're played again on
+// a new Network, whose claims rule out an overfilled drive or a lost request.
 import json { Json }
 import ./game { Game, History, replay }
 import ./sight { Lens }
@@ -15,4 +15,11 @@ pub fn read(text: Str?) -> Found {
   saved = text else return :nothing
   kept = json.try_decode<Kept>(saved) else return :unreadable
   :winter(replay(kept.history) else return :unreadable, kept.lens)
+}
+
+// Any game that's saved is read back whole: her winter, its rivals and her priorities.
+pub proof fn a_reload_changes_nothing(game: Game, lens: Lens) {
+  claim if write(game, lens) returns text and read(text) returns found {
+    identical(found, :winter(game, lens))
+  }
 }

@@ -3,7 +3,6 @@ import ./calendar { day, opening, spring }
 import ./catalog { Book, Subject }
 import ./game { Move }
 import ./helpers { carriers }
-import ./knowledge
 import ./policy { Copies }
 import ./province { Road, schools }
 import ./rivals
@@ -19,12 +18,12 @@ fn any_move(edit rng: random.Rng, played: Game) -> Move {
     1 => :set_copies(pick(edit rng, Copies.all))
     2 => :set_least_hours_saved(6 * rng.below(26))
     3 => :set_patience_days(rng.below(33))
-    4 => :toggle_rush(pick(edit rng, played.world.network.requests).id)
-    5 => :toggle_rush(played.policy.rushed.last() else 0)
+    4 => :toggle_rush(pick(edit rng, played.state.world.network.requests).id)
+    5 => :toggle_rush(played.state.policy.rushed.last() else 0)
     6 => :meddle(:blizzard(pick(edit rng, Road.all)))
     7 => :meddle(:wish(pick(edit rng, schools), pick(edit rng, Book.all)))
     8 => :meddle(:wipe(pick(edit rng, carriers)))
-    else => :wait(min(rng.between(1, 2 * day), spring - played.world.now()))
+    else => :wait(min(rng.between(1, 2 * day), spring - played.state.world.now()))
   }
 }
 
@@ -39,7 +38,7 @@ test "whatever she does, and whenever she stops, the game that's read back is th
     expect read(write(played, lens)) == :winter(played, lens)
   }
 
-  expect played.world.now() == spring
+  expect played.state.world.now() == spring
 }
 
 // This was saved by the first version that saved anything.
@@ -52,9 +51,10 @@ const saved = `{"history":{"setup":{"seed":301,"severity":"hard","drives":"mediu
 // A saved winter is played again under today's rules, so changing them would rewrite her past.
 test "a winter that was saved earlier still ends as it did" {
   :winter(played, lens) = read(saved) else panic("It wasn't read.")
-  score = rivals.score("", played.world)
-  expect lens == :town and played.world.now() == spring
-  expect (score.readable, score.overall, played.world.journal.entries.size) == (222, some(157), 688)
+  score = rivals.score("", played.state.world)
+  expect lens == :town and played.state.world.now() == spring
+  expect (score.readable, score.overall, played.state.world.journal.entries.size)
+    == (222, some(157), 688)
 }
 
 test "a saved winter is refused whole if any of it is damaged or couldn't have happened" {

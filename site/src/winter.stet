@@ -21,7 +21,8 @@ pub table DriveSize | megabytes: Size {
 
 pub const seed_count = 1_000_000
 
-pub data Setup { seed: Int, severity: Severity = :hard, drives: DriveSize = :medium }
+pub type Seed = Int where 0 <= it < seed_count
+pub data Setup { seed: Seed, severity: Severity = :hard, drives: DriveSize = :medium }
 
 // This winter opens with a storm on the north pass, and a bus heading into it.
 pub const first_setup = Setup { seed: 301 }
