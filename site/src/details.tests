@@ -42,6 +42,14 @@ test "a school's drive gives the numbers of the parts that wait there" {
   ]
 }
 
+test "a long list of parts wraps, and leaves its book's title on one line" {
+  tab = paused_after(14)
+  tab.press_in(css("[data-line=otgon_bus]"), "enter")
+  expect tab.is_visible("parts 1, 2, 3, 4, 5, 6, 7, 8 of 8 → Tsagaankhairkhan")
+  expect tab.bounding_boxes(css(".drive .book")).all(title => title.height < 25.0)
+  expect not tab.overflows_horizontally(css(".details"))
+}
+
 test "a rushed request goes to the top of the queue, and back when it's pressed again" {
   tab = paused_after(0)
   tab.click("Uliastai library")
