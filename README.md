@@ -10,7 +10,7 @@ It's a page with no server, written in Stet. Stet's pages are experimental, and 
 
 ## Using it
 
-- **Watch.** The journal says what the console put on each drive and why, when receipts let a school erase copies, and when a part was erased to fit a request. P pauses, and N skips a day.
+- **Watch.** The journal says what the console put on each drive and why, which parts rode back to town and which school had no room for them, when receipts let a school erase copies, and when a part was erased to fit a request. P pauses, and N skips a day.
 - **Switch to "As you know it"** (V) to see only what has reached town. The tables below the map, and the totals in spring, always show the truth too.
 - **Set priorities.** Drag the subjects into order, rush a book, and say when a second copy or a resend is worth its room.
 - **Click** a school, a vehicle or a road to look inside, ask for a book, erase a drive or send a blizzard. A drive's list gives each part's number, in rising order. A vehicle in town shows its next load, allowing for those that leave before it.
@@ -43,6 +43,11 @@ These hold for every planned load (dispatcher.stet and policy.stet):
 - A copy is *on its way* if the town's ledger has it, and it left less than "Send again after" ago. After that the part may go again, even if second copies are turned off and the first is only held up.
 - A part is *needed* if the vehicle goes its way, no receipt has come and no copy is on its way. A needed part only waits if the drive is full, and then it's counted as left behind, and no part with a later turn goes. Rushed books have the first turns, and each place down the list of subjects costs four days.
 - A part that's on its way only goes again as a second copy, by another line, and only if the settings allow it.
+- A part is sent again "since a school had no room for it" exactly when the ledger has it as turned back. A part gets that mark when it rides back with no other copy on its way, by the "Send again after" of that hour. It loses it when it's sent again, or when a copy rides back while another is on its way. Any other resend is "since no receipt came".
+
+**A homecoming's entry lists just the files that were still on the vehicle** once it had unloaded (winter.stet).
+
+**A saved game is read back as the same game** (game.stet and kept.stet): her winter, its four rivals, her priorities and the lens. Only a move can change a game, and each move that's made is in its history. Whatever the browser had kept, a winter only opens if each of its moves is allowed in turn. They're played through `Network.apply`, so the rules above hold, and it has no overfilled drive and no lost request.
 
 **The console goes only by what the town knows** (winter.stet and sight.stet). That's the clock, the radio, the drives' sizes, the town's own roads, shelf and ledger, the carriers that are in town, and when its vehicles set out. Nothing else can change a plan, or the news, vehicles, drives and roads that "As you know it" is given. Its journal has only entries that are marked as the town's. The radio tells of no storm more than three days ahead.
 
@@ -54,12 +59,14 @@ The proofs say nothing of a call that panics or never ends.
 - **That a vehicle takes the load that was shown for it,** unless the priorities change, a vehicle comes home or there's news of snow. sight.tests checks that at every hour of three winters.
 - **That nothing from out of sight gets into the ledger, or into the town's entries in the journal.** sight.tests forks twelve winters again and again, changes something far away, and compares the two until a vehicle could have brought word.
 - Which schools a line can serve, how much time a second copy should save, and whether it pushes other parts off a full drive. The proofs of a plan take the timetable's answers, and the ledger, as given.
+- **That a part which is said to have come back has no receipt in town, and that the school that's named really had no room.** audit.tests compares each homecoming and each resend's reason with a plain model, through its nine winters.
+- **That the page saves when it should,** and that the moves which are allowed are just those that its controls offer. console.tests reloads it, and tries two tabs, damaged data and full storage. How long a reload takes was measured by hand: a finished winter opened in 0.3 to 0.5 seconds, even with every book asked for and rushed in a dzud.
 - Every book gets through in the end, even if drives are wiped along the way.
 - **All that the page draws,** and the tables' ages, waits and averages. Its tests read back the tables, the counts on the map, the journal and the drives, and town_lens.tests reads "As you know it" back through two winters. The scenery, the snow clouds and the request table's bars have only been looked at.
 
 ### Checked as it runs
 
-Each part of a plan has to load, or the page panics. That would catch a plan that names a part twice, or a drive that wasn't emptied in town.
+Each part of a plan has to load, or the page panics. That would catch a plan that names a part twice, or a drive that wasn't emptied in town. A vehicle also has to be in town before the journal or the ledger hears what it brought back.
 
 ## What I decided
 
@@ -68,6 +75,9 @@ Each part of a plan has to load, or the page panics. That would catch a plan tha
 - Snow on a trip's first road cancels it. Further on, the vehicle waits, and misses any trips that fall due. One that's already on a road gets through.
 - The radio forecasts storms for three days, but not which roads they'll shut. A second copy's worth is an estimate from that, so in a given winter it may not pay.
 - November is played with the usual settings before you take over.
+- The browser keeps the winter's setup, your moves and the lens, and a reload plays the moves again. So a change to the simulation's rules would change a saved winter's past, or make it unreadable. kept.tests has an old one, and fails if it ends differently.
+- The page saves after each thing that you do to the winter, when you pause or switch the lens, and at each midnight. The speed, the selection and the open tabs aren't kept. If the whole browser is killed, and not just the tab, it may not have written the last minute's saves to disk.
+- A winter that can't be read is replaced as soon as the first winter opens.
 - Urgamal's parts aren't capped, though the drives at Yaruu and Aldarkhaan hold only eight, and the rest ride back to town. The owner tried eight a trip over 20 winters: Urgamal's average wait rose from 254 hours to 265, and the other schools gained nothing.
 - The town isn't told when a part is erased to fit a request, which happens about once a winter. So a part for Urgamal that's erased only goes again when "Send again after" runs out, and with the usual 12 days its book can be two weeks late or more.
 - The journal doesn't tell of the spare copies that vehicles erase.
@@ -75,6 +85,6 @@ Each part of a plan has to load, or the page panics. That would catch a plan tha
 
 ## The code
 
-All of it is in site/src. The rules have no vars or views: `network`, `drive` and `shelf` keep the promises above, `dispatcher` and `timetable` plan loads, `meeting` runs a stop, `winter` plays each hour, and `sight` says what each lens may show. `console` has the page's state, and keeps the winter private, so a view has to ask for the truth by name. `app` lays out the views. proofs/found has the prover's saved searches.
+All of it is in site/src. The rules have no vars or views: `network`, `drive` and `shelf` keep the promises above, `dispatcher` and `timetable` plan loads, `meeting` runs a stop, `winter` plays each hour, and `sight` says what each lens may show. `game` has the coordinator's moves, and `kept` turns them into text and back. `console` has the page's state, saves it, and keeps the winter private, so a view has to ask for the truth by name. `app` lays out the views. proofs/found has the prover's saved searches, and saved/ records the types that the browser keeps.
 
-The page uses Stet's look, icons, data_table, sortable, zoomable, dialog, tabs, toasts, tooltips and shortcuts. It leaves out panes, because the map keeps its shape and the side panel goes under it on a phone. It leaves out combobox and menus, because each choice is a short, fixed list that suits a plain select.
+The page uses Stet's look, icons, data_table, sortable, zoomable, dialog, tabs, toasts, tooltips and shortcuts. It leaves out panes, because the map keeps its shape and the side panel goes under it on a phone. It keeps the winter with plain `Storage` and not a slot, since a slot follows other tabs. It leaves out combobox and menus, because each choice is a short, fixed list that suits a plain select.
