@@ -12,15 +12,40 @@ It's a page with no server, written in Stet. Stet's pages are experimental, and 
 
 - **Watch.** The journal says what the console put on each drive and why, which parts rode back to town and which school had no room for them, when receipts let a school erase copies, and when a part was erased to fit a request. P pauses, and N skips a day.
 - **Switch to "As you know it"** (V) to see only what has reached town. The tables below the map, and the totals in spring, always show the truth too.
-- **Set priorities.** Drag the subjects into order, rush a book, and say when a second copy or a resend is worth its room.
+- **Set priorities.** Drag the subjects into order, rush a book, put lessons first, and say when a second copy or a resend is worth its room.
+- **See when a book is due,** and whether it's in time for its lesson, in the town's queue or a school's awaited list. A button above the map counts the lessons at risk, and opens the queue.
 - **Click** a school, a vehicle or a road to look inside, ask for a book, erase a drive or send a blizzard. A drive's list gives each part's number, in rising order. A vehicle in town shows its next load, allowing for those that leave before it.
-- **Compare.** "What if?" plays four other policies through the same storms and requests. "New winter" changes the weather and the size of the drives.
+- **Compare.** "What if?" plays five other policies through the same storms and requests. "New winter" changes the weather and the size of the drives.
 
 The browser keeps your winter, and a reload changes nothing: it goes on as it would have without one.
 
 - A reload or a later visit opens it paused, at the same hour and under the same lens, with all that you did. If it was playing, its clock may be up to a day behind.
 - "New winter" replaces it. Two tabs each play their own winter, and the one that saved last is kept, whole.
 - If what was kept can't be read, or couldn't have been played, the first winter opens with a notice. If the browser won't keep it, the page says so once and plays on.
+
+### Lessons
+
+Every third request that a school writes, counting "Ask for it", is for a lesson. That begins at 09:00 seven days after the day it's asked, or ten for Urgamal, and the book is in time if it's readable by then. The town learns of the lesson with the request.
+
+"Lessons first" starts off, and is kept through reloads and new winters. When it's on, books whose lessons haven't begun go after rushed books and before all others: earliest lesson first, and ties in the usual order. For second copies that isn't a rush. When it's off, lessons change no load.
+
+Once the town has the request, a lesson gets the first of these verdicts that applies. The first two are true, and never change.
+
+1. "In time": the receipts show it.
+2. "Missed": the school's news is dated after the lesson, or the lesson has begun and some part hadn't left town before it.
+3. "No word yet": it has begun.
+4. "On course": the book is due by then, even with snow.
+5. "At risk".
+
+"Every request" also gives the truth once a lesson has begun. "In time for lessons", in spring's totals and "What if?", is the true count out of all that have begun, November's too.
+
+### When a book is due
+
+**A due time is an estimate.** Under both lenses it goes only by what the town knows, as the verdicts do. Each part is confirmed by a receipt, on its way (see below) or waiting.
+
+- A copy on its way is due by the timetable, from the hour it left, with open roads and room at every school. It's ignored once the school's news is dated later than that. A part goes by its earliest copy, and if all its copies are ignored, the book is "Overdue".
+- The waiting parts are dealt out to the coming departures, in order. Each fills its drive with those that go its way, by their turns at that hour, and no second copies or new requests are counted. An overdue vehicle is skipped, and so is a departure whose first road is shut now and, by the radio, may still be. If a part gets no place by spring, a book that isn't "Overdue" has "No date".
+- Otherwise the book is due when its last unconfirmed part is, even if that's past. The same copies are timed again with the radio's warnings, and if that's later, it's given too, "with snow".
 
 ## The rules
 
