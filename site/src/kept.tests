@@ -1,13 +1,15 @@
+import crc
 import random
 import ./calendar { day, opening, spring }
 import ./catalog { Book, Subject }
 import ./game { Move }
 import ./helpers { carriers }
-import ./policy { Copies }
-import ./province { Road, schools }
+import ./policy { Copies, Policy }
+import ./province { Place, Road, schools }
 import ./rivals
 import ./weather { Severity }
-import ./winter { DriveSize, Setup, first_setup }
+import ./winter { DriveSize, Setup, Winter, first_setup }
+import ./wording
 
 fn pick<T: Copy>(edit rng: random.Rng, choices: [T]) -> T { choices[rng.below(choices.size)] }
 
@@ -55,6 +57,45 @@ test "a winter that was saved earlier still ends as it did" {
   expect lens == :town and played.state.world.now() == spring
   expect (score.readable, score.overall, played.state.world.journal.entries.size)
     == (222, some(157), 688)
+}
+
+// A checksum of each part that left town, with its line and its hour, and of each file's arrival.
+fn checksum(world: Winter) -> u32 {
+  var text = ""
+  for entry in world.journal.entries {
+    :loaded(line, plan) = entry.event else continue
+    for pick in plan.picks {
+      text.add("{entry.hour} {line.name} {pick.request.id} {pick.index};")
+    }
+  }
+
+  for place in Place.all {
+    for file, hour in world.network.shelf(place).arrivals {
+      text.add("{hour} {file.errand().id} {wording.file_name(file)};")
+    }
+  }
+
+  crc.crc32(0, text)
+}
+
+// The checksums are from the last version that had no lessons.
+test "every load and delivery is as it was when earlier winters were saved" {
+  set_time_limit(120s)
+  var sums = List<u32>()
+  for seed in 0..9 {
+    setup = Setup { seed, severity: Severity.all[seed % 3], drives: DriveSize.all[seed / 3] }
+    var world = Winter(setup)
+    world.run_until(opening, Policy {})
+    for book in Book.all[..4] { world.meddle(:wish(schools[seed % schools.size], book)) }
+    rushed = world.network.requests[..12].map(request => request.id)
+    world.run_until(spring, Policy { rushed, copies: Copies.all[(seed + seed / 3) % 3] })
+    sums.push(checksum(world))
+  }
+
+  expect sums == [
+    3598761979, 2292336173, 1095089254, 903977436, 3361844432, 1636643075, 2408340801, 2969810693,
+    2784388062,
+  ]
 }
 
 test "a saved winter is refused whole if any of it is damaged or couldn't have happened" {
