@@ -49,7 +49,7 @@ test "the winter stops at spring with its totals, and another can begin" {
   expect totals[1] == "{schools.sum(school => known_count(world, school).waits.size)}"
   expect totals[3] == "{world.journal.trips_canceled()}"
   tab.click("What if?")
-  expect totals[2] == tab.texts(css("tbody tr:first-child > *"))[3]
+  expect totals[2] == tab.texts(css("tbody tr:first-child > *"))[4]
 
   tab.press_in("Yaruu school", "enter")
   expect not tab.overflows_horizontally(css(".details"))

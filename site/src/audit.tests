@@ -241,7 +241,8 @@ test "at every hour, files and news have gone as far as the vehicles could take 
     }
   }
 
-  expect world.network.requests == demand.wishes(seed)
+  expect world.network.requests.map(request => Request { ..request, lesson: none })
+    == demand.wishes(seed)
 
   // The journal announces each book once, in the hour that its last part came.
   announced = world.journal.entries.filter_map(entry => {

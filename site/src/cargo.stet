@@ -7,7 +7,13 @@ import ./province { Place, town }
 pub const request_size = 1
 pub const part_size = 8
 
-pub data Request { key id: Int, school: Place, book: Book, asked: Hour }
+pub data Request {
+  key id: Int,
+  school: Place,
+  book: Book,
+  asked: Hour,
+  lesson: Hour? = none,  // When the lesson begins, if the book is for one.
+}
 
 pub type Cargo = request(Request) | part(request: Request, index: Int)
 

@@ -62,7 +62,7 @@ test "a reload keeps all that she did, and the winter ends as it would have with
   expect everything_shown(tab) == everything_shown(other)
 
   for one in [tab, other] { skip_days(one, 77) }
-  expect totals(tab).size == 4 and everything_shown(tab) == everything_shown(other)
+  expect totals(tab).size == 5 and everything_shown(tab) == everything_shown(other)
 }
 
 type Deed = subjects | copies | worthwhile | patience | rush | wish | wipe | snow | lens
@@ -119,7 +119,7 @@ test "a winter that's reloaded every tenth day has the same totals, and opens at
     tab.reload()
   }
 
-  expect clock(tab) == "1 Mar 00:00" and totals(tab) == ["222 of 233", "218", "6.3 days", "27"]
+  expect clock(tab) == "1 Mar 00:00" and totals(tab) == ["222 of 233", "218", "6.3 days", "27", "47 of 71"]
   tab.click("Play another winter")
   tab.click("Begin")
   tab.reload()

@@ -18,6 +18,7 @@ pub view Ending(on.again) {
       </div>
       <div><dt>"Average wait"</dt><dd>{days_or_dash(@yours.overall)}</dd></div>
       <div><dt>"Trips canceled"</dt><dd>{console.trips_canceled()}</dd></div>
+      <div><dt>"In time for lessons"</dt><dd>"{@yours.in_time} of {@yours.lessons_begun}"</dd></div>
     </dl>
     <button class="primary" on.click={on.again()}>"Play another winter"</button>
   </section>

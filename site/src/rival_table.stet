@@ -11,6 +11,7 @@ pub view RivalTable() {
     column("name", "Policy"),
     column("readable", "Readable"),
     column("second_copies", "Second copies"),
+    column("in_time", "In time for lessons"),
     column("overall", "All books"),
     column("beyond_passes", "Over a pass"),
   ] + Subject.all.map(subject => column(subject.name, subject.label))
@@ -25,6 +26,7 @@ pub view RivalTable() {
         "name" => <b>{row.name}</b>
         "readable" => "{row.readable}"
         "second_copies" => "{row.second_copies}"
+        "in_time" => "{row.in_time} of {row.lessons_begun}"
         else => <Wait hours={wait_in(row, field)} yours={wait_in(@yours, field)}/>
       }
     }

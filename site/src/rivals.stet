@@ -3,6 +3,8 @@ import fields
 import ./calendar { Hour, opening }
 import ./cargo { Request }
 import ./figures { average }
+import ./knowledge
+import ./lessons { was_in_time }
 import ./policy { Policy }
 import ./province { Road }
 import ./winter { Mischief, Winter }
@@ -45,6 +47,8 @@ pub data Score {
   name: Text,
   readable: Int,
   second_copies: Int,
+  in_time: Int,
+  lessons_begun: Int,
   overall: Int?,
   beyond_passes: Int?,
   exams: Int?,
@@ -57,12 +61,16 @@ pub data Score {
 pub Score is fields.Fields
 
 pub fn score(name: Str, world: Winter) -> Score {
+  truth = knowledge.in_truth(world.network)
+  begun = truth.requests.filter_map(request => was_in_time(request, truth, world.now()))
   Score {
     name,
     readable: world.network.requests.count(
       request => world.network.shelf(request.school).can_read(request)
     ),
     second_copies: world.journal.second_copies_after(opening),
+    in_time: begun.count(is_in_time => is_in_time),
+    lessons_begun: begun.size,
     overall: average_wait(world, _ => true),
     beyond_passes: average_wait(world, is_beyond_pass),
     exams: average_wait(world, request => request.book.subject == :exams),

@@ -6,6 +6,7 @@ import ./demand
 import ./dispatcher { Departure, Dispatcher, Plan }
 import ./journal { Journal }
 import ./knowledge
+import ./lessons
 import ./meeting
 import ./network { Carrier, Network }
 import ./policy { Policy }
@@ -164,9 +165,10 @@ pub proof fn plans_go_by_the_town(a: Winter, b: Winter, line: Line, hour: Hour, 
 // A wish that doesn't fit on the school's drive is tried again each hour.
 fn Winter.write_requests(edit self) {
   for wish in @wishes.filter(wish => wish.asked <= @now()) {
-    erased = meeting.make_room(edit @network, :library(wish.school), wish)
+    request = lessons.as_written(wish, @network.requests)
+    erased = meeting.make_room(edit @network, :library(wish.school), request)
     if erased is some(part) { @journal.add(@now(), wish.school, :made_room(part)) }
-    if @network.apply(:ask(wish)) { @wishes.retain(other => other.id != wish.id) }
+    if @network.apply(:ask(request)) { @wishes.retain(other => other.id != wish.id) }
   }
 }
 

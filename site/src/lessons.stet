@@ -1,0 +1,32 @@
+// Which requests are for lessons, and whether their books come in time.
+import ./calendar { Hour, day }
+import ./cargo { Request }
+import ./knowledge { Knowledge }
+
+const lesson_time = 9
+
+// The request as its school writes it, after all those that have been written so far.
+pub fn as_written(wish: Request, written: [Request]) -> Request {
+  spec number = written.count(request => request.school == wish.school) + 1
+  claim result == Request { ..wish, lesson: result.lesson }
+  claim (result.lesson is not none) == (number % 3 == 0)
+  claim if result.lesson is some(begins) and wish.asked >= 0 {
+    begins % 24 == 9
+      and begins / 24 - wish.asked / 24 == if wish.school == :urgamal { 10 } else { 7 }
+  }
+
+  is_third = written.count(request => request.school == wish.school) % 3 == 2
+  days = if wish.school == :urgamal { 10 } else { 7 }
+  begins = (wish.asked / day + days) * day + lesson_time
+  Request { ..wish, lesson: if is_third { begins } else { none } }
+}
+
+fn is_readable_by(request: Request, hour: Hour, seen: Knowledge) -> Bool {
+  seen.readable_since(request) is some(since) and since <= hour
+}
+
+// Whether the book really was in time. It's none unless the request has a lesson that has begun.
+pub fn was_in_time(request: Request, truth: Knowledge, now: Hour) -> Bool? {
+  begins = try request.lesson
+  if now < begins { none } else { is_readable_by(request, begins, truth) }
+}
