@@ -237,6 +237,7 @@ test "at every hour, files and news have gone as far as the vehicles could take 
         copies: Copies.all[rng.below(Copies.all.size)],
         least_hours_saved: rng.between(12, 144),
         patience_days: rng.between(3, 30),
+        are_lessons_first: hour % 2 == 0,
       }
     }
   }

@@ -65,7 +65,7 @@ test "a reload keeps all that she did, and the winter ends as it would have with
   expect totals(tab).size == 5 and everything_shown(tab) == everything_shown(other)
 }
 
-type Deed = subjects | copies | worthwhile | patience | rush | wish | wipe | snow | lens
+type Deed = subjects | copies | worthwhile | patience | lessons | rush | wish | wipe | snow | lens
 
 test "each thing that she does is kept at once, even while the clock runs" {
   set_time_limit(120s)
@@ -85,6 +85,7 @@ test "each thing that she does is kept at once, even while the clock runs" {
       tab.click("Priorities")
       tab.type(css("#patience"), "3")
     }
+    :lessons => for target in ["Priorities", "Lessons first"] { tab.click(target) }
     :rush => {
       tab.press_in("Uliastai library", "enter")
       tab.click(css(".queue li:last-child button"))
@@ -119,7 +120,11 @@ test "a winter that's reloaded every tenth day has the same totals, and opens at
     tab.reload()
   }
 
-  expect clock(tab) == "1 Mar 00:00" and totals(tab) == ["222 of 233", "218", "6.3 days", "27", "47 of 71"]
+  expect clock(tab) == "1 Mar 00:00"
+    and totals(tab) == ["222 of 233", "218", "6.3 days", "27", "47 of 71"]
+  tab.click("What if?")
+  expect tab.texts(css("tbody tr > :nth-child(4)"))
+    == [47, 47, 50, 47, 42, 56].map(count => "{count} of 71")
   tab.click("Play another winter")
   tab.click("Begin")
   tab.reload()
@@ -218,4 +223,21 @@ test "if the browser won't keep the winter, the page says so once and plays on" 
   skip_days(tab, 1)
   tab.reload()
   expect is_paused_at(tab, "6 Dec 09:00")
+}
+
+// The page saved this before it had lessons.
+const saved_on_9_december = `{"history":{"setup":{"seed":301,"severity":"hard","drives":"medium"},`
+  + `"moves":[{"wait":24},{"wait":24},{"wait":24},{"wait":24},{"wait":24},{"wait":24},{"wait":24},`
+  + `{"wait":24},{"set_copies":"single"}]},"lens":"truth"}`
+
+test "a winter from before there were lessons opens with the switch off, and plays on" {
+  set_time_limit(240s)
+  tab = paused_after(0)
+  tab.store(:local, storage_key, saved_on_9_december)
+  tab.reload()
+  expect is_paused_at(tab, "9 Dec 09:00") and tab.count(css("[data-kind]")) == 0
+  tab.click("Priorities")
+  expect not tab.is_checked("Lessons first") and tab.attribute("Never", "aria-pressed") == "true"
+  skip_days(tab, 82)
+  expect (totals(tab)[0], totals(tab)[4]) == ("222 of 233", "47 of 71")
 }

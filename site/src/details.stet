@@ -22,7 +22,8 @@ pub view Details() {
 }
 
 view TownDetails() {
-  live queue = console.known.awaited().sorted_by(request => console.policy.turn(request))
+  live queue =
+    console.known.awaited().sorted_by(request => console.policy.turn(request, console.now))
 
   <header>
     <h2>"{town.label} library"</h2>

@@ -61,8 +61,9 @@ pub fn Dispatcher.plan(self, departure: Departure, known: Knowledge, policy: Pol
   // turn goes.
   claim every request in known.requests {
     facts.is_served(request, result.picks)
-      or (result.left_behind > 0
-        and every pick in result.picks { policy.turn(pick.request) <= policy.turn(request) })
+      or (result.left_behind > 0 and every pick in result.picks {
+        policy.turn(pick.request, departure.hour) <= policy.turn(request, departure.hour)
+      })
   }
 
   // Each needed part is counted, as aboard or as left behind. Any others are second copies.
@@ -103,17 +104,19 @@ fn Departure.order(self) -> (Hour, Int) { (@hour, Int(@line)) }
 // Lists all that this vehicle could usefully take, with the most urgent first.
 fn Dispatcher.queue(self, departure: Departure, known: Knowledge, policy: Policy) -> List<Pick> {
   spec facts = Facts { dispatcher: self, departure, known, policy }
-  claim is_in_turn(result, policy)
+  claim is_in_turn(result, departure.hour, policy)
   claim every pick in result { known.requests.has(pick.request) and facts.justifies(pick) }
   claim every request in known.requests { facts.is_served(request, result) }
   claim only_copies(result) == known.requests.sum(request => facts.needed_count(request))
 
-  requests = known.requests.sorted_by(request => policy.turn(request))
+  requests = known.requests.sorted_by(request => policy.turn(request, departure.hour))
   var picks = List<Pick>()
   for at, request in requests {
-    invariant is_in_turn(picks, policy)
+    invariant is_in_turn(picks, departure.hour, policy)
     invariant every pick in picks {
-      every later in at..requests.size { policy.turn(pick.request) <= policy.turn(requests[later]) }
+      every later in at..requests.size {
+        policy.turn(pick.request, departure.hour) <= policy.turn(requests[later], departure.hour)
+      }
     }
 
     invariant every pick in picks { known.requests.has(pick.request) and facts.justifies(pick) }
@@ -128,7 +131,7 @@ fn Dispatcher.queue(self, departure: Departure, known: Knowledge, policy: Policy
 
 // Takes as many of the options as are wanted and fit.
 fn fill(options: [Pick], departure: Departure, policy: Policy) -> Plan {
-  proved require is_in_turn(options, policy)
+  proved require is_in_turn(options, departure.hour, policy)
   spec declined = options.count(pick => pick.standing(departure.line, policy) == :declined)
   claim result.not_worth_copying == declined
   claim result.picks.size == min(options.size - declined, departure.free_megabytes / part_size)
@@ -141,8 +144,9 @@ fn fill(options: [Pick], departure: Departure, policy: Policy) -> Plan {
 
   claim every option in options {
     if option.is_only_copy() and not result.picks.has(option) {
-      result.left_behind > 0
-        and every pick in result.picks { policy.turn(pick.request) <= policy.turn(option.request) }
+      result.left_behind > 0 and every pick in result.picks {
+        policy.turn(pick.request, departure.hour) <= policy.turn(option.request, departure.hour)
+      }
     }
   }
 
@@ -353,10 +357,10 @@ spec fn has_only_copy(picks: [Pick], request: Request, index: Int) -> Bool {
   }
 }
 
-spec fn is_in_turn(picks: [Pick], policy: Policy) -> Bool {
+spec fn is_in_turn(picks: [Pick], hour: Hour, policy: Policy) -> Bool {
   every later in 0..picks.size {
     every earlier in 0..later {
-      policy.turn(picks[earlier].request) <= policy.turn(picks[later].request)
+      policy.turn(picks[earlier].request, hour) <= policy.turn(picks[later].request, hour)
     }
   }
 }

@@ -46,6 +46,35 @@ test "a book moves up if it's rushed, if its subject does, or if it has waited l
   }
 }
 
+test "lessons that haven't begun go after rushed books, earliest first and then as usual" {
+  known = knowing([
+    Request { ..poems, lesson: 100 },
+    essays,
+    Request { ..poems, id: 3, asked: 1, lesson: 50 },
+    Request { ..essays, id: 4, lesson: 100 },
+  ])
+
+  on = Policy { are_lessons_first: true }
+  (policy, hour, order) = each(
+    (Policy {}, 31, [2, 4, 1, 3]),
+    (on, 49, [3, 4, 1, 2]),
+    (on, 50, [4, 1, 2, 3]),
+    (Policy { ..on, rushed: [2] }, 31, [2, 3, 4, 1]),
+    (Policy { ..on, rushed: [3, 1, 2] }, 31, [2, 1, 3, 4]),
+  )
+
+  expect Dispatcher().plan(Departure { ..bus, hour }, known, policy).ids()
+    == order.flat_map(id => [id, id])
+}
+
+test "for second copies, a lesson isn't a rush" {
+  lesson = Request { ..essays, lesson: 200 }
+  (dispatcher, known) = (after_sending(lesson, bus), knowing([poems, lesson]))
+  small = Departure { ..mail, hour: mail.hour + day, forecast: snowy_pass, free_megabytes: 16 }
+  expect dispatcher.plan(small, known, Policy { are_lessons_first: true }).ids() == [1, 1]
+  expect dispatcher.plan(small, known, Policy { rushed: [2] }).ids() == [2, 2]
+}
+
 test "nothing goes the wrong way, or goes after its receipt has come" {
   known = knowing([poems, Request { ..essays, school: :otgon }], receipts: [:part(poems, 0)])
   expect Dispatcher().plan(bus, known, Policy {}).picks.map(pick => pick.file())

@@ -16,6 +16,7 @@ pub type Move =
   | set_patience_days(Int)
   | toggle_rush(request_id: Int)
   | meddle(Mischief)
+  | set_lessons_first(Bool)
 
 pub data History { setup: Setup, moves: List<Move> }
 
@@ -75,6 +76,7 @@ pub fn Game.next_winter(self, setup: Setup) -> Game {
   next.make(:set_copies(@state.policy.copies))
   next.make(:set_least_hours_saved(@state.policy.least_hours_saved))
   next.make(:set_patience_days(@state.policy.patience_days))
+  next.make(:set_lessons_first(@state.policy.are_lessons_first))
   next
 }
 
@@ -95,6 +97,7 @@ fn State.make(edit self, move: Move) -> Bool {
     :set_copies(copies) => @policy.copies = copies
     :set_least_hours_saved(hours) => @policy.least_hours_saved = hours
     :set_patience_days(days) => @policy.patience_days = days
+    :set_lessons_first(is_on) => @policy.are_lessons_first = is_on
     :toggle_rush(id) if @policy.rushed.has(id) => @policy.rushed.retain(other => other != id)
     :toggle_rush(id) => @policy.rushed.push(id)
     :meddle(mischief) => {
@@ -111,7 +114,7 @@ fn State.allows(self, move: Move) -> Bool {
     :wait(hours) => 1 <= hours <= spring - @world.now()
     :reorder(subjects) =>
       subjects.size == Subject.all.size and Subject.all.all(subject => subjects.has(subject))
-    :set_copies(_) => true
+    :set_copies(_) | :set_lessons_first(_) => true
     :set_least_hours_saved(hours) => hours_saved_slider.offers(hours)
     :set_patience_days(days) => patience_slider.offers(days)
     :toggle_rush(id) => knowledge.in_town(@world.network).awaited().any(request => request.id == id)

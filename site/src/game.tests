@@ -59,13 +59,20 @@ test "a new winter has her priorities, without the rushed books" {
     :set_copies(:always),
     :set_least_hours_saved(144),
     :set_patience_days(3),
+    :set_lessons_first(true),
     :toggle_rush(demand.request_id(:aldarkhaan, :jangar)),
   ] {
     expect game.make(move)
   }
 
   next = game.next_winter(first_setup)
-  expect next.state.policy
-    == Policy { subjects, copies: :always, least_hours_saved: 144, patience_days: 3 }
+  expect next.state.policy == Policy {
+    subjects,
+    copies: :always,
+    least_hours_saved: 144,
+    patience_days: 3,
+    are_lessons_first: true,
+  }
+
   expect next.state.world == Game(first_setup).state.world
 }

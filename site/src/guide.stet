@@ -23,7 +23,7 @@ pub view Guide(on.close) {
       </p>
       <h3>"What each vehicle carries"</h3>
       <p>
-        "A request takes {request_size} MB and a part takes {part_size}. The console fills each drive in the order of your priorities, with rushed books first. No line from town reaches Urgamal, so its files change to the Dune mail at Yaruu or Aldarkhaan."
+        "A request takes {request_size} MB and a part takes {part_size}. The console fills each drive in the order of your priorities, with rushed books first, and then lessons if you put them first. No line from town reaches Urgamal, so its files change to the Dune mail at Yaruu or Aldarkhaan."
       </p>
       <h3>"When a second copy goes"</h3>
       <p>

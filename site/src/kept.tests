@@ -15,7 +15,7 @@ fn pick<T: Copy>(edit rng: random.Rng, choices: [T]) -> T { choices[rng.below(ch
 
 // Some of these will be refused.
 fn any_move(edit rng: random.Rng, played: Game) -> Move {
-  match rng.below(12) {
+  match rng.below(13) {
     0 => :reorder(rng.sample(Subject.all, Subject.all.size))
     1 => :set_copies(pick(edit rng, Copies.all))
     2 => :set_least_hours_saved(6 * rng.below(26))
@@ -25,6 +25,7 @@ fn any_move(edit rng: random.Rng, played: Game) -> Move {
     6 => :meddle(:blizzard(pick(edit rng, Road.all)))
     7 => :meddle(:wish(pick(edit rng, schools), pick(edit rng, Book.all)))
     8 => :meddle(:wipe(pick(edit rng, carriers)))
+    9 => :set_lessons_first(rng.below(2) == 0)
     else => :wait(min(rng.between(1, 2 * day), spring - played.state.world.now()))
   }
 }

@@ -28,32 +28,67 @@ pub data Policy {
   copies: Copies = :worthwhile,
   least_hours_saved: Int = 24,
   patience_days: Int = 12,
+  are_lessons_first: Bool = false,
 }
 
 pub fn Policy.is_rushed(self, request: Request) -> Bool { @rushed.has(request.id) }
 
-// Requests are served in the order of this key.
-pub fn Policy.turn(self, request: Request) -> (Bool, Hour, Int) {
+// At this hour, requests are served in the order of this key.
+pub fn Policy.turn(self, request: Request, hour: Hour) -> (Int, Hour, Hour, Int) {
   rank = @subjects.find(request.book.subject) else @subjects.size
-  (not @is_rushed(request), request.asked + rank * days_per_rank * day, request.id)
+  usual = request.asked + rank * days_per_rank * day
+  match request.lesson {
+    _ if @is_rushed(request) => (0, 0, usual, request.id)
+    some(begins) if @are_lessons_first and hour < begins => (1, begins, usual, request.id)
+    else => (2, 0, usual, request.id)
+  }
 }
 
-// A rushed book goes first. Otherwise, each place further down the list of subjects costs four
-// days.
-pub proof fn turns_follow_the_priorities(policy: Policy, first: Request, second: Request) {
-  spec goes_first = policy.turn(first) < policy.turn(second)
+// The lesson that moves this book up. One that's rushed is further up already.
+spec fn Policy.pressing_lesson(self, request: Request, hour: Hour) -> Hour? {
+  begins = try request.lesson
+  if @are_lessons_first and begins > hour and not @rushed.has(request.id) { begins } else { none }
+}
+
+// A rushed book goes first, and then the lessons that haven't begun, if she has put them first.
+// Otherwise, each place further down the list of subjects costs four days.
+pub proof fn turns_follow_the_priorities(
+  policy: Policy,
+  first: Request,
+  second: Request,
+  hour: Hour,
+) {
+  spec goes_first = policy.turn(first, hour) < policy.turn(second, hour)
   spec (is_first_rushed, is_second_rushed) =
     (policy.rushed.has(first.id), policy.rushed.has(second.id))
+  spec (first_lesson, second_lesson) =
+    (policy.pressing_lesson(first, hour), policy.pressing_lesson(second, hour))
   claim if is_first_rushed != is_second_rushed { goes_first == is_first_rushed }
+  claim if first_lesson is some(begins) and not is_second_rushed and first_lesson != second_lesson {
+    goes_first == (second_lesson is none or (second_lesson is some(other) and begins < other))
+  }
+
   claim if is_first_rushed == is_second_rushed
+      and first_lesson == second_lesson
       and policy.subjects.find(first.book.subject) is some(first_rank)
       and policy.subjects.find(second.book.subject) is some(second_rank)
       and first.asked - second.asked < (second_rank - first_rank) * 4 * 24 {
     goes_first
   }
 
-  // So whatever its subject, an old request isn't overtaken for ever by new ones.
-  claim if not is_second_rushed and second.asked - first.asked > policy.subjects.size * 4 * 24 {
+  // So whatever its subject, an old request is only overtaken for ever by rushes and lessons.
+  claim if not is_second_rushed
+      and second_lesson is none
+      and second.asked - first.asked > policy.subjects.size * 4 * 24 {
     goes_first
   }
+
+  // Ties go as they would with the switch off.
+  spec off = Policy { ..policy, are_lessons_first: false }
+  claim if first_lesson == second_lesson {
+    goes_first == (off.turn(first, hour) < off.turn(second, hour))
+  }
+
+  // And with it off, neither a lesson nor the hour changes a turn.
+  claim off.turn(first, hour) == off.turn(Request { ..first, lesson: none }, 0)
 }

@@ -7,6 +7,7 @@ import ./policy { Copies, days_per_rank, hours_saved_slider, patience_slider }
 pub view Priorities() {
   <div class="priorities">
     <SubjectOrder/>
+    <LessonsFirst/>
     <SecondCopies/>
     <p class="hint">"Changes apply to the next load. Nothing can reach a vehicle that has left."</p>
   </div>
@@ -37,6 +38,23 @@ view SubjectOrder() {
         </span>
       }
     </Sortable>
+  </section>
+}
+
+view LessonsFirst() {
+  <section>
+    <label class="switch">
+      <input
+        type="checkbox"
+        role="switch"
+        checked={console.policy.are_lessons_first}
+        on.change={console.make(:set_lessons_first(checked))}
+      />
+      "Lessons first"
+    </label>
+    <p class="hint">
+      "Books whose lessons haven't begun go right after rushed books, earliest lesson first."
+    </p>
   </section>
 }
 

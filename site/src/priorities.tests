@@ -43,3 +43,31 @@ test "the sliders set what's worthwhile, and how long to wait for a receipt" {
   expect tab.texts(css(".priorities label b")) == ["6.0 days", "3 days"]
   expect_run_by(tab, Policy { least_hours_saved: 144, patience_days: 3 })
 }
+
+test "lessons can be put first, through a reload and into a new winter" {
+  set_time_limit(240s)
+  tab = paused_after(0)
+  tab.click("Priorities")
+  expect not tab.is_checked("Lessons first")
+  tab.click("Lessons first")
+  tab.press_in("Uliastai library", "enter")
+  expect tab.texts(css(".queue li > :first-child"))[..5] == [
+    "History Revision → Yaruu",
+    "The Clear Tamir → Tosontsengel",
+    "Olympiad Problems → Aldarkhaan",
+    "My Native Land → Urgamal",
+    "Writing an Essay → Tsagaankhairkhan",
+  ]
+
+  tab.reload()
+  skip_days(tab, 90)
+  expect tab.texts(css("[role=status] dd")) == ["222 of 233", "218", "6.2 days", "27", "56 of 71"]
+  tab.click("What if?")
+  expect tab.texts(css("tbody tr:last-child > *"))
+    == ["Lessons first"] + tab.texts(css("tbody tr:first-child > *"))[1..]
+
+  tab.click("Play another winter")
+  tab.click("Begin")
+  tab.click("Priorities")
+  expect tab.is_checked("Lessons first")
+}

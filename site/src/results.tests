@@ -73,9 +73,9 @@ test "a rival's row has its own winter's waits, and how far they are from yours"
   readable = schools.sum(school => true_count(world_after(20), school).waits.size)
   expect tab.texts(css("tbody tr:first-child > *"))[..2] == ["Your winter", "{readable}"]
   never_copied = tab.texts(css("tbody tr > :nth-child(3)")).map(cell => cell == "0")
-  expect never_copied == [false, false, false, true, false]
+  expect never_copied == [false, false, false, true, false, false]
   expect tab.texts(css("tbody tr:first-child > *"))[4..] == yours.map(hours => mean([hours]))
-  for i, cell in tab.texts(css("tbody tr:last-child > *"))[4..] {
+  for i, cell in tab.texts(css("tbody tr:nth-child(5) > *"))[4..] {
     gap = theirs[i] - yours[i]
     note = if gap > 0 { "+{gap} h " } else if gap < 0 { "−{-gap} h " } else { "" }
     expect cell == note + mean([theirs[i]])

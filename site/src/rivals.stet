@@ -9,18 +9,20 @@ import ./policy { Policy }
 import ./province { Road }
 import ./winter { Mischief, Winter }
 
-table Rival    | label: Str {
-  untouched    | "Settings left alone"
-  oldest_first | "Oldest request first"
-  single       | "Never a second copy"
-  always       | "Always a second copy"
+table Rival     | label: Str {
+  untouched     | "Settings left alone"
+  oldest_first  | "Oldest request first"
+  single        | "Never a second copy"
+  always        | "Always a second copy"
+  lessons_first | "Lessons first"
 }
 
 table policy_of(rival: Rival) -> Policy {
-  :untouched    => Policy {}
-  :oldest_first => Policy { subjects: [] }
-  :single       => Policy { copies: :single }
-  :always       => Policy { copies: :always }
+  :untouched     => Policy {}
+  :oldest_first  => Policy { subjects: [] }
+  :single        => Policy { copies: :single }
+  :always        => Policy { copies: :always }
+  :lessons_first => Policy { are_lessons_first: true }
 }
 
 pub type Rivals { winters: List<Winter> }

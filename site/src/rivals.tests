@@ -25,10 +25,11 @@ test "over many winters, the console's choices do what they're for" {
     seasons.push(rivals.scores())
   }
 
-  [usual, oldest_first, single, always] = Rival.all.map(
+  [usual, oldest_first, single, always, lessons_first] = Rival.all.map(
     rival => seasons.map(scores => scores[Int(rival)])
-  ) else panic("There are four rivals.")
+  ) else panic("There are five rivals.")
   expect usual.sum(it => it.exams else 0) < oldest_first.sum(it => it.exams else 0)
   expect usual.sum(it => it.beyond_passes else 0) < single.sum(it => it.beyond_passes else 0)
   expect usual.sum(it => it.overall else 0) < always.sum(it => it.overall else 0)
+  expect usual.sum(it => it.in_time) < lessons_first.sum(it => it.in_time)
 }

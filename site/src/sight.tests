@@ -76,7 +76,11 @@ test "the town notices nothing until a vehicle could have brought word" {
   var rng = random.new(seed)
   var world = Winter(Setup { seed, severity, drives: DriveSize.all[seed % 3] })
   var kept = 0
-  policy = Policy { copies: if seed % 2 == 0 { Copies.worthwhile } else { :always } }
+  policy = Policy {
+    copies: if seed % 2 == 0 { Copies.worthwhile } else { :always },
+    are_lessons_first: seed % 4 < 2,
+  }
+
   while world.now() < spring {
     world.run_until(world.now() + rng.between(1, 8 * calendar.day), policy)
     school = schools[rng.below(schools.size)]
@@ -125,9 +129,10 @@ test "until news comes, the load that's shown for a vehicle stays the same, and 
     (Severity.hard, DriveSize.medium, Copies.worthwhile),
     (Severity.dzud, DriveSize.large, Copies.single),
   )
+  are_lessons_first = each(false, true)
   var world = Winter(Setup { seed: Int(severity), severity, drives })
   var shown = Map<Line, Plan>(), checked = 0
-  policy = Policy { copies }
+  policy = Policy { copies, are_lessons_first }
   for hour in 1..=spring {
     for line in Line.all {
       plan = next_load(world, line, policy) else continue
