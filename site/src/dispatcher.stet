@@ -8,7 +8,7 @@ import ./province { Line, Place }
 import ./timetable { Estimate, estimate, hours_saved }
 import ./weather { Forecast }
 
-type Shipment { line: Line, left: Hour }
+pub data Shipment { line: Line, left: Hour }
 
 pub type Dispatcher {
   // This has a key for every part that was ever sent, and the copies that may be on their way.
@@ -234,6 +234,17 @@ fn Dispatcher.reason_to_send(
 
 fn Shipment.is_hoped_for(self, hour: Hour, policy: Policy) -> Bool {
   hour - @left < policy.patience_days * day
+}
+
+pub fn Dispatcher.copies_on_the_way(
+  self,
+  part: Cargo,
+  now: Hour,
+  policy: Policy,
+) -> List<Shipment> {
+  claim result == @on_the_way(part, now, policy)
+
+  (@ledger.get(part) else []).filter(shipment => shipment.is_hoped_for(now, policy))
 }
 
 pub fn Dispatcher.note_sent(edit self, part: Cargo, line: Line, now: Hour) {

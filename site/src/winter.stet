@@ -12,7 +12,7 @@ import ./network { Carrier, Network }
 import ./policy { Policy }
 import ./province { Leg, Line, Place, Road, town }
 import ./timetable { after_rest, drop_off, next_departure }
-import ./weather { Severity, Weather }
+import ./weather { Forecast, Severity, Weather }
 
 pub table DriveSize | megabytes: Size {
   small             | 64
@@ -44,7 +44,7 @@ pub type Winter {
   pub readonly network: Network,
   pub readonly weather: Weather,
   pub readonly journal: Journal = Journal {},
-  dispatcher: Dispatcher = Dispatcher(),
+  pub readonly dispatcher: Dispatcher = Dispatcher(),
   trips: List<Trip>,
   wishes: List<Request>,  // These haven't been written on a drive yet.
 }
@@ -105,13 +105,18 @@ fn Winter.expected_departures(self) -> List<Departure?> {
   Line.all.map(line => @expected_departure(line))
 }
 
-// It's none if the vehicle is away, or its road is shut and the radio says it may still be then.
+// It's none if the vehicle is away, or may not be able to leave.
 fn Winter.expected_departure(self, line: Line) -> Departure? {
-  road = line.roads()[0]
-  if road.from != town or @network.position(:vehicle(line)) != :at(town) { return none }
+  if line.home() != town or @network.position(:vehicle(line)) != :at(town) { return none }
   due = @departure(line, @trip(line).until)
-  if @weather.is_shut(road, @now()) and due.forecast.threatens(road, due.hour) { return none }
+  if @may_stay_shut(line, due.hour, due.forecast) { return none }
   due
+}
+
+// Whether this line's first road is shut now and, by the radio, may still be at that hour.
+pub fn Winter.may_stay_shut(self, line: Line, hour: Hour, forecast: Forecast) -> Bool {
+  road = line.roads()[0]
+  @weather.is_shut(road, @now()) and forecast.threatens(road, hour)
 }
 
 // Whether two winters agree on all that the town can know: the clock, the radio, its own roads,

@@ -1,7 +1,7 @@
 import ./calendar { day, spring }
 import ./policy { Copies }
 
-fn snowless(wishes: List<Request>) -> Winter {
+pub fn snowless(wishes: List<Request>) -> Winter {
   Winter { ..Winter(Setup { seed: 1 }), weather: Weather {}, wishes }
 }
 

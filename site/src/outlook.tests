@@ -1,0 +1,171 @@
+import random
+import ./calendar { Hour }
+import ./cargo { Cargo }
+import ./catalog { Book, Subject }
+import ./due { Due }
+import ./helpers { carriers }
+import ./policy { Copies }
+import ./province { Road, schools }
+import ./timetable { estimate }
+import ./weather { Severity }
+import ./winter { DriveSize, Setup }
+
+type Sent { part: Cargo, line: Line, left: Hour }
+
+// A plain model, which takes one part at a time. It reads the town's journal, and not the ledger.
+type Model { sent: List<Sent> = [], entries_read: Int = 0 }
+
+fn Model.follow(edit self, world: Winter) {
+  for entry in world.journal.entries[@entries_read..] {
+    match entry.event {
+      :loaded(line, plan) => for pick in plan.picks {
+        @sent.push(Sent { part: pick.file(), line, left: entry.hour })
+      }
+      :came_home(line, _, brought_back) => @sent.retain(
+        one => one.line != line
+          or not (line.calls_at(one.part.destination()) or brought_back.has(one.part))
+      )
+      else => {}
+    }
+  }
+
+  @entries_read = world.journal.entries.size
+}
+
+fn plain_turn(request: Request, hour: Hour, policy: Policy) -> (Bool, Hour, Int, Int) {
+  is_rushed = policy.rushed.has(request.id)
+  lesson = request.lesson else hour
+  is_pressing = policy.are_lessons_first and lesson > hour and not is_rushed
+  rank = policy.subjects.find(request.book.subject) else panic("Each subject is listed.")
+  (
+    not is_rushed,
+    if is_pressing { lesson } else { 2 * spring },
+    request.asked + 96 * rank,
+    request.id,
+  )
+}
+
+fn plain_deal(parts: [Cargo], world: Winter, policy: Policy) -> List<Sent> {
+  var waiting = parts.map(part => part), dealt = List<Sent>()
+  forecast = world.weather.forecast(world.now())
+  for hour in world.now() + 1..=spring {
+    for line in Line.all {
+      if (hour - line.first_hour) % (line.every_days * day) != 0 or hour < line.first_hour {
+        continue
+      }
+
+      road = line.roads()[0]
+      if road.from != town or geometry.presumed(world, line) is none { continue }
+      if world.weather.is_shut(road, world.now()) and forecast.threatens(road, hour) { continue }
+      this_way = waiting
+        .filter(part => timetable.drop_off(line, part.destination()) is not none)
+        .sorted_by(part => plain_turn(part.errand(), hour, policy))
+      aboard = this_way[..min(this_way.size, world.network.drive(:vehicle(line)).capacity / 8)]
+      for part in aboard { dealt.push(Sent { part, line, left: hour }) }
+      waiting.retain(part => not aboard.has(part))
+    }
+  }
+
+  dealt
+}
+
+fn plain_due(parts: [Cargo], copies: [Sent], world: Winter) -> Due {
+  var clear = List<Hour>(), snowy = List<Hour>()
+  for part in parts {
+    school = part.destination()
+    times = copies
+      .filter(one => one.part == part)
+      .filter_map(one => estimate(one.line, one.left, school, world.weather.forecast(world.now())))
+
+    if times.is_empty() { continue }
+    news = world.network.report(:library(town), school).written
+    hoped = times.filter(time => not (news > time.on_time))
+    if hoped.is_empty() { return :overdue }
+    clear.push(hoped.map(time => time.on_time).sorted()[0])
+    snowy.push(hoped.map(time => time.delayed).sorted()[0])
+  }
+
+  if clear.size < parts.size { return :no_date }
+  :at(clear.sorted()[clear.size - 1], (clear + snowy).sorted()[2 * clear.size - 1])
+}
+
+fn Model.progress(self, world: Winter, policy: Policy) -> Map<Request, Progress> {
+  heard = world.network.requests.filter(request => world.network.has_arrived(:request(request)))
+  unconfirmed = heard
+    .flat_map(request => request.parts())
+    .filter(part => not world.network.has_receipt(:library(town), part))
+  on_the_way = @sent.filter(one => world.now() < one.left + policy.patience_days * day)
+  waiting = unconfirmed.filter(part => on_the_way.all(one => one.part != part))
+  copies = on_the_way + plain_deal(waiting, world, policy)
+  Map.of(Set.of(unconfirmed.map(part => part.errand())).keys(), request => {
+    parts = unconfirmed.filter(part => part.errand() == request)
+    (
+      request,
+      Progress {
+        confirmed: request.book.parts - parts.size,
+        on_the_way: parts.count(part => not waiting.has(part)),
+        waiting: parts.count(part => waiting.has(part)),
+        due: plain_due(parts, copies, world),
+      },
+    )
+  })
+}
+
+// Now and then it erases a drive, sends a blizzard, asks for a book or changes the priorities.
+fn disturb(edit world: Winter, edit policy: Policy, edit rng: random.Rng) {
+  if rng.below(2 * day) == 0 { world.meddle(:wipe(carriers[rng.below(carriers.size)])) }
+  if rng.below(9 * day) == 0 { world.meddle(:blizzard(Road.all[rng.below(Road.all.size)])) }
+  if rng.below(day) == 0 {
+    world.meddle(:wish(schools[rng.below(schools.size)], Book.all[rng.below(Book.all.size)]))
+  }
+
+  if rng.below(5 * day) == 0 {
+    awaited = knowledge.in_town(world.network).awaited()
+    policy = Policy {
+      subjects: rng.sample(Subject.all, Subject.all.size),
+      rushed: rng.sample(awaited, min(awaited.size, 3)).map(request => request.id),
+      copies: Copies.all[rng.below(Copies.all.size)],
+      patience_days: rng.between(3, 30),
+      are_lessons_first: rng.below(2) == 0,
+    }
+  }
+}
+
+test "through troubled winters, each book's parts and due time are those of a plain model" {
+  set_time_limit(120s)
+  seed = each(0..6)
+  setup = Setup { seed, severity: Severity.all[seed % 3], drives: DriveSize.all[seed / 2] }
+  var world = Winter(setup), rng = random.new(seed), policy = Policy {}, model = Model {}
+  var seen = List<Due>()
+  for hour in 1..=spring {
+    world.run_until(hour, policy)
+    disturb(edit world, edit policy, edit rng)
+    if hour % 37 != 0 and hour != spring { continue }
+    model.follow(world)
+    progress = Outlook(world, policy).progress
+    expect progress == model.progress(world, policy)
+    seen.append(progress.map((_, book) => book.due))
+  }
+
+  expect seen.has(:overdue) and seen.has(:no_date)
+  expect seen.any(due => due is :at(hour, with_snow) and hour < with_snow)
+}
+
+// Urgamal is left out, since the estimate doesn't allow for the small drives on its way.
+test "with no snow, no second copies and no more requests, each book comes just when it's due" {
+  var policy = Policy { copies: :single, are_lessons_first: each(false, true) }
+  var world = winter.snowless([])
+  for school in schools.filter(school => school != :urgamal) {
+    for book in Book.all[..12] { world.meddle(:wish(school, book)) }
+  }
+
+  world.run_until(8 * day, policy)
+  policy.rushed = world.network.requests[..12].filter(it => it.id % 4 == 3).map(it => it.id)
+  expected = Outlook(world, policy).progress
+  world.run_until(spring, policy)
+  expect expected.count((_, book) => book.waiting > 0) > 30
+  for request, book in expected {
+    readable = world.network.shelf(request.school).readable_since(request) else panic("It's lost.")
+    expect book.due == :at(readable, readable)
+  }
+}
