@@ -31,6 +31,8 @@ pub fn date(hour: Hour) -> Text {
 
 pub fn time(hour: Hour) -> Text { "{(hour % day).zero_pad(2)}:00" }
 
+pub fn date_and_time(hour: Hour) -> Text { "{date(hour)}, {time(hour)}" }
+
 pub fn in_days(hours: Int) -> Text { "{(F64(hours) / F64(day)).to_fixed(1)} days" }
 
 pub fn roughly(hours: Int) -> Text {

@@ -10,6 +10,7 @@ import ./journal { Entry }
 import ./kept
 import ./knowledge
 import ./network { Carrier }
+import ./outlook { Outlook }
 import ./province { Line, Road }
 import ./rivals { Score }
 import ./sight { Condition, Lens }
@@ -58,6 +59,7 @@ pub live known = knowledge.in_town(@game.state.world.network)
 pub live truth = knowledge.in_truth(@game.state.world.network)
 pub live shown = if @lens == :town { @known } else { @truth }
 pub live forecast = @game.state.world.weather.forecast(@now)
+pub live outlook = Outlook(@game.state.world, @policy)
 
 task begin_visit {
   if @found is :unreadable {

@@ -1,5 +1,6 @@
 // What the side panel says about the school, vehicle or road that's selected.
 import ./calendar { date, roughly }
+import ./cargo { Request }
 import ./console
 import ./dispatcher { Plan }
 import ./meddling { Meddling }
@@ -30,12 +31,14 @@ view TownDetails() {
     <p class="hint">
       "These requests have reached you, and aren't confirmed as delivered. They're served from the top."
     </p>
+    <EstimateHint/>
   </header>
   <ul class="rows queue">
     for request in @queue {
       <li>
         <span><BookTitle request={request}/><small>" → {request.school.label}"</small></span>
         <RushButton request={request}/>
+        <Prospects request={request}/>
       </li>
     }
   </ul>
@@ -71,17 +74,40 @@ view SchoolDetails(school: Place) {
   </section>
   <section>
     <h3>"{@awaited.size} awaited"</h3>
+    if not @awaited.is_empty() { <EstimateHint/> }
     <ul class="rows awaited">
       for request in @awaited {
         <li>
           <BookTitle request={request}/>
           <PartPips request={request} seen={console.shown}/>
           <RushButton request={request}/>
+          <Prospects request={request}/>
         </li>
       }
     </ul>
   </section>
   <DriveContents carrier={:library(school)}/>
+}
+
+view EstimateHint() {
+  <p class="hint">
+    "Each due time is an estimate, from the timetable, the radio and your old news."
+  </p>
+}
+
+// It's empty until the request has reached town.
+view Prospects(request: Request) {
+  if console.outlook.progress.get(request) is some(book) {
+    <div class="prospects">
+      <p>
+        <span class="counts">{wording.part_counts(book)}</span>
+        " · "
+        <span class="due" class.trouble={book.due is not :at(_, _)}>
+          {wording.when_due(book.due)}
+        </span>
+      </p>
+    </div>
+  }
 }
 
 view VehicleDetails(line: Line) {

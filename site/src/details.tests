@@ -1,6 +1,7 @@
-import test_tabs { css }
+import test_tabs { BrowserTab, css }
 import ./helpers { known_count, paused_after, skip_days, true_count, world_after }
-import ./province { schools }
+import ./knowledge
+import ./province { Place, schools }
 
 with test_tabs
 
@@ -53,9 +54,10 @@ test "a long list of parts wraps, and leaves its book's title on one line" {
 test "a rushed request goes to the top of the queue, and back when it's pressed again" {
   tab = paused_after(0)
   tab.click("Uliastai library")
-  queue = tab.texts(css(".queue li"))
+  (books, queue) = (css(".queue li > :first-child"), tab.texts(css(".queue li")))
+  order = tab.texts(books)
   tab.click(css(".queue li:last-child button"))
-  expect tab.texts(css(".queue li")) == queue[queue.size - 1..] + queue[..queue.size - 1]
+  expect tab.texts(books) == order[order.size - 1..] + order[..order.size - 1]
   tab.click(css(".queue li:first-child button"))
   expect tab.texts(css(".queue li")) == queue
 }
@@ -76,4 +78,74 @@ test "a load that's shown leaves out the parts that an earlier bus will take" {
   planned = tab.texts(css(".next-load .book"))
   tab.click("Next day")
   expect planned != [] and tab.texts(css(".drive .book")) == planned
+}
+
+// What the town's queue says of a book. The school's own list has to agree, if it has the book.
+fn prospects(tab: BrowserTab, title: Str, school: Place) -> List<Text> {
+  lines = css("li:has([aria-label='Rush {title} to {school.label}']) .prospects p")
+  tab.press_in("{school.label} school", "enter")
+  at_school = tab.texts(lines)
+  tab.press_in("Uliastai library", "enter")
+  is_awaited = tab.attribute("As you know it", "aria-pressed") == "true" or at_school != []
+  if is_awaited { expect at_school == tab.texts(lines) }
+  tab.texts(lines)
+}
+
+test "under both lenses, each book that the town was asked for says when it's due" {
+  tab = paused_after(0)
+  tab.click(each("As it really is", "As you know it"))
+  expect prospects(tab, "Olympiad Problems", :aldarkhaan) == ["5 waiting · Due 2 Dec, 18:00"]
+  expect prospects(tab, "The Clear Tamir", :tosontsengel)
+    == ["5 on their way · Due 1 Dec, 22:00, or 4 Dec, 21:00 with snow"]
+  expect prospects(tab, "My Native Land", :urgamal) == ["2 on their way · Due 5 Dec, 23:00"]
+  expect prospects(tab, "Writing an Essay", :tsagaankhairkhan)
+    == ["2 on their way · Due 27 Nov, 14:00"]
+  expect prospects(tab, "The Secret History", :tsagaankhairkhan)
+    == ["2 on their way, 4 waiting · No date"]
+  expect tab.count(css(".queue li")) == 13 and tab.count(css(".queue .due")) == 13
+  expect tab.has_text(css(".details"), "is an estimate")
+  tab.press_in("Aldarkhaan school", "enter")
+  expect tab.has_text(css(".details"), "is an estimate")
+}
+
+test "in truth, a school's list has a due time for just the requests that have reached town" {
+  (tab, world) = (paused_after(6), world_after(6))
+  var unheard = 0
+  for school in schools {
+    tab.press_in("{school.label} school", "enter")
+    awaited = knowledge.in_truth(world.network).awaited_at(school)
+    heard = awaited.filter(request => world.network.has_arrived(:request(request)))
+    expect tab.texts(css(".awaited li:has(.due) .book")) == heard.map(it => "{it.book.title}")
+    unheard += awaited.size - heard.size
+  }
+
+  expect unheard > 0
+}
+
+test "a second copy can bring a book forward, and news without it makes a book overdue" {
+  tab = paused_after(2)
+  expect prospects(tab, "My Native Land", :urgamal) == ["2 on their way · Due 4 Dec, 17:00"]
+  expect prospects(tab, "First Steps in English", :otgon)
+    == ["4 confirmed, 2 on their way · Overdue"]
+}
+
+test "a rush, or putting lessons first, shows at once in the due times, and they come true" {
+  set_time_limit(120s)
+  tab = paused_after(27)
+  expect prospects(tab, "Mongol Script", :yaruu) == ["5 waiting · Due 2 Jan, 15:00"]
+  expect prospects(tab, "My Native Land", :yaruu) == ["1 confirmed, 1 waiting · Due 29 Dec, 15:00"]
+  if each(true, false) {
+    tab.click("Rush Mongol Script to Yaruu")
+  } else {
+    for target in ["Priorities", "Lessons first"] { tab.click(target) }
+  }
+
+  expect prospects(tab, "Mongol Script", :yaruu) == ["5 waiting · Due 29 Dec, 15:00"]
+  expect prospects(tab, "My Native Land", :yaruu) == ["1 confirmed, 1 waiting · Due 2 Jan, 15:00"]
+  skip_days(tab, 2)
+  tab.click("Journal")
+  entry = tab.texts(css(".headline"))
+      .find_where(it => it.starts_with("Yaruu can read “Mongol Script”"))
+    else panic("It isn't readable.")
+  expect tab.texts(css(".when"))[entry] == "29 Dec, 15:00 · out of your sight"
 }

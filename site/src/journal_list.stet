@@ -1,5 +1,5 @@
 import icons { Icon }
-import ./calendar { date, time }
+import ./calendar { date_and_time }
 import ./console
 import ./journal { Event }
 import ./pieces { BroughtBack, Manifest }
@@ -17,7 +17,7 @@ pub view JournalList() {
         <EventIcon event={entry.event}/>
         <div>
           <p class="when">
-            "{date(entry.hour)}, {time(entry.hour)}"
+            {date_and_time(entry.hour)}
             if entry.place != town { <em>" · out of your sight"</em> }
           </p>
           <p class="headline">{wording.headline(entry)}</p>

@@ -6,6 +6,7 @@ import ./catalog { Book }
 import ./helpers { carriers }
 import ./journal { Event }
 import ./knowledge { Knowledge }
+import ./outlook { Outlook }
 import ./policy { Copies }
 import ./province { schools }
 import ./weather { Forecast, Severity }
@@ -19,6 +20,7 @@ data Picture {
   conditions: List<Condition>,
   events: List<(Hour, Event)>,
   plans: List<Plan>,
+  outlook: Outlook,
 }
 
 fn picture(lens: Lens, world: Winter, policy: Policy) -> Picture {
@@ -30,6 +32,7 @@ fn picture(lens: Lens, world: Winter, policy: Policy) -> Picture {
     conditions: Road.all.map(road => lens.condition(world, road)),
     events: lens.entries(world).map(entry => (entry.hour, entry.event)),
     plans: Line.all.map(line => world.plan(line, world.now(), policy)),
+    outlook: Outlook(world, policy),
   }
 }
 

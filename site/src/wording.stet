@@ -1,7 +1,8 @@
 // Puts the simulation into sentences.
-import ./calendar { date, in_days, time }
+import ./calendar { date_and_time, in_days }
 import ./cargo { Cargo, Request }
 import ./dispatcher { Plan, Reason }
+import ./due { Due, Progress }
 import ./geometry { Whereabouts }
 import ./journal { Entry }
 import ./province { Place }
@@ -82,9 +83,30 @@ pub fn status(whereabouts: Whereabouts?) -> Text {
   } else if trip.is_snowed_in {
     "Stuck at {leg.from.label}"
   } else if trip.leg == 0 {
-    "Leaves {date(trip.until)}, {time(trip.until)}"
+    "Leaves {date_and_time(trip.until)}"
   } else {
     "Stopped at {leg.from.label}"
+  }
+}
+
+pub fn part_counts(book: Progress) -> Text {
+  on_the_way = if book.on_the_way == 1 { "on its way" } else { "on their way" }
+  [(book.confirmed, "confirmed"), (book.on_the_way, on_the_way), (book.waiting, "waiting")]
+    .filter(((count, _)) => count > 0)
+    .map(((count, stage)) => "{count} {stage}")
+    .join(", ")
+}
+
+expect part_counts(Progress { confirmed: 2, on_the_way: 1, waiting: 3, due: :no_date })
+  == "2 confirmed, 1 on its way, 3 waiting"
+
+pub fn when_due(due: Due) -> Text {
+  match due {
+    :overdue => "Overdue"
+    :no_date => "No date"
+    :at(hour, with_snow) if with_snow > hour =>
+      "Due {date_and_time(hour)}, or {date_and_time(with_snow)} with snow"
+    :at(hour, _) => "Due {date_and_time(hour)}"
   }
 }
 
