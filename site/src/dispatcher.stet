@@ -17,6 +17,9 @@ pub type Dispatcher {
   // The parts that rode back while no other copy was on its way, and haven't been sent since. Each
   // has the school that had no room for it.
   turned_back: Map<Cargo, Place> = Map(),
+
+  // When each part first left town, whatever became of that copy.
+  pub readonly first_left: Map<Cargo, Hour> = Map(),
 }
 
 pub data Departure { line: Line, hour: Hour, free_megabytes: Size, forecast: Forecast }
@@ -252,7 +255,17 @@ pub fn Dispatcher.note_sent(edit self, part: Cargo, line: Line, now: Hour) {
     @turned_back.get(file) == if file == part { none } else { old @turned_back.get(file) }
   }
 
+  claim every file: Cargo {
+    @first_left.get(file)
+      == if file == part {
+        some(old @first_left.get(file) else now)
+      } else {
+        old @first_left.get(file)
+      }
+  }
+
   _ = @turned_back.swap_remove(part)
+  if not @first_left.has(part) { @first_left[part] = now }
   @ledger.get_or_insert(part, []).push(Shipment { line, left: now })
 }
 

@@ -173,3 +173,10 @@ test "the copy that came back last decides, even if an earlier one had blamed it
   dispatcher.note_return(:north_mail, last_part_from(:yaruu), 201, Policy {})
   expect dispatcher.last_reason() == :no_room(:yaruu)
 }
+
+test "the hour at which a part first left is kept, though it rides back and goes again" {
+  var dispatcher = after_sending(remote, mail)
+  dispatcher.note_return(:north_mail, last_part_from(:yaruu), 85, Policy {})
+  dispatcher.note_sent(:part(remote, 1), :west_bus, 130)
+  expect dispatcher.first_left.get(:part(remote, 1)) == mail.hour
+}

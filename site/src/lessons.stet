@@ -1,6 +1,7 @@
 // Which requests are for lessons, and whether their books come in time.
 import ./calendar { Hour, day }
-import ./cargo { Request }
+import ./cargo { Cargo, Request }
+import ./due { Due }
 import ./knowledge { Knowledge }
 
 const lesson_time = 9
@@ -29,4 +30,33 @@ fn is_readable_by(request: Request, hour: Hour, seen: Knowledge) -> Bool {
 pub fn was_in_time(request: Request, truth: Knowledge, now: Hour) -> Bool? {
   begins = try request.lesson
   if now < begins { none } else { is_readable_by(request, begins, truth) }
+}
+
+pub table Verdict | label: Str {
+  in_time         | "In time"
+  missed          | "Missed"
+  no_word         | "No word yet"
+  on_course       | "On course"
+  at_risk         | "At risk"
+}
+
+// What the town makes of a lesson. `first_left` has the hour at which each part first left town,
+// and a book has no due time once it's confirmed.
+pub fn verdict(
+  request: Request,
+  known: Knowledge,
+  first_left: Map<Cargo, Hour>,
+  due: Due?,
+  now: Hour,
+) -> Verdict? {
+  begins = try request.lesson
+  if is_readable_by(request, begins, known) { return :in_time }
+  if known.news_from(request.school) > begins { return :missed }
+  if now >= begins {
+    have_all_left =
+      request.parts().all(part => first_left.get(part) is some(left) and left < begins)
+    return if have_all_left { :no_word } else { :missed }
+  }
+
+  if due is some(:at(_, with_snow)) and with_snow <= begins { :on_course } else { :at_risk }
 }

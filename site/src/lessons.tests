@@ -1,7 +1,6 @@
 import random
 import ./calendar { date, spring, time }
 import ./catalog { Book }
-import ./knowledge
 import ./network { Report }
 import ./policy { Policy }
 import ./province { Place, schools }
@@ -42,4 +41,44 @@ test "a book is in time if its last part comes by the hour that the lesson begin
   expect was_in_time(poems, news(lesson + 1, [50, lesson + 1]), lesson + 1) == false
   expect was_in_time(poems, news(lesson - 1, [50, 60]), lesson - 1) is none
   expect was_in_time(Request { ..poems, lesson: none }, news(lesson, []), lesson) is none
+}
+
+// The book's parts first left town at these hours.
+fn left_at(hours: [Hour]) -> Map<Cargo, Hour> {
+  var first_left = Map<Cargo, Hour>()
+  for index, hour in hours { first_left[:part(poems, index)] = hour }
+  first_left
+}
+
+test "a lesson is in time by its receipts, and missed by news that's dated after it" {
+  (known, said) = each(
+    (news(lesson, [50, lesson]), Verdict.in_time),
+    (news(lesson + 1, [50, lesson + 1]), Verdict.missed),
+    (news(lesson + 1, [50]), Verdict.missed),
+    (news(lesson, [50]), Verdict.no_word),
+  )
+
+  expect verdict(poems, known, left_at([40, 40]), none, lesson + day) == said
+}
+
+test "a lesson that has begun is missed if a part hadn't left town before it" {
+  (left, said) = each(
+    (left_at([40, lesson - 1]), Verdict.no_word),
+    (left_at([40, lesson]), Verdict.missed),
+    (left_at([40]), Verdict.missed),
+  )
+
+  expect verdict(poems, news(0, []), left, :at(50, 50), lesson) == said
+}
+
+test "until then it's on course if the book is due by its hour, even with snow" {
+  (due, said) = each(
+    (Due.at(lesson, lesson), Verdict.on_course),
+    (Due.at(50, lesson + 1), Verdict.at_risk),
+    (Due.overdue, Verdict.at_risk),
+    (Due.no_date, Verdict.at_risk),
+  )
+
+  expect verdict(poems, news(0, []), left_at([]), due, lesson - 1) == said
+  expect verdict(Request { ..poems, lesson: none }, news(0, []), left_at([]), due, 0) is none
 }

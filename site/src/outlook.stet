@@ -4,20 +4,34 @@ import ./cargo { Request, part_size }
 import ./due { Opening, Progress }
 import ./geometry
 import ./knowledge
+import ./lessons { Verdict, verdict }
 import ./policy { Policy }
 import ./province { Line, town }
 import ./timetable { next_departure }
 import ./winter { Winter }
 
-pub data Outlook { progress: Map<Request, Progress> }
+// Each book that isn't confirmed has its progress, and each lesson has its verdict.
+pub data Outlook { progress: Map<Request, Progress>, verdicts: Map<Request, Verdict> }
 
 pub fn Outlook.new(world: Winter, policy: Policy) -> Outlook {
   (known, now) = (knowledge.in_town(world.network), world.now())
   forecast = world.weather.forecast(now)
-  Outlook {
-    progress: due.progress(known, world.dispatcher, openings(world), forecast, policy, now),
+  progress = due.progress(known, world.dispatcher, openings(world), forecast, policy, now)
+  var verdicts = Map<Request, Verdict>()
+  for request in known.requests {
+    verdicts[request] = verdict(
+      request,
+      known,
+      world.dispatcher.first_left,
+      progress.get(request)?.due,
+      now,
+    ) else continue
   }
+
+  Outlook { progress, verdicts }
 }
+
+pub fn Outlook.lessons_at_risk(self) -> Int { @verdicts.count((_, said) => said == :at_risk) }
 
 // The departures from town that she can count on until spring. Within an hour, lines go in order.
 fn openings(world: Winter) -> List<Opening> {

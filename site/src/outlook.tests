@@ -2,12 +2,15 @@ import random
 import ./calendar { Hour }
 import ./cargo { Cargo }
 import ./catalog { Book, Subject }
+import ./dispatcher { Dispatcher }
 import ./due { Due }
 import ./helpers { carriers }
+import ./knowledge { Knowledge }
+import ./network { Network }
 import ./policy { Copies }
 import ./province { Road, schools }
 import ./timetable { estimate }
-import ./weather { Severity }
+import ./weather { Forecast, Severity, Warning }
 import ./winter { DriveSize, Setup }
 
 type Sent { part: Cargo, line: Line, left: Hour }
@@ -168,4 +171,47 @@ test "with no snow, no second copies and no more requests, each book comes just 
     readable = world.network.shelf(request.school).readable_since(request) else panic("It's lost.")
     expect book.due == :at(readable, readable)
   }
+}
+
+test "at every hour, In time and Missed are true, and they never change" {
+  set_time_limit(120s)
+  seed = each(6..12)
+  setup = Setup { seed, severity: Severity.all[seed % 3], drives: DriveSize.all[seed / 2 - 3] }
+  var world = Winter(setup), rng = random.new(seed), policy = Policy {}
+  var settled = Map<Request, Verdict>(), missed_without_news = 0
+  for hour in 1..=spring {
+    world.run_until(hour, policy)
+    disturb(edit world, edit policy, edit rng)
+    verdicts = Outlook(world, policy).verdicts
+    expect settled.all((request, said) => verdicts.get(request) == said)
+    for request, said in verdicts {
+      if said is not :in_time | :missed or settled.has(request) { continue }
+      settled[request] = said
+      news = world.network.report(:library(town), request.school).written
+      if said == :missed and news <= (request.lesson else 0) { missed_without_news += 1 }
+    }
+  }
+
+  expect missed_without_news > 0 and settled.values().has(:in_time)
+  for request, said in settled {
+    begins = request.lesson else panic("It has a verdict, but no lesson.")
+    arrivals = world.network.shelf(request.school).arrivals
+    expect (said == :in_time)
+      == request.parts().all(part => arrivals.get(part) is some(hour) and hour <= begins)
+  }
+}
+
+test "snow that would bring a book sooner isn't shown, and doesn't put its lesson on course" {
+  // The North mail leaves at 128 and is in Yaruu at 135, five hours after the Dune mail should have
+  // left. Snow on the south dunes would hold the Dune mail back long enough to take the book.
+  poems = Request { id: 1, school: :urgamal, book: :native_land, asked: 0, lesson: 200 }
+  var dispatcher = Dispatcher()
+  for part in poems.parts() { dispatcher.note_sent(part, :north_mail, 128) }
+  known = Knowledge { ..knowledge.in_town(Network(16)), requests: [poems] }
+  forecast = Forecast { warnings: [Warning { roads: [:south_dunes], begins: 100, ends: 101 }] }
+  expect estimate(:north_mail, 128, :urgamal, forecast) is some(it)
+    and it.delayed < 200 < it.on_time
+  book_due = due.progress(known, dispatcher, [], forecast, Policy {}, 128).get(poems)?.due
+  expect book_due == :at(239, 239)
+  expect verdict(poems, known, dispatcher.first_left, book_due, 128) == :at_risk
 }
