@@ -22,6 +22,10 @@ aside { display: flex; flex-direction: column; contain: size; overflow: hidden }
 .legend .sign { width: 15px; height: 15px; border-radius: 50%; background: #ffd979; color: #22303f; font: 700 11px/15px var(--font-sans); text-align: center }
 .legend .shut { background: #b5312a; color: #fff }
 
+/* The button's room is kept, so that the map doesn't jump as it comes and goes. */
+.alarm { display: flex; flex: 1 0 122px; align-items: center; min-width: 0; height: 32px }
+.at-risk { flex: none; color: var(--alarm) }
+
 /* The clock stays in reach from the tables. */
 @media (min-width: 1200px) {
   header { position: sticky; top: 0; z-index: 5 }

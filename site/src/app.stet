@@ -13,6 +13,7 @@ import ./journal_list { JournalList }
 import ./map { ProvinceMap }
 import ./new_winter { NewWinter }
 import ./priorities { Priorities }
+import ./province { town }
 import ./results { Results }
 import ./sight { Lens }
 import ./toolbar { Toolbar }
@@ -78,12 +79,21 @@ view SidePanel() {
 }
 
 view MapPanel() {
+  live at_risk = console.outlook.lessons_at_risk()
+
   <section class="panel map" aria-label="Map">
     <div class="map-bar">
       <div class="segmented" role="group" aria-label="Show the province">
         for lens in Lens.all {
           <button aria-pressed={console.lens == lens} on.click={console.set_lens(lens)}>
             {lens.label}
+          </button>
+        }
+      </div>
+      <div class="alarm">
+        if @at_risk > 0 {
+          <button class="small at-risk" on.click={console.select(:carrier(:library(town)))}>
+            "{@at_risk.with_noun("lesson", "lessons")} at risk"
           </button>
         }
       </div>

@@ -108,3 +108,29 @@ test "random use never breaks the page" {
   tab = paused_after(0)
   tab.run_random_steps(120)
 }
+
+test "a button counts the lessons at risk, and opens the town's queue" {
+  set_time_limit(120s)
+  tab = paused_after(0)
+  tab.click("1 lesson at risk")
+  expect tab.count(css(".queue li")) == 13
+  var seen = Set<Int>()
+  for _ in 0..30 {
+    count = tab.count(css(".queue .verdict", text: "At risk"))
+    label = if count == 1 { "1 lesson at risk" } else { "{count} lessons at risk" }
+    expect tab.texts(css(".at-risk")) == if count == 0 { List<Text>() } else { [label] }
+    seen.add(count)
+    tab.click("Next day")
+  }
+
+  expect seen.has(0) and seen.has(2)
+}
+
+test "the map stays where it is when that button goes" {
+  tab = paused_after(0)
+  tab.resize(each(340, 390, 1200), 800)
+  expect tab.is_visible("1 lesson at risk")
+  height = tab.bounding_box(css(".map-bar")).height
+  helpers.skip_days(tab, 2)
+  expect tab.count(css(".at-risk")) == 0 and tab.bounding_box(css(".map-bar")).height == height
+}

@@ -5,7 +5,9 @@ import ./console
 import ./dispatcher { Plan }
 import ./meddling { Meddling }
 import ./network { Carrier }
-import ./pieces { BookTitle, DriveGauge, Manifest, PartPips, RushButton, UnseenGauge }
+import ./pieces {
+  BookTitle, DriveGauge, LessonVerdict, Manifest, PartPips, RushButton, UnseenGauge,
+}
 import ./province { Line, Place, Road, town }
 import ./wording
 
@@ -100,12 +102,14 @@ view Prospects(request: Request) {
   if console.outlook.progress.get(request) is some(book) {
     <div class="prospects">
       <p>
-        <span class="counts">{wording.part_counts(book)}</span>
-        " · "
+        "{wording.part_counts(book)}. "
         <span class="due" class.trouble={book.due is not :at(_, _)}>
           {wording.when_due(book.due)}
         </span>
       </p>
+      if request.lesson is some(begins) {
+        <p>"Lesson on {date(begins)}: " <LessonVerdict request={request}/></p>
+      }
     </div>
   }
 }

@@ -94,14 +94,16 @@ fn prospects(tab: BrowserTab, title: Str, school: Place) -> List<Text> {
 test "under both lenses, each book that the town was asked for says when it's due" {
   tab = paused_after(0)
   tab.click(each("As it really is", "As you know it"))
-  expect prospects(tab, "Olympiad Problems", :aldarkhaan) == ["5 waiting · Due 2 Dec, 18:00"]
+  expect prospects(tab, "Olympiad Problems", :aldarkhaan)
+    == ["5 waiting. Due 2 Dec, 18:00", "Lesson on 4 Dec: On course"]
   expect prospects(tab, "The Clear Tamir", :tosontsengel)
-    == ["5 on their way · Due 1 Dec, 22:00, or 4 Dec, 21:00 with snow"]
-  expect prospects(tab, "My Native Land", :urgamal) == ["2 on their way · Due 5 Dec, 23:00"]
+    == ["5 on their way. Due 1 Dec, 22:00, or 4 Dec, 21:00 with snow", "Lesson on 3 Dec: At risk"]
+  expect prospects(tab, "My Native Land", :urgamal)
+    == ["2 on their way. Due 5 Dec, 23:00", "Lesson on 7 Dec: On course"]
   expect prospects(tab, "Writing an Essay", :tsagaankhairkhan)
-    == ["2 on their way · Due 27 Nov, 14:00"]
+    == ["2 on their way. Due 27 Nov, 14:00"]
   expect prospects(tab, "The Secret History", :tsagaankhairkhan)
-    == ["2 on their way, 4 waiting · No date"]
+    == ["2 on their way, 4 waiting. No date"]
   expect tab.count(css(".queue li")) == 13 and tab.count(css(".queue .due")) == 13
   expect tab.has_text(css(".details"), "is an estimate")
   tab.press_in("Aldarkhaan school", "enter")
@@ -124,28 +126,47 @@ test "in truth, a school's list has a due time for just the requests that have r
 
 test "a second copy can bring a book forward, and news without it makes a book overdue" {
   tab = paused_after(2)
-  expect prospects(tab, "My Native Land", :urgamal) == ["2 on their way · Due 4 Dec, 17:00"]
+  expect prospects(tab, "My Native Land", :urgamal)
+    == ["2 on their way. Due 4 Dec, 17:00", "Lesson on 7 Dec: On course"]
   expect prospects(tab, "First Steps in English", :otgon)
-    == ["4 confirmed, 2 on their way · Overdue"]
+    == ["4 confirmed, 2 on their way. Overdue", "Lesson on 1 Dec: No word yet"]
+  expect tab.count(css(".at-risk")) == 0
+  tab.press_in("Otgon school", "enter")
+  expect tab.has_text(css(".details header"), "left there on 30 Nov")
 }
 
 test "a rush, or putting lessons first, shows at once in the due times, and they come true" {
   set_time_limit(120s)
   tab = paused_after(27)
-  expect prospects(tab, "Mongol Script", :yaruu) == ["5 waiting · Due 2 Jan, 15:00"]
-  expect prospects(tab, "My Native Land", :yaruu) == ["1 confirmed, 1 waiting · Due 29 Dec, 15:00"]
+  expect prospects(tab, "Mongol Script", :yaruu)
+    == ["5 waiting. Due 2 Jan, 15:00", "Lesson on 31 Dec: At risk"]
+  expect tab.texts(css(".at-risk")) == ["1 lesson at risk"]
+  expect prospects(tab, "My Native Land", :yaruu) == ["1 confirmed, 1 waiting. Due 29 Dec, 15:00"]
   if each(true, false) {
     tab.click("Rush Mongol Script to Yaruu")
   } else {
     for target in ["Priorities", "Lessons first"] { tab.click(target) }
   }
 
-  expect prospects(tab, "Mongol Script", :yaruu) == ["5 waiting · Due 29 Dec, 15:00"]
-  expect prospects(tab, "My Native Land", :yaruu) == ["1 confirmed, 1 waiting · Due 2 Jan, 15:00"]
+  expect prospects(tab, "Mongol Script", :yaruu)
+    == ["5 waiting. Due 29 Dec, 15:00", "Lesson on 31 Dec: On course"]
+  expect tab.count(css(".at-risk")) == 0
+  expect prospects(tab, "My Native Land", :yaruu) == ["1 confirmed, 1 waiting. Due 2 Jan, 15:00"]
   skip_days(tab, 2)
   tab.click("Journal")
   entry = tab.texts(css(".headline"))
       .find_where(it => it.starts_with("Yaruu can read “Mongol Script”"))
     else panic("It isn't readable.")
   expect tab.texts(css(".when"))[entry] == "29 Dec, 15:00 · out of your sight"
+}
+
+test "a lesson is missed without any news, if its parts only leave as it begins" {
+  tab = paused_after(4)
+  expect prospects(tab, "The Lambing Season", :tsagaankhairkhan)
+    == ["4 waiting. Due 6 Dec, 14:00", "Lesson on 6 Dec: At risk"]
+  skip_days(tab, 1)
+  expect prospects(tab, "The Lambing Season", :tsagaankhairkhan)
+    == ["4 on their way. Due 6 Dec, 14:00", "Lesson on 6 Dec: Missed"]
+  tab.press_in("Tsagaankhairkhan school", "enter")
+  expect tab.has_text(css(".details header"), "left there on 3 Dec")
 }

@@ -3,6 +3,7 @@ import fields
 import ./calendar { Hour }
 import ./cargo { Request }
 import ./knowledge { Knowledge }
+import ./lessons
 import ./province { Place }
 
 pub fn average(hours: [Int]) -> Int? {
@@ -62,6 +63,8 @@ pub data RequestRow {
   title: Text,
   school: Text,
   asked: Hour,
+  lesson: Hour?,
+  was_in_time: Bool?,
   stage: Stage,
   to_town: Int,  // This and `wait` go on growing until the request, or the book, arrives.
   wait: Int,
@@ -76,6 +79,8 @@ pub fn request_row(request: Request, known: Knowledge, truth: Knowledge, now: Ho
     title: request.book.title,
     school: request.school.label,
     asked: request.asked,
+    lesson: request.lesson,
+    was_in_time: lessons.was_in_time(request, truth, now),
     stage: stage(heard, readable, known.readable_since(request)),
     to_town: (heard else now) - request.asked,
     wait: (readable else now) - request.asked,

@@ -29,6 +29,10 @@ pub view Guide(on.close) {
       <p>
         "The radio gives three days' warning of snow. If the first copy may be stuck, the console works out how much time a copy by another road should save. Unless the book is rushed, it only pushes other parts off the drive if it saves more than they'd lose by waiting for the next trip."
       </p>
+      <h3>"Lessons and due times"</h3>
+      <p>
+        "Every third request from a school is for a lesson, at 09:00 seven days later, or ten for Urgamal. A book's due time is an estimate, which counts on open roads and on room at every school. So a lesson that's “On course” can still be missed, but “In time” and “Missed” are certain."
+      </p>
       <h3>"When a copy is erased"</h3>
       <p>
         "A copy goes when its receipt catches up with it, or when it has been handed on. A part may also be erased to make room, since you have the original. The last copy of an undelivered request never is."

@@ -19,3 +19,7 @@ small, .leftovers { font-size: 12px; color: var(--faint) }
 .pips .arrived { background: repeating-linear-gradient(135deg, var(--subject) 0 1.5px, transparent 0 3.5px) }
 .pips .confirmed { background: var(--subject) }
 .rush[aria-pressed="true"] { background: var(--primary); color: var(--primary-foreground) }
+
+.verdict { font-weight: 600; color: var(--stale) }
+.verdict-in_time, .verdict-on_course { color: var(--good) }
+.verdict-missed, .verdict-at_risk { color: var(--alarm) }

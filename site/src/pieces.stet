@@ -74,6 +74,13 @@ pub view PartPips(request: Request, seen: Knowledge) {
   </span>
 }
 
+// It's empty unless the town has heard of a lesson for this book.
+pub view LessonVerdict(request: Request) {
+  if console.outlook.verdicts.get(request) is some(said) {
+    <b class="verdict verdict-{said.name}">{said.label}</b>
+  }
+}
+
 // She can only rush a request that she has heard of, and believes to be open.
 pub view RushButton(request: Request) {
   if console.known.is_awaited(request) {

@@ -2,7 +2,7 @@ import extra/data_table { DataTable, FilterOption, column }
 import ./calendar { date, day, in_days }
 import ./console
 import ./figures { RequestRow, Stage, request_row }
-import ./pieces { BookTitle, PartPips, RushButton }
+import ./pieces { BookTitle, LessonVerdict, PartPips, RushButton }
 
 const stages: List<FilterOption> =
   Stage.all.map(stage => FilterOption { value: stage.name, label: stage.label })
@@ -17,6 +17,7 @@ pub view RequestTable() {
     column("title", "Book"),
     column("school", "School", filter: true),
     column("asked", "Asked", searchable: false),
+    column("lesson", "Lesson", searchable: false),
     column("stage", "Stage", options: stages),
     column("parts", "Parts", has_data: false),
     column("wait", "Wait", searchable: false),
@@ -26,7 +27,7 @@ pub view RequestTable() {
   live table = data_table.table(@rows, row => "{row.id}", @columns, default_sort: "-asked")
 
   <p class="hint">
-    "A solid part has its receipt in town, and a striped one has arrived without your knowing. You can only rush a request that has reached you."
+    "A solid part has its receipt in town, and a striped one has arrived without your knowing. You can only rush a request that has reached you. A lesson has your verdict once you have the request, and the truth once it has begun."
   </p>
   <DataTable table={@table} label="Requests">
     view cell(row, field) {
@@ -35,6 +36,15 @@ pub view RequestTable() {
         "title" => <BookTitle request={request}/>
         "school" => "{row.school}"
         "asked" => "{date(row.asked)}"
+        "lesson" => if row.lesson is some(begins) {
+          <span class="lesson">
+            <span>{date(begins)}</span>
+            <LessonVerdict request={request}/>
+            if row.was_in_time is some(is_in_time) {
+              <small>if is_in_time { "Truth: in time" } else { "Truth: missed" }</small>
+            }
+          </span>
+        }
         "stage" => <span class="stage stage-{row.stage.name}">{row.stage.label}</span>
         "parts" => <PartPips request={request} seen={console.truth}/>
         "wait" => <span class="wait">

@@ -1,7 +1,7 @@
-import test_tabs { css }
+import test_tabs { BrowserTab, css }
 import ./cargo { Request }
 import ./catalog { Subject }
-import ./helpers { known_count, paused_after, true_count, world_after }
+import ./helpers { known_count, paused_after, skip_days, true_count, world_after }
 import ./policy { Policy }
 import ./province { schools, town }
 import ./winter { Winter }
@@ -46,6 +46,52 @@ test "a request can be looked up, and shows a delivery that the town hasn't hear
   expect tab.texts(css(".stage")) == ["Readable, unknown to you"]
   expect tab.texts(css(".wait")) == ["9.1 days"]
   expect tab.count(css("td .arrived")) == 7
+}
+
+// The Lesson cell of the one request that has these words.
+fn lesson(tab: BrowserTab, words: Str) -> List<Text> {
+  tab.type(css("input[type=search]"), words)
+  test_tabs.wait(1s)
+  expect tab.count(css("tbody tr")) == 1
+  tab.texts(css(".lesson > *"))
+}
+
+test "a lesson has the truth once it has begun, which her verdict may take days to catch up with" {
+  tab = paused_after(1)
+  tab.click("Every request")
+  expect lesson(tab, "yaruu history revision") == ["3 Dec", "On course"]
+  for _ in 3..=7 {
+    skip_days(tab, 1)
+    expect lesson(tab, "yaruu history revision") == ["3 Dec", "No word yet", "Truth: in time"]
+  }
+
+  skip_days(tab, 1)
+  expect lesson(tab, "yaruu history revision") == ["3 Dec", "In time", "Truth: in time"]
+}
+
+test "a book that's confirmed after its lesson began has missed it" {
+  tab = paused_after(2)
+  tab.click("Every request")
+  expect lesson(tab, "otgon first steps") == ["1 Dec", "No word yet", "Truth: missed"]
+  skip_days(tab, 1)
+  expect lesson(tab, "otgon first steps") == ["1 Dec", "Missed", "Truth: missed"]
+  expect tab.texts(css(".stage")) == ["Readable and confirmed"]
+}
+
+test "asking for a book moves the school's later lessons, and has no verdict until the town hears" {
+  tab = paused_after(0)
+  tab.press_in("Ider school", "enter")
+  tab.type("Book to ask for", "atlas")
+  tab.click("Ask for it")
+  tab.click("Every request")
+  expect lesson(tab, "ider school atlas") == ["8 Dec"]
+  skip_days(tab, 8)
+  expect lesson(tab, "ider school atlas") == ["8 Dec", "Truth: missed"]
+  skip_days(tab, 1)
+  expect lesson(tab, "ider school atlas") == ["8 Dec", "Missed", "Truth: missed"]
+  skip_days(tab, 1)
+  expect lesson(tab, "ider writing an essay") == []
+  expect lesson(tab, "ider herds in a dzud") == ["17 Dec"]
 }
 
 // The table's waits in order: all books, those beyond the passes, and then each subject's.
