@@ -20,6 +20,14 @@ pub data Opening { line: Line, hour: Hour, parts: Int }
 const schools_by_line: List<List<Place>> =
   Line.all.map(line => schools.filter(school => drop_off(line, school) is not none))
 
+// A book's unconfirmed parts.
+type Awaited {
+  request: Request,
+  sent: List<List<Shipment>>,  // The copies of each part that's on its way.
+  waiting: Int,
+  places: List<Shipment> = [],  // One for each waiting part that has been dealt to a departure.
+}
+
 // The openings are in the order that they leave.
 pub fn progress(
   known: Knowledge,
@@ -29,76 +37,58 @@ pub fn progress(
   policy: Policy,
   now: Hour,
 ) -> Map<Request, Progress> {
-  copies = Map.of(known.awaited(), request => {
+  var books = known.awaited().map(request => {
     unconfirmed = request.parts().filter(part => not known.has_arrived(part))
-    (request, unconfirmed.map(part => dispatcher.copies_on_the_way(part, now, policy)))
+    sent = unconfirmed
+      .map(part => dispatcher.copies_on_the_way(part, now, policy))
+      .filter(copies => not copies.is_empty())
+    Awaited { request, waiting: unconfirmed.size - sent.size, sent }
   })
 
-  places =
-    deal(copies.map((request, parts) => (request, parts.count(it => it == []))), openings, policy)
-  var found = Map<Request, Progress>()
-  for request, parts in copies {
-    sent = parts.filter(it => it != [])
-    waiting = parts.size - sent.size
-    found[request] = Progress {
-      confirmed: request.book.parts - parts.size,
-      on_the_way: sent.size,
-      waiting,
-      due: book_due(request.school, sent, places.get(request) else [], waiting, known, forecast),
-    }
-  }
-
-  found
+  deal(edit books, openings, policy)
+  Map.of(books, book => (book.request, Progress {
+    confirmed: book.request.book.parts - book.sent.size - book.waiting,
+    on_the_way: book.sent.size,
+    waiting: book.waiting,
+    due: book.due(known, forecast),
+  }))
 }
 
-// Given how many parts of each book are waiting, returns a departure for each part that gets one.
-fn deal(
-  waiting: [(Request, Int)],
-  openings: [Opening],
-  policy: Policy,
-) -> Map<Request, List<Shipment>> {
-  var unplaced = Map.of(waiting.filter(((_, count)) => count > 0), book => book)
-  var places = Map<Request, List<Shipment>>()
+fn deal(edit books: List<Awaited>, openings: [Opening], policy: Policy) {
+  var next_sort = Int.min_value()
   for opening in openings {
-    this_way =
-      unplaced.keys().filter(request => schools_by_line[Int(opening.line)].has(request.school))
+    // Turns only change when a lesson begins, and sorting for every departure made play stutter.
+    if opening.hour >= next_sort {
+      books.sort_by(book => policy.turn(book.request, opening.hour))
+      lessons = books.filter_map(book => book.request.lesson)
+      next_sort = lessons.filter(begins => begins > opening.hour).min() else Int.max_value()
+    }
+
     var room = opening.parts
-    for request in this_way.sorted_by(request => policy.turn(request, opening.hour)) {
-      if room == 0 { break }
-      count = unplaced.swap_remove(request) else panic("Each book is listed once.")
-      taken = min(count, room)
-      places.get_or_insert(request, [])
-        .grow_by(taken, Shipment { line: opening.line, left: opening.hour })
-      room -= taken
-      if taken < count { unplaced[request] = count - taken }
+    for edit book in books {
+      count = min(book.waiting - book.places.size, room)
+      if count > 0 and schools_by_line[Int(opening.line)].has(book.request.school) {
+        book.places.grow_by(count, Shipment { line: opening.line, left: opening.hour })
+        room -= count
+      }
     }
   }
-
-  places
 }
 
-// `sent` has the copies of each part that's on its way, and `dealt` the places of the waiting ones.
-fn book_due(
-  school: Place,
-  sent: [List<Shipment>],
-  dealt: [Shipment],
-  waiting: Int,
-  known: Knowledge,
-  forecast: Forecast,
-) -> Due {
+fn Awaited.due(self, known: Knowledge, forecast: Forecast) -> Due {
   var hour = 0, with_snow = 0
 
   // Most of a book's parts travel together, and need only be timed once.
-  for copies in Set.of(sent + dealt.map(place => List.filled(1, place))) {
+  for copies in Set.of(@sent + @places.map(place => List.filled(1, place))) {
     estimates = copies
-      .map(one => timed(one, school, forecast))
-      .filter(one => one.on_time >= known.news_from(school))
+      .map(one => timed(one, @request.school, forecast))
+      .filter(one => one.on_time >= known.news_from(@request.school))
     hour = max(hour, estimates.map(one => one.on_time).min() else return :overdue)
     with_snow = max(with_snow, estimates.map(one => one.delayed).min() else return :overdue)
   }
 
   // Snow can make a part earlier, if it holds up the Dune mail until the part is there to catch it.
-  if dealt.size < waiting { :no_date } else { :at(hour, max(hour, with_snow)) }
+  if @places.size < @waiting { :no_date } else { :at(hour, max(hour, with_snow)) }
 }
 
 fn timed(shipment: Shipment, school: Place, forecast: Forecast) -> Estimate {
