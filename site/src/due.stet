@@ -37,6 +37,8 @@ pub fn progress(
   policy: Policy,
   now: Hour,
 ) -> Map<Request, Progress> {
+  claim every request: Request { result.has(request) == known.is_awaited(request) }
+
   var books = known.awaited().map(request => {
     unconfirmed = request.parts().filter(part => not known.has_arrived(part))
     sent = unconfirmed
@@ -45,16 +47,30 @@ pub fn progress(
     Awaited { request, waiting: unconfirmed.size - sent.size, sent }
   })
 
+  prove every request: Request {
+    books.any(book => book.request == request) == known.is_awaited(request)
+  }
+
   deal(edit books, openings, policy)
-  Map.of(books, book => (book.request, Progress {
-    confirmed: book.request.book.parts - book.sent.size - book.waiting,
-    on_the_way: book.sent.size,
-    waiting: book.waiting,
-    due: book.due(known, forecast),
-  }))
+  var found = Map<Request, Progress>()
+  for book in books {
+    found[book.request] = Progress {
+      confirmed: book.request.book.parts - book.sent.size - book.waiting,
+      on_the_way: book.sent.size,
+      waiting: book.waiting,
+      due: book.due(known, forecast),
+    }
+  }
+
+  found
 }
 
 fn deal(edit books: List<Awaited>, openings: [Opening], policy: Policy) {
+  // No book is dropped or made up.
+  claim every request: Request {
+    books.any(book => book.request == request) == (old books).any(book => book.request == request)
+  }
+
   var next_sort = Int.min_value()
   for opening in openings {
     // Turns only change when a lesson begins, and sorting for every departure made play stutter.
@@ -76,6 +92,8 @@ fn deal(edit books: List<Awaited>, openings: [Opening], policy: Policy) {
 }
 
 fn Awaited.due(self, known: Knowledge, forecast: Forecast) -> Due {
+  claim if result is :at(hour, with_snow) { hour <= with_snow and @places.size >= @waiting }
+
   var hour = 0, with_snow = 0
 
   // Most of a book's parts travel together, and need only be timed once.

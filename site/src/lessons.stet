@@ -49,6 +49,28 @@ pub fn verdict(
   due: Due?,
   now: Hour,
 ) -> Verdict? {
+  claim (result is none) == (request.lesson is none)
+  claim if request.lesson is some(lesson) {
+    is_confirmed = every part in request.parts() {
+      known.arrival(part) is some(hour) and hour <= lesson
+    }
+
+    was_held = any part in request.parts() { (first_left.get(part) else lesson) >= lesson }
+    is_due = due is some(:at(_, with_snow)) and with_snow <= lesson
+    result
+      == if is_confirmed and request.asked <= lesson {
+        Verdict.in_time
+      } else if known.news_from(request.school) > lesson or (now >= lesson and was_held) {
+        :missed
+      } else if now >= lesson {
+        :no_word
+      } else if is_due {
+        :on_course
+      } else {
+        :at_risk
+      }
+  }
+
   begins = try request.lesson
   if is_readable_by(request, begins, known) { return :in_time }
   if known.news_from(request.school) > begins { return :missed }

@@ -1,14 +1,15 @@
 // What the town expects of the books that it has been asked for. It's the same under both lenses.
-import ./calendar { day, spring }
-import ./cargo { Request, part_size }
+import ./calendar { Hour, day, spring }
+import ./cargo { Cargo, Request, part_size }
 import ./due { Opening, Progress }
 import ./geometry
-import ./knowledge
+import ./knowledge { Knowledge }
 import ./lessons { Verdict, verdict }
 import ./policy { Policy }
 import ./province { Line, town }
 import ./timetable { next_departure }
-import ./winter { Winter }
+import ./weather { Forecast }
+import ./winter { Winter, look_alike_in_town }
 
 // Each book that isn't confirmed has its progress, and each lesson has its verdict.
 pub data Outlook { progress: Map<Request, Progress>, verdicts: Map<Request, Verdict> }
@@ -17,18 +18,31 @@ pub fn Outlook.new(world: Winter, policy: Policy) -> Outlook {
   (known, now) = (knowledge.in_town(world.network), world.now())
   forecast = world.weather.forecast(now)
   progress = due.progress(known, world.dispatcher, openings(world), forecast, policy, now)
-  var verdicts = Map<Request, Verdict>()
-  for request in known.requests {
-    verdicts[request] = verdict(
-      request,
-      known,
-      world.dispatcher.first_left,
-      progress.get(request)?.due,
-      now,
-    ) else continue
+  Outlook { verdicts: verdicts(known, world.dispatcher.first_left, progress, now), progress }
+}
+
+fn verdicts(
+  known: Knowledge,
+  first_left: Map<Cargo, Hour>,
+  progress: Map<Request, Progress>,
+  now: Hour,
+) -> Map<Request, Verdict> {
+  claim every request: Request {
+    result.get(request)
+      == if known.requests.has(request) {
+        verdict(request, known, first_left, progress.get(request)?.due, now)
+      } else {
+        none
+      }
   }
 
-  Outlook { progress, verdicts }
+  var found = Map<Request, Verdict>()
+  for request in known.requests {
+    found[request] =
+      verdict(request, known, first_left, progress.get(request)?.due, now) else continue
+  }
+
+  found
 }
 
 pub fn Outlook.lessons_at_risk(self) -> Int { @verdicts.count((_, said) => said == :at_risk) }
@@ -40,12 +54,41 @@ fn openings(world: Winter) -> List<Opening> {
 
 fn openings_of(line: Line, world: Winter) -> List<Opening> {
   if line.home() != town or geometry.presumed(world, line) is none { return [] }
-  forecast = world.weather.forecast(world.now())
-  parts = world.network.drive(:vehicle(line)).capacity / part_size
+  first = Opening {
+    line,
+    hour: next_departure(line, world.now() + 1),
+    parts: world.network.drive(:vehicle(line)).capacity / part_size,
+  }
+
+  until_spring(first, world.warnings_if_shut(line))
+}
+
+fn until_spring(first: Opening, warnings: Forecast) -> List<Opening> {
   var found = List<Opening>()
-  for hour in next_departure(line, world.now() + 1)..=spring by line.every_days * day {
-    if not world.may_stay_shut(line, hour, forecast) { found.push(Opening { line, hour, parts }) }
+  for hour in first.hour..=spring by first.line.every_days * day {
+    if not warnings.threatens(first.line.roads()[0], hour) { found.push(Opening { ..first, hour }) }
   }
 
   found
+}
+
+// Due times and verdicts are the same, whatever may be happening out of the town's sight.
+pub proof fn the_outlook_goes_by_the_town(a: Winter, b: Winter, policy: Policy) {
+  require look_alike_in_town(a, b)
+  claim if Outlook(a, policy) returns in_a and Outlook(b, policy) returns in_b {
+    identical(in_a, in_b)
+  }
+
+  winter.plans_go_by_the_town(a, b, :ider_bus, 0, policy)
+  prove every line: Line {
+    winter.is_alike_in_town(:vehicle(line), a.network, b.network)
+  }
+
+  prove every line: Line {
+    if openings_of(line, a) returns in_a and openings_of(line, b) returns in_b {
+      identical(in_a, in_b)
+    }
+  }
+
+  prove if openings(a) returns in_a and openings(b) returns in_b { identical(in_a, in_b) }
 }

@@ -1,16 +1,13 @@
 import random
-import ./calendar { Hour }
-import ./cargo { Cargo }
 import ./catalog { Book, Subject }
 import ./dispatcher { Dispatcher }
 import ./due { Due }
 import ./helpers { carriers }
-import ./knowledge { Knowledge }
 import ./network { Network }
 import ./policy { Copies }
 import ./province { Road, schools }
 import ./timetable { estimate }
-import ./weather { Forecast, Severity, Warning }
+import ./weather { Severity, Warning }
 import ./winter { DriveSize, Setup }
 
 type Sent { part: Cargo, line: Line, left: Hour }

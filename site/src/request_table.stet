@@ -41,7 +41,9 @@ pub view RequestTable() {
             <span>{date(begins)}</span>
             <LessonVerdict request={request}/>
             if row.was_in_time is some(is_in_time) {
-              <small>if is_in_time { "Truth: in time" } else { "Truth: missed" }</small>
+              <small>
+                if is_in_time { "Truth: in time" } else { "Truth: missed" }
+              </small>
             }
           </span>
         }

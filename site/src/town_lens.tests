@@ -92,7 +92,8 @@ test "through a winter, the town's lens has each school as its last report left 
 
 // All the text and the marks on the map, the vehicles' cards and each thing's details.
 fn everything_shown(tab: BrowserTab) -> List<Text> {
-  var shown = tab.texts(css(".map-bar .at-risk")) + tab.texts(css(".map svg")) + tab.texts(css(".fleet"))
+  var shown =
+    tab.texts(css(".map-bar .at-risk")) + tab.texts(css(".map svg")) + tab.texts(css(".fleet"))
   for mark in [".parcel", ".spine", ".fleet i"] { shown.push("{tab.count(css(mark))} of {mark}") }
   for school in schools {
     tab.press_in("{school.label} school", "enter")

@@ -105,18 +105,17 @@ fn Winter.expected_departures(self) -> List<Departure?> {
   Line.all.map(line => @expected_departure(line))
 }
 
-// It's none if the vehicle is away, or may not be able to leave.
+// It's none if the vehicle is away, or its road is shut and the radio says it may still be then.
 fn Winter.expected_departure(self, line: Line) -> Departure? {
   if line.home() != town or @network.position(:vehicle(line)) != :at(town) { return none }
   due = @departure(line, @trip(line).until)
-  if @may_stay_shut(line, due.hour, due.forecast) { return none }
+  if @warnings_if_shut(line).threatens(line.roads()[0], due.hour) { return none }
   due
 }
 
-// Whether this line's first road is shut now and, by the radio, may still be at that hour.
-pub fn Winter.may_stay_shut(self, line: Line, hour: Hour, forecast: Forecast) -> Bool {
-  road = line.roads()[0]
-  @weather.is_shut(road, @now()) and forecast.threatens(road, hour)
+// The warnings that rule out this line's departures. None do while its first road is open.
+pub fn Winter.warnings_if_shut(self, line: Line) -> Forecast {
+  if @weather.is_shut(line.roads()[0], @now()) { @weather.forecast(@now()) } else { Forecast {} }
 }
 
 // Whether two winters agree on all that the town can know: the clock, the radio, its own roads,
