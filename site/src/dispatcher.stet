@@ -279,6 +279,8 @@ pub fn Dispatcher.note_return(
   now: Hour,
   policy: Policy,
 ) {
+  claim identical(@first_left, old @first_left)
+
   // A school is only blamed for a part that came back, while no other copy was on its way.
   claim every part: Cargo {
     @turned_back.get(part) == match brought_back.get(part) {

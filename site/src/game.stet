@@ -6,7 +6,7 @@ import ./knowledge
 import ./policy { Copies, Policy, hours_saved_slider, patience_slider }
 import ./province { town }
 import ./rivals { Rivals }
-import ./winter { Mischief, Setup, Winter }
+import ./winter { Mischief, Setup, Winter, comes_after }
 
 pub type Move =
   | wait(hours: Int)
@@ -40,6 +40,7 @@ pub fn Game.new(setup: Setup) -> Game {
 pub fn Game.make(edit self, move: Move) -> ignorable Bool {
   claim result == old @state.allows(move)
   claim @history.setup == old @history.setup
+  claim comes_after(old @state.world, @state.world)
   claim if result {
     @history.moves == old @history.moves + [move]
   } else {

@@ -260,6 +260,26 @@ spec fn Network.allows(self, step: Step) -> Bool {
   }
 }
 
+// Each file keeps its time of arrival, the town's news gets no older, and it loses no receipt.
+pub spec fn forgets_nothing(before: Network, after: Network) -> Bool {
+  before.now <= after.now and every place: Place {
+    (early, late) = (before.report(:library(town), place), after.report(:library(town), place))
+    only_adds(before.shelf(place).arrivals, after.shelf(place).arrivals, before.now)
+      and early.written <= late.written
+      and every file: Cargo { late.receipts.has(file) or not early.receipts.has(file) }
+  }
+}
+
+// Each file keeps its hour, and a new one has none before `since`.
+pub spec fn only_adds(before: Map<Cargo, Hour>, after: Map<Cargo, Hour>, since: Hour) -> Bool {
+  every file: Cargo {
+    match before.get(file) {
+      some(hour) => after.get(file) == hour
+      none => (after.get(file) else since) >= since
+    }
+  }
+}
+
 // Takes the step if the rules allow it, and returns whether they did.
 pub fn Network.apply(edit self, step: Step) -> ignorable Bool {
   spec before = old self
@@ -362,6 +382,8 @@ pub fn Network.apply(edit self, step: Step) -> ignorable Bool {
   // A request that was accepted stays among those that mustn't be lost.
   claim @requests
     == if result and step is :ask(request) { before.requests + [request] } else { before.requests }
+
+  claim forgets_nothing(before, self)
 
   // Time only goes forward, an hour at a time.
   claim @now == before.now + if step == :tick { 1 } else { 0 }

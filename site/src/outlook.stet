@@ -1,7 +1,7 @@
 // What the town expects of the books that it has been asked for. It's the same under both lenses.
 import ./calendar { Hour, day, spring }
 import ./cargo { Cargo, Request, part_size }
-import ./due { Opening, Progress }
+import ./due { Due, Opening, Progress }
 import ./geometry
 import ./knowledge { Knowledge }
 import ./lessons { Verdict, verdict }
@@ -9,7 +9,7 @@ import ./policy { Policy }
 import ./province { Line, town }
 import ./timetable { next_departure }
 import ./weather { Forecast }
-import ./winter { Winter, look_alike_in_town }
+import ./winter { Winter, comes_after, look_alike_in_town }
 
 // Each book that isn't confirmed has its progress, and each lesson has its verdict.
 pub data Outlook { progress: Map<Request, Progress>, verdicts: Map<Request, Verdict> }
@@ -91,4 +91,75 @@ pub proof fn the_outlook_goes_by_the_town(a: Winter, b: Winter, policy: Policy) 
   }
 
   prove if openings(a) returns in_a and openings(b) returns in_b { identical(in_a, in_b) }
+}
+
+// The outlook has a verdict for just the lessons that the town has heard of, and it's the town's.
+pub proof fn each_known_lesson_has_its_verdict(world: Winter, policy: Policy, request: Request) {
+  claim if Outlook(world, policy) returns shown {
+    shown.verdicts.get(request)
+      == if world.network.has_arrived(:request(request)) {
+        said_in(world, request, shown.progress.get(request)?.due)
+      } else {
+        none
+      }
+  }
+}
+
+// When the town says "In time" or "Missed", that's true.
+pub proof fn a_final_verdict_is_true(world: Winter, request: Request, due: Due?) {
+  spec said = said_in(world, request, due)
+  spec readable = knowledge.in_truth(world.network).readable_since(request)
+  claim if said is some(:in_time | :missed) and request.lesson is some(begins) {
+    (said == :in_time) == (readable is some(since) and since <= begins)
+  }
+
+  knowledge.a_confirmed_delivery_is_true(world.network, request)
+}
+
+// And it says the same ever after, whatever she does and whatever becomes of the due time.
+pub proof fn a_final_verdict_stands(
+  earlier: Winter,
+  later: Winter,
+  request: Request,
+  due_then: Due?,
+  due_later: Due?,
+) {
+  require comes_after(earlier, later)
+
+  spec said = said_in(earlier, request, due_then)
+  claim if said is some(:in_time | :missed) { said_in(later, request, due_later) == said }
+
+  a_final_verdict_is_true(later, request, due_later)
+  knowledge.news_is_as_old_as_it_says(earlier.network, :part(request, 0))
+  prove every part in request.parts() { is_heard_as_before(earlier, later, part) } by {
+    news_only_grows(earlier, later, part)
+  }
+}
+
+proof fn news_only_grows(earlier: Winter, later: Winter, part: Cargo) {
+  require comes_after(earlier, later) and part is :part(_, _)
+  claim is_heard_as_before(earlier, later, part)
+
+  knowledge.news_is_as_old_as_it_says(earlier.network, part)
+  knowledge.news_is_as_old_as_it_says(later.network, part)
+}
+
+// A receipt keeps its time, and a new one is no earlier than the old news or the part's leaving.
+spec fn is_heard_as_before(earlier: Winter, later: Winter, part: Cargo) -> Bool {
+  (old_news, news) = (
+    earlier.network.report(:library(town), part.destination()),
+    later.network.report(:library(town), part.destination()),
+  )
+  old_news.written <= news.written
+    and match (old_news.receipts.arrivals.get(part), news.receipts.arrivals.get(part)) {
+      (some(hour), heard) => heard == hour
+      (none, some(hour)) => hour >= old_news.written
+        and later.dispatcher.first_left.get(part) is some(left)
+        and left < hour
+      (none, none) => true
+    }
+}
+
+spec fn said_in(world: Winter, request: Request, due: Due?) -> Verdict? {
+  verdict(request, knowledge.in_town(world.network), world.dispatcher.first_left, due, world.now())
 }

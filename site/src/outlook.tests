@@ -1,7 +1,6 @@
 import random
 import ./catalog { Book, Subject }
 import ./dispatcher { Dispatcher }
-import ./due { Due }
 import ./helpers { carriers }
 import ./network { Network }
 import ./policy { Copies }

@@ -8,7 +8,7 @@ import ./journal { Journal }
 import ./knowledge
 import ./lessons
 import ./meeting
-import ./network { Carrier, Network }
+import ./network { Carrier, Network, forgets_nothing, only_adds }
 import ./policy { Policy }
 import ./province { Leg, Line, Place, Road, town }
 import ./timetable { after_rest, drop_off, next_departure }
@@ -48,6 +48,33 @@ pub type Winter {
   trips: List<Trip>,
   wishes: List<Request>,  // These haven't been written on a drive yet.
 }
+  claim @trips.size == Line.all.size
+  // A part only reaches its school after the hour at which the ledger says that it first left town.
+  claim every part: Cargo {
+    if part is :part(_, _) and @network.shelf(part.destination()).arrivals.get(part) is some(hour) {
+      @dispatcher.first_left.get(part) is some(left) and left < hour
+    }
+  }
+  // That's because it spends the rest of that hour on the road.
+  claim every carrier: Carrier {
+    every part: Cargo {
+      if part is :part(_, _) and @network.holds(carrier, part) {
+        @dispatcher.first_left.get(part) is some(left)
+          and left <= @network.now
+          and (left < @network.now
+            or (carrier is :vehicle(line)
+              and @network.position(carrier) is :driving(_, _)
+              and @trips[Int(line)].until > @network.now))
+      }
+    }
+  }
+  claim every _, left in @dispatcher.first_left { left <= @network.now }
+
+// Whether the later winter has forgotten nothing, and has only added what happened since.
+pub spec fn comes_after(earlier: Winter, later: Winter) -> Bool {
+  forgets_nothing(earlier.network, later.network)
+    and only_adds(earlier.dispatcher.first_left, later.dispatcher.first_left, earlier.now())
+}
 
 pub fn Winter.new(setup: Setup) -> Winter {
   Winter {
@@ -63,14 +90,24 @@ pub fn Winter.now(self) -> Hour { @network.now }
 pub fn Winter.trip(self, line: Line) -> Trip { @trips[Int(line)] }
 
 pub fn Winter.run_until(edit self, hour: Hour, policy: Policy) {
+  claim comes_after(old self, self)
+
   while @now() < hour {
+    invariant comes_after(old self, self)
+
     @network.apply(:tick)
     @write_requests()
-    for line in Line.all { @run_line(line, policy) }
+    for line in Line.all {
+      invariant comes_after(old self, self)
+
+      @run_line(line, policy)
+    }
   }
 }
 
 pub fn Winter.meddle(edit self, mischief: Mischief) {
+  claim comes_after(old self, self)
+
   match mischief {
     :blizzard(road) => @weather.add_blizzard(road, @now())
     :wipe(carrier) => _ = meeting.wipe(edit @network, carrier)
@@ -168,7 +205,11 @@ pub proof fn plans_go_by_the_town(a: Winter, b: Winter, line: Line, hour: Hour, 
 
 // A wish that doesn't fit on the school's drive is tried again each hour.
 fn Winter.write_requests(edit self) {
+  claim comes_after(old self, self)
+
   for wish in @wishes.filter(wish => wish.asked <= @now()) {
+    invariant comes_after(old self, self)
+
     request = lessons.as_written(wish, @network.requests)
     erased = meeting.make_room(edit @network, :library(wish.school), request)
     if erased is some(part) { @journal.add(@now(), wish.school, :made_room(part)) }
@@ -177,6 +218,8 @@ fn Winter.write_requests(edit self) {
 }
 
 fn Winter.run_line(edit self, line: Line, policy: Policy) {
+  claim comes_after(old self, self)
+
   trip = @trip(line)
   is_driving = @network.position(:vehicle(line)) is :driving(_, _)
   if (is_driving or trip.leg > 0) and next_departure(line, @now()) == @now() {
@@ -196,6 +239,8 @@ fn Winter.run_line(edit self, line: Line, policy: Policy) {
 
 // Snow cancels a trip that hasn't begun. One that has is held up until the road is cleared.
 fn Winter.wait_for_road(edit self, line: Line, leg: Leg) {
+  require @network.position(:vehicle(line)) is :at(_)
+
   now = @now()
   edit trip = @trips[Int(line)]
   if trip.leg == 0 {
@@ -209,34 +254,88 @@ fn Winter.wait_for_road(edit self, line: Line, leg: Leg) {
 }
 
 fn Winter.depart(edit self, line: Line, leg: Leg, policy: Policy) {
-  trip = @trip(line)
+  require @network.position(:vehicle(line)) is :at(_)
+  require leg.from == leg.road.from or leg.from == leg.road.to
+  claim comes_after(old self, self)
+
+  (trip, now) = (@trip(line), @now())
   meeting.swap_news(edit @network, leg.from)
+  spec ready = self
+  prove comes_after(old self, ready)
   if leg.from == town {
-    @load(line, policy)
+    plan = @plan(line, now, policy)
+    load(edit @network, edit @dispatcher, line, plan)
+    @journal.add(now, town, :loaded(line, plan))
   } else {
     ahead = line.stops_before_return(trip.leg)
     for part in meeting.pick_up(edit @network, line, leg.from, ahead) {
-      @journal.add(@now(), leg.from, :made_room(part))
+      @journal.add(now, leg.from, :made_room(part))
+    }
+  }
+
+  prove forgets_nothing(old @network, @network)
+  prove only_adds(old @dispatcher.first_left, @dispatcher.first_left, now)
+  prove every part: Cargo {
+    if part is :part(_, _) and @network.shelf(part.destination()).arrivals.get(part) is some(hour) {
+      ready.dispatcher.first_left.get(part) is some(left) and left < hour
     }
   }
 
   @network.apply(:depart(line, leg.road))
-  set_out = if trip.leg == 0 { @now() } else { trip.set_out }
-  @trips[Int(line)] = Trip { leg: trip.leg, set_out, since: @now(), until: @now() + leg.road.hours }
+  set_out = if trip.leg == 0 { now } else { trip.set_out }
+  @trips[Int(line)] = Trip { leg: trip.leg, set_out, since: now, until: now + leg.road.hours }
 }
 
-fn Winter.load(edit self, line: Line, policy: Policy) {
-  plan = @plan(line, @now(), policy)
-  for pick in plan.picks {
-    is_loaded = @network.apply(:load(line, pick.request, pick.index))
-    if not is_loaded { panic("The plan has a part that can't be loaded.") }
-    @dispatcher.note_sent(pick.file(), line, @now())
+// This isn't a method, since a winter's claims only hold again once the vehicle has left.
+fn load(edit network: Network, edit dispatcher: Dispatcher, line: Line, plan: Plan) {
+  claim is_after_loading(old network, network, line, dispatcher.first_left)
+  claim only_adds(old dispatcher.first_left, dispatcher.first_left, network.now)
+  claim every part, left in dispatcher.first_left {
+    left == (old dispatcher.first_left.get(part) else network.now)
   }
 
-  @journal.add(@now(), town, :loaded(line, plan))
+  for pick in plan.picks {
+    invariant is_after_loading(old network, network, line, dispatcher.first_left)
+    invariant only_adds(old dispatcher.first_left, dispatcher.first_left, network.now)
+    invariant every part, left in dispatcher.first_left {
+      left == (old dispatcher.first_left.get(part) else network.now)
+    }
+
+    is_loaded = network.apply(:load(line, pick.request, pick.index))
+    if not is_loaded { panic("The plan has a part that can't be loaded.") }
+    dispatcher.note_sent(pick.file(), line, network.now)
+  }
+}
+
+// Only this line's drive has gained files, in town, and each of them is in the ledger.
+spec fn is_after_loading(
+  before: Network,
+  after: Network,
+  line: Line,
+  first_left: Map<Cargo, Hour>,
+) -> Bool {
+  after.now == before.now
+    and forgets_nothing(before, after)
+    and (every place: Place {
+      every file: Cargo {
+        after.shelf(place).has(file) == before.shelf(place).has(file)
+      }
+    })
+    and every carrier: Carrier {
+      after.position(carrier) == before.position(carrier) and every file: Cargo {
+        if after.holds(carrier, file) and not before.holds(carrier, file) {
+          carrier == :vehicle(line)
+            and after.position(carrier) == :at(town)
+            and first_left.has(file)
+        }
+      }
+    }
 }
 
 fn Winter.arrive(edit self, line: Line, stop: Place, policy: Policy) {
+  require @trip(line).until <= @now()
+  claim comes_after(old self, self)
+
   @network.apply(:arrive(line))
   kept = copy @network.drive(:library(stop)).files
   delivered = meeting.unload(edit @network, line, stop)
@@ -260,6 +359,8 @@ fn Winter.arrive(edit self, line: Line, stop: Place, policy: Policy) {
 // where it was to change vehicles.
 fn Winter.come_home(edit self, line: Line, new_requests: Int, policy: Policy) {
   require @network.position(:vehicle(line)) == :at(town)
+  claim comes_after(old self, self) and @now() == old @now() and @trips == old @trips
+  claim @network.position(:vehicle(line)) == :at(town)
 
   // The journal says that just those parts came back that the town took off the vehicle.
   claim @journal.entries.size == old @journal.entries.size + 1
