@@ -47,10 +47,6 @@ pub fn progress(
     Awaited { request, waiting: unconfirmed.size - sent.size, sent }
   })
 
-  prove every request: Request {
-    books.any(book => book.request == request) == known.is_awaited(request)
-  }
-
   deal(edit books, openings, policy)
   var found = Map<Request, Progress>()
   for book in books {

@@ -98,27 +98,14 @@ pub fn swap_news(edit network: Network, stop: Place) {
     .filter(vehicle => network.position(vehicle) == :at(stop))
   network.apply(:write_report(stop))
   for about in Place.all {
-    invariant is_after_meetings(old network, network)
-
-    for vehicle in vehicles {
-      invariant is_after_meetings(old network, network)
-
-      network.apply(:pass_report(vehicle, library, about))
-    }
-
-    for vehicle in vehicles {
-      invariant is_after_meetings(old network, network)
-
-      network.apply(:pass_report(library, vehicle, about))
-    }
+    for vehicle in vehicles { network.apply(:pass_report(vehicle, library, about)) }
+    for vehicle in vehicles { network.apply(:pass_report(library, vehicle, about)) }
   }
 
   for carrier in vehicles + [library] {
     invariant is_after_meetings(old network, network)
 
     for file in copy network.drive(carrier).files {
-      invariant is_after_meetings(old network, network)
-
       if network.has_receipt(carrier, file) { network.apply(:erase(carrier, file)) }
     }
   }

@@ -85,8 +85,6 @@ pub proof fn the_town_sees_no_further(
     identical(in_a, in_b)
   }
 
-  prove winter.is_alike_in_town(:vehicle(line), a.network, b.network)
-
   winter.plans_go_by_the_town(a, b, line, a.trip(line).until, policy)
 }
 

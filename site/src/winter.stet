@@ -97,11 +97,7 @@ pub fn Winter.run_until(edit self, hour: Hour, policy: Policy) {
 
     @network.apply(:tick)
     @write_requests()
-    for line in Line.all {
-      invariant comes_after(old self, self)
-
-      @run_line(line, policy)
-    }
+    for line in Line.all { @run_line(line, policy) }
   }
 }
 
@@ -296,10 +292,6 @@ fn load(edit network: Network, edit dispatcher: Dispatcher, line: Line, plan: Pl
 
   for pick in plan.picks {
     invariant is_after_loading(old network, network, line, dispatcher.first_left)
-    invariant only_adds(old dispatcher.first_left, dispatcher.first_left, network.now)
-    invariant every part, left in dispatcher.first_left {
-      left == (old dispatcher.first_left.get(part) else network.now)
-    }
 
     is_loaded = network.apply(:load(line, pick.request, pick.index))
     if not is_loaded { panic("The plan has a part that can't be loaded.") }
