@@ -66,15 +66,19 @@ These hold for every planned load (dispatcher.stet and policy.stet):
 
 - It fits the room that it's given. Each part is of a book that the town was asked for, and has no receipt in town.
 - A copy is *on its way* if the town's ledger has it, and it left less than "Send again after" ago. After that the part may go again, even if second copies are turned off and the first is only held up.
-- A part is *needed* if the vehicle goes its way, no receipt has come and no copy is on its way. A needed part only waits if the drive is full, and then it's counted as left behind, and no part with a later turn goes. Rushed books have the first turns, and each place down the list of subjects costs four days.
+- A part is *needed* if the vehicle goes its way, no receipt has come and no copy is on its way. A needed part only waits if the drive is full, and then it's counted as left behind, and no part with a later turn goes. Rushed books have the first turns. With "Lessons first", books whose lessons haven't begun are next, earliest first. Otherwise each place down the list of subjects costs four days, and with the switch off a lesson changes no turn.
 - A part that's on its way only goes again as a second copy, by another line, and only if the settings allow it.
 - A part is sent again "since a school had no room for it" exactly when the ledger has it as turned back. A part gets that mark when it rides back with no other copy on its way, by the "Send again after" of that hour. It loses it when it's sent again, or when a copy rides back while another is on its way. Any other resend is "since no receipt came".
 
+**"In time" and "Missed" are true, and no move changes them** (outlook.stet and winter.stet). That rests on the ledger's hours: a part only reaches its school after the hour in which it first left town.
+
+Each lesson that the town has heard of gets the first verdict that applies (lessons.stet), and each awaited book has a due time, "Overdue" or "No date". "On course" and "At risk" take that as given, since working it out is only tested.
+
 **A homecoming's entry lists just the files that were still on the vehicle** once it had unloaded (winter.stet).
 
-**A saved game is read back as the same game** (game.stet and kept.stet): her winter, its four rivals, her priorities and the lens. Only a move can change a game, and each move that's made is in its history. Whatever the browser had kept, a winter only opens if each of its moves is allowed in turn. They're played through `Network.apply`, so the rules above hold, and it has no overfilled drive and no lost request.
+**A saved game is read back as the same game** (game.stet and kept.stet): her winter, its five rivals, her priorities and the lens. Only a move can change a game, and each move that's made is in its history. Whatever the browser had kept, a winter only opens if each of its moves is allowed in turn. They're played through `Network.apply`, so the rules above hold, and it has no overfilled drive and no lost request.
 
-**The console goes only by what the town knows** (winter.stet and sight.stet). That's the clock, the radio, the drives' sizes, the town's own roads, shelf and ledger, the carriers that are in town, and when its vehicles set out. Nothing else can change a plan, or the news, vehicles, drives and roads that "As you know it" is given. Its journal has only entries that are marked as the town's. The radio tells of no storm more than three days ahead.
+**The console goes only by what the town knows** (winter.stet and sight.stet). That's the clock, the radio, the drives' sizes, the town's own roads, shelf and ledger, the carriers that are in town, and when its vehicles set out. Nothing else can change a plan, a due time or a verdict, or the news, vehicles, drives and roads that "As you know it" is given. Its journal has only entries that are marked as the town's. The radio tells of no storm more than three days ahead.
 
 The proofs say nothing of a call that panics or never ends.
 
@@ -83,9 +87,13 @@ The proofs say nothing of a call that panics or never ends.
 - **That the winter takes the steps that it should.** Vehicles keep their timetables, take each road's full time, and don't set out on a shut road. At each stop they deliver, take on requests, swap news and erase what has a receipt. audit.tests follows nine winters hour by hour, with wiped drives, blizzards and changes of policy. In six more it checks that full drives never make a request miss a vehicle to town.
 - **That a vehicle takes the load that was shown for it,** unless the priorities change, a vehicle comes home or there's news of snow. sight.tests checks that at every hour of three winters.
 - **That nothing from out of sight gets into the ledger, or into the town's entries in the journal.** sight.tests forks twelve winters again and again, changes something far away, and compares the two until a vehicle could have brought word.
+- **The due times, and the counts of parts.** outlook.tests compares them with a plain model through six troubled winters, though the two share the timetable's sums. With no snow, second copies or new requests, each book comes exactly when it was due. That test leaves out Urgamal, whose parts can find a school full.
+- **That with "Lessons first" off, every load and delivery is as it was before there were lessons.** kept.tests has checksums of nine winters from then, and console.tests opens a winter that was saved then.
+- That each request is written with the right lesson, and the count of those in time. The rule for one request is proved, given the requests before it.
 - Which schools a line can serve, how much time a second copy should save, and whether it pushes other parts off a full drive. The proofs of a plan take the timetable's answers, and the ledger, as given.
 - **That a part which is said to have come back has no receipt in town, and that the school that's named really had no room.** audit.tests compares each homecoming and each resend's reason with a plain model, through its nine winters.
-- **That the page saves when it should,** and that the moves which are allowed are just those that its controls offer. console.tests reloads it, and tries two tabs, damaged data and full storage. How long a reload takes was measured by hand: a finished winter opened in 0.3 to 0.5 seconds, even with every book asked for and rushed in a dzud.
+- **That the page saves when it should,** and that the moves which are allowed are just those that its controls offer. console.tests reloads it, and tries two tabs, damaged data and full storage.
+- Speed was measured by hand, in Chromium with no GPU. A finished winter opens in about half a second, even with every book asked for and most of them rushed in a dzud. At 16× both that winter and the first draw 57 frames a second, or 45 in the first with "Every request" open. Opening that table and the crowded winter's queue of 181 books brings it down to about 30. A busy machine took twice as long over all of these.
 - Every book gets through in the end, even if drives are wiped along the way.
 - **All that the page draws,** and the tables' ages, waits and averages. Its tests read back the tables, the counts on the map, the journal and the drives, and town_lens.tests reads "As you know it" back through two winters. The scenery, the snow clouds and the request table's bars have only been looked at.
 
@@ -99,6 +107,10 @@ Each part of a plan has to load, or the page panics. That would catch a plan tha
 - A carrier can't know about copies that it can't see. So it erases a request only if it has the town's receipt, or if another copy is at the same stop. A part can be erased to fit a request, since the town has the original. When the Dune mail brings a request to a full school, it takes a part in exchange instead.
 - Snow on a trip's first road cancels it. Further on, the vehicle waits, and misses any trips that fall due. One that's already on a road gets through.
 - The radio forecasts storms for three days, but not which roads they'll shut. A second copy's worth is an estimate from that, so in a given winter it may not pay.
+- A part has "left town" from its first trip on, even if that copy rode back or was erased. So such a lesson has "No word yet" until the school's news settles it.
+- Rushed books keep their usual order among themselves, lesson or not. "Lessons first" also moves up a book that can no longer be in time.
+- "With snow", a part goes by whichever of its copies is then earliest. Snow can bring a book to Urgamal sooner, by holding up the Dune mail, but that isn't shown and doesn't make it "On course".
+- A part needs its place by spring, but may be due in March. A lesson in March keeps its verdict when the winter ends, and isn't in the totals.
 - November is played with the usual settings before you take over.
 - The browser keeps the winter's setup, your moves and the lens, and a reload plays the moves again. So a change to the simulation's rules would change a saved winter's past, or make it unreadable. kept.tests has an old one, and fails if it ends differently.
 - The page saves after each thing that you do to the winter, when you pause or switch the lens, and at each midnight. The speed, the selection and the open tabs aren't kept. If the whole browser is killed, and not just the tab, it may not have written the last minute's saves to disk.
@@ -110,6 +122,6 @@ Each part of a plan has to load, or the page panics. That would catch a plan tha
 
 ## The code
 
-All of it is in site/src. The rules have no vars or views: `network`, `drive` and `shelf` keep the promises above, `dispatcher` and `timetable` plan loads, `meeting` runs a stop, `winter` plays each hour, and `sight` says what each lens may show. `game` has the coordinator's moves, and `kept` turns them into text and back. `console` has the page's state, saves it, and keeps the winter private, so a view has to ask for the truth by name. `app` lays out the views. proofs/found has the prover's saved searches, and saved/ records the types that the browser keeps.
+All of it is in site/src. The rules have no vars or views: `network`, `drive` and `shelf` keep the promises above, `dispatcher` and `timetable` plan loads, `meeting` runs a stop, `winter` plays each hour, `due` and `lessons` work out the due times and verdicts that `outlook` gathers, and `sight` says what each lens may show. `game` has the coordinator's moves, and `kept` turns them into text and back. `console` has the page's state, saves it, and keeps the winter private, so a view has to ask for the truth by name. `app` lays out the views. proofs/found has the prover's saved searches, and saved/ records the types that the browser keeps.
 
 The page uses Stet's look, icons, data_table, sortable, zoomable, dialog, tabs, toasts, tooltips and shortcuts. It leaves out panes, because the map keeps its shape and the side panel goes under it on a phone. It keeps the winter with plain `Storage` and not a slot, since a slot follows other tabs. It leaves out combobox and menus, because each choice is a short, fixed list that suits a plain select.
