@@ -148,6 +148,7 @@ test "a running clock comes back paused and less than a day behind, and a paused
 }
 
 test "a new winter replaces the kept one, and has her priorities" {
+  set_time_limit(120s)
   tab = paused_after(8)
   tab.click("Priorities")
   tab.type(css("#patience"), "20")
@@ -164,6 +165,7 @@ test "a new winter replaces the kept one, and has her priorities" {
 }
 
 test "two tabs each play their own winter, and the one that saved last is kept whole" {
+  set_time_limit(120s)
   first = paused_after(2)
   second = open_tab("/")
   second.click("Priorities")

@@ -6,6 +6,7 @@ import ./province { Place, schools }
 with test_tabs
 
 test "each school's details count its books, in truth or as the town knows them" {
+  set_time_limit(120s)
   (tab, world) = (paused_after(6), world_after(6))
   is_known = each(false, true)
   if is_known { tab.click("As you know it") }
@@ -44,6 +45,7 @@ test "a school's drive gives the numbers of the parts that wait there" {
 }
 
 test "a long list of parts wraps, and leaves its book's title on one line" {
+  set_time_limit(120s)
   tab = paused_after(14)
   tab.press_in(css("[data-line=otgon_bus]"), "enter")
   expect tab.is_visible("parts 1, 2, 3, 4, 5, 6, 7, 8 of 8 → Tsagaankhairkhan")

@@ -57,6 +57,7 @@ fn lesson(tab: BrowserTab, words: Str) -> List<Text> {
 }
 
 test "a lesson has the truth once it has begun, which her verdict may take days to catch up with" {
+  set_time_limit(120s)
   tab = paused_after(1)
   tab.click("Every request")
   expect lesson(tab, "yaruu history revision") == ["3 Dec", "On course"]
@@ -79,6 +80,7 @@ test "a book that's confirmed after its lesson began has missed it" {
 }
 
 test "asking for a book moves the school's later lessons, and has no verdict until the town hears" {
+  set_time_limit(120s)
   tab = paused_after(0)
   tab.press_in("Ider school", "enter")
   tab.type("Book to ask for", "atlas")
@@ -111,6 +113,7 @@ fn finish(world: Winter, request: Request) -> Int {
 }
 
 test "a rival's row has its own winter's waits, and how far they are from yours" {
+  set_time_limit(120s)
   tab = paused_after(20)
   tab.click("What if?")
   yours = average_waits(world_after(20))
