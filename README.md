@@ -13,15 +13,24 @@ It's a page with no server, written in Stet. Stet's pages are experimental, and 
 - **Watch.** The journal says what the console put on each drive and why, which parts rode back to town and which school had no room for them, when receipts let a school erase copies, and when a part was erased to fit a request. P pauses, and N skips a day.
 - **Switch to "As you know it"** (V) to see only what has reached town. The tables below the map, and the totals in spring, always show the truth too.
 - **Set priorities.** Drag the subjects into order, rush a book, put lessons first, and say when a second copy or a resend is worth its room.
-- **See when a book is due,** and whether it's in time for its lesson, in the town's queue or a school's awaited list. A button above the map counts the lessons at risk, and opens the queue.
-- **Click** a school, a vehicle or a road to look inside, ask for a book, erase a drive or send a blizzard. A drive's list gives each part's number, in rising order. A vehicle in town shows its next load, allowing for those that leave before it.
-- **Compare.** "What if?" plays five other policies through the same storms and requests. "New winter" changes the weather and the size of the drives.
+- **See when a book is due,** and whether it's in time for its lesson, in the town's queue or a school's awaited list. A button above the map counts the lessons at risk, and opens the queue at the first of them.
+- **Click** a school, a vehicle or a road to look inside, ask for a book, erase a drive, change its size or send a blizzard. A drive's list gives each part's number, in rising order. A vehicle in town shows its next load, allowing for those that leave before it.
+- **Compare.** "What if?" plays five other policies through the same storms, requests and drives. "New winter" changes the weather and the size of the vehicles' drives, and each school begins again with 64 MB.
 
 The browser keeps your winter, and a reload changes nothing: it goes on as it would have without one.
 
 - A reload or a later visit opens it paused, at the same hour and under the same lens, with all that you did. If it was playing, its clock may be up to a day behind.
 - "New winter" replaces it. Two tabs each play their own winter, and the one that saved last is kept, whole.
 - If what was kept can't be read, or couldn't have been played, the first winter opens with a notice. If the browser won't keep it, the page says so once and plays on.
+
+### Another size of drive
+
+"Drive size", under "Try it out", gives one school or vehicle 32, 64, 112 or 192 MB. It isn't offered under "As you know it", for the town's library or in spring.
+
+- The files go over in the same order, any trip carries on, and every other drive stays as it was. Nothing is loaded or handed over until a vehicle next arrives or leaves.
+- The town knows every drive's size, so loads, due times and verdicts follow it at once. Due times still assume room at every school and on the Dune mail.
+- **A size that's too small for the files on the drive can't be chosen,** since no drive is ever overfilled. Wait until it has less on it, or erase what can be erased.
+- The coordinators in "What if?" get the same drive at the same hour. If one of them has more files on it than would fit, that one changes over at the first hour when they do.
 
 ### Lessons
 
