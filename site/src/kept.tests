@@ -79,6 +79,15 @@ fn checksum(world: Winter) -> u32 {
   crc.crc32(0, text)
 }
 
+// The figures are from the last version in which no drive could change its size.
+test "a saved winter with lessons first still ends as it did, and so do its rivals" {
+  text = saved.replace(`{"wait":1959}`, `{"set_lessons_first":true},{"wait":1959}`)
+  :winter(played, _) = read(text) else panic("It wasn't read.")
+  expect checksum(played.state.world) == 3812685274
+  expect played.state.others.scores().map(it => (it.in_time, it.second_copies, it.overall else 0))
+    == [(48, 64, 153), (47, 69, 162), (48, 0, 156), (41, 235, 187), (56, 70, 154)]
+}
+
 // The checksums are from the last version that had no lessons.
 test "every load and delivery is as it was when earlier winters were saved" {
   set_time_limit(120s)
