@@ -35,6 +35,11 @@ pub fn date_and_time(hour: Hour) -> Text { "{date(hour)}, {time(hour)}" }
 
 pub fn in_days(hours: Int) -> Text { "{(F64(hours) / F64(day)).to_fixed(1)} days" }
 
+// Whole days are given without a decimal.
+pub fn in_plain_days(hours: Int) -> Text {
+  if hours % day == 0 { (hours / day).with_noun("day", "days") } else { in_days(hours) }
+}
+
 pub fn roughly(hours: Int) -> Text {
   if hours < day {
     hours.with_noun("hour", "hours")
@@ -44,6 +49,7 @@ pub fn roughly(hours: Int) -> Text {
 }
 
 expect [1, 23, 47, 48].map(roughly) == ["1 hour", "23 hours", "1 day", "2 days"]
+expect [12, 24, 36, 48].map(in_plain_days) == ["0.5 days", "1 day", "1.5 days", "2 days"]
 expect [date(0), date(opening), date(44 * day - 1)] == ["18 Nov", "1 Dec", "31 Dec"]
 expect [date(44 * day), date(spring - 1), date(spring)] == ["1 Jan", "28 Feb", "1 Mar"]
 expect time(opening) == "09:00" and in_days(36) == "1.5 days"

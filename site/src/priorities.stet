@@ -1,5 +1,5 @@
 import extra/sortable { Sortable }
-import ./calendar { in_days }
+import ./calendar { in_plain_days }
 import ./catalog { Subject }
 import ./console
 import ./policy { Copies, days_per_rank, hours_saved_slider, patience_slider }
@@ -73,7 +73,7 @@ view SecondCopies() {
     </div>
     <label>
       <span>
-        "Worthwhile if it should save " <b>{in_days(console.policy.least_hours_saved)}</b>
+        "Worthwhile if it should save " <b>{in_plain_days(console.policy.least_hours_saved)}</b>
       </span>
       <input
         id="worthwhile"

@@ -40,8 +40,21 @@ test "the sliders set what's worthwhile, and how long to wait for a receipt" {
   tab.click("Priorities")
   tab.type(css("#worthwhile"), "144")
   tab.type(css("#patience"), "3")
-  expect tab.texts(css(".priorities label b")) == ["6.0 days", "3 days"]
+  expect tab.texts(css(".priorities label b")) == ["6 days", "3 days"]
   expect_run_by(tab, Policy { least_hours_saved: 144, patience_days: 3 })
+}
+
+test "the slider for second copies gives whole days plainly, and the tables keep their decimal" {
+  (tab, label) = (paused_after(0), css("label:has(#worthwhile) span"))
+  tab.click("Priorities")
+  expect tab.texts(label) == ["Worthwhile if it should save 1 day"]
+  for (hours, words) in [("36", "1.5 days"), ("48", "2 days")] {
+    tab.type(css("#worthwhile"), hours)
+    expect tab.texts(label) == ["Worthwhile if it should save {words}"]
+  }
+
+  ider = tab.texts(css("tbody tr:first-child > *"))
+  expect (ider[0], ider[4]) == ("Ider", "4.0 days / 4.0 days")
 }
 
 test "lessons can be put first, through a reload and into a new winter" {
