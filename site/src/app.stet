@@ -13,7 +13,6 @@ import ./journal_list { JournalList }
 import ./map { ProvinceMap }
 import ./new_winter { NewWinter }
 import ./priorities { Priorities }
-import ./province { town }
 import ./results { Results }
 import ./sight { Lens }
 import ./toolbar { Toolbar }
@@ -92,7 +91,7 @@ view MapPanel() {
       </div>
       <div class="alarm">
         if @at_risk > 0 {
-          <button class="small at-risk" on.click={console.select(:carrier(:library(town)))}>
+          <button class="small at-risk" on.click={details.show_first_at_risk()}>
             "{@at_risk.with_noun("lesson", "lessons")} at risk"
           </button>
         }

@@ -1,4 +1,4 @@
-import test_tabs { css, open_tab, wait }
+import test_tabs { BrowserTab, css, open_tab, wait }
 import ./helpers { known_count, paused_after, true_count, world_after }
 import ./province { schools }
 
@@ -124,6 +124,26 @@ test "a button counts the lessons at risk, and opens the town's queue" {
   }
 
   expect seen.has(0) and seen.has(2)
+}
+
+// Whether all of this row of the queue is within both the side panel and the window.
+fn is_in_view(tab: BrowserTab, place_in_queue: Int) -> Bool {
+  row = tab.bounding_boxes(css(".queue li"))[place_in_queue - 1]
+  panel = tab.bounding_box(css(".side"))
+  max(panel.y, 0.0) <= row.y and row.y + row.height <= min(panel.y + panel.height, 800.0)
+}
+
+test "that button scrolls the book into view, each time that it's pressed" {
+  tab = paused_after(0)
+  tab.resize(each(1280, 390), 800)
+  for _ in 0..2 {
+    tab.click("1 lesson at risk")
+    expect tab.texts(css(".queue li > :first-child"))[11] == "The Clear Tamir → Tosontsengel"
+    expect tab.texts(css(".queue li:nth-child(12) .verdict")) == ["At risk"]
+    expect is_in_view(tab, 12)
+    tab.scroll_by(css(".side"), 0, -2000)
+    expect not is_in_view(tab, 12)
+  }
 }
 
 test "the map stays where it is when that button goes" {

@@ -6,6 +6,7 @@ p { margin: 0 }
 .rows li > :global(:first-child) { flex: 1 }
 .drive .rows li > :global(:first-child) { flex: 1 0 auto }
 .queue li, .awaited li { flex-wrap: wrap; row-gap: 0; padding-top: 4px; border-top: 1px solid var(--rule) }
+.queue li { scroll-margin-block: 12px }
 .prospects { width: 100%; padding-left: 12px; font-size: 12px; color: var(--faint) }
 .due { display: inline-block; color: var(--ink) }
 .due.trouble { color: var(--alarm) }

@@ -24,9 +24,25 @@ pub view Details() {
   </div>
 }
 
+// Opens the town's queue, and scrolls to the first book whose lesson is at risk.
+pub action show_first_at_risk() {
+  restart if running
+
+  console.select(:carrier(:library(town)))
+  await next_draw()
+  first = town_queue().first_where(request => console.outlook.verdicts.get(request) == :at_risk)
+    else return
+  Window.scroll_into_view(row_id(first))
+}
+
+fn town_queue() -> List<Request> {
+  console.known.awaited().sorted_by(request => console.policy.turn(request, console.now))
+}
+
+fn row_id(request: Request) -> HtmlName { "queued-{request.id}" }
+
 view TownDetails() {
-  live queue =
-    console.known.awaited().sorted_by(request => console.policy.turn(request, console.now))
+  live queue = town_queue()
 
   <header>
     <h2>"{town.label} library"</h2>
@@ -37,7 +53,7 @@ view TownDetails() {
   </header>
   <ul class="rows queue">
     for request in @queue {
-      <li>
+      <li id={row_id(request)}>
         <span><BookTitle request={request}/><small>" → {request.school.label}"</small></span>
         <RushButton request={request}/>
         <Prospects request={request}/>
