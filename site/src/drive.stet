@@ -25,6 +25,19 @@ pub fn Drive.add(edit self, file: Cargo) -> Bool {
   true
 }
 
+pub fn Drive.would_fit_on(self, capacity: Size) -> Bool { @used() <= capacity }
+
+// Returns false if the files wouldn't fit.
+pub fn Drive.resize(edit self, capacity: Size) -> Bool {
+  claim result == (old @files.sum(file => file.megabytes()) <= capacity)
+  claim @files == old @files
+  claim if result { @capacity == capacity } else { identical(self, old self) }
+
+  if not @would_fit_on(capacity) { return false }
+  @capacity = capacity
+  true
+}
+
 pub fn Drive.erase(edit self, file: Cargo) {
   claim every other: Cargo {
     @files.has(other) == (other != file and old @files.has(other))

@@ -11,3 +11,11 @@ test "a drive fills to the last megabyte, and no further" {
   expect drive.used() == 9
   expect not drive.add(:part(atlas, 1))
 }
+
+test "a drive shrinks to the size of its files, and no further" {
+  var drive = Drive(64)
+  expect drive.add(:part(atlas, 1)) and drive.add(:request(atlas)) and drive.add(:part(atlas, 0))
+  expect not drive.resize(16) and drive.capacity == 64
+  expect drive.resize(17) and drive.room() == 0
+  expect drive.files == [:part(atlas, 1), :request(atlas), :part(atlas, 0)]
+}

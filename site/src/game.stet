@@ -6,7 +6,7 @@ import ./knowledge
 import ./policy { Copies, Policy, hours_saved_slider, patience_slider }
 import ./province { town }
 import ./rivals { Rivals }
-import ./winter { Mischief, Setup, Winter, comes_after }
+import ./winter { Mischief, Setup, Winter, comes_after, sizes_to_try }
 
 pub type Move =
   | wait(hours: Int)
@@ -130,6 +130,10 @@ fn State.offers(self, mischief: Mischief) -> Bool {
     :wish(school, book) => school != town
       and not network.requests.any(request => request.school == school and request.book == book)
     :wipe(carrier) => carrier != :library(town) and not network.drive(carrier).files.is_empty()
+    :resize(carrier, megabytes) => carrier != :library(town)
+      and sizes_to_try.has(megabytes)
+      and megabytes != network.drive(carrier).capacity
+      and network.drive(carrier).would_fit_on(megabytes)
   }
 }
 

@@ -1,6 +1,7 @@
-import ./calendar { day }
+import ./calendar { date_and_time, day }
 import ./demand
-import ./province { Road }
+import ./helpers { carriers }
+import ./province { Place, Road }
 import ./winter { first_setup }
 
 fn first_game(days: Int) -> Game {
@@ -38,6 +39,12 @@ test "a move that the page wouldn't offer is refused, and changes nothing" {
     :meddle(:wish(:aldarkhaan, :jangar)),
     :meddle(:wipe(:library(town))),
     :meddle(:wipe(:vehicle(:west_bus))),
+    :meddle(:resize(:library(town), 112)),
+    :meddle(:resize(:vehicle(:west_bus), 0)),
+    :meddle(:resize(:vehicle(:west_bus), 100)),
+    :meddle(:resize(:vehicle(:west_bus), 112)),
+    :meddle(:resize(:vehicle(:north_mail), 64)),
+    :meddle(:resize(:library(:aldarkhaan), 32)),
   ]
 
   for move in refused { expect not game.make(move) and game == before }
@@ -49,6 +56,40 @@ test "in spring she can still set priorities, but can't wait or meddle" {
   expect game.make(:set_patience_days(30)) and game.make(:set_least_hours_saved(12))
   expect not game.make(:wait(1)) and not game.make(:meddle(:wish(:ider, :atlas)))
   expect Road.all.all(road => not game.state.allows(:meddle(:blizzard(road))))
+  expect not game.make(:meddle(:resize(:library(:ider), 192)))
+}
+
+test "a drive of another size has the same files, and changing back leaves no trace" {
+  var game = first_game(8)
+  (carrier, before) = (each(carriers[1..]), copy game.state.world)
+  expect game.make(:meddle(:resize(carrier, 192)))
+  for other in carriers {
+    (drive, was) = (game.state.world.network.drive(other), before.network.drive(other))
+    expect drive.files == was.files
+    expect drive.capacity == if other == carrier { 192 } else { was.capacity }
+  }
+
+  expect game.make(:meddle(:resize(carrier, before.network.drive(carrier).capacity)))
+  expect game.state.world == before
+}
+
+test "with more room at Yaruu and Aldarkhaan, parts only ride back once" {
+  var game = Game(first_setup)
+  for school in [Place.yaruu, :aldarkhaan] {
+    expect game.make(:meddle(:resize(:library(school), 112)))
+  }
+
+  expect game.make(:wait(spring - opening))
+  returns = game.state.world.journal.entries.filter_map(entry => {
+    :came_home(line, _, parts) = entry.event else return none
+    if entry.hour > opening and parts.size > 0 {
+      "{line.label}, {parts.size}, {date_and_time(entry.hour)}"
+    } else {
+      none
+    }
+  })
+
+  expect returns == ["West bus, 2, 5 Jan, 04:00"]
 }
 
 test "a new winter has her priorities, without the rushed books" {

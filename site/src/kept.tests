@@ -8,14 +8,14 @@ import ./policy { Copies, Policy }
 import ./province { Place, Road, schools }
 import ./rivals
 import ./weather { Severity }
-import ./winter { DriveSize, Setup, Winter, first_setup }
+import ./winter { DriveSize, Setup, Winter, first_setup, sizes_to_try }
 import ./wording
 
 fn pick<T: Copy>(edit rng: random.Rng, choices: [T]) -> T { choices[rng.below(choices.size)] }
 
 // Some of these will be refused.
 fn any_move(edit rng: random.Rng, played: Game) -> Move {
-  match rng.below(13) {
+  match rng.below(14) {
     0 => :reorder(rng.sample(Subject.all, Subject.all.size))
     1 => :set_copies(pick(edit rng, Copies.all))
     2 => :set_least_hours_saved(6 * rng.below(26))
@@ -26,6 +26,7 @@ fn any_move(edit rng: random.Rng, played: Game) -> Move {
     7 => :meddle(:wish(pick(edit rng, schools), pick(edit rng, Book.all)))
     8 => :meddle(:wipe(pick(edit rng, carriers)))
     9 => :set_lessons_first(rng.below(2) == 0)
+    10 => :meddle(:resize(pick(edit rng, carriers), pick(edit rng, sizes_to_try)))
     else => :wait(min(rng.between(1, 2 * day), spring - played.state.world.now()))
   }
 }
@@ -127,9 +128,17 @@ test "a saved winter is refused whole if any of it is damaged or couldn't have h
     (`:9}`, `:0}`),
     (`"aldarkhaan"`, `"uliastai"`),
     (`"otgon"`, `"uliastai"`),
+    (`{"wait":192}`, `{"wait":192},{"meddle":{"resize":[{"library":"aldarkhaan"},32]}}`),
+    (`{"wait":192}`, `{"wait":192},{"meddle":{"resize":[{"library":"aldarkhaan"},500]}}`),
   )
 
   expect saved.contains(good) and read(saved.replace(good, bad)) == :unreadable
+}
+
+test "a change of size is read back" {
+  resize = `{"meddle":{"resize":[{"library":"aldarkhaan"},112]}}`
+  :winter(played, _) = read(saved.replace(`{"wait":1959}`, resize)) else panic("It wasn't read.")
+  expect played.state.world.network.drive(:library(:aldarkhaan)).capacity == 112
 }
 
 expect read(none) == :nothing

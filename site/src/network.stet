@@ -26,6 +26,7 @@ pub type Step =
   | write_report(Place)
   | pass_report(from: Carrier, to: Carrier, about: Place)
   | erase(from: Carrier, file: Cargo)
+  | resize(carrier: Carrier, megabytes: Size)
 
 const place_count = Place.all.size
 const carrier_count = Place.all.size + Line.all.size
@@ -257,6 +258,7 @@ spec fn Network.allows(self, step: Step) -> Bool {
     :pass_report(from, to, about) =>
       @meet(from, to) and @report(from, about).adds_to(@report(to, about))
     :erase(from, file) => @holds(from, file) and @is_spare(from, file)
+    :resize(carrier, megabytes) => @drive(carrier).used() <= megabytes
   }
 }
 
@@ -278,6 +280,31 @@ pub spec fn only_adds(before: Map<Cargo, Hour>, after: Map<Cargo, Hour>, since: 
       none => (after.get(file) else since) >= since
     }
   }
+}
+
+pub spec fn have_same_sizes(before: Network, after: Network) -> Bool {
+  every carrier: Carrier {
+    after.drive(carrier).capacity == before.drive(carrier).capacity
+  }
+}
+
+// This drive has the new size, and the same files in the same order. All else is as it was.
+pub spec fn is_after_resizing(
+  before: Network,
+  after: Network,
+  carrier: Carrier,
+  megabytes: Size,
+) -> Bool {
+  after.drive(carrier).capacity == megabytes
+    and after.drive(carrier).files == before.drive(carrier).files
+    and (every other: Carrier {
+      other == carrier or identical(after.drive(other), before.drive(other))
+    })
+    and after.now == before.now
+    and identical(after.positions, before.positions)
+    and identical(after.reports, before.reports)
+    and identical(after.shelves, before.shelves)
+    and identical(after.requests, before.requests)
 }
 
 // Takes the step if the rules allow it, and returns whether they did.
@@ -349,11 +376,18 @@ pub fn Network.apply(edit self, step: Step) -> ignorable Bool {
     }
   }
 
-  // A file only leaves a drive by being erased, and no drive grows to fit more.
+  // A file only leaves a drive by being erased.
   claim every carrier: Carrier {
-    @drive(carrier).capacity == before.drive(carrier).capacity and every file: Cargo {
+    every file: Cargo {
       if before.holds(carrier, file) and not @holds(carrier, file) { step == :erase(carrier, file) }
     }
+  }
+
+  // No drive grows to fit more. Only a change of size alters one, and that alters nothing else.
+  claim if result and step is :resize(carrier, megabytes) {
+    is_after_resizing(before, self, carrier, megabytes)
+  } else {
+    have_same_sizes(before, self)
   }
 
   // Libraries stay put, and a vehicle gets from place to place only by a road between the two.
@@ -377,6 +411,7 @@ pub fn Network.apply(edit self, step: Step) -> ignorable Bool {
       and identical(@report(:library(place), place).receipts.value, @shelf(place))
     :pass_report(from, to, about) => identical(@report(to, about), before.report(from, about))
     :erase(from, file) => not @holds(from, file)
+    :resize(carrier, megabytes) => @drive(carrier).capacity == megabytes
   }
 
   // A request that was accepted stays among those that mustn't be lost.
@@ -399,6 +434,7 @@ pub fn Network.apply(edit self, step: Step) -> ignorable Bool {
     :write_report(place) => @write_report(place)
     :pass_report(from, to, about) => @pass_report(from, to, about)
     :erase(from, file) => @erase(from, file)
+    :resize(carrier, megabytes) => @drives[carrier.slot()].resize(megabytes)
   }
 }
 

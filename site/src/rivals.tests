@@ -6,6 +6,7 @@ test "a rival with the same policy has the same winter, mischief and all" {
   var rivals = Rivals(world)
   for mischief in [
     Mischief.blizzard(:west_road), :wish(:otgon, :atlas), :wipe(:vehicle(:ider_bus)),
+    :resize(:vehicle(:south_mail), 32),
   ] {
     world.meddle(mischief)
     rivals.meddle(mischief)

@@ -38,7 +38,14 @@ pub data Trip {
 }
 
 // What someone who's playing with the simulation can make happen.
-pub type Mischief = blizzard(Road) | wish(school: Place, book: Book) | wipe(Carrier)
+pub type Mischief =
+  | blizzard(Road)
+  | wish(school: Place, book: Book)
+  | wipe(Carrier)
+  | resize(carrier: Carrier, megabytes: Size)
+
+// The sizes that one drive can be changed to, in megabytes.
+pub const sizes_to_try: List<Size> = [32, 64, 112, 192]
 
 pub type Winter {
   pub readonly network: Network,
@@ -107,6 +114,7 @@ pub fn Winter.meddle(edit self, mischief: Mischief) {
   match mischief {
     :blizzard(road) => @weather.add_blizzard(road, @now())
     :wipe(carrier) => _ = meeting.wipe(edit @network, carrier)
+    :resize(carrier, megabytes) => @network.apply(:resize(carrier, megabytes))
     :wish(school, book) => {
       id = demand.request_id(school, book)
       if @network.requests.any(request => request.id == id) { return }
