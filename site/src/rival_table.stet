@@ -18,7 +18,7 @@ pub view RivalTable() {
   live table = data_table.table(@rows, row => row.name, @columns)
 
   <p class="hint">
-    "Five other coordinators took over on 1 December, and face the same storms and requests. Times are average waits, counting books that are still on their way, with the hours gained or lost against yours."
+    "Five other coordinators took over on 1 December, and face the same storms and requests. They get the drives that you choose, as soon as their files fit. Times are average waits, counting books that are still on their way, with the hours gained or lost against yours."
   </p>
   <data_table.Table table={@table} label="Other policies">
     view cell(row, field) {

@@ -5,6 +5,7 @@ import ./cargo { Request }
 import ./figures { average }
 import ./knowledge
 import ./lessons { was_in_time }
+import ./network { Carrier }
 import ./policy { Policy }
 import ./province { Road }
 import ./winter { Mischief, Winter }
@@ -25,17 +26,29 @@ table policy_of(rival: Rival) -> Policy {
   :lessons_first => Policy { are_lessons_first: true }
 }
 
-pub type Rivals { winters: List<Winter> }
+pub type Rivals {
+  winters: List<Winter>,
+  sizes: Map<Carrier, Size> = Map(),  // The latest that she chose for each drive, in megabytes.
+}
 
 pub fn Rivals.new(start: Winter) -> Rivals {
   Rivals { winters: List.filled(Rival.all.size, start) }
 }
 
+// A rival's files may not have fit the drive that she chose, so its size is tried again each hour.
 pub fn Rivals.run_until(edit self, hour: Hour) {
-  for rival in Rival.all { @winters[Int(rival)].run_until(hour, policy_of(rival)) }
+  for rival in Rival.all {
+    edit world = @winters[Int(rival)]
+    policy = policy_of(rival)
+    while world.now() < hour {
+      world.run_until(world.now() + 1, policy)
+      for carrier, megabytes in @sizes { world.meddle(:resize(carrier, megabytes)) }
+    }
+  }
 }
 
 pub fn Rivals.meddle(edit self, mischief: Mischief) {
+  if mischief is :resize(carrier, megabytes) { @sizes[carrier] = megabytes }
   for edit world in @winters { world.meddle(mischief) }
 }
 

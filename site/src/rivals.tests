@@ -1,3 +1,6 @@
+import ./calendar { day }
+import ./drive { Drive }
+import ./helpers { world_after }
 import ./winter { first_setup }
 
 test "a rival with the same policy has the same winter, mischief and all" {
@@ -15,6 +18,46 @@ test "a rival with the same policy has the same winter, mischief and all" {
   world.run_until(3 * opening, Policy {})
   rivals.run_until(3 * opening)
   expect rivals.scores()[0] == score("Settings left alone", world)
+}
+
+const yaruu = Carrier.library(:yaruu)
+
+// On 10 December, Yaruu's drive has 41 MB on it if every part gets a second copy, and else
+// under 32.
+fn on_10_december() -> Rivals {
+  var rivals = Rivals(world_after(0))
+  rivals.run_until(opening + 9 * day)
+  expect rivals.at_yaruu().map(drive => drive.used()) == [1, 25, 1, 41, 25]
+  rivals
+}
+
+fn Rivals.at_yaruu(self) -> List<Drive> { @winters.map(world => world.network.drive(yaruu)) }
+
+test "a rival whose files don't fit keeps them all, and gets the drive in the first hour that they do" {
+  var rivals = on_10_december()
+  var unchanged = copy rivals
+  rivals.meddle(:resize(yaruu, 32))
+  expect rivals.at_yaruu().map(drive => drive.capacity) == [32, 32, 32, 64, 32]
+  expect rivals.at_yaruu().map(drive => drive.files) == unchanged.at_yaruu().map(it => it.files)
+
+  always = Int(Rival.always)
+  while unchanged.at_yaruu()[always].used() > 32 {
+    expect rivals.winters[always] == unchanged.winters[always]
+    hour = unchanged.winters[always].now() + 1
+    rivals.run_until(hour)
+    unchanged.run_until(hour)
+  }
+
+  expect rivals.at_yaruu().all(drive => drive.capacity == 32)
+}
+
+test "a later choice replaces one that a rival was still waiting for" {
+  var rivals = on_10_december()
+  var unchanged = copy rivals
+  for megabytes in [32, 64] { rivals.meddle(:resize(yaruu, megabytes)) }
+  rivals.run_until(opening + 20 * day)
+  unchanged.run_until(opening + 20 * day)
+  expect rivals.winters == unchanged.winters
 }
 
 test "over many winters, the console's choices do what they're for" {
