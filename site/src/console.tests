@@ -1,5 +1,5 @@
 import test_tabs { BrowserTab, css, open_blank_tab, open_tab, wait }
-import ./helpers { paused_after, skip_days }
+import ./helpers { paused_after, skip_days, totals }
 
 with test_tabs
 
@@ -9,8 +9,6 @@ const unsaved =
   "This browser won't save your winter. You can play on, but a reload will lose your progress."
 
 fn clock(tab: BrowserTab) -> Text { tab.texts(css(".clock p")).join(" ") }
-
-fn totals(tab: BrowserTab) -> List<Text> { tab.texts(css("[role=status] dd")) }
 
 fn is_paused_at(tab: BrowserTab, time: Str) -> Bool {
   wait(1s)
@@ -65,7 +63,18 @@ test "a reload keeps all that she did, and the winter ends as it would have with
   expect totals(tab).size == 5 and everything_shown(tab) == everything_shown(other)
 }
 
-type Deed = subjects | copies | worthwhile | patience | lessons | rush | wish | wipe | snow | lens
+type Deed =
+  | subjects
+  | copies
+  | worthwhile
+  | patience
+  | lessons
+  | rush
+  | wish
+  | wipe
+  | resize
+  | snow
+  | lens
 
 test "each thing that she does is kept at once, even while the clock runs" {
   set_time_limit(120s)
@@ -98,6 +107,10 @@ test "each thing that she does is kept at once, even while the clock runs" {
     :wipe => {
       tab.click(css("[data-line=ider_bus]"))
       tab.click("Erase all that can be erased")
+    }
+    :resize => {
+      tab.click(css("[data-line=ider_bus]"))
+      tab.type("Drive size", "192")
     }
     :snow => {
       tab.press_in("Road Uliastai – Aldarkhaan", "enter")

@@ -1,7 +1,7 @@
-import test_tabs { BrowserTab, css }
-import ./helpers { known_count, paused_after, skip_days, true_count, world_after }
+import test_tabs { css }
+import ./helpers { known_count, paused_after, prospects, skip_days, true_count, world_after }
 import ./knowledge
-import ./province { Place, schools }
+import ./province { schools }
 
 with test_tabs
 
@@ -80,17 +80,6 @@ test "a load that's shown leaves out the parts that an earlier bus will take" {
   planned = tab.texts(css(".next-load .book"))
   tab.click("Next day")
   expect planned != [] and tab.texts(css(".drive .book")) == planned
-}
-
-// What the town's queue says of a book. The school's own list has to agree, if it has the book.
-fn prospects(tab: BrowserTab, title: Str, school: Place) -> List<Text> {
-  lines = css("li:has([aria-label='Rush {title} to {school.label}']) .prospects p")
-  tab.press_in("{school.label} school", "enter")
-  at_school = tab.texts(lines)
-  tab.press_in("Uliastai library", "enter")
-  is_awaited = tab.attribute("As you know it", "aria-pressed") == "true" or at_school != []
-  if is_awaited { expect at_school == tab.texts(lines) }
-  tab.texts(lines)
 }
 
 test "under both lenses, each book that the town was asked for says when it's due" {

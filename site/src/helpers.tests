@@ -1,6 +1,6 @@
 // Plays the first winter without the page, and reads answers straight off its shelves. None of this
 // uses the code that works out what the page shows.
-import test_tabs { BrowserTab, open_tab }
+import test_tabs { BrowserTab, css, open_tab }
 import ./calendar { day, opening, spring }
 import ./cargo { Request }
 import ./network { Carrier }
@@ -21,6 +21,19 @@ pub fn paused_after(days: Int) -> BrowserTab {
 
 pub fn skip_days(tab: BrowserTab, days: Int) {
   for _ in 0..days { tab.click("Next day") }
+}
+
+pub fn totals(tab: BrowserTab) -> List<Text> { tab.texts(css("[role=status] dd")) }
+
+// What the town's queue says of a book. The school's own list has to agree, if it has the book.
+pub fn prospects(tab: BrowserTab, title: Str, school: Place) -> List<Text> {
+  lines = css("li:has([aria-label='Rush {title} to {school.label}']) .prospects p")
+  tab.press_in("{school.label} school", "enter")
+  at_school = tab.texts(lines)
+  tab.press_in("Uliastai library", "enter")
+  is_awaited = tab.attribute("As you know it", "aria-pressed") == "true" or at_school != []
+  if is_awaited { expect at_school == tab.texts(lines) }
+  tab.texts(lines)
 }
 
 pub fn world_after(days: Int, policy: Policy = Policy {}) -> Winter {

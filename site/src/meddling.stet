@@ -6,6 +6,7 @@ import ./catalog { Book }
 import ./console { Selection }
 import ./network { Carrier }
 import ./province { Place, Road, town }
+import ./winter { sizes_to_try }
 
 pub view Meddling(selection: Selection) {
   if console.lens == :truth and not console.is_over and selection != :carrier(:library(town)) {
@@ -15,6 +16,7 @@ pub view Meddling(selection: Selection) {
         :road(road) => <Blizzard road={road}/>
         :carrier(carrier) => {
           if carrier is :library(school) { <AskForBook school={school}/> }
+          <Resize carrier={carrier}/>
           <Wipe carrier={carrier}/>
         }
       }
@@ -57,6 +59,30 @@ view AskForBook(school: Place) {
     </select>
     <button disabled={@wanted is none}>"Ask for it"</button>
   </form>
+}
+
+view Resize(carrier: Carrier) {
+  // The choices don't change while the list is open, but the drive may fill up meanwhile.
+  fn resize(megabytes: Size) {
+    console.meddle(:resize(carrier, megabytes))
+    if console.drive(carrier)?.capacity != megabytes {
+      toasts.show("The files on this drive no longer fit on {megabytes} MB.")
+    }
+  }
+
+  if console.drive(carrier) is some(drive) {
+    <label>
+      "Drive size"
+      <select value={drive.capacity} on.change={resize(value)}>
+        for megabytes in sizes_to_try {
+          fits = drive.would_fit_on(megabytes)
+          <option value={megabytes} disabled={not fits}>
+            if fits { "{megabytes} MB" } else { "{megabytes} MB, too small for its files" }
+          </option>
+        }
+      </select>
+    </label>
+  }
 }
 
 view Wipe(carrier: Carrier) {

@@ -1,5 +1,6 @@
-import test_tabs { css }
-import ./helpers { paused_after, skip_days, world_after }
+import test_tabs { BrowserTab, css }
+import ./helpers { paused_after, prospects, skip_days, totals, world_after }
+import ./province { Line }
 
 with test_tabs
 
@@ -73,4 +74,167 @@ test "a request from Urgamal catches the next bus, though Aldarkhaan's drive is 
   // The Dune mail is at Aldarkhaan on the 27th, and the West bus is back from there on the 29th.
   skip_days(tab, 3)
   expect tab.is_visible("Rush Past Papers in Maths to Urgamal")
+}
+
+fn look_at(tab: BrowserTab, carrier: Carrier) {
+  match carrier {
+    :library(school) => tab.press_in("{school.label} school", "enter")
+    :vehicle(line) => tab.press_in(css("[data-line={line.name}]"), "enter")
+  }
+}
+
+fn give(tab: BrowserTab, carrier: Carrier, megabytes: Int) {
+  look_at(tab, carrier)
+  tab.type("Drive size", "{megabytes}")
+}
+
+fn card(tab: BrowserTab, line: Line) -> Text {
+  tab.texts(css("[data-line={line.name}] small")).join(" ")
+}
+
+test "each school and vehicle shows its size, but not in town, under the town's lens or in spring" {
+  set_time_limit(120s)
+  tab = paused_after(0)
+  for carrier in helpers.carriers[1..] {
+    look_at(tab, carrier)
+    expect tab.value("Drive size") == if carrier is :library(_) { "64" } else { "112" }
+  }
+
+  look_at(tab, :vehicle(:west_bus))
+  expect tab.texts(css(".details option")) == ["32 MB", "64 MB", "112 MB", "192 MB"]
+  tab.click("As you know it")
+  expect tab.count(css(".details select")) == 0
+  tab.click("As it really is")
+  tab.press_in("Uliastai library", "enter")
+  expect tab.count(css(".details select")) == 0
+  look_at(tab, :vehicle(:west_bus))
+  skip_days(tab, 90)
+  expect tab.count(css(".details select")) == 0
+}
+
+test "a size that's too small for the files can't be chosen until they're erased" {
+  tab = paused_after(0)
+  look_at(tab, :vehicle(:north_mail))
+  expect tab.texts(css(".details option[disabled]"))
+    == ["32 MB, too small for its files", "64 MB, too small for its files"]
+  tab.click("Erase all that can be erased")
+  tab.type("Drive size", "32")
+  expect card(tab, :north_mail) == "0/32 MB"
+}
+
+test "Yaruu and Aldarkhaan get 112 MB, and so do the other coordinators" {
+  set_time_limit(240s)
+  tab = paused_after(0)
+  look_at(tab, :library(:yaruu))
+  files = tab.texts(css(".drive li"))
+  for school in [Place.aldarkhaan, :yaruu] { give(tab, :library(school), 112) }
+  expect tab.is_visible("Drive: 4 of 112 MB")
+  expect files.size == 4 and tab.texts(css(".drive li")) == files
+  skip_days(tab, 90)
+  expect totals(tab) == ["223 of 233", "218", "6.0 days", "27", "51 of 71"]
+  tab.click("What if?")
+  expect tab.texts(css("tbody tr > :nth-child(4)"))
+    == [51, 51, 53, 50, 46, 58].map(count => "{count} of 71")
+}
+
+test "the North mail gets 192 MB on the road, and takes more on its next trip" {
+  set_time_limit(240s)
+  tab = paused_after(0)
+  look_at(tab, :vehicle(:north_mail))
+  files = tab.texts(css(".drive li"))
+  tab.type("Drive size", "192")
+  expect card(tab, :north_mail) == "112/192 MB" and tab.texts(css(".drive li")) == files
+  expect tab.attribute(css(".drive .gauge"), "aria-label") == "112 of 192 MB used"
+  expect tab.count(css(".drive .gauge i")) == 14
+  expect tab.texts(css("[data-line=north_mail] .doing")) == ["Driving to Yaruu"]
+  skip_days(tab, 8)
+  expect last_load(tab, :north_mail) == ("9 Dec, 08:00", "North mail left with 17 parts")
+  skip_days(tab, 82)
+  expect (totals(tab)[0], totals(tab)[2], totals(tab)[4]) == ("222 of 233", "6.0 days", "51 of 71")
+}
+
+fn last_load(tab: BrowserTab, line: Line) -> (Text, Text) {
+  tab.click("Journal")
+  headlines = tab.texts(css(".headline"))
+  entry = headlines.find_where(it => it.starts_with("{line.label} left with"))
+    else panic("It hasn't left.")
+  (tab.texts(css(".when"))[entry], headlines[entry])
+}
+
+test "the West bus gets 32 MB in town, which puts a lesson at risk unless she changes back" {
+  set_time_limit(240s)
+  tab = paused_after(0)
+  give(tab, :vehicle(:west_bus), 32)
+  expect card(tab, :west_bus) == "0/32 MB"
+  expect tab.texts(css(".next-load li")) == ["Olympiad Problems 4 of 5 → Aldarkhaan"]
+  for lens in ["As you know it", "As it really is"] {
+    tab.click(lens)
+    expect prospects(tab, "Olympiad Problems", :aldarkhaan)
+      == ["5 waiting. Due 5 Dec, 18:00", "Lesson on 4 Dec: At risk"]
+    expect tab.texts(css(".at-risk")) == ["2 lessons at risk"]
+  }
+
+  is_changed_back = each(false, true)
+  if is_changed_back {
+    give(tab, :vehicle(:west_bus), 112)
+    expect prospects(tab, "Olympiad Problems", :aldarkhaan)[0] == "5 waiting. Due 2 Dec, 18:00"
+  }
+
+  skip_days(tab, 90)
+  expect (totals(tab)[0], totals(tab)[2], totals(tab)[4])
+    == if is_changed_back {
+      ("222 of 233", "6.3 days", "47 of 71")
+    } else {
+      ("213 of 233", "9.5 days", "35 of 71")
+    }
+}
+
+test "the South mail gets 64 MB, and still brings its requests to town" {
+  set_time_limit(240s)
+  tab = paused_after(0)
+  give(tab, :vehicle(:south_mail), 64)
+  expect card(tab, :south_mail) == "3/64 MB"
+  skip_days(tab, 1)
+  tab.click("Journal")
+  entry = tab.texts(css(".headline")).find("South mail is back with news and 3 new requests")
+    else panic("It isn't back.")
+  expect tab.texts(css(".when"))[entry] == "1 Dec, 14:00"
+  skip_days(tab, 89)
+  expect totals(tab) == ["219 of 233", "214", "6.8 days", "27", "44 of 71"]
+}
+
+test "a larger drive shows at once in the due times" {
+  set_time_limit(120s)
+  tab = paused_after(27)
+  expect prospects(tab, "Picture Dictionary", :yaruu)[0].ends_with(". Due 2 Jan, 15:00")
+  give(tab, :vehicle(:north_mail), 192)
+  expect tab.texts(css(".next-load li")).has("Mongol Script 4 of 5 → Yaruu")
+  expect prospects(tab, "Picture Dictionary", :yaruu)[0].ends_with(". Due 29 Dec, 15:00")
+  expect prospects(tab, "Mongol Script", :yaruu)[1] == "Lesson on 31 Dec: At risk"
+  skip_days(tab, 1)
+  expect last_load(tab, :north_mail) == ("29 Dec, 08:00", "North mail left with 24 parts")
+}
+
+test "a reload keeps the sizes, and a new winter doesn't" {
+  set_time_limit(240s)
+  tab = paused_after(0)
+  give(tab, :library(:yaruu), 112)
+  skip_days(tab, 8)
+  give(tab, :vehicle(:north_mail), 192)
+  tab.reload()
+  look_at(tab, :library(:yaruu))
+  expect tab.is_visible("Drive: 5 of 112 MB") and tab.value("Drive size") == "112"
+  look_at(tab, :vehicle(:north_mail))
+  expect card(tab, :north_mail) == "112/192 MB" and tab.value("Drive size") == "192"
+  skip_days(tab, 82)
+  expect (totals(tab)[0], totals(tab)[2], totals(tab)[4]) == ("223 of 233", "5.9 days", "53 of 71")
+
+  tab.click("New winter")
+  expect tab.texts(css("dialog label:nth-of-type(2) option"))
+    == ["64 MB, for 8 parts", "112 MB, for 14 parts", "192 MB, for 24 parts"]
+  tab.click("Begin")
+  tab.click("Pause")
+  expect card(tab, :north_mail).ends_with("/112 MB") and tab.value("Drive size") == "112"
+  look_at(tab, :library(:yaruu))
+  expect tab.value("Drive size") == "64"
 }
