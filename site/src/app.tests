@@ -146,6 +146,18 @@ test "that button scrolls the book into view, each time that it's pressed" {
   }
 }
 
+test "of two lessons at risk, it scrolls to the one that's first in the queue" {
+  tab = paused_after(0)
+  tab.resize(1280, 800)
+  tab.click(css("[data-line=west_bus]"))
+  tab.type("Drive size", "32")
+  tab.press_in("Uliastai library", "enter")
+  tab.scroll_by(css(".side"), 0, 2000)
+  expect not is_in_view(tab, 4)
+  tab.click("2 lessons at risk")
+  expect tab.texts(css(".queue li:nth-child(4) .verdict")) == ["At risk"] and is_in_view(tab, 4)
+}
+
 test "the map stays where it is when that button goes" {
   tab = paused_after(0)
   tab.resize(each(340, 390, 1200), 800)

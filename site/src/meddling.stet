@@ -62,18 +62,10 @@ view AskForBook(school: Place) {
 }
 
 view Resize(carrier: Carrier) {
-  // The choices don't change while the list is open, but the drive may fill up meanwhile.
-  fn resize(megabytes: Size) {
-    console.meddle(:resize(carrier, megabytes))
-    if console.drive(carrier)?.capacity != megabytes {
-      toasts.show("The files on this drive no longer fit on {megabytes} MB.")
-    }
-  }
-
   if console.drive(carrier) is some(drive) {
     <label>
       "Drive size"
-      <select value={drive.capacity} on.change={resize(value)}>
+      <select value={drive.capacity} on.change={console.meddle(:resize(carrier, value))}>
         for megabytes in sizes_to_try {
           fits = drive.would_fit_on(megabytes)
           <option value={megabytes} disabled={not fits}>

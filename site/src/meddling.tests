@@ -120,6 +120,13 @@ test "a size that's too small for the files can't be chosen until they're erased
   tab.click("Erase all that can be erased")
   tab.type("Drive size", "32")
   expect card(tab, :north_mail) == "0/32 MB"
+
+  // The choices also follow a drive that fills up while they're showing.
+  look_at(tab, :vehicle(:west_bus))
+  expect tab.count(css(".details option[disabled]")) == 0
+  tab.click("Play")
+  test_tabs.wait(7s)
+  expect card(tab, :west_bus) == "72/112 MB" and tab.count(css(".details option[disabled]")) == 2
 }
 
 test "Yaruu and Aldarkhaan get 112 MB, and so do the other coordinators" {
