@@ -4,8 +4,9 @@ import ./network { Carrier, Network, forgets_nothing }
 import ./province { Line, Place }
 import ./timetable { drops_off }
 
-// Delivers or hands on the files that end their ride here. Returns those that are new to the shelf.
-pub fn unload(edit network: Network, line: Line, stop: Place) -> List<Cargo> {
+// Delivers or hands on the files that end their ride here. Returns those that are new to the shelf,
+// and the parts that were erased to make room.
+pub fn unload(edit network: Network, line: Line, stop: Place) -> (List<Cargo>, List<Cargo>) {
   claim is_after_meetings(old network, network)
 
   vehicle = Carrier.vehicle(line)
@@ -19,18 +20,22 @@ pub fn unload(edit network: Network, line: Line, stop: Place) -> List<Cargo> {
 
   // The news comes first, since its receipts may free room on the school's drive.
   swap_news(edit network, stop)
+  var erased = List<Cargo>()
   for file in files {
     invariant is_after_meetings(old network, network)
 
     if not drops_off(line, stop, file.destination()) { continue }
-    if file is :request(_) and network.holds(vehicle, file) {
+    if file is :request(request) and network.holds(vehicle, file) {
       trade_for_room(edit network, line, stop)
+
+      // A small drive that's full of requests has no room to trade, and both would wait for ever.
+      if make_room(edit network, :library(stop), request) is some(part) { erased.push(part) }
     }
 
     move(edit network, vehicle, :library(stop), file)
   }
 
-  arriving
+  (arriving, erased)
 }
 
 // If the school has no room for a request, the vehicle takes on a part that it was to take anyway.

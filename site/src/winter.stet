@@ -338,7 +338,8 @@ fn Winter.arrive(edit self, line: Line, stop: Place, policy: Policy) {
 
   @network.apply(:arrive(line))
   kept = copy @network.drive(:library(stop)).files
-  delivered = meeting.unload(edit @network, line, stop)
+  (delivered, erased) = meeting.unload(edit @network, line, stop)
+  for part in erased { @journal.add(@now(), stop, :made_room(part)) }
   cleared = kept.count(file => @network.has_receipt(:library(stop), file))
   if cleared > 0 { @journal.add(@now(), stop, :cleared(cleared)) }
   if stop == town { @come_home(line, delivered.size, policy) }

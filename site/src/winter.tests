@@ -132,6 +132,24 @@ test "a relay school's full drive gives up parts for its pupils' requests" {
   expect winter.journal.entries.count(entry => entry.event is :made_room(:part(_, 7))) == 1
 }
 
+test "a Dune mail that's too full of requests to trade with a full school doesn't wait for ever" {
+  var winter = snowless([])
+  winter.meddle(:resize(:vehicle(:dune_mail), 32))
+  for book in [Book.atlas, :dictionary, :jangar, :english] { winter.meddle(:wish(:urgamal, book)) }
+
+  // The rest are asked for just as those four fill the drives at Yaruu and Aldarkhaan.
+  winter.run_until(124, Policy {})
+  for book in Book.all { winter.meddle(:wish(:urgamal, book)) }
+
+  // The mail reaches Aldarkhaan with 30 requests. Once eight are off, it has room to trade.
+  winter.run_until(161, Policy {})
+  erasures = winter.journal.entries.filter(entry => entry.event is :made_room(_))
+  expect erasures.map(entry => (entry.hour, entry.place)) == [(161, :aldarkhaan)]
+  expect winter.network.drive(:vehicle(:dune_mail)).files.all(file => file is :part(_, _))
+  winter.run_until(spring, Policy {})
+  expect knowledge.in_town(winter.network).readable_at(:urgamal).size == Book.all.size
+}
+
 test "parts that are erased on the road go again on the bus's next trip" {
   var winter = snowless([poems])
   winter.run_until(104, Policy {})
