@@ -5,7 +5,7 @@ import ./calendar { Hour, day, spring }
 import ./cargo { Cargo, Request }
 import ./catalog { Book, Subject }
 import ./demand
-import ./helpers { carriers }
+import ./helpers { any_resize, carriers }
 import ./journal { Entry }
 import ./knowledge
 import ./network { Carrier, Network }
@@ -201,6 +201,7 @@ fn last_arrival(network: Network, request: Request) -> Hour? {
 test "at every hour, files and news have gone as far as the vehicles could take them" {
   set_time_limit(120s)
   (severity, drives) = (each(Severity.mild, :hard, :dzud), each(DriveSize.small, :medium, :large))
+  do_sizes_change = each(false, true)
   seed = 3 * Int(severity) + Int(drives)
   var world = Winter(Setup { seed, severity, drives }), gossip = Gossip {}, policy = Policy {}
   var rng = random.new(seed), fates = Fates {}
@@ -230,6 +231,7 @@ test "at every hour, files and news have gone as far as the vehicles could take 
 
     if rng.below(2 * day) == 0 { world.meddle(:wipe(carriers[rng.below(carriers.size)])) }
     if rng.below(9 * day) == 0 { world.meddle(:blizzard(Road.all[rng.below(Road.all.size)])) }
+    if do_sizes_change and rng.below(day) == 0 { world.meddle(any_resize(edit rng)) }
     if rng.below(5 * day) == 0 {
       policy = Policy {
         subjects: rng.sample(Subject.all, Subject.all.size),

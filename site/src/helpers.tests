@@ -1,5 +1,6 @@
 // Plays the first winter without the page, and reads answers straight off its shelves. None of this
 // uses the code that works out what the page shows.
+import random
 import test_tabs { BrowserTab, css, open_tab }
 import ./calendar { day, opening, spring }
 import ./cargo { Request }
@@ -7,7 +8,7 @@ import ./network { Carrier }
 import ./policy { Policy }
 import ./province { Line, Place, town }
 import ./shelf { Shelf }
-import ./winter { Winter, first_setup }
+import ./winter { Mischief, Winter, first_setup, sizes_to_try }
 
 pub const carriers: List<Carrier> =
   Place.all.map(place => Carrier.library(place)) + Line.all.map(line => Carrier.vehicle(line))
@@ -41,6 +42,11 @@ pub fn world_after(days: Int, policy: Policy = Policy {}) -> Winter {
   world.run_until(opening, Policy {})
   world.run_until(min(opening + days * day, spring), policy)
   world
+}
+
+// A change of size at any school or vehicle. The files may not fit.
+pub fn any_resize(edit rng: random.Rng) -> Mischief {
+  :resize(carriers[1 + rng.below(carriers.size - 1)], sizes_to_try[rng.below(sizes_to_try.size)])
 }
 
 pub data Count { awaited: Int = 0, waits: List<Int> = [] }

@@ -1,7 +1,7 @@
 import random
 import ./catalog { Book, Subject }
 import ./dispatcher { Dispatcher }
-import ./helpers { carriers }
+import ./helpers { any_resize, carriers }
 import ./network { Network }
 import ./policy { Copies }
 import ./province { Road, schools }
@@ -132,13 +132,14 @@ fn disturb(edit world: Winter, edit policy: Policy, edit rng: random.Rng) {
 
 test "through troubled winters, each book's parts and due time are those of a plain model" {
   set_time_limit(120s)
-  seed = each(0..6)
+  (seed, do_sizes_change) = (each(0..6), each(false, true))
   setup = Setup { seed, severity: Severity.all[seed % 3], drives: DriveSize.all[seed / 2] }
   var world = Winter(setup), rng = random.new(seed), policy = Policy {}, model = Model {}
   var seen = List<Due>()
   for hour in 1..=spring {
     world.run_until(hour, policy)
     disturb(edit world, edit policy, edit rng)
+    if do_sizes_change and rng.below(day) == 0 { world.meddle(any_resize(edit rng)) }
     if hour % 37 != 0 and hour != spring { continue }
     model.follow(world)
     progress = Outlook(world, policy).progress

@@ -3,7 +3,7 @@
 import random
 import ./calendar { Hour, spring }
 import ./catalog { Book }
-import ./helpers { carriers }
+import ./helpers { any_resize, carriers }
 import ./journal { Event }
 import ./knowledge { Knowledge }
 import ./outlook { Outlook }
@@ -132,11 +132,17 @@ test "until news comes, the load that's shown for a vehicle stays the same, and 
     (Severity.hard, DriveSize.medium, Copies.worthwhile),
     (Severity.dzud, DriveSize.large, Copies.single),
   )
-  are_lessons_first = each(false, true)
+  (are_lessons_first, do_sizes_change) = each((false, false), (true, false), (true, true))
+  var rng = random.new(Int(severity))
   var world = Winter(Setup { seed: Int(severity), severity, drives })
   var shown = Map<Line, Plan>(), checked = 0
   policy = Policy { copies, are_lessons_first }
   for hour in 1..=spring {
+    if do_sizes_change and rng.below(3 * calendar.day) == 0 {
+      world.meddle(any_resize(edit rng))
+      shown.clear()
+    }
+
     for line in Line.all {
       plan = next_load(world, line, policy) else continue
       expect shown.get_or_insert(line, plan) == plan

@@ -1,5 +1,7 @@
 import ./calendar { day, spring }
+import ./helpers { carriers }
 import ./policy { Copies }
+import ./province { schools }
 
 pub fn snowless(wishes: List<Request>) -> Winter {
   Winter { ..Winter(Setup { seed: 1 }), weather: Weather {}, wishes }
@@ -88,6 +90,20 @@ test "once the snow and the asking stop, every book is confirmed and every drive
   expect winter.network.requests.all(request => known.readable_since(request) is not none)
   expect Place.all.all(place => winter.network.drive(:library(place)).used() == 0)
   expect Line.all.all(line => winter.network.drive(:vehicle(line)).used() == 0)
+}
+
+test "every book gets through on the smallest drives, even if they're all asked for within days" {
+  set_time_limit(120s)
+  var winter = Winter(Setup { seed: 1 })
+  for carrier in carriers[1..] { winter.meddle(:resize(carrier, 32)) }
+  winter.run_until(each(0, 9, 20) * day, Policy {})
+  for school in schools {
+    for book in Book.all { winter.meddle(:wish(school, book)) }
+  }
+
+  winter.run_until(6 * spring, Policy {})
+  known = knowledge.in_town(winter.network)
+  expect known.requests.size == 240 and known.awaited() == []
 }
 
 test "no vehicle sets out on a shut road, or drives one faster than it takes" {
