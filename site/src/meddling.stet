@@ -42,6 +42,9 @@ view AskForBook(school: Place) {
   fn ask() {
     book = @wanted else return
     console.meddle(:wish(school, book))
+    if not @asked.has(book) {
+      toasts.show("The drive is full of requests. This one will be written when there's room.")
+    }
   }
 
   <form on.submit={ask()}>

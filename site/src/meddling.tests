@@ -245,3 +245,29 @@ test "a reload keeps the sizes, and a new winter doesn't" {
   look_at(tab, :library(:yaruu))
   expect tab.value("Drive size") == "64"
 }
+
+test "a request waits while a small drive is full of others, and the page says so" {
+  set_time_limit(240s)
+  notice = "The drive is full of requests. This one will be written when there's room."
+  tab = paused_after(0)
+  give(tab, :library(:yaruu), 32)
+  look_at(tab, :library(:urgamal))
+  for _ in 0..10 { ask_for_next_book(tab) }
+  skip_days(tab, 4)
+  look_at(tab, :library(:yaruu))
+  expect tab.is_visible("Drive: 14 of 32 MB")
+  for _ in 0..18 { ask_for_next_book(tab) }
+  expect tab.is_visible("Drive: 32 of 32 MB") and not tab.is_visible(notice)
+  ask_for_next_book(tab)
+  expect tab.is_visible("Drive: 32 of 32 MB") and tab.is_visible(notice)
+
+  tab.type("Drive size", "64")
+  tab.click("Play")
+  test_tabs.wait(300ms)
+  expect tab.is_visible("Drive: 33 of 64 MB")
+}
+
+fn ask_for_next_book(tab: BrowserTab) {
+  tab.type("Book to ask for", tab.texts(css("form option"))[1])
+  tab.click("Ask for it")
+}
