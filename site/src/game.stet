@@ -3,10 +3,11 @@
 import ./calendar { opening, spring }
 import ./catalog { Subject }
 import ./knowledge
+import ./network { have_same_sizes }
 import ./policy { Copies, Policy, hours_saved_slider, patience_slider }
 import ./province { town }
 import ./rivals { Rivals }
-import ./winter { Mischief, Setup, Winter, comes_after, sizes_to_try }
+import ./winter { Mischief, Setup, Winter, comes_after, is_resized_if_it_fits, sizes_to_try }
 
 pub type Move =
   | wait(hours: Int)
@@ -45,6 +46,14 @@ pub fn Game.make(edit self, move: Move) -> ignorable Bool {
     @history.moves == old @history.moves + [move]
   } else {
     identical(self, old self)
+  }
+
+  // A drive has the size that she last chose for it, since no other move changes one.
+  claim if result and move is :meddle(:resize(carrier, megabytes)) {
+    @state.world.network.drive(carrier).capacity == megabytes
+      and is_resized_if_it_fits(old @state.world, @state.world, carrier, megabytes)
+  } else {
+    have_same_sizes(old @state.world.network, @state.world.network)
   }
 
   if not @state.make(move) { return false }

@@ -1,6 +1,6 @@
 // What the drives do when they meet. Each choice here uses only what's at the stop.
 import ./cargo { Cargo, Request, request_size }
-import ./network { Carrier, Network, forgets_nothing }
+import ./network { Carrier, Network, forgets_nothing, have_same_sizes }
 import ./province { Line, Place }
 import ./timetable { drops_off }
 
@@ -32,6 +32,7 @@ pub fn unload(edit network: Network, line: Line, stop: Place) -> (List<Cargo>, L
       if make_room(edit network, :library(stop), request) is some(part) { erased.push(part) }
     }
 
+    prove is_after_meetings(old network, network)
     move(edit network, vehicle, :library(stop), file)
   }
 
@@ -139,10 +140,12 @@ pub fn wipe(edit network: Network, carrier: Carrier) -> Int {
 
 // The rest of this file defines the words that the claims above use.
 
-// Meetings take no time and move no vehicle, and they can't get at a part that isn't at a stop.
+// Meetings take no time, move no vehicle and change no drive's size, and they can't get at a part
+// that isn't at a stop.
 spec fn is_after_meetings(before: Network, after: Network) -> Bool {
   after.now == before.now
     and forgets_nothing(before, after)
+    and have_same_sizes(before, after)
     and (every carrier: Carrier { after.position(carrier) == before.position(carrier) })
     and every file: Cargo {
       if is_out_of_reach(file, before) {

@@ -8,7 +8,7 @@ import ./lessons { was_in_time }
 import ./network { Carrier }
 import ./policy { Policy }
 import ./province { Road }
-import ./winter { Mischief, Winter }
+import ./winter { Mischief, Winter, is_resized_if_it_fits }
 
 table Rival     | label: Str {
   untouched     | "Settings left alone"
@@ -48,6 +48,14 @@ pub fn Rivals.run_until(edit self, hour: Hour) {
 }
 
 pub fn Rivals.meddle(edit self, mischief: Mischief) {
+  // Each rival whose files fit gets her drive at once, and none loses a file to it.
+  claim @winters.size == old @winters.size
+  claim if mischief is :resize(carrier, megabytes) {
+    every at, before in old @winters {
+      is_resized_if_it_fits(before, @winters[at], carrier, megabytes)
+    }
+  }
+
   if mischief is :resize(carrier, megabytes) { @sizes[carrier] = megabytes }
   for edit world in @winters { world.meddle(mischief) }
 }

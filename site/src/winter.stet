@@ -8,7 +8,9 @@ import ./journal { Journal }
 import ./knowledge
 import ./lessons
 import ./meeting
-import ./network { Carrier, Network, forgets_nothing, only_adds }
+import ./network {
+  Carrier, Network, forgets_nothing, have_same_sizes, is_after_resizing, only_adds,
+}
 import ./policy { Policy }
 import ./province { Leg, Line, Place, Road, town }
 import ./timetable { after_rest, drop_off, next_departure }
@@ -83,6 +85,27 @@ pub spec fn comes_after(earlier: Winter, later: Winter) -> Bool {
     and only_adds(earlier.dispatcher.first_left, later.dispatcher.first_left, earlier.now())
 }
 
+// Left to itself, a winter also keeps every drive's size.
+spec fn is_played_on(earlier: Winter, later: Winter) -> Bool {
+  comes_after(earlier, later) and have_same_sizes(earlier.network, later.network)
+}
+
+// Nothing changes but this one drive's size, and not even that if its files wouldn't fit.
+pub spec fn is_resized_if_it_fits(
+  before: Winter,
+  after: Winter,
+  carrier: Carrier,
+  megabytes: Size,
+) -> Bool {
+  if before.network.drive(carrier).used() > megabytes { return identical(after, before) }
+  is_after_resizing(before.network, after.network, carrier, megabytes)
+    and identical(after.trips, before.trips)
+    and identical(after.weather, before.weather)
+    and identical(after.journal, before.journal)
+    and identical(after.dispatcher, before.dispatcher)
+    and identical(after.wishes, before.wishes)
+}
+
 pub fn Winter.new(setup: Setup) -> Winter {
   Winter {
     network: Network(setup.drives.megabytes),
@@ -97,10 +120,10 @@ pub fn Winter.now(self) -> Hour { @network.now }
 pub fn Winter.trip(self, line: Line) -> Trip { @trips[Int(line)] }
 
 pub fn Winter.run_until(edit self, hour: Hour, policy: Policy) {
-  claim comes_after(old self, self)
+  claim is_played_on(old self, self)
 
   while @now() < hour {
-    invariant comes_after(old self, self)
+    invariant is_played_on(old self, self)
 
     @network.apply(:tick)
     @write_requests()
@@ -110,6 +133,11 @@ pub fn Winter.run_until(edit self, hour: Hour, policy: Policy) {
 
 pub fn Winter.meddle(edit self, mischief: Mischief) {
   claim comes_after(old self, self)
+  claim if mischief is :resize(carrier, megabytes) {
+    is_resized_if_it_fits(old self, self, carrier, megabytes)
+  } else {
+    have_same_sizes(old @network, @network)
+  }
 
   match mischief {
     :blizzard(road) => @weather.add_blizzard(road, @now())
@@ -209,10 +237,10 @@ pub proof fn plans_go_by_the_town(a: Winter, b: Winter, line: Line, hour: Hour, 
 
 // A wish that doesn't fit on the school's drive is tried again each hour.
 fn Winter.write_requests(edit self) {
-  claim comes_after(old self, self)
+  claim is_played_on(old self, self)
 
   for wish in @wishes.filter(wish => wish.asked <= @now()) {
-    invariant comes_after(old self, self)
+    invariant is_played_on(old self, self)
 
     request = lessons.as_written(wish, @network.requests)
     erased = meeting.make_room(edit @network, :library(wish.school), request)
@@ -222,7 +250,7 @@ fn Winter.write_requests(edit self) {
 }
 
 fn Winter.run_line(edit self, line: Line, policy: Policy) {
-  claim comes_after(old self, self)
+  claim is_played_on(old self, self)
 
   trip = @trip(line)
   is_driving = @network.position(:vehicle(line)) is :driving(_, _)
@@ -260,12 +288,12 @@ fn Winter.wait_for_road(edit self, line: Line, leg: Leg) {
 fn Winter.depart(edit self, line: Line, leg: Leg, policy: Policy) {
   require @network.position(:vehicle(line)) is :at(_)
   require leg.from == leg.road.from or leg.from == leg.road.to
-  claim comes_after(old self, self)
+  claim is_played_on(old self, self)
 
   (trip, now) = (@trip(line), @now())
   meeting.swap_news(edit @network, leg.from)
   spec ready = self
-  prove comes_after(old self, ready)
+  prove is_played_on(old self, ready)
   if leg.from == town {
     plan = @plan(line, now, policy)
     load(edit @network, edit @dispatcher, line, plan)
@@ -316,6 +344,7 @@ spec fn is_after_loading(
 ) -> Bool {
   after.now == before.now
     and forgets_nothing(before, after)
+    and have_same_sizes(before, after)
     and (every place: Place {
       every file: Cargo {
         after.shelf(place).has(file) == before.shelf(place).has(file)
@@ -334,7 +363,7 @@ spec fn is_after_loading(
 
 fn Winter.arrive(edit self, line: Line, stop: Place, policy: Policy) {
   require @trip(line).until <= @now()
-  claim comes_after(old self, self)
+  claim is_played_on(old self, self)
 
   @network.apply(:arrive(line))
   kept = copy @network.drive(:library(stop)).files
@@ -360,7 +389,7 @@ fn Winter.arrive(edit self, line: Line, stop: Place, policy: Policy) {
 // where it was to change vehicles.
 fn Winter.come_home(edit self, line: Line, new_requests: Int, policy: Policy) {
   require @network.position(:vehicle(line)) == :at(town)
-  claim comes_after(old self, self) and @now() == old @now() and @trips == old @trips
+  claim is_played_on(old self, self) and @now() == old @now() and @trips == old @trips
   claim @network.position(:vehicle(line)) == :at(town)
 
   // The journal says that just those parts came back that the town took off the vehicle.
