@@ -83,6 +83,8 @@ These hold for every planned load (dispatcher.stet and policy.stet):
 
 Each lesson that the town has heard of gets the first verdict that applies (lessons.stet), and each awaited book has a due time, "Overdue" or "No date". "On course" and "At risk" take that as given, since working it out is only tested.
 
+**A change of size alters nothing else in her winter** (network.stet, winter.stet and game.stet). That drive has the chosen size and the same files in the same order, and every other drive, trip, shelf and receipt is as it was. No other move changes a size, and nor does the passing of time. Each rival whose files fit gets the same change at once, and any other is left as it was (rivals.stet). That it gets the drive later is only tested.
+
 **A homecoming's entry lists just the files that were still on the vehicle** once it had unloaded (winter.stet).
 
 **A saved game is read back as the same game** (game.stet and kept.stet): her winter, its five rivals, her priorities and the lens. Only a move can change a game, and each move that's made is in its history. Whatever the browser had kept, a winter only opens if each of its moves is allowed in turn. They're played through `Network.apply`, so the rules above hold, and it has no overfilled drive and no lost request.
@@ -93,17 +95,18 @@ The proofs say nothing of a call that panics or never ends.
 
 ### Only tested
 
-- **That the winter takes the steps that it should.** Vehicles keep their timetables, take each road's full time, and don't set out on a shut road. At each stop they deliver, take on requests, swap news and erase what has a receipt. audit.tests follows nine winters hour by hour, with wiped drives, blizzards and changes of policy. In six more it checks that full drives never make a request miss a vehicle to town.
-- **That a vehicle takes the load that was shown for it,** unless the priorities change, a vehicle comes home or there's news of snow. sight.tests checks that at every hour of three winters.
+- **That the winter takes the steps that it should.** Vehicles keep their timetables, take each road's full time, and don't set out on a shut road. At each stop they deliver, take on requests, swap news and erase what has a receipt. audit.tests follows 18 winters hour by hour, with wiped drives, blizzards, changes of policy and, in half of them, changes of size. In six more it checks that full drives of 64 MB or more never make a request miss a vehicle to town. One of 32 MB can fill up with requests alone, and then the rest wait.
+- **That a vehicle takes the load that was shown for it,** unless the priorities or a drive's size change, a vehicle comes home or there's news of snow. sight.tests checks that at every hour of nine winters.
 - **That nothing from out of sight gets into the ledger, or into the town's entries in the journal.** sight.tests forks twelve winters again and again, changes something far away, and compares the two until a vehicle could have brought word.
-- **The due times, and the counts of parts.** outlook.tests compares them with a plain model through six troubled winters, though the two share the timetable's sums. With no snow, second copies or new requests, each book comes exactly when it was due. That test leaves out Urgamal, whose parts can find a school full.
+- **The due times, and the counts of parts.** outlook.tests compares them with a plain model through twelve troubled winters, half with changes of size, though the two share the timetable's sums. With no snow, second copies or new requests, each book comes exactly when it was due. That test leaves out Urgamal, whose parts can find a school full.
 - **That with "Lessons first" off, every load and delivery is as it was before there were lessons.** kept.tests has checksums of nine winters from then, and console.tests opens a winter that was saved then.
+- **That a winter in which no size is changed plays as it did before sizes could be.** Those checksums cover that too, and kept.tests also pins a saved winter from then, with lessons first, and its rivals' scores.
 - That each request is written with the right lesson, and the count of those in time. The rule for one request is proved, given the requests before it.
 - Which schools a line can serve, how much time a second copy should save, and whether it pushes other parts off a full drive. The proofs of a plan take the timetable's answers, and the ledger, as given.
-- **That a part which is said to have come back has no receipt in town, and that the school that's named really had no room.** audit.tests compares each homecoming and each resend's reason with a plain model, through its nine winters.
+- **That a part which is said to have come back has no receipt in town, and that the school that's named really had no room.** audit.tests compares each homecoming and each resend's reason with a plain model, through its 18 winters.
 - **That the page saves when it should,** and that the moves which are allowed are just those that its controls offer. console.tests reloads it, and tries two tabs, damaged data and full storage.
 - Speed was measured by hand, in Chromium with no GPU. A finished winter opens in about half a second, even with every book asked for and most of them rushed in a dzud. At 16× both that winter and the first draw 57 frames a second, or 45 in the first with "Every request" open. Opening that table and the crowded winter's queue of 181 books brings it down to about 30. A busy machine took twice as long over all of these.
-- Every book gets through in the end, even if drives are wiped along the way.
+- Every book gets through in the end, even if drives are wiped along the way, or all have 32 MB.
 - **All that the page draws,** and the tables' ages, waits and averages. Its tests read back the tables, the counts on the map, the journal and the drives, and town_lens.tests reads "As you know it" back through two winters. The scenery, the snow clouds and the request table's bars have only been looked at.
 
 ### Checked as it runs
@@ -113,7 +116,9 @@ Each part of a plan has to load, or the page panics. That would catch a plan tha
 ## What I decided
 
 - A request takes 1 MB and a part takes 8. Receipts take no room: each library writes a dated list of what it has, and the newer list replaces the older at every meeting.
-- A carrier can't know about copies that it can't see. So it erases a request only if it has the town's receipt, or if another copy is at the same stop. A part can be erased to fit a request, since the town has the original. When the Dune mail brings a request to a full school, it takes a part in exchange instead.
+- A carrier can't know about copies that it can't see. So it erases a request only if it has the town's receipt, or if another copy is at the same stop. A part can be erased to fit a request, since the town has the original. When the Dune mail brings a request to a full school, it takes a part in exchange instead, unless its own drive is too full of requests for that.
+- A change of size never erases a file, for her or for a rival. So a rival that's waiting for its files to fit has the larger drive meanwhile, and a later choice replaces the one that it was waiting for.
+- If a school's 32 MB drive is full of requests, a new one is written once there's room. Its wait and any lesson still count from when it was asked for.
 - Snow on a trip's first road cancels it. Further on, the vehicle waits, and misses any trips that fall due. One that's already on a road gets through.
 - The radio forecasts storms for three days, but not which roads they'll shut. A second copy's worth is an estimate from that, so in a given winter it may not pay.
 - A part has "left town" from its first trip on, even if that copy rode back or was erased. So such a lesson has "No word yet" until the school's news settles it.
@@ -124,7 +129,7 @@ Each part of a plan has to load, or the page panics. That would catch a plan tha
 - The browser keeps the winter's setup, your moves and the lens, and a reload plays the moves again. So a change to the simulation's rules would change a saved winter's past, or make it unreadable. kept.tests has an old one, and fails if it ends differently.
 - The page saves after each thing that you do to the winter, when you pause or switch the lens, and at each midnight. The speed, the selection and the open tabs aren't kept. If the whole browser is killed, and not just the tab, it may not have written the last minute's saves to disk.
 - A winter that can't be read is replaced as soon as the first winter opens.
-- Urgamal's parts aren't capped, though the drives at Yaruu and Aldarkhaan hold only eight, and the rest ride back to town. The owner tried eight a trip over 20 winters: Urgamal's average wait rose from 254 hours to 265, and the other schools gained nothing.
+- Urgamal's parts aren't capped, though the drives at Yaruu and Aldarkhaan hold only eight at first, and the rest ride back to town. The owner tried eight a trip over 20 winters: Urgamal's average wait rose from 254 hours to 265, and the other schools gained nothing.
 - The town isn't told when a part is erased to fit a request, which happens about once a winter. So a part for Urgamal that's erased only goes again when "Send again after" runs out, and with the usual 12 days its book can be two weeks late or more.
 - The journal doesn't tell of the spare copies that vehicles erase.
 - The tables and spring's totals show the truth under both lenses, so that the two can be compared.
