@@ -60,38 +60,39 @@ Once the town has the request, a lesson gets the first of these verdicts that ap
 
 ### Proved
 
-Every file, receipt and vehicle, and the clock, is in one value, which only `Network.apply` (site/src/network.stet) can change. These hold for any sequence of steps:
+The proofs are of the simulation's rules, and not of what the page draws. They say nothing of a call that panics or never ends.
 
-- **Files and receipts move only when their carriers meet,** which means being at the same place, and not on a road. Requests begin at their school, parts in town, and receipts at the library that got the file. A vehicle changes places only by a road between them.
+**Files, drives and news.** The simulation moves in small steps, such as a vehicle arriving or a file being handed over (`Network.apply`, in site/src/network.stet). These hold whatever steps it takes:
+
+- **Files and receipts move only when their carriers meet,** at the same place and not on a road. Requests begin at their school, parts in town, and receipts at the library that got the file. A vehicle gets from place to place only by a road between them.
 - **A book is readable exactly when all its parts are on the school's shelf** (shelf.stet), and nothing leaves a shelf.
 - **No drive is overfilled** (drive.stet), counting 1 MB for a request and 8 for a part.
-- **The last copy of an undelivered request is never erased.** Every request that a school has written has reached town, or is still on some drive. A carrier erases a request only if it has the town's receipt, or another copy is at the same stop.
+- **The last copy of an undelivered request is never erased.** Once a request is on its school's drive, it stays on some drive until it reaches town. A carrier erases one only if it has the town's receipt, or another copy is at the same stop. This doesn't cover a request that's still waiting for room on its school's drive.
 - **Only real parts travel,** of books whose requests have reached town.
-- **News may be old, but it's never wrong.** A library's list has the hour at which it was written, and just what was on the shelf then. Nobody's news gets older, and nobody loses a receipt. So the coordinator knows of all that reached a school before the date of her news, and of nothing after it (knowledge.stet).
+- **News may be old, but it's never wrong.** The coordinator knows of all that reached a school before the date of her news, and of nothing after it (knowledge.stet). Nobody's news gets older, and nobody loses a receipt.
 - **A delivery ends at the hour when the book's last missing part arrives.** A part that arrives twice keeps its first time, and any time that the coordinator hears of is the true one.
-- **The rules aren't kept by refusing.** Each kind of step succeeds exactly when its conditions are met, and then does its job. A new network has empty drives and shelves, with its vehicles at home.
+- **A step that the rules allow is never refused,** and it does its job. That the winter takes the right steps is only tested.
 
-These hold for every planned load (dispatcher.stet and policy.stet):
+**What a vehicle takes from town** (dispatcher.stet and policy.stet). The console plans each load from her priorities, the room on the drive, the timetable, and the town's *ledger* of the parts that it has sent. These rules are proved of the plan. That it's given her present priorities, the whole drive, and the right timetable and ledger is only tested.
 
-- It fits the room that it's given. Each part is of a book that the town was asked for, and has no receipt in town.
-- A copy is *on its way* if the town's ledger has it, and it left less than "Send again after" ago. After that the part may go again, even if second copies are turned off and the first is only held up.
-- A part is *needed* if the vehicle goes its way, no receipt has come and no copy is on its way. A needed part only waits if the drive is full, and then it's counted as left behind, and no part with a later turn goes. Rushed books have the first turns. With "Lessons first", books whose lessons haven't begun are next, earliest first. Otherwise each place down the list of subjects costs four days, and with the switch off a lesson changes no turn.
-- A part that's on its way only goes again as a second copy, by another line, and only if the settings allow it.
-- A part is sent again "since a school had no room for it" exactly when the ledger has it as turned back. A part gets that mark when it rides back with no other copy on its way, by the "Send again after" of that hour. It loses it when it's sent again, or when a copy rides back while another is on its way. Any other resend is "since no receipt came".
+- The load fits the drive. Each part is of a book that the town was asked for, and has no receipt in town.
+- A part is *on its way* if the ledger has a copy that left less than "Send again after" ago. Until then it only goes again as a second copy, by another line, and only if the settings allow it. After that it may go again, even if second copies are off and the first is only held up.
+- Any other part that has no receipt goes if the vehicle goes its way, unless the drive is full. Then it's counted as left behind, and no part that's later in the queue goes.
+- Rushed books are first in the queue. With "Lessons first", books whose lessons haven't begun are next, earliest first. The rest go oldest first, with each place down the list of subjects costing four days. With the switch off, a lesson doesn't change a book's place.
+- A part is sent again "since a school had no room for it" exactly when the ledger says that it rode back, with no other copy on its way, and hasn't been sent since. Any other resend is "since no receipt came".
 
-**"In time" and "Missed" are true, and no move changes them** (outlook.stet and winter.stet). That rests on the ledger's hours: a part only reaches its school after the hour in which it first left town.
+**Lessons** (lessons.stet, outlook.stet and winter.stet).
 
-Each lesson that the town has heard of gets the first verdict that applies (lessons.stet), and each awaited book has a due time, "Overdue" or "No date". "On course" and "At risk" take that as given, since working it out is only tested.
+- **"In time" and "Missed" are true, and never change,** whatever she does.
+- Each lesson that the town has heard of gets the first verdict that applies, and each awaited book has a due time, "Overdue" or "No date". Working out the due time is only tested, so "On course" and "At risk" are only as good as that is.
 
-**A change of size alters nothing else in her winter** (network.stet, winter.stet and game.stet). That drive has the chosen size and the same files in the same order, and every other drive, trip, shelf and receipt is as it was. No other move changes a size, and nor does the passing of time. Each rival whose files fit gets the same change at once, and any other is left as it was (rivals.stet). That it gets the drive later is only tested.
+**A change of size alters nothing else in her winter** (network.stet, winter.stet and game.stet). That drive has the chosen size and the same files in the same order. Every other drive, trip, shelf and receipt is as it was. Nothing else changes a size during her winter. For the coordinators in "What if?", it's proved that a change of size loses no file (rivals.stet). That they get her drives, at the same hour or once their files fit, is only tested.
 
-**A homecoming's entry lists just the files that were still on the vehicle** once it had unloaded (winter.stet).
+**When a vehicle comes home, the journal's entry has just the files that rode back on it** (winter.stet).
 
-**A saved game is read back as the same game** (game.stet and kept.stet): her winter, its five rivals, her priorities and the lens. Only a move can change a game, and each move that's made is in its history. Whatever the browser had kept, a winter only opens if each of its moves is allowed in turn. They're played through `Network.apply`, so the rules above hold, and it has no overfilled drive and no lost request.
+**A saved game is read back as the same game** (game.stet and kept.stet), by the same version of the page: her winter, those in "What if?", her priorities and the lens. Whatever the browser had kept, a winter only opens if each of its moves is allowed in turn, so all these rules hold for it too.
 
-**The console goes only by what the town knows** (winter.stet and sight.stet). That's the clock, the radio, the drives' sizes, the town's own roads, shelf and ledger, the carriers that are in town, and when its vehicles set out. Nothing else can change a plan, a due time or a verdict, or the news, vehicles, drives and roads that "As you know it" is given. Its journal has only entries that are marked as the town's. The radio tells of no storm more than three days ahead.
-
-The proofs say nothing of a call that panics or never ends.
+**The console goes only by what the town knows** (winter.stet, outlook.stet and sight.stet). The town knows the clock, the radio, every drive's size, its own roads, shelf and ledger, the carriers that are in town, and when its vehicles set out. Nothing else can change a planned load, a due time or a verdict, or the news, vehicles, drives and roads under "As you know it". The journal there has only the entries that are marked as the town's. The radio tells of no storm more than three days ahead. That nothing from out of sight gets into the ledger or those entries is only tested.
 
 ### Only tested
 
@@ -102,7 +103,7 @@ The proofs say nothing of a call that panics or never ends.
 - **That with "Lessons first" off, every load and delivery is as it was before there were lessons.** kept.tests has checksums of nine winters from then, and console.tests opens a winter that was saved then.
 - **That a winter in which no size is changed plays as it did before sizes could be.** Those checksums cover that too, and kept.tests also pins a saved winter from then, with lessons first, and its rivals' scores.
 - That each request is written with the right lesson, and the count of those in time. The rule for one request is proved, given the requests before it.
-- Which schools a line can serve, how much time a second copy should save, and whether it pushes other parts off a full drive. The proofs of a plan take the timetable's answers, and the ledger, as given.
+- Which schools a line can serve, how much time a second copy should save, and whether it pushes other parts off a full drive.
 - **That a part which is said to have come back has no receipt in town, and that the school that's named really had no room.** audit.tests compares each homecoming and each resend's reason with a plain model, through its 18 winters.
 - **That the page saves when it should,** and that the moves which are allowed are just those that its controls offer. console.tests reloads it, and tries two tabs, damaged data and full storage.
 - Speed was measured by hand, in Chromium with no GPU. A finished winter opens in about half a second, even with every book asked for and most of them rushed in a dzud. At 16× both that winter and the first draw 57 frames a second, or 45 in the first with "Every request" open. Opening that table and the crowded winter's queue of 181 books brings it down to about 30. A busy machine took twice as long over all of these.
