@@ -33,3 +33,35 @@ README.md gives the rule behind each of these, so I haven't counted them as bugs
 - Each of the four sizes at each of the 14 drives, through the first winter.
 - The button for lessons at risk at 1280 by 800, sorting "Every request" both ways by six columns, and the keys while a dialog or the list of books has the focus.
 - Three slips in a copy of the code, together: the rivals aren't told of her changes, her priorities never reach the loads, and a load uses only 32 MB of its drive. All 159 claims were still proved, so README.md now calls those parts only tested.
+
+## 9 January 2027, a second review, of cf452c8
+
+One new bug, and four more gaps for the owner. The code is the same as at the review above, so all that it found still stands. Each example was seen in Chromium, and begins with a first visit, paused at 1 Dec 09:00, unless it says otherwise.
+
+### Bug: a book for Urgamal is "On course" by a Dune mail trip that can't happen
+
+1. Press "Next day" twice, to 3 Dec. The Dune mail is at home in Aldarkhaan, and leaves on 4 Dec at 06:00.
+2. Click the road Aldarkhaan – Urgamal, and send a blizzard.
+3. Find "My Native Land" to Urgamal in the town's queue. Its lesson is on 7 Dec.
+
+**The right answer** is "Due 4 Dec, 17:00, or 8 Dec, 17:00 with snow", "At risk", and "1 lesson at risk" above the map. README.md says "Snow on a trip's first road cancels it", so with the snow that the radio warns of, the Dune mail next leaves on 8 Dec. And "On course" means that "the book is due by then, even with snow".
+
+**The page says** "Due 4 Dec, 17:00, or 6 Dec, 20:00 with snow" and "On course", under both lenses, and has no button for lessons at risk. No trip could bring the book on 6 Dec, with snow or without. The journal has "Dune mail canceled" on 4 Dec, the book stays "On course" until its lesson begins, and it comes on 8 Dec at 17:00.
+
+This isn't gap 3 above, where no time is given for snow on the road out of town. Here one is given, and it's wrong.
+
+### For the owner to decide
+
+1. **"With snow" doesn't allow for a trip that's missed because the vehicle is snowed in on the one before.** On 9 Jan, send a blizzard to Ider – Tosontsengel, ahead of the Ider bus. "Picture Dictionary" to Ider, with one part waiting for that bus's next trip, is "Due 12 Jan, 12:00" and "On course", with no later time for snow. The blizzard shuts the pass for a week, the trips of the 12th and 15th are canceled, and the lesson on the 14th is missed. It happens with no meddling too: in the save from gap 3 above, "Olympiad Problems" to Urgamal is "On course" for 21 Feb and due "20 Feb, 01:00 with snow", but the Dune mail misses that trip and it comes on the 22nd. Should "with snow" allow for missed trips?
+2. **Rushing counts for nothing once a part has left town, and can make its book a week later.** Give the Dune mail 32 MB. On 2 Jan, rush "The Epic of Jangar" to Urgamal. On 13 Jan one of its parts is erased at Yaruu to fit a request, while three parts of a book that isn't rushed stay on that drive. It's readable on 25 Jan, and without the rush on 18 Jan. Should a rushed part be the last to be erased?
+3. **The journal shows only its last 40 entries, and neither the page nor README.md says so.** On 31 Dec it ends at 24 Dec. At 16×, an entry is gone for good in about three seconds, and nothing else tells of a part that was erased. Should she be able to read further back?
+4. **Details keeps its scroll position when she chooses something else.** At 1280 by 800, press "1 lesson at risk", and then click Yaruu. The school's name and the age of its news are out of sight above. Should it go back to the top?
+
+### What I tried, and found nothing wrong with
+
+- Whether the page ever draws something stale. After each of 40 runs of random use in Chromium, with rushes, sizes, wiped drives, blizzards and new winters, it was the same as after a reload.
+- Searching "Every request" by school, stage and title, the counts in its filters, and P, V and N typed in its search box. Sorting "School by school" and "What if?" by each column.
+- The button for lessons at risk in nine windows, from 320 by 568 to 1920 by 1080. Dark mode, a click on the zoomed map, dragging a subject while the clock runs, and a double click on "Rush".
+- The keys with nothing focused, after the focused button is disabled, and in spring. A browser that forbids storage. A save of 2,151 single hours, which opened in under half a second with the ticket's totals.
+- Outside the page, rushing each awaited book on each of the first 85 days, with the drives left alone. None of the 1,073 rushes made its book later.
+- Outside the page, 72 dzuds, with each setting for second copies, each size of drive, and "Send again after" at 3 and at 30 days. Nothing panicked, and every book got through when they were played on past spring.
