@@ -1,5 +1,7 @@
-import test_tabs { css }
-import ./helpers { known_count, paused_after, prospects, skip_days, true_count, world_after }
+import test_tabs { BrowserTab, css }
+import ./helpers {
+  known_count, paused_after, prospects, resumed, skip_days, true_count, world_after,
+}
 import ./knowledge
 import ./province { schools }
 
@@ -160,4 +162,100 @@ test "a lesson is missed without any news, if its parts only leave as it begins"
     == ["4 on their way. Due 6 Dec, 14:00", "Lesson on 6 Dec: Missed"]
   tab.press_in("Tsagaankhairkhan school", "enter")
   expect tab.has_text(css(".details header"), "left there on 3 Dec")
+}
+
+const lenses: List<Text> = ["As you know it", "As it really is"]
+
+fn send_blizzard(tab: BrowserTab, road: Road) {
+  tab.press_in("Road {road.label()}", "enter")
+  tab.click("Send a blizzard")
+}
+
+fn left_alone(seed: Int, hours: Int) -> BrowserTab {
+  resumed(
+    `{"history":{"setup":{"seed":`
+      + "{seed}"
+      + `,"severity":"hard","drives":"medium"},`
+      + `"moves":[{"wait":`
+      + "{hours}"
+      + `}]},"lens":"truth"}`
+  )
+}
+
+fn when_readable(tab: BrowserTab, title: Str, school: Place) -> Text {
+  tab.click("Journal")
+  entry = tab.texts(css(".headline"))
+      .find_where(it => it.starts_with("{school.label} can read “{title}”"))
+    else panic("It isn't readable.")
+  tab.texts(css(".when"))[entry].replace(" · out of your sight", "")
+}
+
+test "snow that would cancel the Dune mail puts a book off until its next trip" {
+  set_time_limit(120s)
+  tab = paused_after(2)
+  send_blizzard(tab, :south_dunes)
+  for lens in lenses {
+    tab.click(lens)
+    expect prospects(tab, "My Native Land", :urgamal)
+      == ["2 on their way. Due 4 Dec, 17:00, or 8 Dec, 17:00 with snow", "Lesson on 7 Dec: At risk"]
+    expect tab.texts(css(".at-risk")) == ["1 lesson at risk"]
+  }
+
+  skip_days(tab, 6)
+  expect when_readable(tab, "My Native Land", :urgamal) == "8 Dec, 17:00"
+}
+
+test "snow that would cancel a bus in town, or keep the Dune mail away, gives a later time" {
+  set_time_limit(120s)
+  tab = left_alone(1, 1872)
+  for lens in lenses {
+    tab.click(lens)
+    for (title, school, due) in [
+      ("My Native Land", Place.aldarkhaan, ". Due 18 Feb, 18:00, or 21 Feb, 18:00 with snow"),
+      ("Olympiad Problems", Place.urgamal, ". Due 18 Feb, 17:00, or 22 Feb, 17:00 with snow"),
+    ] {
+      shown = prospects(tab, title, school)
+      expect shown[0].ends_with(due) and shown[1] == "Lesson on 21 Feb: At risk"
+    }
+
+    expect tab.texts(css(".at-risk")) == ["2 lessons at risk"]
+  }
+
+  skip_days(tab, 6)
+  expect when_readable(tab, "My Native Land", :aldarkhaan) == "21 Feb, 18:00"
+  expect when_readable(tab, "Olympiad Problems", :urgamal) == "22 Feb, 17:00"
+}
+
+test "a bus that would be snowed in misses the trips that fall due meanwhile" {
+  set_time_limit(120s)
+  tab = paused_after(39)
+  send_blizzard(tab, :north_pass)
+  for lens in lenses {
+    tab.click(lens)
+    shown = prospects(tab, "Picture Dictionary", :ider)
+    expect shown[0].ends_with("1 waiting. Due 12 Jan, 12:00, or 18 Jan, 12:00 with snow")
+    expect shown[1] == "Lesson on 14 Jan: At risk"
+  }
+}
+
+test "a warning doesn't count for a road out of town that she can see it hasn't shut" {
+  tab = paused_after(8)
+  tab.press_in("Road Uliastai – Aldarkhaan", "enter")
+  expect tab.is_visible("The radio has a snow warning for this road.")
+  for lens in lenses {
+    tab.click(lens)
+    shown = prospects(tab, "The Epic of Jangar", :aldarkhaan)
+    expect shown[0].ends_with(". Due 11 Dec, 18:00") and shown[1].ends_with(": On course")
+  }
+}
+
+test "a book that snow would leave without a place by spring isn't on course" {
+  set_time_limit(120s)
+  tab = left_alone(3, 2064)
+  for lens in lenses {
+    tab.click(lens)
+    shown = prospects(tab, "My Native Land", :aldarkhaan)
+    expect shown[0].ends_with(". Due 27 Feb, 18:00, or no date with snow")
+    expect shown[1] == "Lesson on 2 Mar: At risk"
+  }
 }

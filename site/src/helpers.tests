@@ -1,7 +1,7 @@
 // Plays the first winter without the page, and reads answers straight off its shelves. None of this
 // uses the code that works out what the page shows.
 import random
-import test_tabs { BrowserTab, css, open_tab }
+import test_tabs { BrowserTab, css, open_blank_tab, open_tab }
 import ./calendar { day, opening, spring }
 import ./cargo { Request }
 import ./network { Carrier }
@@ -17,6 +17,14 @@ pub fn paused_after(days: Int) -> BrowserTab {
   tab = open_tab("/")
   tab.click("Pause")
   skip_days(tab, days)
+  tab
+}
+
+// A visit that finds this saved winter.
+pub fn resumed(saved: Str) -> BrowserTab {
+  tab = open_blank_tab()
+  tab.store(:local, "winter", saved)
+  tab.visit("/")
   tab
 }
 
