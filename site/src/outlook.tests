@@ -2,7 +2,7 @@ import random
 import ./catalog { Book, Subject }
 import ./dispatcher { Dispatcher }
 import ./helpers { any_resize, carriers }
-import ./network { Network }
+import ./network { Carrier, Network }
 import ./policy { Copies }
 import ./province { Road, schools }
 import ./timetable { estimate }
@@ -168,6 +168,45 @@ test "with no snow, no second copies and no more requests, each book comes just 
     readable = world.network.shelf(request.school).readable_since(request) else panic("It's lost.")
     expect book.due == :at(readable, readable)
   }
+}
+
+// The winter itself says what's right here, so this shares no sums with the estimate. The drives on
+// Urgamal's way have room for everything, and no part is sent twice.
+test "if every warning shuts its roads, each book comes just when it's due with snow" {
+  set_time_limit(120s)
+  severity = each(Severity.all)
+  var rng = random.new(Int(severity)), put_off = List<Progress>()
+  for seed in 0..30 {
+    now = rng.between(20 * day, spring - 40 * day)
+    spared = Road.all.filter(road => road.from == town and rng.below(2) == 0)
+    var world = winter.as_warned(Setup { seed, severity }, now, spared)
+    policy = Policy { copies: :single, patience_days: 999, are_lessons_first: seed % 2 == 0 }
+    for carrier in [Carrier.library(:yaruu), :library(:aldarkhaan), :vehicle(:dune_mail)] {
+      world.meddle(:resize(carrier, 999))
+    }
+
+    world.run_until(now - rng.between(6 * day, 16 * day), policy)
+    for school in schools {
+      for book in rng.sample(Book.all, 8) { world.meddle(:wish(school, book)) }
+    }
+
+    world.run_until(now, policy)
+    expected = Outlook(world, policy).progress
+
+    // An overdue vehicle or a request that she hasn't heard of would change who gets which place.
+    is_deal_sure = Line.all.all(line => geometry.presumed(world, line) is not none)
+      and knowledge.in_town(world.network).requests.size == world.network.requests.size
+    world.run_until(spring + 30 * day, policy)
+    for request, book in expected {
+      :at(hour, _) = book.due else continue
+      if book.waiting > 0 and not is_deal_sure { continue }
+      came = world.network.shelf(request.school).readable_since(request) else panic("It's lost.")
+      expect book.due == :at(hour, max(hour, came))
+      if came > hour { put_off.push(book) }
+    }
+  }
+
+  expect put_off.any(book => book.waiting > 0) and put_off.any(book => book.waiting == 0)
 }
 
 test "at every hour, In time and Missed are true, and they never change" {

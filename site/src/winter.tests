@@ -7,6 +7,18 @@ pub fn snowless(wishes: List<Request>) -> Winter {
   Winter { ..Winter(Setup { seed: 1 }), weather: Weather {}, wishes }
 }
 
+// The radio's warnings up to this hour all shut their roads, and no later storm comes. But a spared
+// road isn't shut by the warnings that cover this hour.
+pub fn as_warned(setup: Setup, hour: Hour, spared: [Road]) -> Winter {
+  storms = Weather(setup.seed, setup.severity).forecast(hour).warnings.map(warning => {
+    alone = Forecast { warnings: [warning] }
+    shuts = warning.roads.filter(road => not (spared.has(road) and alone.threatens(road, hour)))
+    weather.Storm { warning, shuts }
+  })
+
+  Winter { ..Winter(setup), weather: Weather { storms }, wishes: [] }
+}
+
 const poems = Request { id: 1, school: :tosontsengel, book: :native_land, asked: 5 }
 
 test "a book takes two round trips of the bus, and its receipt comes later still" {
