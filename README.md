@@ -54,7 +54,16 @@ Once the town has the request, a lesson gets the first of these verdicts that ap
 
 - A copy on its way is due by the timetable, from the hour it left, with open roads and room at every school. It's ignored once the school's news is dated later than that. A part goes by its earliest copy, and if all its copies are ignored, the book is "Overdue".
 - The waiting parts are dealt out to the coming departures, in order. Each fills its drive with those that go its way, by their turns at that hour, and no second copies or new requests are counted. An overdue vehicle is skipped, and so is a departure whose first road is shut now and, by the radio, may still be. If a part gets no place by spring, a book that isn't "Overdue" has "No date".
-- Otherwise the book is due when its last unconfirmed part is, even if that's past. The same copies are timed again with the radio's warnings, and if that's later, it's given too, "with snow".
+- Otherwise the book is due when its last unconfirmed part is, even if that's past.
+
+**"With snow"** is when the book would come if every warning given so far shut its roads, and it's given if that's later. Snow on a trip's first road cancels it. Further on the vehicle waits, and misses any trips that fall due.
+
+- A copy, and a vehicle that's away, are timed from the hour they left town. The Dune mail is timed from its first trip in November.
+- The waiting parts are dealt out afresh, in the same way, to the trips that are left. An overdue vehicle is still skipped.
+- If a road out of town is open now, the warnings that cover this hour, clearing included, are ignored for that road. She can see that they didn't shut it.
+- If a part then has no place by spring, the book is due at its time ", or no date with snow". That isn't "On course".
+
+This estimate knows nothing of later storms, and counts snow that may shut nothing. So a book can come after its time with snow, and a lesson that's "At risk" can still be in time.
 
 ## The rules
 
@@ -100,6 +109,7 @@ The proofs are of the simulation's rules, and not of what the page draws. They s
 - **That a vehicle takes the load that was shown for it,** unless the priorities or a drive's size change, a vehicle comes home or there's news of snow. sight.tests checks that at every hour of nine winters.
 - **That nothing from out of sight gets into the ledger, or into the town's entries in the journal.** sight.tests forks twelve winters again and again, changes something far away, and compares the two until a vehicle could have brought word.
 - **The due times, and the counts of parts.** outlook.tests compares them with a plain model through twelve troubled winters, half with changes of size, though the two share the timetable's sums. With no snow, second copies or new requests, each book comes exactly when it was due. That test leaves out Urgamal, whose parts can find a school full.
+- **That no time "with snow" rests on a trip that this snow would stop.** The plain model drives each vehicle through the snow an hour at a time. outlook.tests also plays 90 winters in which every warning shuts its roads, and each book comes exactly when it was due with snow, unless snow brings it sooner. Those winters have no second copies, and room for all of Urgamal's parts. A book with waiting parts is only checked there if no vehicle is overdue and the town has every request.
 - **That with "Lessons first" off, every load and delivery is as it was before there were lessons.** kept.tests has checksums of nine winters from then, and console.tests opens a winter that was saved then.
 - **That a winter in which no size is changed plays as it did before sizes could be.** Those checksums cover that too, and kept.tests also pins a saved winter from then, with lessons first, and its rivals' scores.
 - That each request is written with the right lesson, and the count of those in time. The rule for one request is proved, given the requests before it.
@@ -121,7 +131,7 @@ Each part of a plan has to load, or the page panics. That would catch a plan tha
 - A change of size never erases a file, for her or for a rival. So a rival that's waiting for its files to fit has the larger drive meanwhile, and a later choice replaces the one that it was waiting for.
 - If a school's 32 MB drive is full of requests, a new one is written once there's room. Its wait and any lesson still count from when it was asked for.
 - Snow on a trip's first road cancels it. Further on, the vehicle waits, and misses any trips that fall due. One that's already on a road gets through.
-- The radio forecasts storms for three days, but not which roads they'll shut. A second copy's worth is an estimate from that, so in a given winter it may not pay.
+- The radio forecasts storms for three days, but not which roads they'll shut. A second copy's worth is an estimate from that, so in a given winter it may not pay. Unlike "with snow", it doesn't allow for canceled or missed trips.
 - A part has "left town" from its first trip on, even if that copy rode back or was erased. So such a lesson has "No word yet" until the school's news settles it.
 - Rushed books keep their usual order among themselves, lesson or not. "Lessons first" also moves up a book that can no longer be in time.
 - "With snow", a part goes by whichever of its copies is then earliest. Snow can bring a book to Urgamal sooner, by holding up the Dune mail, but that isn't shown and doesn't make it "On course".
@@ -137,6 +147,6 @@ Each part of a plan has to load, or the page panics. That would catch a plan tha
 
 ## The code
 
-All of it is in site/src. The rules have no vars or views: `network`, `drive` and `shelf` keep the promises above, `dispatcher` and `timetable` plan loads, `meeting` runs a stop, `winter` plays each hour, `due` and `lessons` work out the due times and verdicts that `outlook` gathers, and `sight` says what each lens may show. `game` has the coordinator's moves, and `kept` turns them into text and back. `console` has the page's state, saves it, and keeps the winter private, so a view has to ask for the truth by name. `app` lays out the views. proofs/found has the prover's saved searches, and saved/ records the types that the browser keeps.
+All of it is in site/src. The rules have no vars or views: `network`, `drive` and `shelf` keep the promises above, `dispatcher` and `timetable` plan loads, `meeting` runs a stop, `winter` plays each hour, `schedule` runs the lines through the forecast snow, `due` and `lessons` work out the due times and verdicts that `outlook` gathers, and `sight` says what each lens may show. `game` has the coordinator's moves, and `kept` turns them into text and back. `console` has the page's state, saves it, and keeps the winter private, so a view has to ask for the truth by name. `app` lays out the views. proofs/found has the prover's saved searches, and saved/ records the types that the browser keeps.
 
 The page uses Stet's look, icons, data_table, sortable, zoomable, dialog, tabs, toasts, tooltips and shortcuts. It leaves out panes, because the map keeps its shape and the side panel goes under it on a phone. It keeps the winter with plain `Storage` and not a slot, since a slot follows other tabs. It leaves out combobox and menus, because each choice is a short, fixed list that suits a plain select.

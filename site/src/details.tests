@@ -132,7 +132,7 @@ test "a rush, or putting lessons first, shows at once in the due times, and they
   set_time_limit(120s)
   tab = paused_after(27)
   expect prospects(tab, "Mongol Script", :yaruu)
-    == ["5 waiting. Due 2 Jan, 15:00", "Lesson on 31 Dec: At risk"]
+    == ["5 waiting. Due 2 Jan, 15:00, or 6 Jan, 15:00 with snow", "Lesson on 31 Dec: At risk"]
   expect tab.texts(css(".at-risk")) == ["1 lesson at risk"]
   expect prospects(tab, "My Native Land", :yaruu) == ["1 confirmed, 1 waiting. Due 29 Dec, 15:00"]
   if each(true, false) {
@@ -144,7 +144,8 @@ test "a rush, or putting lessons first, shows at once in the due times, and they
   expect prospects(tab, "Mongol Script", :yaruu)
     == ["5 waiting. Due 29 Dec, 15:00", "Lesson on 31 Dec: On course"]
   expect tab.count(css(".at-risk")) == 0
-  expect prospects(tab, "My Native Land", :yaruu) == ["1 confirmed, 1 waiting. Due 2 Jan, 15:00"]
+  expect prospects(tab, "My Native Land", :yaruu)
+    == ["1 confirmed, 1 waiting. Due 2 Jan, 15:00, or 6 Jan, 15:00 with snow"]
   skip_days(tab, 2)
   tab.click("Journal")
   entry = tab.texts(css(".headline"))
@@ -156,7 +157,7 @@ test "a rush, or putting lessons first, shows at once in the due times, and they
 test "a lesson is missed without any news, if its parts only leave as it begins" {
   tab = paused_after(4)
   expect prospects(tab, "The Lambing Season", :tsagaankhairkhan)
-    == ["4 waiting. Due 6 Dec, 14:00", "Lesson on 6 Dec: At risk"]
+    == ["4 waiting. Due 6 Dec, 14:00, or 9 Dec, 14:00 with snow", "Lesson on 6 Dec: At risk"]
   skip_days(tab, 1)
   expect prospects(tab, "The Lambing Season", :tsagaankhairkhan)
     == ["4 on their way. Due 6 Dec, 14:00", "Lesson on 6 Dec: Missed"]

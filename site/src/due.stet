@@ -5,17 +5,24 @@ import ./dispatcher { Dispatcher, Shipment }
 import ./knowledge { Knowledge }
 import ./policy { Policy }
 import ./province { Line, Place, schools }
-import ./timetable { Estimate, drop_off, estimate }
+import ./schedule { Schedule }
+import ./timetable { drop_off }
 import ./weather { Forecast }
 
-// `with_snow` is the same hour, unless the radio's warnings would make the book later.
-pub type Due = overdue | no_date | at(hour: Hour, with_snow: Hour)
+// `with_snow` is the same hour, unless the radio's warnings would make the book later. It's none if
+// they would leave a part with no place by spring.
+pub type Due = overdue | no_date | at(hour: Hour, with_snow: Hour?)
 
 // How many of a book's parts are at each stage, and when it's due.
 pub data Progress { confirmed: Int, on_the_way: Int, waiting: Int, due: Due }
 
 // A coming departure, and how many parts its drive holds.
 pub data Opening { line: Line, hour: Hour, parts: Int }
+
+// The departures that would be left if the warnings all shut their roads, and how they'd then run.
+pub data Snow { openings: List<Opening>, schedule: Schedule }
+
+const open_roads = Schedule(Forecast {})
 
 const schools_by_line: List<List<Place>> =
   Line.all.map(line => schools.filter(school => drop_off(line, school) is not none))
@@ -25,7 +32,6 @@ type Awaited {
   request: Request,
   sent: List<List<Shipment>>,  // The copies of each part that's on its way.
   waiting: Int,
-  places: List<Shipment> = [],  // One for each waiting part that has been dealt to a departure.
 }
 
 // The openings are in the order that they leave.
@@ -33,13 +39,13 @@ pub fn progress(
   known: Knowledge,
   dispatcher: Dispatcher,
   openings: [Opening],
-  forecast: Forecast,
+  snow: Snow,
   policy: Policy,
   now: Hour,
 ) -> Map<Request, Progress> {
   claim every request: Request { result.has(request) == known.is_awaited(request) }
 
-  var books = known.awaited().map(request => {
+  books = known.awaited().map(request => {
     unconfirmed = request.parts().filter(part => not known.has_arrived(part))
     sent = unconfirmed
       .map(part => dispatcher.copies_on_the_way(part, now, policy))
@@ -47,65 +53,81 @@ pub fn progress(
     Awaited { request, waiting: unconfirmed.size - sent.size, sent }
   })
 
-  deal(edit books, openings, policy)
+  (dealt, dealt_with_snow) = (deal(books, openings, policy), deal(books, snow.openings, policy))
   var found = Map<Request, Progress>()
   for book in books {
+    places = dealt.get(book.request) else []
+    places_with_snow = dealt_with_snow.get(book.request) else []
     found[book.request] = Progress {
       confirmed: book.request.book.parts - book.sent.size - book.waiting,
       on_the_way: book.sent.size,
       waiting: book.waiting,
-      due: book.due(known, forecast),
+      due: book.due(known, places, places_with_snow, snow.schedule),
     }
   }
 
   found
 }
 
-fn deal(edit books: List<Awaited>, openings: [Opening], policy: Policy) {
-  // No book is dropped or made up.
-  claim every request: Request {
-    books.any(book => book.request == request) == (old books).any(book => book.request == request)
-  }
-
+// Gives each book a place for each of its waiting parts, until the departures run out.
+fn deal(books: [Awaited], openings: [Opening], policy: Policy) -> Map<Request, List<Shipment>> {
+  var queue = books.filter(book => book.waiting > 0), dealt = Map<Request, List<Shipment>>()
   var next_sort = Int.min_value()
   for opening in openings {
     // Turns only change when a lesson begins, and sorting for every departure made play stutter.
     if opening.hour >= next_sort {
-      books.sort_by(book => policy.turn(book.request, opening.hour))
-      lessons = books.filter_map(book => book.request.lesson)
+      queue.sort_by(book => policy.turn(book.request, opening.hour))
+      lessons = queue.filter_map(book => book.request.lesson)
       next_sort = lessons.filter(begins => begins > opening.hour).min() else Int.max_value()
     }
 
     var room = opening.parts
-    for edit book in books {
-      count = min(book.waiting - book.places.size, room)
+    for edit book in queue {
+      count = min(book.waiting, room)
       if count > 0 and schools_by_line[Int(opening.line)].has(book.request.school) {
-        book.places.grow_by(count, Shipment { line: opening.line, left: opening.hour })
+        place = Shipment { line: opening.line, left: opening.hour }
+        dealt.get_or_insert(book.request, []).grow_by(count, place)
+        book.waiting -= count
         room -= count
       }
     }
   }
+
+  dealt
 }
 
-fn Awaited.due(self, known: Knowledge, forecast: Forecast) -> Due {
-  claim if result is :at(hour, with_snow) { hour <= with_snow and @places.size >= @waiting }
-
-  var hour = 0, with_snow = 0
-
-  // Most of a book's parts travel together, and need only be timed once.
-  for copies in Set.of(@sent + @places.map(place => List.filled(1, place))) {
-    estimates = copies
-      .map(one => timed(one, @request.school, forecast))
-      .filter(one => one.on_time >= known.news_from(@request.school))
-    hour = max(hour, estimates.map(one => one.on_time).min() else return :overdue)
-    with_snow = max(with_snow, estimates.map(one => one.delayed).min() else return :overdue)
+fn Awaited.due(
+  self,
+  known: Knowledge,
+  places: [Shipment],
+  places_with_snow: [Shipment],
+  snowy_roads: Schedule,
+) -> Due {
+  claim if result is :at(_, _) { places.size >= @waiting }
+  claim if result is :at(hour, some(with_snow)) {
+    hour <= with_snow and places_with_snow.size >= @waiting
   }
 
+  school = @request.school
+
+  // Most of a book's parts travel together, and need only be timed once.
+  hoped_for = Set.of(@sent).keys().map(copies => copies.filter(
+    one => open_roads.arrival(one.line, one.left, school) >= known.news_from(school)
+  ))
+
+  if hoped_for.any(copies => copies.is_empty()) { return :overdue }
+  if places.size < @waiting { return :no_date }
+  hour = last_arrival(hoped_for, places, school, open_roads)
+  if places_with_snow.size < @waiting { return :at(hour, none) }
+
   // Snow can make a part earlier, if it holds up the Dune mail until the part is there to catch it.
-  if @places.size < @waiting { :no_date } else { :at(hour, max(hour, with_snow)) }
+  :at(hour, max(hour, last_arrival(hoped_for, places_with_snow, school, snowy_roads)))
 }
 
-fn timed(shipment: Shipment, school: Place, forecast: Forecast) -> Estimate {
-  estimate(shipment.line, shipment.left, school, forecast)
-    else panic("The part goes the wrong way.")
+// A part that's on its way goes by its earliest copy.
+fn last_arrival(sent: [List<Shipment>], places: [Shipment], school: Place, roads: Schedule) -> Hour {
+  first_copies =
+    sent.filter_map(copies => copies.map(one => roads.arrival(one.line, one.left, school)).min())
+  dealt = Set.of(places).keys().map(place => roads.arrival(place.line, place.left, school))
+  (first_copies + dealt).max() else panic("An awaited book has a part that isn't confirmed.")
 }

@@ -56,7 +56,7 @@ pub fn verdict(
     }
 
     was_held = any part in request.parts() { (first_left.get(part) else lesson) >= lesson }
-    is_due = due is some(:at(_, with_snow)) and with_snow <= lesson
+    is_due = due is some(:at(_, some(with_snow))) and with_snow <= lesson
     result
       == if is_confirmed and request.asked <= lesson {
         Verdict.in_time
@@ -80,5 +80,5 @@ pub fn verdict(
     return if have_all_left { :no_word } else { :missed }
   }
 
-  if due is some(:at(_, with_snow)) and with_snow <= begins { :on_course } else { :at_risk }
+  if due is some(:at(_, some(with_snow))) and with_snow <= begins { :on_course } else { :at_risk }
 }

@@ -75,6 +75,7 @@ test "until then it's on course if the book is due by its hour, even with snow" 
   (due, said) = each(
     (Due.at(lesson, lesson), Verdict.on_course),
     (Due.at(50, lesson + 1), Verdict.at_risk),
+    (Due.at(50, none), Verdict.at_risk),
     (Due.overdue, Verdict.at_risk),
     (Due.no_date, Verdict.at_risk),
   )

@@ -213,7 +213,7 @@ test "the South mail gets 64 MB, and still brings its requests to town" {
 test "a larger drive shows at once in the due times" {
   set_time_limit(120s)
   tab = paused_after(27)
-  expect prospects(tab, "Picture Dictionary", :yaruu)[0].ends_with(". Due 2 Jan, 15:00")
+  expect prospects(tab, "Picture Dictionary", :yaruu)[0].ends_with(". Due 2 Jan, 15:00, or 6 Jan, 15:00 with snow")
   give(tab, :vehicle(:north_mail), 192)
   expect tab.texts(css(".next-load li")).has("Mongol Script 4 of 5 → Yaruu")
   expect prospects(tab, "Picture Dictionary", :yaruu)[0].ends_with(". Due 29 Dec, 15:00")

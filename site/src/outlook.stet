@@ -1,12 +1,13 @@
 // What the town expects of the books that it has been asked for. It's the same under both lenses.
 import ./calendar { Hour, day, spring }
 import ./cargo { Cargo, Request, part_size }
-import ./due { Due, Opening, Progress }
+import ./due { Due, Opening, Progress, Snow }
 import ./geometry
 import ./knowledge { Knowledge }
 import ./lessons { Verdict, verdict }
 import ./policy { Policy }
-import ./province { Line, town }
+import ./province { Line, Road, town }
+import ./schedule { Schedule }
 import ./timetable { next_departure }
 import ./weather { Forecast }
 import ./winter { Winter, comes_after, look_alike_in_town }
@@ -16,8 +17,7 @@ pub data Outlook { progress: Map<Request, Progress>, verdicts: Map<Request, Verd
 
 pub fn Outlook.new(world: Winter, policy: Policy) -> Outlook {
   (known, now) = (knowledge.in_town(world.network), world.now())
-  forecast = world.weather.forecast(now)
-  progress = due.progress(known, world.dispatcher, openings(world), forecast, policy, now)
+  progress = due.progress(known, world.dispatcher, openings(world), snow(world), policy, now)
   Outlook { verdicts: verdicts(known, world.dispatcher.first_left, progress, now), progress }
 }
 
@@ -53,14 +53,18 @@ fn openings(world: Winter) -> List<Opening> {
 }
 
 fn openings_of(line: Line, world: Winter) -> List<Opening> {
-  if line.home() != town or geometry.presumed(world, line) is none { return [] }
-  first = Opening {
-    line,
-    hour: next_departure(line, world.now() + 1),
-    parts: world.network.drive(:vehicle(line)).capacity / part_size,
-  }
-
+  if not is_counted_on(line, world) { return [] }
+  first = Opening { line, hour: next_departure(line, world.now() + 1), parts: room(line, world) }
   until_spring(first, world.warnings_if_shut(line))
+}
+
+// An overdue vehicle is skipped.
+fn is_counted_on(line: Line, world: Winter) -> Bool {
+  line.home() == town and geometry.presumed(world, line) is not none
+}
+
+fn room(line: Line, world: Winter) -> Int {
+  world.network.drive(:vehicle(line)).capacity / part_size
 }
 
 fn until_spring(first: Opening, warnings: Forecast) -> List<Opening> {
@@ -70,6 +74,31 @@ fn until_spring(first: Opening, warnings: Forecast) -> List<Opening> {
   }
 
   found
+}
+
+fn snow(world: Winter) -> Snow {
+  warnings = warnings_that_count(world)
+  left = Line.all.flat_map(line => openings_with_snow(line, world, warnings))
+  Snow { openings: left.sorted_by(opening => opening.hour), schedule: Schedule(warnings) }
+}
+
+// She can see that the snow of the moment hasn't shut a road out of town that's open.
+fn warnings_that_count(world: Winter) -> Forecast {
+  now = world.now()
+  seen_open = Road.all.filter(road => road.from == town and not world.weather.is_shut(road, now))
+  world.weather.forecast(now).sparing(seen_open, now)
+}
+
+fn openings_with_snow(line: Line, world: Winter, warnings: Forecast) -> List<Opening> {
+  if not is_counted_on(line, world) { return [] }
+  in_town = if world.network.position(:vehicle(line)) == :at(town) {
+    world.now()
+  } else {
+    schedule.back_home(line, world.trip(line).set_out, warnings)
+  }
+
+  parts = room(line, world)
+  schedule.trips(line, in_town + 1, warnings).map(hour => Opening { line, hour, parts })
 }
 
 // Due times and verdicts are the same, whatever may be happening out of the town's sight.

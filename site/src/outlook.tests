@@ -4,7 +4,7 @@ import ./dispatcher { Dispatcher }
 import ./helpers { any_resize, carriers }
 import ./network { Carrier, Network }
 import ./policy { Copies }
-import ./province { Road, schools }
+import ./province { Leg, schools }
 import ./timetable { estimate }
 import ./weather { Severity, Warning }
 import ./winter { DriveSize, Setup }
@@ -44,48 +44,110 @@ fn plain_turn(request: Request, hour: Hour, policy: Policy) -> (Bool, Hour, Int,
   )
 }
 
-fn plain_deal(parts: [Cargo], world: Winter, policy: Policy) -> List<Sent> {
-  var waiting = parts.map(part => part), dealt = List<Sent>()
-  forecast = world.weather.forecast(world.now())
-  for hour in world.now() + 1..=spring {
-    for line in Line.all {
-      if (hour - line.first_hour) % (line.every_days * day) != 0 or hour < line.first_hour {
-        continue
-      }
+fn is_due_out(line: Line, hour: Hour) -> Bool {
+  hour >= line.first_hour and (hour - line.first_hour) % (line.every_days * day) == 0
+}
 
-      road = line.roads()[0]
-      if road.from != town or geometry.presumed(world, line) is none { continue }
-      if world.weather.is_shut(road, world.now()) and forecast.threatens(road, hour) { continue }
-      this_way = waiting
-        .filter(part => timetable.drop_off(line, part.destination()) is not none)
-        .sorted_by(part => plain_turn(part.errand(), hour, policy))
-      aboard = this_way[..min(this_way.size, world.network.drive(:vehicle(line)).capacity / 8)]
-      for part in aboard { dealt.push(Sent { part, line, left: hour }) }
-      waiting.retain(part => not aboard.has(part))
+// Whether the road would be shut if every warning came true, but for those that she can see
+// haven't.
+fn would_be_shut(road: Road, hour: Hour, world: Winter) -> Bool {
+  now = world.now()
+  world.weather.storms.any(storm => {
+    (begins, cleared) = (storm.warning.begins, storm.warning.ends + road.terrain.clearing_hours)
+    begins <= hour < cleared
+      and begins <= now + 3 * day
+      and storm.warning.roads.has(road)
+      and not (road.from == town
+        and begins <= now < cleared
+        and not world.weather.is_shut(road, now))
+  })
+}
+
+type Step { leg: Leg, leaves: Hour }
+
+// Drives a vehicle through that snow an hour at a time. It's at home at `from`, and sets out then
+// whatever the weather if `has_left`.
+fn plain_steps(line: Line, from: Hour, has_left: Bool, until: Hour, world: Winter) -> List<Step> {
+  var steps = List<Step>(), free_from = from
+  legs = line.legs()
+  for hour in from..=until {
+    if hour < free_from { continue }
+    at = steps.size % legs.size
+    leg = legs[at]
+    may_leave = if at == 0 { is_due_out(line, hour) } else { 6 <= hour % day <= 20 }
+    if (has_left and hour == from) or (may_leave and not would_be_shut(leg.road, hour, world)) {
+      steps.push(Step { leg, leaves: hour })
+      free_from = hour + leg.road.hours + if leg.to == line.home() { 1 } else { 2 }
     }
+  }
+
+  steps
+}
+
+// The lines' departures from town until spring, in order.
+fn plain_departures(world: Winter, is_with_snow: Bool) -> List<(Hour, Line)> {
+  var found = List<(Hour, Line)>()
+  now = world.now()
+  forecast = world.weather.forecast(now)
+  for line in Line.all {
+    road = line.roads()[0]
+    if road.from != town or geometry.presumed(world, line) is none { continue }
+    is_away = world.network.position(:vehicle(line)) != :at(town)
+    from = if is_away { world.trip(line).set_out } else { now + 1 }
+    hours = if is_with_snow {
+      plain_steps(line, from, is_away, spring, world)
+        .filter(step => step.leg.from == town and step.leaves > now)
+        .map(step => step.leaves)
+    } else {
+      List
+        .filled_by(spring - now, later => now + 1 + later)
+        .filter(
+          hour => is_due_out(line, hour)
+            and not (world.weather.is_shut(road, now) and forecast.threatens(road, hour))
+        )
+    }
+
+    found.append(hours.map(hour => (hour, line)))
+  }
+
+  found.sorted_by(((hour, _)) => hour)
+}
+
+fn plain_deal(parts: [Cargo], world: Winter, policy: Policy, is_with_snow: Bool) -> List<Sent> {
+  var waiting = parts.map(part => part), dealt = List<Sent>()
+  for (hour, line) in plain_departures(world, is_with_snow) {
+    this_way = waiting
+      .filter(part => timetable.drop_off(line, part.destination()) is not none)
+      .sorted_by(part => plain_turn(part.errand(), hour, policy))
+    aboard = this_way[..min(this_way.size, world.network.drive(:vehicle(line)).capacity / 8)]
+    for part in aboard { dealt.push(Sent { part, line, left: hour }) }
+    waiting.retain(part => not aboard.has(part))
   }
 
   dealt
 }
 
-fn plain_due(parts: [Cargo], copies: [Sent], world: Winter) -> Due {
-  var clear = List<Hour>(), snowy = List<Hour>()
-  for part in parts {
-    school = part.destination()
-    times = copies
-      .filter(one => one.part == part)
-      .filter_map(one => estimate(one.line, one.left, school, world.weather.forecast(world.now())))
+fn on_time(one: Sent) -> Hour {
+  estimate(one.line, one.left, one.part.destination(), Forecast {})?.on_time
+    else panic("It goes the wrong way.")
+}
 
-    if times.is_empty() { continue }
-    news = world.network.report(:library(town), school).written
-    hoped = times.filter(time => not (news > time.on_time))
-    if hoped.is_empty() { return :overdue }
-    clear.push(hoped.map(time => time.on_time).sorted()[0])
-    snowy.push(hoped.map(time => time.delayed).sorted()[0])
-  }
+fn through_snow(one: Sent, dune_steps: [Step], world: Winter) -> Hour {
+  stop = timetable.drop_off(one.line, one.part.destination())
+  there = plain_steps(one.line, one.left, true, one.left + 40 * day, world)
+      .first_where(step => step.leg.to == stop)
+    else panic("It's snowed in for 40 days.")
+  dropped = there.leaves + there.leg.road.hours
+  if stop == one.part.destination() { return dropped }
+  onward = dune_steps.first_where(step => step.leg.from == stop and step.leaves >= dropped)
+    else panic("The Dune mail never comes.")
+  onward.leaves + onward.leg.road.hours
+}
 
-  if clear.size < parts.size { return :no_date }
-  :at(clear.sorted()[clear.size - 1], (clear + snowy).sorted()[2 * clear.size - 1])
+// When the last part comes, each by its earliest copy. It's none if a part has no copy.
+fn plain_arrival(parts: [Cargo], copies: [Sent], time: fn(Sent) -> Hour) -> Hour? {
+  hours = parts.filter_map(part => copies.filter(one => one.part == part).map(time).min())
+  if hours.size < parts.size { none } else { hours.max() }
 }
 
 fn Model.progress(self, world: Winter, policy: Policy) -> Map<Request, Progress> {
@@ -95,16 +157,28 @@ fn Model.progress(self, world: Winter, policy: Policy) -> Map<Request, Progress>
     .filter(part => not world.network.has_receipt(:library(town), part))
   on_the_way = @sent.filter(one => world.now() < one.left + policy.patience_days * day)
   waiting = unconfirmed.filter(part => on_the_way.all(one => one.part != part))
-  copies = on_the_way + plain_deal(waiting, world, policy)
+  hoped = on_the_way.filter(
+    one => on_time(one) >= world.network.report(:library(town), one.part.destination()).written
+  )
+
+  clear = hoped + plain_deal(waiting, world, policy, false)
+  snowy = hoped + plain_deal(waiting, world, policy, true)
+  dune_steps = plain_steps(:dune_mail, 0, false, spring + 40 * day, world)
   Map.of(Set.of(unconfirmed.map(part => part.errand())).keys(), request => {
     parts = unconfirmed.filter(part => part.errand() == request)
+    with_snow = plain_arrival(parts, snowy, one => through_snow(one, dune_steps, world))
+    is_lost = parts.any(part => not waiting.has(part) and hoped.all(one => one.part != part))
     (
       request,
       Progress {
         confirmed: request.book.parts - parts.size,
         on_the_way: parts.count(part => not waiting.has(part)),
         waiting: parts.count(part => waiting.has(part)),
-        due: plain_due(parts, copies, world),
+        due: match plain_arrival(parts, clear, on_time) {
+          _ if is_lost => :overdue
+          none => :no_date
+          some(hour) => :at(hour, with_snow.map(later => max(hour, later)))
+        },
       },
     )
   })
@@ -140,7 +214,9 @@ test "through troubled winters, each book's parts and due time are those of a pl
     world.run_until(hour, policy)
     disturb(edit world, edit policy, edit rng)
     if do_sizes_change and rng.below(day) == 0 { world.meddle(any_resize(edit rng)) }
-    if hour % 37 != 0 and hour != spring { continue }
+
+    // The last week is looked at more often, since that's when the places run out.
+    if hour % 37 != 0 and (hour < spring - 7 * day or hour % 6 != 0) { continue }
     model.follow(world)
     progress = Outlook(world, policy).progress
     expect progress == model.progress(world, policy)
@@ -148,7 +224,10 @@ test "through troubled winters, each book's parts and due time are those of a pl
   }
 
   expect seen.has(:overdue) and seen.has(:no_date)
-  expect seen.any(due => due is :at(hour, with_snow) and hour < with_snow)
+  expect seen.any(due => due is :at(hour, some(with_snow)) and hour < with_snow)
+
+  // Not every winter's last storms leave a part without a place, but this one's do.
+  if seed == 2 { expect seen.any(due => due is :at(_, none)) }
 }
 
 // Urgamal is left out, since the estimate doesn't allow for the small drives on its way.
@@ -239,15 +318,15 @@ test "at every hour, In time and Missed are true, and they never change" {
 
 test "snow that would bring a book sooner isn't shown, and doesn't put its lesson on course" {
   // The North mail leaves at 128 and is in Yaruu at 135, five hours after the Dune mail should have
-  // left. Snow on the south dunes would hold the Dune mail back long enough to take the book.
+  // left. Snow on the north dunes would hold the Dune mail back long enough to take the book.
   poems = Request { id: 1, school: :urgamal, book: :native_land, asked: 0, lesson: 200 }
   var dispatcher = Dispatcher()
   for part in poems.parts() { dispatcher.note_sent(part, :north_mail, 128) }
   known = Knowledge { ..knowledge.in_town(Network(16)), requests: [poems] }
-  forecast = Forecast { warnings: [Warning { roads: [:south_dunes], begins: 100, ends: 101 }] }
-  expect estimate(:north_mail, 128, :urgamal, forecast) is some(it)
-    and it.delayed < 200 < it.on_time
-  book_due = due.progress(known, dispatcher, [], forecast, Policy {}, 128).get(poems)?.due
+  forecast = Forecast { warnings: [Warning { roads: [:north_dunes], begins: 129, ends: 130 }] }
+  snow = Snow { openings: [], schedule: Schedule(forecast) }
+  expect snow.schedule.arrival(:north_mail, 128, :urgamal) == 154 + 13
+  book_due = due.progress(known, dispatcher, [], snow, Policy {}, 128).get(poems)?.due
   expect book_due == :at(239, 239)
   expect verdict(poems, known, dispatcher.first_left, book_due, 128) == :at_risk
 }

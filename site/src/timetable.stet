@@ -1,4 +1,4 @@
-// When a file ought to arrive, going only by the timetable and the radio's forecast.
+// The lines' timetable, and what a second copy is worth by that and the radio's forecast.
 import ./calendar { Hour, day, daylight_from }
 import ./province { Line, Place, schools, town }
 import ./weather { Forecast }

@@ -74,6 +74,16 @@ pub fn Forecast.threatens(self, road: Road, hour: Hour) -> Bool {
   @warnings.any(warning => warning.threatens(road, hour))
 }
 
+// Takes these roads out of the warnings that cover them at this hour, clearing included.
+pub fn Forecast.sparing(self, spared: [Road], hour: Hour) -> Forecast {
+  Forecast {
+    warnings: @warnings.map(warning => Warning {
+      ..warning,
+      roads: warning.roads.filter(road => not (spared.has(road) and warning.threatens(road, hour))),
+    }),
+  }
+}
+
 pub fn Forecast.is_snowing(self, road: Road, hour: Hour) -> Bool {
   @warnings.any(warning => warning.begins <= hour < warning.ends and warning.roads.has(road))
 }

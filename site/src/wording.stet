@@ -104,7 +104,8 @@ pub fn when_due(due: Due) -> Text {
   match due {
     :overdue => "Overdue"
     :no_date => "No date"
-    :at(hour, with_snow) if with_snow > hour =>
+    :at(hour, none) => "Due {date_and_time(hour)}, or no date with snow"
+    :at(hour, some(with_snow)) if with_snow > hour =>
       "Due {date_and_time(hour)}, or {date_and_time(with_snow)} with snow"
     :at(hour, _) => "Due {date_and_time(hour)}"
   }

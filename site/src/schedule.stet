@@ -1,0 +1,80 @@
+// How the lines would run if each of some warnings shut its roads. Snow on a trip's first road
+// cancels it. Further on the vehicle waits, and misses any trips that fall due.
+import ./calendar { Hour, daylight_from, spring }
+import ./province { Leg, Line, Place }
+import ./timetable { after_rest, drop_off, next_departure }
+import ./weather { Forecast }
+
+pub type Schedule {
+  snow: Forecast,
+
+  // The town never sees the Dune mail, so its trips are followed from November, once for all books.
+  dune_trips: List<Hour>,
+}
+
+pub fn Schedule.new(snow: Forecast) -> Schedule {
+  Schedule { snow, dune_trips: trips(:dune_mail, 0, snow) }
+}
+
+// When a file that leaves town on this line at this hour reaches its school.
+pub fn Schedule.arrival(self, line: Line, left: Hour, school: Place) -> Hour {
+  stop = drop_off(line, school) else panic("The part goes the wrong way.")
+  dropped = stages(line, left, @snow).first_where(stage => stage.leg.to == stop)?.arrives
+    else panic("The line doesn't call there.")
+  if stop == school { return dropped }
+
+  var trip = @dune_trips.last_where(hour => hour <= dropped) else next_trip(:dune_mail, 0, @snow)
+  loop {
+    for stage in stages(:dune_mail, trip, @snow) {
+      if stage.leg.from == stop and stage.leaves >= dropped { return stage.arrives }
+    }
+
+    trip = next_trip(:dune_mail, back_home(:dune_mail, trip, @snow) + 1, @snow)
+  }
+}
+
+// When a vehicle that's at home by `earliest` would set out, each time until spring.
+pub fn trips(line: Line, earliest: Hour, snow: Forecast) -> List<Hour> {
+  claim every hour in result {
+    earliest <= hour <= spring and not snow.threatens(line.roads()[0], hour)
+  }
+
+  claim every at in 1..result.size { result[at] > back_home(line, result[at - 1], snow) }
+
+  var found = List<Hour>(), hour = next_trip(line, earliest, snow)
+  while hour <= spring {
+    found.push(hour)
+    hour = next_trip(line, back_home(line, hour, snow) + 1, snow)
+  }
+
+  found
+}
+
+fn next_trip(line: Line, earliest: Hour, snow: Forecast) -> Hour {
+  claim result >= earliest and not snow.threatens(line.roads()[0], result)
+
+  var hour = next_departure(line, earliest)
+  while snow.threatens(line.roads()[0], hour) { hour = next_departure(line, hour + 1) }
+  hour
+}
+
+pub fn back_home(line: Line, set_out: Hour, snow: Forecast) -> Hour {
+  stages(line, set_out, snow).last()?.arrives else panic("A trip has legs.")
+}
+
+data Stage { leg: Leg, leaves: Hour, arrives: Hour }
+
+// Each leg of a trip that has set out, so snow can no longer cancel it.
+fn stages(line: Line, set_out: Hour, snow: Forecast) -> List<Stage> {
+  claim every at in 1..result.size { not snow.threatens(result[at].leg.road, result[at].leaves) }
+
+  var found = List<Stage>(), leaves = set_out
+  for at, leg in line.legs() {
+    while at > 0 and snow.threatens(leg.road, leaves) { leaves = daylight_from(leaves + 1) }
+    arrives = leaves + leg.road.hours
+    found.push(Stage { leg, leaves, arrives })
+    leaves = after_rest(arrives)
+  }
+
+  found
+}
