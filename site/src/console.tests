@@ -8,6 +8,8 @@ const unreadable = "Your saved winter couldn't be read, so this is the first win
 const unsaved =
   "This browser won't save your winter. You can play on, but a reload will lose your progress."
 
+const outdated = "Another tab has saved its winter, so this one isn't being saved."
+
 fn clock(tab: BrowserTab) -> Text { tab.texts(css(".clock p")).join(" ") }
 
 fn is_paused_at(tab: BrowserTab, time: Str) -> Bool {
@@ -192,6 +194,37 @@ test "two tabs each play their own winter, and the one that saved last is kept w
   second.reload()
   expect everything_shown(second) == everything_shown(first)
   expect everything_shown(second) == everything_shown(untouched_after(6))
+}
+
+fn notices(tab: BrowserTab) -> Int { tab.count(css("[data-kind]", showing: outdated)) }
+
+fn opens_at(time: Str, chosen: Lens) -> Bool {
+  tab = open_tab("/")
+  is_so = clock(tab) == time and tab.attribute(chosen.label, "aria-pressed") == "true"
+  tab.close()
+  is_so
+}
+
+test "an old tab doesn't save over a longer winter, until she says to keep it" {
+  set_time_limit(240s)
+  first = paused_after(0)
+  second = open_tab("/")
+  skip_days(second, 20)
+  expect notices(first) == 0
+  for target in ["As you know it", "Next day"] { first.click(target) }
+  expect opens_at("21 Dec 09:00", :truth)
+  wait(1h)
+  expect clock(first) == "2 Dec 09:00" and notices(first) == 1
+  expect first.attribute("As you know it", "aria-pressed") == "true"
+
+  first.click("Keep this one")
+  expect notices(first) == 0 and opens_at("2 Dec 09:00", :town)
+  second.click("Next day")
+  expect notices(second) == 1 and clock(second) == "22 Dec 09:00"
+  second.reload()
+  expect notices(second) == 0 and clock(second) == "2 Dec 09:00"
+  first.click("Next day")
+  expect notices(first) == 0 and opens_at("3 Dec 09:00", :town)
 }
 
 fn untouched_after(days: Int) -> BrowserTab {
