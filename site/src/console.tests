@@ -1,3 +1,4 @@
+import random
 import test_tabs { BrowserTab, css, open_blank_tab, open_tab, wait }
 import ./helpers { paused_after, skip_days, totals }
 
@@ -225,6 +226,62 @@ test "an old tab doesn't save over a longer winter, until she says to keep it" {
   expect notices(second) == 0 and clock(second) == "2 Dec 09:00"
   first.click("Next day")
   expect notices(first) == 0 and opens_at("3 Dec 09:00", :town)
+}
+
+type Saving = next_day | lens | priority | new_winter | midnight
+
+// Does something after which the page would save, and leaves the clock paused.
+fn prompt_save(tab: BrowserTab, saving: Saving) {
+  match saving {
+    :next_day => tab.click("Next day")
+    :lens => tab.click(css("[aria-label='Show the province'] [aria-pressed=false]"))
+    :priority => for target in ["Priorities", "Lessons first"] { tab.click(target) }
+    :new_winter => for target in ["New winter", "Begin", "Pause"] { tab.click(target) }
+    :midnight => {
+      for target in ["16×", "Play"] { tab.click(target) }
+      wait(400ms)
+      tab.click("Pause")
+    }
+  }
+}
+
+fn is_its_winter(saved: Text?, tab: BrowserTab) -> Bool {
+  :winter(played, chosen) = kept.read(saved) else return false
+  hour = played.state.world.now()
+  tab.click("Priorities")
+  clock(tab) == "{calendar.date(hour)} {calendar.time(hour)}"
+    and tab.attribute(chosen.label, "aria-pressed") == "true"
+    and tab.is_checked("Lessons first") == played.state.policy.are_lessons_first
+}
+
+test "whatever three tabs do, each saves just when it has seen what's kept, or she says so" {
+  set_time_limit(240s)
+  var rng = random.new(each(0..2)), skipped = 0
+  tabs = [paused_after(0), open_tab("/"), open_tab("/")]
+  var seen = List.filled(3, tabs[0].stored(:local, storage_key))
+  for _ in 0..30 {
+    at = rng.below(3)
+    tab = tabs[at]
+    if rng.below(10) == 0 { tab.store(:local, storage_key, none) }
+    before = tab.stored(:local, storage_key)
+    if before is not none and rng.below(5) == 0 {
+      tab.reload()
+    } else if notices(tab) == 1 and rng.below(2) == 0 {
+      tab.click("Keep this one")
+    } else {
+      prompt_save(tab, Saving.all[rng.below(Saving.all.size)])
+      if before is not none and before != seen[at] {
+        expect tab.stored(:local, storage_key) == before and notices(tab) == 1
+        skipped += 1
+        continue
+      }
+    }
+
+    seen[at] = tab.stored(:local, storage_key)
+    expect is_its_winter(seen[at], tab) and notices(tab) == 0
+  }
+
+  expect skipped > 5
 }
 
 fn untouched_after(days: Int) -> BrowserTab {
