@@ -20,7 +20,8 @@ It's a page with no server, written in Stet. Stet's pages are experimental, and 
 The browser keeps your winter, and a reload changes nothing: it goes on as it would have without one.
 
 - A reload or a later visit opens it paused, at the same hour and under the same lens, with all that you did. If it was playing, its clock may be up to a day behind.
-- "New winter" replaces it. Two tabs each play their own winter, and the one that saved last is kept, whole.
+- "New winter" replaces it.
+- Two tabs each play their own winter. **If what's kept is no longer what a tab last read or saved, that tab doesn't save,** even for "New winter". It plays on, and from the first save that it skips it shows one lasting notice. "Keep this one" there saves its winter at once, and it then saves as usual. If nothing is kept, a tab just saves.
 - If what was kept can't be read, or couldn't have been played, the first winter opens with a notice. If the browser won't keep it, the page says so once and plays on.
 
 ### Another size of drive
@@ -115,7 +116,7 @@ The proofs are of the simulation's rules, and not of what the page draws. They s
 - That each request is written with the right lesson, and the count of those in time. The rule for one request is proved, given the requests before it.
 - Which schools a line can serve, how much time a second copy should save, and whether it pushes other parts off a full drive.
 - **That a part which is said to have come back has no receipt in town, and that the school that's named really had no room.** audit.tests compares each homecoming and each resend's reason with a plain model, through its 18 winters.
-- **That the page saves when it should,** and that the moves which are allowed are just those that its controls offer. console.tests reloads it, and tries two tabs, damaged data and full storage.
+- **That the page saves when it should,** and that the moves which are allowed are just those that its controls offer. console.tests reloads it, tries damaged data and full storage, and has three tabs take turns at random.
 - Speed was measured by hand, in Chromium with no GPU. A finished winter opens in about half a second, even with every book asked for and most of them rushed in a dzud. At 16× both that winter and the first draw 57 frames a second, or 45 in the first with "Every request" open. Opening that table and the crowded winter's queue of 181 books brings it down to about 30. A busy machine took twice as long over all of these.
 - Every book gets through in the end, even if drives are wiped along the way, or all have 32 MB.
 - **All that the page draws,** and the tables' ages, waits and averages. Its tests read back the tables, the counts on the map, the journal and the drives, and town_lens.tests reads "As you know it" back through two winters. The scenery, the snow clouds and the request table's bars have only been looked at.
@@ -139,6 +140,7 @@ Each part of a plan has to load, or the page panics. That would catch a plan tha
 - November is played with the usual settings before you take over.
 - The browser keeps the winter's setup, your moves and the lens, and a reload plays the moves again. So a change to the simulation's rules would change a saved winter's past, or make it unreadable. kept.tests has an old one, and fails if it ends differently.
 - The page saves after each thing that you do to the winter, when you pause or switch the lens, and at each midnight. The speed, the selection and the open tabs aren't kept. If the whole browser is killed, and not just the tab, it may not have written the last minute's saves to disk.
+- If you dismiss the notice of another tab's winter, it comes back at the next save that's skipped. It also goes by itself once a save is allowed again. A browser has no lock on its storage, so two tabs that save within a few milliseconds can miss each other, and the one that loses gets the notice at its next save.
 - A winter that can't be read is replaced as soon as the first winter opens.
 - Urgamal's parts aren't capped, though the drives at Yaruu and Aldarkhaan hold only eight at first, and the rest ride back to town. The owner tried eight a trip over 20 winters: Urgamal's average wait rose from 254 hours to 265, and the other schools gained nothing.
 - The town isn't told when a part is erased to fit a request, which happens about once a winter. So a part for Urgamal that's erased only goes again when "Send again after" runs out, and with the usual 12 days its book can be two weeks late or more.

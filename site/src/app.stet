@@ -17,6 +17,9 @@ import ./results { Results }
 import ./sight { Lens }
 import ./toolbar { Toolbar }
 
+// Nothing can go around that function's check for another tab's winter.
+claim never uses Storage.set except [console.save_over]
+
 view Page() {
   var keys = shortcuts.Listener()
 

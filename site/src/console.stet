@@ -33,8 +33,11 @@ pub type Selection = carrier(Carrier) | road(Road)
 
 const storage_key = "winter"
 
+// What was kept when this tab last read it or saved.
+var last_seen = Storage.get(:local, storage_key)
+
 // This is only read as the page opens, so each tab then plays its own winter.
-var found = kept.read(Storage.get(:local, storage_key))
+var found = kept.read(@last_seen)
 var has_failed_to_keep = false
 
 pub var is_playing = @found is not :winter(_, _)
@@ -70,11 +73,46 @@ task begin_visit {
 }
 
 fn keep() {
-  if Storage.set(:local, storage_key, kept.write(@game, @lens)) or @has_failed_to_keep { return }
-  @has_failed_to_keep = true
-  warn(
-    "This browser won't save your winter. You can play on, but a reload will lose your progress."
-  )
+  text = kept.write(@game, @lens)
+  match save_over(@last_seen, text) {
+    :saved => @last_seen = text
+    :outdated => {
+      offer_to_keep()
+      return
+    }
+    :refused => if not @has_failed_to_keep {
+      @has_failed_to_keep = true
+      warn(
+        "This browser won't save your winter. You can play on, but a reload will lose your progress."
+      )
+    }
+  }
+
+  offer_to_keep.stop()
+}
+
+type Attempt = saved | outdated | refused
+
+fn save_over(seen: Str?, text: Str) -> Attempt {
+  // It only replaces nothing, or the winter that this tab has seen.
+  claim before Storage.set(area, key, _) {
+    last Storage.get(area, key) returned stored and (stored is none or stored == seen)
+  }
+
+  stored = Storage.get(:local, storage_key)
+  if stored is not none and stored != seen { return :outdated }
+  if Storage.set(:local, storage_key, text) { :saved } else { :refused }
+}
+
+// The notice lasts as long as this does. If she dismisses it, the next skipped save brings it back.
+action offer_to_keep() {
+  skip if running
+
+  notice = "Another tab has saved its winter, so this one isn't being saved."
+  if await toasts.show_with_button(notice, "Keep this one", kind: :warning, duration: 0s) {
+    @last_seen = Storage.get(:local, storage_key)
+    keep()
+  }
 }
 
 fn warn(notice: Str) { toasts.show(notice, kind: :warning, duration: 0s) }

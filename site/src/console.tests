@@ -1,6 +1,6 @@
 import random
 import test_tabs { BrowserTab, css, open_blank_tab, open_tab, wait }
-import ./helpers { paused_after, skip_days, totals }
+import ./helpers { paused_after, resumed, skip_days, totals }
 
 with test_tabs
 
@@ -180,7 +180,7 @@ test "a new winter replaces the kept one, and has her priorities" {
   expect tab.value(css("#patience")) == "20"
 }
 
-test "two tabs each play their own winter, and the one that saved last is kept whole" {
+test "two tabs each play their own winter, and the one that she chooses is kept whole" {
   set_time_limit(120s)
   first = paused_after(2)
   second = open_tab("/")
@@ -192,6 +192,7 @@ test "two tabs each play their own winter, and the one that saved last is kept w
   expect everything_shown(open_tab("/")) == everything_shown(second)
 
   skip_days(first, 1)
+  first.click("Keep this one")
   second.reload()
   expect everything_shown(second) == everything_shown(first)
   expect everything_shown(second) == everything_shown(untouched_after(6))
@@ -282,6 +283,37 @@ test "whatever three tabs do, each saves just when it has seen what's kept, or s
   }
 
   expect skipped > 5
+}
+
+test "a dismissed notice comes back at the next save that's skipped" {
+  (first, second) = (paused_after(0), open_tab("/"))
+  second.click("Next day")
+  first.click("Next day")
+  first.click("Dismiss")
+  expect notices(first) == 0
+  first.click("Next day")
+  expect notices(first) == 1 and opens_at("2 Dec 09:00", :truth)
+}
+
+test "if the browser won't keep the one that she chooses, it says so, and saves once there's room" {
+  (first, second) = (paused_after(0), open_tab("/"))
+  second.click("Next day")
+  skip_days(first, 2)
+  first.set_storage_full(true)
+  first.click("Keep this one")
+  expect first.is_visible(unsaved) and notices(first) == 0
+  first.set_storage_full(false)
+  first.click("Next day")
+  expect notices(first) == 0 and opens_at("4 Dec 09:00", :truth)
+}
+
+test "a single tab never hears of another, whatever it found as it opened" {
+  tab = resumed(each("nonsense", saved_on_9_december, " {saved_on_9_december}"))
+  for _ in 0..2 {
+    tab.click("Next day")
+    expect notices(tab) == 0 and is_its_winter(tab.stored(:local, storage_key), tab)
+    tab.reload()
+  }
 }
 
 fn untouched_after(days: Int) -> BrowserTab {
