@@ -213,7 +213,8 @@ test "the South mail gets 64 MB, and still brings its requests to town" {
 test "a larger drive shows at once in the due times" {
   set_time_limit(120s)
   tab = paused_after(27)
-  expect prospects(tab, "Picture Dictionary", :yaruu)[0].ends_with(". Due 2 Jan, 15:00, or 6 Jan, 15:00 with snow")
+  expect prospects(tab, "Picture Dictionary", :yaruu)[0]
+    .ends_with(". Due 2 Jan, 15:00, or 6 Jan, 15:00 with snow")
   give(tab, :vehicle(:north_mail), 192)
   expect tab.texts(css(".next-load li")).has("Mongol Script 4 of 5 → Yaruu")
   expect prospects(tab, "Picture Dictionary", :yaruu)[0].ends_with(". Due 29 Dec, 15:00")
@@ -246,9 +247,9 @@ test "a reload keeps the sizes, and a new winter doesn't" {
   expect tab.value("Drive size") == "64"
 }
 
-test "a request waits while a small drive is full of others, and the page says so" {
-  set_time_limit(240s)
-  notice = "The drive is full of requests. This one will be written when there's room."
+const notice = "The drive is full of requests. This one will be written when there's room."
+
+fn with_yaruu_full_on_5_december() -> BrowserTab {
   tab = paused_after(0)
   give(tab, :library(:yaruu), 32)
   look_at(tab, :library(:urgamal))
@@ -258,6 +259,12 @@ test "a request waits while a small drive is full of others, and the page says s
   expect tab.is_visible("Drive: 14 of 32 MB")
   for _ in 0..18 { ask_for_next_book(tab) }
   expect tab.is_visible("Drive: 32 of 32 MB") and not tab.is_visible(notice)
+  tab
+}
+
+test "a request waits while a small drive is full of others, and the page says so" {
+  set_time_limit(240s)
+  tab = with_yaruu_full_on_5_december()
   ask_for_next_book(tab)
   expect tab.is_visible("Drive: 32 of 32 MB") and tab.is_visible(notice)
 
@@ -270,4 +277,47 @@ test "a request waits while a small drive is full of others, and the page says s
 fn ask_for_next_book(tab: BrowserTab) {
   tab.type("Book to ask for", tab.texts(css("form option"))[1])
   tab.click("Ask for it")
+}
+
+fn offers_korean(tab: BrowserTab) -> Bool {
+  tab.texts(css("form option")).any(option => option.starts_with("Everyday Korean"))
+}
+
+fn expect_korean_as_first_asked(tab: BrowserTab) {
+  expect tab.texts(css(".clock p")) == ["12 Dec 09:00"]
+  tab.click("Every request")
+  tab.type(css("input[type=search]"), "yaruu everyday korean")
+  test_tabs.wait(1s)
+  expect tab.texts(css("tbody tr > :nth-child(3)")) == ["5 Dec"]
+  expect tab.texts(css(".lesson > *")) == ["12 Dec", "Missed", "Truth: missed"]
+  expect tab.texts(css(".wait")) == ["7.0 days so far"]
+}
+
+test "the form clears for a book that has to wait, and doesn't offer it again" {
+  set_time_limit(240s)
+  tab = with_yaruu_full_on_5_december()
+  expect offers_korean(tab)
+  tab.type("Book to ask for", "korean")
+  tab.click("Ask for it")
+  expect tab.is_visible(notice) and tab.value("Book to ask for") == "" and not offers_korean(tab)
+  skip_days(tab, 1)
+  expect tab.is_disabled("Ask for it") and not offers_korean(tab)
+  tab.reload()
+  look_at(tab, :library(:yaruu))
+  expect tab.texts(css("form option"))[0] == "Choose a book…" and not offers_korean(tab)
+  skip_days(tab, 6)
+  expect_korean_as_first_asked(tab)
+}
+
+test "in a winter that was saved with a second asking, that counts for nothing" {
+  set_time_limit(240s)
+  tab = with_yaruu_full_on_5_december()
+  ask_for_next_book(tab)
+  skip_days(tab, 1)
+  saved = tab.stored(:local, "winter") else panic("Nothing was kept.")
+  asked_again = `,{"meddle":{"wish":["yaruu","korean"]}},{"wait":144}]},"lens"`
+  tab.store(:local, "winter", saved.replace(`]},"lens"`, asked_again))
+  tab.reload()
+  expect tab.count(css("[data-kind]")) == 0
+  expect_korean_as_first_asked(tab)
 }
