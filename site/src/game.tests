@@ -1,4 +1,6 @@
+import random
 import ./calendar { date_and_time, day }
+import ./catalog { Book }
 import ./demand
 import ./helpers { carriers }
 import ./province { Place, Road }
@@ -116,4 +118,52 @@ test "a new winter has her priorities, without the rushed books" {
   }
 
   expect next.state.world == Game(first_setup).state.world
+}
+
+// Only a school on Urgamal's way can have more requests than fit on its drive.
+const crowded: List<Place> = [:yaruu, :aldarkhaan, :urgamal]
+
+fn with_small_drives(seed: Int) -> Game {
+  var game = Game(Setup { seed })
+  for school in crowded {
+    game.make(:meddle(:wipe(:library(school))))
+    expect game.make(:meddle(:resize(:library(school), 32)))
+  }
+
+  game
+}
+
+fn any_wish(edit rng: random.Rng) -> (Place, Book) {
+  (crowded[rng.below(crowded.size)], Book.all[rng.below(Book.all.size)])
+}
+
+test "a request counts from when its book was first asked for, whoever asks for it again" {
+  set_time_limit(120s)
+  var waited = 0
+  for seed in 0..10 {
+    var game = with_small_drives(seed), rng = random.new(seed)
+    var first_asked = Map.of(demand.wishes(seed), wish => ((wish.school, wish.book), wish.asked))
+    for _ in 0..60 {
+      now = game.state.world.now()
+      for _ in 0..rng.below(8) {
+        (school, book) = any_wish(edit rng)
+        game.make(:meddle(:wish(school, book)))
+        asked = first_asked.get((school, book)) else now
+        first_asked[(school, book)] = min(asked, now)
+      }
+
+      written = game.state.world.network.requests.size
+      waited += first_asked.count((_, asked) => asked <= now) - written
+      expect game.make(:wait(rng.between(1, 8)))
+    }
+
+    expect game.make(:wait(30 * day))
+    requests = game.state.world.network.requests
+    expect requests.size == first_asked.count((_, asked) => asked <= game.state.world.now())
+    for request in requests {
+      expect first_asked.get((request.school, request.book)) == request.asked
+    }
+  }
+
+  expect waited > 100
 }
