@@ -100,7 +100,7 @@ The proofs are of the simulation's rules, and not of what the page draws. They s
 
 **When a vehicle comes home, the journal's entry has just the files that rode back on it** (winter.stet).
 
-**A saved game is read back as the same game** (game.stet and kept.stet), by the same version of the page: her winter, those in "What if?", her priorities and the lens. Whatever the browser had kept, a winter only opens if each of its moves is allowed in turn, so all these rules hold for it too.
+**A saved game is read back as the same game** (game.stet and kept.stet), by the same version of the page: her winter, those in "What if?", her priorities and the lens. Whatever the browser had kept, the winter that opens is made only of moves that are allowed in turn, so all these rules hold for it too.
 
 **The console goes only by what the town knows** (winter.stet, outlook.stet and sight.stet). The town knows the clock, the radio, every drive's size, its own roads, shelf and ledger, the carriers that are in town, and when its vehicles set out. Nothing else can change a planned load, a due time or a verdict, or the news, vehicles, drives and roads under "As you know it". The journal there has only the entries that are marked as the town's. The radio tells of no storm more than three days ahead. That nothing from out of sight gets into the ledger or those entries is only tested.
 
@@ -113,6 +113,7 @@ The proofs are of the simulation's rules, and not of what the page draws. They s
 - **That no time "with snow" rests on a trip that this snow would stop.** The plain model drives each vehicle through the snow an hour at a time. outlook.tests also plays 90 winters in which every warning shuts its roads, and each book comes exactly when it was due with snow, unless snow brings it sooner. Those winters have no second copies, and room for all of Urgamal's parts. A book with waiting parts is only checked there if no vehicle is overdue and the town has every request.
 - **That with "Lessons first" off, every load and delivery is as it was before there were lessons.** kept.tests has checksums of nine winters from then, and console.tests opens a winter that was saved then.
 - **That a winter in which no size is changed plays as it did before sizes could be.** Those checksums cover that too, and kept.tests also pins a saved winter from then, with lessons first, and its rivals' scores.
+- **That a request counts from its first asking,** even if it waits for room, and that a winter which was saved with second askings opens. game.tests draws winters of both kinds.
 - That each request is written with the right lesson, and the count of those in time. The rule for one request is proved, given the requests before it.
 - Which schools a line can serve, how much time a second copy should save, and whether it pushes other parts off a full drive.
 - **That a part which is said to have come back has no receipt in town, and that the school that's named really had no room.** audit.tests compares each homecoming and each resend's reason with a plain model, through its 18 winters.
@@ -130,7 +131,7 @@ Each part of a plan has to load, or the page panics. That would catch a plan tha
 - A request takes 1 MB and a part takes 8. Receipts take no room: each library writes a dated list of what it has, and the newer list replaces the older at every meeting.
 - A carrier can't know about copies that it can't see. So it erases a request only if it has the town's receipt, or if another copy is at the same stop. A part can be erased to fit a request, since the town has the original. When the Dune mail brings a request to a full school, it takes a part in exchange instead, unless its own drive is too full of requests for that.
 - A change of size never erases a file, for her or for a rival. So a rival that's waiting for its files to fit has the larger drive meanwhile, and a later choice replaces the one that it was waiting for.
-- If a school's 32 MB drive is full of requests, a new one is written once there's room. Its wait and any lesson still count from when it was asked for.
+- If a school's 32 MB drive is full of requests, a new one is written once there's room. Its wait and any lesson still count from when it was asked for. The form clears, and doesn't offer a book that's waiting, whoever asked for it.
 - Snow on a trip's first road cancels it. Further on, the vehicle waits, and misses any trips that fall due. One that's already on a road gets through.
 - The radio forecasts storms for three days, but not which roads they'll shut. A second copy's worth is an estimate from that, so in a given winter it may not pay. Unlike "with snow", it doesn't allow for canceled or missed trips.
 - A part has "left town" from its first trip on, even if that copy rode back or was erased. So such a lesson has "No word yet" until the school's news settles it.
@@ -139,6 +140,7 @@ Each part of a plan has to load, or the page panics. That would catch a plan tha
 - A part needs its place by spring, but may be due in March. A lesson in March keeps its verdict when the winter ends, and isn't in the totals.
 - November is played with the usual settings before you take over.
 - The browser keeps the winter's setup, your moves and the lens, and a reload plays the moves again. So a change to the simulation's rules would change a saved winter's past, or make it unreadable. kept.tests has an old one, and fails if it ends differently.
+- In a winter that was saved when a waiting book could be asked for again, that second asking counts for nothing. The files may then go differently, so a later rush, erasure, change of size or asking that's no longer possible is left out too, and the winter opens with no notice.
 - The page saves after each thing that you do to the winter, when you pause or switch the lens, and at each midnight. The speed, the selection and the open tabs aren't kept. If the whole browser is killed, and not just the tab, it may not have written the last minute's saves to disk.
 - If you dismiss the notice of another tab's winter, it comes back at the next save that's skipped. It also goes by itself once a save is allowed again. A browser has no lock on its storage, so two tabs that save within a few milliseconds can miss each other, and the one that loses gets the notice at its next save.
 - A winter that can't be read is replaced as soon as the first winter opens.

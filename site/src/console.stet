@@ -2,6 +2,7 @@
 import widgets/toasts
 import ./calendar { day, spring }
 import ./cargo { Request }
+import ./catalog { Book }
 import ./dispatcher { Plan }
 import ./drive { Drive }
 import ./game { Game, Move }
@@ -11,7 +12,7 @@ import ./kept
 import ./knowledge
 import ./network { Carrier }
 import ./outlook { Outlook }
-import ./province { Line, Road }
+import ./province { Line, Place, Road }
 import ./rivals { Score }
 import ./sight { Condition, Lens }
 import ./winter { Mischief, Setup, first_setup }
@@ -174,6 +175,9 @@ pub fn next_load(line: Line) -> Plan? { sight.next_load(@game.state.world, line,
 pub fn score() -> Score { rivals.score("Your winter", @game.state.world) }
 pub fn trips_canceled() -> Int { @game.state.world.journal.trips_canceled() }
 pub fn rival_scores() -> List<Score> { @game.state.others.scores() }
+
+// This is the truth too, and includes a request that's waiting for room.
+pub fn has_asked(school: Place, book: Book) -> Bool { @game.state.world.has_asked(school, book) }
 
 pub fn toggle_rush(request: Request) { make(:toggle_rush(request.id)) }
 pub fn meddle(mischief: Mischief) { make(:meddle(mischief)) }

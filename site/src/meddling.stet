@@ -32,9 +32,7 @@ view Blizzard(road: Road) {
 
 view AskForBook(school: Place) {
   var chosen = ""
-  live asked =
-    console.truth.requests.filter(request => request.school == school).map(request => request.book)
-  live unasked = Book.all.filter(book => not @asked.has(book))
+  live unasked = Book.all.filter(book => not console.has_asked(school, book))
 
   // The pupils may ask for the chosen book themselves while the form is open.
   live wanted = @unasked.first_where(book => book.name == @chosen)
@@ -42,7 +40,8 @@ view AskForBook(school: Place) {
   fn ask() {
     book = @wanted else return
     console.meddle(:wish(school, book))
-    if not @asked.has(book) {
+    @chosen = ""
+    if not console.truth.requests.any(request => request.school == school and request.book == book) {
       toasts.show("The drive is full of requests. This one will be written when there's room.")
     }
   }

@@ -119,6 +119,16 @@ pub fn Winter.now(self) -> Hour { @network.now }
 
 pub fn Winter.trip(self, line: Line) -> Trip { @trips[Int(line)] }
 
+pub fn Winter.has_asked(self, school: Place, book: Book) -> Bool {
+  @network.requests.any(request => request.school == school and request.book == book)
+    or @is_waiting_for_room(school, book)
+}
+
+// Whether the book has been asked for, by her or by the pupils, but the request isn't written yet.
+pub fn Winter.is_waiting_for_room(self, school: Place, book: Book) -> Bool {
+  @wishes.any(wish => wish.school == school and wish.book == book and wish.asked <= @now())
+}
+
 pub fn Winter.run_until(edit self, hour: Hour, policy: Policy) {
   claim is_played_on(old self, self)
 
@@ -139,13 +149,18 @@ pub fn Winter.meddle(edit self, mischief: Mischief) {
     have_same_sizes(old @network, @network)
   }
 
+  // Asking again changes nothing, even while the first request is waiting for room.
+  claim if mischief is :wish(school, book) and old @has_asked(school, book) {
+    identical(self, old self)
+  }
+
   match mischief {
     :blizzard(road) => @weather.add_blizzard(road, @now())
     :wipe(carrier) => _ = meeting.wipe(edit @network, carrier)
     :resize(carrier, megabytes) => @network.apply(:resize(carrier, megabytes))
     :wish(school, book) => {
+      if @has_asked(school, book) { return }
       id = demand.request_id(school, book)
-      if @network.requests.any(request => request.id == id) { return }
       @wishes.retain(wish => wish.id != id)
       @wishes.push(Request { id, school, book, asked: @now() })
       @write_requests()

@@ -19,6 +19,12 @@ pub fn as_warned(setup: Setup, hour: Hour, spared: [Road]) -> Winter {
   Winter { ..Winter(setup), weather: Weather { storms }, wishes: [] }
 }
 
+// What asking again for a waiting book did in the winters that were saved while it was allowed.
+pub fn ask_again(edit winter: Winter, school: Place, book: Book) {
+  winter.wishes.retain(wish => wish.id != demand.request_id(school, book))
+  winter.meddle(:wish(school, book))
+}
+
 const poems = Request { id: 1, school: :tosontsengel, book: :native_land, asked: 5 }
 
 test "a book takes two round trips of the bus, and its receipt comes later still" {
