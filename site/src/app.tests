@@ -166,3 +166,32 @@ test "the map stays where it is when that button goes" {
   helpers.skip_days(tab, 2)
   expect tab.count(css(".at-risk")) == 0 and tab.bounding_box(css(".map-bar")).height == height
 }
+
+// Whether all of this is within the side panel and the window, and clear of the page's header.
+fn can_be_seen(tab: BrowserTab, target: Str) -> Bool {
+  (box, panel) = (tab.bounding_box(target), tab.bounding_box(css(".side")))
+  header = tab.bounding_box(css(".page > header"))
+  max(panel.y, max(header.y + header.height, 0.0)) <= box.y
+    and box.y + box.height <= min(panel.y + panel.height, 800.0)
+}
+
+test "choosing something else shows Details from the top, and the clock doesn't move it" {
+  set_time_limit(120s)
+  tab = paused_after(0)
+  tab.resize(1280, 800)
+  tab.click("1 lesson at risk")
+  tab.click("Yaruu school")
+  expect tab.texts(css(".details h2")) == ["Yaruu school"]
+  expect tab.has_text(css(".details header"), "Your latest news left there on")
+  expect can_be_seen(tab, css(".details header"))
+  tab.click("1 lesson at risk")
+  expect is_in_view(tab, 12)
+  tab.click(css("[data-line=north_mail]"))
+  expect tab.texts(css(".details h2")) == ["North mail"] and can_be_seen(tab, css(".details h2"))
+
+  tab.click("Uliastai library")
+  tab.scroll_by(css(".side"), 0, 200)
+  expect not can_be_seen(tab, css(".details h2"))
+  tab.click("Next day")
+  expect not can_be_seen(tab, css(".details h2"))
+}
