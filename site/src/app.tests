@@ -1,6 +1,6 @@
 import test_tabs { BrowserTab, css, open_tab, wait }
 import ./helpers { known_count, paused_after, true_count, world_after }
-import ./province { schools }
+import ./province { Line, Road, schools }
 
 with test_tabs
 
@@ -194,4 +194,22 @@ test "choosing something else shows Details from the top, and the clock doesn't 
   expect not can_be_seen(tab, css(".details h2"))
   tab.click("Next day")
   expect not can_be_seen(tab, css(".details h2"))
+}
+
+test "whatever she chooses, its name is in view, however far the last choice was scrolled" {
+  set_time_limit(120s)
+  tab = paused_after(0)
+  tab.resize(1280, 800)
+  on_the_map = schools.map(school => "{school.label} school")
+    + Line.all.map(line => "{line.label} on the map")
+    + Road.all.map(road => "Road {road.label()}")
+  for target in on_the_map + Line.all.map(line => css("[data-line={line.name}]")) {
+    tab.press_in("Uliastai library", "enter")
+    expect can_be_seen(tab, css(".details h2"))
+    tab.scroll_by(css(".side"), 0, 2000)
+    expect not can_be_seen(tab, css(".details h2"))
+    tab.press_in(target, "enter")
+    expect can_be_seen(tab, css(".details h2"))
+    tab.scroll_by(css(".side"), 0, 2000)
+  }
 }
