@@ -14,7 +14,7 @@ It's a page with no server, written in Stet. Stet's pages are experimental, and 
 - **Switch to "As you know it"** (V) to see only what has reached town. The tables below the map, and the totals in spring, always show the truth too.
 - **Set priorities.** Drag the subjects into order, rush a book, put lessons first, and say when a second copy or a resend is worth its room.
 - **See when a book is due,** and whether it's in time for its lesson, in the town's queue or a school's awaited list. A button above the map counts the lessons at risk, and opens the queue at the first of them.
-- **Click** a school, a vehicle or a road to look inside, ask for a book, erase a drive, change its size or send a blizzard. A drive's list gives each part's number, in rising order. A vehicle in town shows its next load, allowing for those that leave before it.
+- **Click** a school, a vehicle or a road to look inside, ask for a book, erase a drive, change its size or send a blizzard. Choosing something else shows Details from the top, and the clock doesn't move it. A drive's list gives each part's number, in rising order. A vehicle in town shows its next load, allowing for those that leave before it.
 - **Compare.** "What if?" plays five other policies through the same storms, requests and drives. "New winter" changes the weather and the size of the vehicles' drives, and each school begins again with 64 MB.
 
 The browser keeps your winter, and a reload changes nothing: it goes on as it would have without one.

@@ -70,7 +70,8 @@ view SidePanel() {
     >
       view label(side) { {side.label} }
     </tabs.Tabs>
-    <tabs.Panel id="side" class="side" key={console.side}>
+    // This is what scrolls, so a new key starts it from the top.
+    <tabs.Panel id="side" class="side" key={(console.side, console.selection)}>
       match console.side {
         :journal => <JournalList/>
         :priorities => <Priorities/>

@@ -12,7 +12,7 @@ import ./province { Line, Place, Road, town }
 import ./wording
 
 pub view Details() {
-  <div class="details" key={console.selection}>
+  <div class="details">
     match console.selection {
       none => <p class="empty">"Choose a school, a vehicle or a road on the map."</p>
       some(:road(road)) => <RoadDetails road={road}/>
