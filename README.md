@@ -70,7 +70,7 @@ This estimate knows nothing of later storms, and counts snow that may shut nothi
 
 ### Proved
 
-The proofs are of the simulation's rules, and not of what the page draws. They say nothing of a call that panics or never ends.
+The proofs are of the simulation's rules and of saving, and not of what the page draws. They say nothing of a call that panics or never ends.
 
 **Files, drives and news.** The simulation moves in small steps, such as a vehicle arriving or a file being handed over (`Network.apply`, in site/src/network.stet). These hold whatever steps it takes:
 
@@ -96,11 +96,17 @@ The proofs are of the simulation's rules, and not of what the page draws. They s
 - **"In time" and "Missed" are true, and never change,** whatever she does.
 - Each lesson that the town has heard of gets the first verdict that applies, and each awaited book has a due time, "Overdue" or "No date". Working out the due time is only tested, so "On course" and "At risk" are only as good as that is.
 
+**A trip that's listed "with snow" is one that the warnings allow** (schedule.stet). It doesn't set out on a road that they cover, or before the vehicle is back from the trip listed before it, and further on it takes no road while they cover it. That the right warnings are used, that no trip is left out, and that each book is timed by those trips is only tested.
+
+**Asking again for a book changes nothing in a winter** (winter.stet), whether its request is written or is waiting for room.
+
 **A change of size alters nothing else in her winter** (network.stet, winter.stet and game.stet). That drive has the chosen size and the same files in the same order. Every other drive, trip, shelf and receipt is as it was. Nothing else changes a size during her winter. For the coordinators in "What if?", it's proved that a change of size loses no file (rivals.stet). That they get her drives, at the same hour or once their files fit, is only tested.
 
 **When a vehicle comes home, the journal's entry has just the files that rode back on it** (winter.stet).
 
 **A saved game is read back as the same game** (game.stet and kept.stet), by the same version of the page: her winter, those in "What if?", her priorities and the lens. Whatever the browser had kept, the winter that opens is made only of moves that are allowed in turn, so all these rules hold for it too.
+
+**The page only saves just after it has found that nothing is kept, or that what's kept is the text that it expects** (console.stet and app.stet). That it expects what this tab last read or saved, unless she presses "Keep this one", is only tested.
 
 **The console goes only by what the town knows** (winter.stet, outlook.stet and sight.stet). The town knows the clock, the radio, every drive's size, its own roads, shelf and ledger, the carriers that are in town, and when its vehicles set out. Nothing else can change a planned load, a due time or a verdict, or the news, vehicles, drives and roads under "As you know it". The journal there has only the entries that are marked as the town's. The radio tells of no storm more than three days ahead. That nothing from out of sight gets into the ledger or those entries is only tested.
 

@@ -111,9 +111,13 @@ fn Awaited.due(
   school = @request.school
 
   // Most of a book's parts travel together, and need only be timed once.
-  hoped_for = Set.of(@sent).keys().map(copies => copies.filter(
-    one => open_roads.arrival(one.line, one.left, school) >= known.news_from(school)
-  ))
+  hoped_for = Set.of(@sent)
+    .keys()
+    .map(
+      copies => copies.filter(
+        one => open_roads.arrival(one.line, one.left, school) >= known.news_from(school)
+      )
+    )
 
   if hoped_for.any(copies => copies.is_empty()) { return :overdue }
   if places.size < @waiting { return :no_date }
@@ -125,7 +129,12 @@ fn Awaited.due(
 }
 
 // A part that's on its way goes by its earliest copy.
-fn last_arrival(sent: [List<Shipment>], places: [Shipment], school: Place, roads: Schedule) -> Hour {
+fn last_arrival(
+  sent: [List<Shipment>],
+  places: [Shipment],
+  school: Place,
+  roads: Schedule,
+) -> Hour {
   first_copies =
     sent.filter_map(copies => copies.map(one => roads.arrival(one.line, one.left, school)).min())
   dealt = Set.of(places).keys().map(place => roads.arrival(place.line, place.left, school))

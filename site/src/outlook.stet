@@ -78,18 +78,26 @@ fn until_spring(first: Opening, warnings: Forecast) -> List<Opening> {
 
 fn snow(world: Winter) -> Snow {
   warnings = warnings_that_count(world)
-  left = Line.all.flat_map(line => openings_with_snow(line, world, warnings))
-  Snow { openings: left.sorted_by(opening => opening.hour), schedule: Schedule(warnings) }
+  Snow { openings: openings_left(world, warnings), schedule: Schedule(warnings) }
 }
 
 // She can see that the snow of the moment hasn't shut a road out of town that's open.
 fn warnings_that_count(world: Winter) -> Forecast {
   now = world.now()
-  seen_open = Road.all.filter(road => road.from == town and not world.weather.is_shut(road, now))
-  world.weather.forecast(now).sparing(seen_open, now)
+  world.weather.forecast(now).sparing(Road.all.filter(road => is_seen_open(road, world)), now)
 }
 
-fn openings_with_snow(line: Line, world: Winter, warnings: Forecast) -> List<Opening> {
+fn is_seen_open(road: Road, world: Winter) -> Bool {
+  road.from == town and not world.weather.is_shut(road, world.now())
+}
+
+fn openings_left(world: Winter, warnings: Forecast) -> List<Opening> {
+  Line.all
+    .flat_map(line => openings_left_of(line, world, warnings))
+    .sorted_by(opening => opening.hour)
+}
+
+fn openings_left_of(line: Line, world: Winter, warnings: Forecast) -> List<Opening> {
   if not is_counted_on(line, world) { return [] }
   in_town = if world.network.position(:vehicle(line)) == :at(town) {
     world.now()
@@ -120,6 +128,34 @@ pub proof fn the_outlook_goes_by_the_town(a: Winter, b: Winter, policy: Policy) 
   }
 
   prove if openings(a) returns in_a and openings(b) returns in_b { identical(in_a, in_b) }
+  filter_same(Road.all, road => is_seen_open(road, a), road => is_seen_open(road, b))
+  prove every warnings: Forecast { leave_the_same_openings(a, b, warnings) } by {
+    snow_goes_by_the_town(a, b, warnings)
+  }
+
+  prove if snow(a) returns in_a and snow(b) returns in_b { identical(in_a, in_b) }
+}
+
+proof fn snow_goes_by_the_town(a: Winter, b: Winter, warnings: Forecast) {
+  require look_alike_in_town(a, b)
+  claim leave_the_same_openings(a, b, warnings)
+
+  prove every line: Line {
+    winter.is_alike_in_town(:vehicle(line), a.network, b.network)
+  }
+
+  prove every line: Line {
+    if openings_left_of(line, a, warnings) returns in_a
+        and openings_left_of(line, b, warnings) returns in_b {
+      identical(in_a, in_b)
+    }
+  }
+}
+
+spec fn leave_the_same_openings(a: Winter, b: Winter, warnings: Forecast) -> Bool {
+  if openings_left(a, warnings) returns in_a and openings_left(b, warnings) returns in_b {
+    identical(in_a, in_b)
+  }
 }
 
 // The outlook has a verdict for just the lessons that the town has heard of, and it's the town's.

@@ -43,6 +43,8 @@ pub fn trips(line: Line, earliest: Hour, snow: Forecast) -> List<Hour> {
 
   var found = List<Hour>(), hour = next_trip(line, earliest, snow)
   while hour <= spring {
+    invariant hour >= earliest and not snow.threatens(line.roads()[0], hour)
+
     found.push(hour)
     hour = next_trip(line, back_home(line, hour, snow) + 1, snow)
   }
@@ -59,6 +61,8 @@ fn next_trip(line: Line, earliest: Hour, snow: Forecast) -> Hour {
 }
 
 pub fn back_home(line: Line, set_out: Hour, snow: Forecast) -> Hour {
+  claim result > set_out
+
   stages(line, set_out, snow).last()?.arrives else panic("A trip has legs.")
 }
 
@@ -67,10 +71,18 @@ data Stage { leg: Leg, leaves: Hour, arrives: Hour }
 // Each leg of a trip that has set out, so snow can no longer cancel it.
 fn stages(line: Line, set_out: Hour, snow: Forecast) -> List<Stage> {
   claim every at in 1..result.size { not snow.threatens(result[at].leg.road, result[at].leaves) }
+  claim every stage in result { stage.arrives > set_out }
 
   var found = List<Stage>(), leaves = set_out
   for at, leg in line.legs() {
-    while at > 0 and snow.threatens(leg.road, leaves) { leaves = daylight_from(leaves + 1) }
+    invariant leaves >= set_out
+
+    while at > 0 and snow.threatens(leg.road, leaves) {
+      invariant leaves >= set_out
+
+      leaves = daylight_from(leaves + 1)
+    }
+
     arrives = leaves + leg.road.hours
     found.push(Stage { leg, leaves, arrives })
     leaves = after_rest(arrives)
