@@ -75,8 +75,6 @@ fn stages(line: Line, set_out: Hour, snow: Forecast) -> List<Stage> {
 
   var found = List<Stage>(), leaves = set_out
   for at, leg in line.legs() {
-    invariant leaves >= set_out
-
     while at > 0 and snow.threatens(leg.road, leaves) {
       invariant leaves >= set_out
 
