@@ -150,8 +150,10 @@ pub fn Winter.meddle(edit self, mischief: Mischief) {
   }
 
   // Asking again changes nothing, even while the first request is waiting for room.
-  claim if mischief is :wish(school, book) and old @has_asked(school, book) {
-    identical(self, old self)
+  claim if mischief is :wish(school, book) {
+    every request in old @network.requests + old @wishes.filter(wish => wish.asked <= old @now()) {
+      request.school != school or request.book != book or identical(self, old self)
+    }
   }
 
   match mischief {
