@@ -123,7 +123,7 @@ test "a button counts the lessons at risk, and opens the town's queue" {
     tab.click("Next day")
   }
 
-  expect seen.has(0) and seen.has(2)
+  expect seen.has(0) and seen.has(3)
 }
 
 // Whether all of this row of the queue is within both the side panel and the window.
