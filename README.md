@@ -152,7 +152,8 @@ Each part of a plan has to load, or the page panics. That would catch a plan tha
 - A winter that can't be read is replaced as soon as the first winter opens.
 - Urgamal's parts aren't capped, though the drives at Yaruu and Aldarkhaan hold only eight at first, and the rest ride back to town. The owner tried eight a trip over 20 winters: Urgamal's average wait rose from 254 hours to 265, and the other schools gained nothing.
 - The town isn't told when a part is erased to fit a request, which happens about once a winter. So a part for Urgamal that's erased only goes again when "Send again after" runs out, and with the usual 12 days its book can be two weeks late or more.
-- The journal doesn't tell of the spare copies that vehicles erase.
+- A rush counts for nothing once a part has left town, so a rushed book's part can be erased before others to fit a request.
+- The journal shows just its last 40 entries, and doesn't tell of the spare copies that vehicles erase.
 - The tables and spring's totals show the truth under both lenses, so that the two can be compared.
 
 ## The code
