@@ -1,21 +1,22 @@
 import test_tabs { BrowserTab, css, open_tab, wait }
-import ./helpers { known_count, paused_after, true_count, world_after }
-import ./province { Line, Road, schools }
+import ./helpers { known_count, true_count, world_after }
+import ./page_helpers { clock, give, look_at, paused_after, skip_days, totals }
+import ./province { Line, Road, schools, town }
 
 with test_tabs
 
 test "the clock runs at the chosen speed, and stands still while it's paused" {
   tab = open_tab("/")
-  expect tab.texts(css(".clock p")) == ["1 Dec 09:00"]
+  expect clock(tab) == "1 Dec 09:00"
   wait(1100ms)
-  expect tab.texts(css(".clock p")) == ["1 Dec 13:00"]
+  expect clock(tab) == "1 Dec 13:00"
   tab.click("4×")
   wait(1s)
   tab.click("Pause")
   wait(5s)
-  expect tab.texts(css(".clock p")) == ["2 Dec 05:00"]
+  expect clock(tab) == "2 Dec 05:00"
   tab.click("Next day")
-  expect tab.texts(css(".clock p")) == ["3 Dec 05:00"]
+  expect clock(tab) == "3 Dec 05:00"
 }
 
 test "the map has a spine for each awaited book, in truth or as far as the town knows" {
@@ -42,29 +43,29 @@ test "the winter stops at spring with its totals, and another can begin" {
   set_time_limit(120s)
   (tab, world) = (paused_after(90), world_after(90))
   tab.press("n")
-  expect tab.texts(css(".clock p")) == ["1 Mar 00:00"] and tab.is_disabled("Play")
-  totals = tab.texts(css("[role=status] dd"))
+  expect clock(tab) == "1 Mar 00:00" and tab.is_disabled("Play")
+  figures = totals(tab)
   readable = schools.sum(school => true_count(world, school).waits.size)
-  expect totals[0] == "{readable} of {world.network.requests.size}"
-  expect totals[1] == "{schools.sum(school => known_count(world, school).waits.size)}"
-  expect totals[3] == "{world.journal.trips_canceled()}"
+  expect figures[0] == "{readable} of {world.network.requests.size}"
+  expect figures[1] == "{schools.sum(school => known_count(world, school).waits.size)}"
+  expect figures[3] == "{world.journal.trips_canceled()}"
   tab.click("What if?")
-  expect totals[2] == tab.texts(css("tbody tr:first-child > *"))[4]
+  expect figures[2] == tab.texts(css("tbody tr:first-child > *"))[4]
 
-  tab.press_in("Yaruu school", "enter")
+  look_at(tab, :library(:yaruu))
   expect not tab.overflows_horizontally(css(".details"))
 
   tab.click("Play another winter")
   tab.type("Drives on the vehicles", "small")
   tab.click("Begin")
-  expect tab.texts(css(".clock p")) == ["1 Dec 09:00"] and not tab.is_visible("Play another winter")
+  expect clock(tab) == "1 Dec 09:00" and not tab.is_visible("Play another winter")
   expect tab.texts(css(".fleet small")).count(text => text.ends_with("/64 MB")) == 6
 }
 
 test "the same winter can be played again, without the last one's rushes" {
   tab = paused_after(0)
   journal = tab.texts(css(".headline"))
-  tab.press_in("Uliastai library", "enter")
+  look_at(tab, :library(town))
   tab.click(css(".queue li:last-child button"))
   expect tab.count(css(".queue [aria-pressed=true]")) == 1
   tab.click("Next day")
@@ -83,14 +84,14 @@ test "time waits while a dialog is open, and closing it changes nothing" {
   wait(3s)
   tab.press("escape")
   wait(1100ms)
-  expect tab.texts(css(".clock p")) == ["2 Dec 13:00"]
+  expect clock(tab) == "2 Dec 13:00"
 }
 
 test "the keys pause, skip a day and switch the view" {
   tab = open_tab("/")
   for key in ["p", "n", "v"] { tab.press(key) }
   wait(1s)
-  expect tab.texts(css(".clock p")) == ["2 Dec 09:00"]
+  expect clock(tab) == "2 Dec 09:00"
   expect tab.attribute("As you know it", "aria-pressed") == "true"
 }
 
@@ -149,9 +150,8 @@ test "that button scrolls the book into view, each time that it's pressed" {
 test "of two lessons at risk, it scrolls to the one that's first in the queue" {
   tab = paused_after(0)
   tab.resize(1280, 800)
-  tab.click(css("[data-line=west_bus]"))
-  tab.type("Drive size", "32")
-  tab.press_in("Uliastai library", "enter")
+  give(tab, :vehicle(:west_bus), 32)
+  look_at(tab, :library(town))
   tab.scroll_by(css(".side"), 0, 2000)
   expect not is_in_view(tab, 4)
   tab.click("2 lessons at risk")
@@ -163,7 +163,7 @@ test "the map stays where it is when that button goes" {
   tab.resize(each(340, 390, 1200), 800)
   expect tab.is_visible("1 lesson at risk")
   height = tab.bounding_box(css(".map-bar")).height
-  helpers.skip_days(tab, 2)
+  skip_days(tab, 2)
   expect tab.count(css(".at-risk")) == 0 and tab.bounding_box(css(".map-bar")).height == height
 }
 
@@ -186,7 +186,7 @@ test "choosing something else shows Details from the top, and the clock doesn't 
   expect can_be_seen(tab, css(".details header"))
   tab.click("1 lesson at risk")
   expect is_in_view(tab, 12)
-  tab.click(css("[data-line=north_mail]"))
+  look_at(tab, :vehicle(:north_mail))
   expect tab.texts(css(".details h2")) == ["North mail"] and can_be_seen(tab, css(".details h2"))
 
   tab.click("Uliastai library")
@@ -204,7 +204,7 @@ test "whatever she chooses, its name is in view, however far the last choice was
     + Line.all.map(line => "{line.label} on the map")
     + Road.all.map(road => "Road {road.label()}")
   for target in on_the_map + Line.all.map(line => css("[data-line={line.name}]")) {
-    tab.press_in("Uliastai library", "enter")
+    look_at(tab, :library(town))
     expect can_be_seen(tab, css(".details h2"))
     tab.scroll_by(css(".side"), 0, 2000)
     expect not can_be_seen(tab, css(".details h2"))

@@ -1,6 +1,9 @@
 import random
 import test_tabs { BrowserTab, css, open_blank_tab, open_tab, wait }
-import ./helpers { paused_after, resumed, skip_days, totals }
+import ./page_helpers {
+  clock, give, look_at, paused_after, resumed, send_blizzard, skip_days, totals,
+}
+import ./province { town }
 
 with test_tabs
 
@@ -11,8 +14,6 @@ const unsaved =
 
 const outdated = "Another tab has saved its winter, so this one isn't being saved."
 
-fn clock(tab: BrowserTab) -> Text { tab.texts(css(".clock p")).join(" ") }
-
 fn is_paused_at(tab: BrowserTab, time: Str) -> Bool {
   wait(1s)
   clock(tab) == time and tab.is_visible("Play")
@@ -21,7 +22,7 @@ fn is_paused_at(tab: BrowserTab, time: Str) -> Bool {
 // The map, the vehicles, the side panel and the three tables.
 fn everything_shown(tab: BrowserTab) -> List<Text> {
   var texts = tab.texts(css(".map svg")) + tab.texts(css(".fleet")) + totals(tab)
-  tab.press_in("Uliastai library", "enter")
+  look_at(tab, :library(town))
   for name in ["Details", "Priorities", "Journal"] {
     tab.click(name)
     texts.append(tab.texts(css(".side")) + tab.texts(css("[aria-pressed=true]")))
@@ -37,16 +38,13 @@ fn everything_shown(tab: BrowserTab) -> List<Text> {
 }
 
 fn meddled_until_14_december(browser: Str) -> BrowserTab {
-  tab = open_tab("/", browser: browser)
-  tab.click("Pause")
-  skip_days(tab, 8)
+  tab = paused_after(8, browser: browser)
   tab.click("Priorities")
   tab.click("Never")
-  tab.press_in("Aldarkhaan school", "enter")
+  look_at(tab, :library(:aldarkhaan))
   tab.click("Rush The Epic of Jangar to Aldarkhaan")
-  tab.press_in("Road Urgamal – Yaruu", "enter")
-  tab.click("Send a blizzard")
-  tab.press_in("Aldarkhaan school", "enter")
+  send_blizzard(tab, :north_dunes)
+  look_at(tab, :library(:aldarkhaan))
   tab.click("Erase all that can be erased")
   skip_days(tab, 5)
   tab.click("As you know it")
@@ -99,26 +97,20 @@ test "each thing that she does is kept at once, even while the clock runs" {
     }
     :lessons => for target in ["Priorities", "Lessons first"] { tab.click(target) }
     :rush => {
-      tab.press_in("Uliastai library", "enter")
+      look_at(tab, :library(town))
       tab.click(css(".queue li:last-child button"))
     }
     :wish => {
-      tab.press_in("Urgamal school", "enter")
+      look_at(tab, :library(:urgamal))
       tab.type("Book to ask for", "maths_papers")
       tab.click("Ask for it")
     }
     :wipe => {
-      tab.click(css("[data-line=ider_bus]"))
+      look_at(tab, :vehicle(:ider_bus))
       tab.click("Erase all that can be erased")
     }
-    :resize => {
-      tab.click(css("[data-line=ider_bus]"))
-      tab.type("Drive size", "192")
-    }
-    :snow => {
-      tab.press_in("Road Uliastai – Aldarkhaan", "enter")
-      tab.click("Send a blizzard")
-    }
+    :resize => give(tab, :vehicle(:ider_bus), 192)
+    :snow => send_blizzard(tab, :west_road)
     :lens => tab.press("v")
   }
 
@@ -195,7 +187,7 @@ test "two tabs each play their own winter, and the one that she chooses is kept 
   first.click("Keep this one")
   second.reload()
   expect everything_shown(second) == everything_shown(first)
-  expect everything_shown(second) == everything_shown(untouched_after(6))
+  expect everything_shown(second) == everything_shown(paused_after(6, browser: "another"))
 }
 
 fn notices(tab: BrowserTab) -> Int { tab.count(css("[data-kind]", showing: outdated)) }
@@ -314,13 +306,6 @@ test "a single tab never hears of another, whatever it found as it opened" {
     expect notices(tab) == 0 and is_its_winter(tab.stored(:local, storage_key), tab)
     tab.reload()
   }
-}
-
-fn untouched_after(days: Int) -> BrowserTab {
-  tab = open_tab("/", browser: "another")
-  tab.click("Pause")
-  skip_days(tab, days)
-  tab
 }
 
 test "if what was kept is nonsense, or couldn't have been played, the first winter opens and says so" {

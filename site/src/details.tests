@@ -1,8 +1,7 @@
 import test_tabs { BrowserTab, css }
-import ./helpers {
-  known_count, paused_after, prospects, resumed, skip_days, true_count, world_after,
-}
+import ./helpers { known_count, true_count, world_after }
 import ./knowledge
+import ./page_helpers { look_at, paused_after, prospects, resumed, send_blizzard, skip_days }
 import ./province { schools }
 
 with test_tabs
@@ -23,7 +22,7 @@ test "each school's details count its books, in truth or as the town knows them"
 
 test "a school shows the parts that have come, before the town hears of them" {
   tab = paused_after(0)
-  tab.press_in("Otgon school", "enter")
+  look_at(tab, :library(:otgon))
 
   // The South mail brought four of a book's six parts, and isn't back yet.
   expect tab.count(css(".awaited .arrived")) == 4 and tab.count(css(".awaited .confirmed")) == 0
@@ -31,14 +30,14 @@ test "a school shows the parts that have come, before the town hears of them" {
 
 test "a vehicle's details list what it carries" {
   tab = paused_after(0)
-  tab.click(css("[data-line=otgon_bus]"))
+  look_at(tab, :vehicle(:otgon_bus))
   expect tab.texts(css(".drive li small"))
     == ["parts 1, 2, 3, 4 of 4 → Otgon", "parts 1, 2, 3, 4, 5, 6 of 6 → Otgon"]
 }
 
 test "a school's drive gives the numbers of the parts that wait there" {
   tab = paused_after(8)
-  tab.press_in("Aldarkhaan school", "enter")
+  look_at(tab, :library(:aldarkhaan))
   expect tab.texts(css(".drive li")) == [
     "First Steps in English request, must be kept",
     "Olympiad Problems parts 1, 2, 3, 4, 5 of 5 → Urgamal",
@@ -49,7 +48,7 @@ test "a school's drive gives the numbers of the parts that wait there" {
 test "a long list of parts wraps, and leaves its book's title on one line" {
   set_time_limit(120s)
   tab = paused_after(14)
-  tab.press_in(css("[data-line=otgon_bus]"), "enter")
+  look_at(tab, :vehicle(:otgon_bus))
   expect tab.is_visible("parts 1, 2, 3, 4, 5, 6, 7, 8 of 8 → Tsagaankhairkhan")
   expect tab.bounding_boxes(css(".drive .book")).all(title => title.height < 25.0)
   expect not tab.overflows_horizontally(css(".details"))
@@ -68,7 +67,7 @@ test "a rushed request goes to the top of the queue, and back when it's pressed 
 
 test "a bus leaves with the load that was shown for it" {
   tab = paused_after(1)
-  tab.click(css("[data-line=west_bus]"))
+  look_at(tab, :vehicle(:west_bus))
   planned = tab.texts(css(".next-load .book"))
   tab.click("Play")
   test_tabs.wait(600ms)
@@ -78,7 +77,7 @@ test "a bus leaves with the load that was shown for it" {
 test "a load that's shown leaves out the parts that an earlier bus will take" {
   // On 13 December the Ider bus leaves for Tosontsengel an hour before the North mail.
   tab = paused_after(11)
-  tab.click(css("[data-line=north_mail]"))
+  look_at(tab, :vehicle(:north_mail))
   planned = tab.texts(css(".next-load .book"))
   tab.click("Next day")
   expect planned != [] and tab.texts(css(".drive .book")) == planned
@@ -99,7 +98,7 @@ test "under both lenses, each book that the town was asked for says when it's du
     == ["2 on their way, 4 waiting. No date"]
   expect tab.count(css(".queue li")) == 13 and tab.count(css(".queue .due")) == 13
   expect tab.has_text(css(".details"), "is an estimate")
-  tab.press_in("Aldarkhaan school", "enter")
+  look_at(tab, :library(:aldarkhaan))
   expect tab.has_text(css(".details"), "is an estimate")
 }
 
@@ -107,7 +106,7 @@ test "in truth, a school's list has a due time for just the requests that have r
   (tab, world) = (paused_after(6), world_after(6))
   var unheard = 0
   for school in schools {
-    tab.press_in("{school.label} school", "enter")
+    look_at(tab, :library(school))
     awaited = knowledge.in_truth(world.network).awaited_at(school)
     heard = awaited.filter(request => world.network.has_arrived(:request(request)))
     expect tab.texts(css(".awaited li:has(.due) .book")) == heard.map(it => "{it.book.title}")
@@ -124,7 +123,7 @@ test "a second copy can bring a book forward, and news without it makes a book o
   expect prospects(tab, "First Steps in English", :otgon)
     == ["4 confirmed, 2 on their way. Overdue", "Lesson on 1 Dec: No word yet"]
   expect tab.count(css(".at-risk")) == 0
-  tab.press_in("Otgon school", "enter")
+  look_at(tab, :library(:otgon))
   expect tab.has_text(css(".details header"), "left there on 30 Nov")
 }
 
@@ -161,16 +160,11 @@ test "a lesson is missed without any news, if its parts only leave as it begins"
   skip_days(tab, 1)
   expect prospects(tab, "The Lambing Season", :tsagaankhairkhan)
     == ["4 on their way. Due 6 Dec, 14:00", "Lesson on 6 Dec: Missed"]
-  tab.press_in("Tsagaankhairkhan school", "enter")
+  look_at(tab, :library(:tsagaankhairkhan))
   expect tab.has_text(css(".details header"), "left there on 3 Dec")
 }
 
 const lenses: List<Text> = ["As you know it", "As it really is"]
-
-fn send_blizzard(tab: BrowserTab, road: Road) {
-  tab.press_in("Road {road.label()}", "enter")
-  tab.click("Send a blizzard")
-}
 
 fn left_alone(seed: Int, hours: Int) -> BrowserTab {
   resumed(

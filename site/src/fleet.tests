@@ -1,5 +1,5 @@
 import test_tabs { css }
-import ./helpers { paused_after }
+import ./page_helpers { paused_after }
 
 with test_tabs
 

@@ -1,7 +1,6 @@
-// Plays the first winter without the page, and reads answers straight off its shelves. None of this
-// uses the code that works out what the page shows.
+// Plays winters without the page, and reads answers straight off their shelves. None of this uses
+// the code that works out what the page shows. page_helpers.tests has the steps on the page.
 import random
-import test_tabs { BrowserTab, css, open_blank_tab, open_tab }
 import ./calendar { day, opening, spring }
 import ./cargo { Request }
 import ./network { Carrier }
@@ -12,38 +11,6 @@ import ./winter { Mischief, Winter, first_setup, sizes_to_try }
 
 pub const carriers: List<Carrier> =
   Place.all.map(place => Carrier.library(place)) + Line.all.map(line => Carrier.vehicle(line))
-
-pub fn paused_after(days: Int) -> BrowserTab {
-  tab = open_tab("/")
-  tab.click("Pause")
-  skip_days(tab, days)
-  tab
-}
-
-// A visit that finds this saved winter.
-pub fn resumed(saved: Str) -> BrowserTab {
-  tab = open_blank_tab()
-  tab.store(:local, "winter", saved)
-  tab.visit("/")
-  tab
-}
-
-pub fn skip_days(tab: BrowserTab, days: Int) {
-  for _ in 0..days { tab.click("Next day") }
-}
-
-pub fn totals(tab: BrowserTab) -> List<Text> { tab.texts(css("[role=status] dd")) }
-
-// What the town's queue says of a book. The school's own list has to agree, if it has the book.
-pub fn prospects(tab: BrowserTab, title: Str, school: Place) -> List<Text> {
-  lines = css("li:has([aria-label='Rush {title} to {school.label}']) .prospects p")
-  tab.press_in("{school.label} school", "enter")
-  at_school = tab.texts(lines)
-  tab.press_in("Uliastai library", "enter")
-  is_awaited = tab.attribute("As you know it", "aria-pressed") == "true" or at_school != []
-  if is_awaited { expect at_school == tab.texts(lines) }
-  tab.texts(lines)
-}
 
 pub fn world_after(days: Int, policy: Policy = Policy {}) -> Winter {
   var world = Winter(first_setup)

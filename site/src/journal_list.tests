@@ -1,8 +1,9 @@
 import test_tabs { BrowserTab, css }
 import ./calendar { date, day, spring, time }
 import ./cargo { Cargo }
-import ./helpers { paused_after, skip_days, world_after }
+import ./helpers { world_after }
 import ./network { Carrier }
+import ./page_helpers { look_at, paused_after, skip_days }
 import ./policy { Policy }
 import ./province { Line, town }
 
@@ -55,7 +56,7 @@ test "a bus that comes home with parts lists them, and says which school had no 
 test "parts that rode back go again for that reason, in the next load and then in the journal" {
   tab = paused_after(10)
   again = "Mongol Script 3 of 5 → Urgamal Sent again, since Aldarkhaan had no room for it."
-  tab.click(css("[data-line=west_bus]"))
+  look_at(tab, :vehicle(:west_bus))
   expect tab.texts(css(".next-load li")).has(again)
   skip_days(tab, 1)
   tab.click("Journal")

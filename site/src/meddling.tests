@@ -1,13 +1,15 @@
 import test_tabs { BrowserTab, css }
-import ./helpers { paused_after, prospects, skip_days, totals, world_after }
+import ./helpers { carriers, world_after }
+import ./page_helpers {
+  clock, give, look_at, paused_after, prospects, send_blizzard, skip_days, totals,
+}
 import ./province { Line }
 
 with test_tabs
 
 test "a blizzard on the west road cancels the next bus" {
   tab = paused_after(0)
-  tab.press_in("Road Uliastai – Aldarkhaan", "enter")
-  tab.click("Send a blizzard")
+  send_blizzard(tab, :west_road)
   expect tab.is_visible("Shut by snow.") and tab.is_disabled("Send a blizzard")
   skip_days(tab, 2)
   tab.click("Journal")
@@ -16,10 +18,10 @@ test "a blizzard on the west road cancels the next bus" {
 
 test "erasing a drive takes its parts, but never the requests that it's bringing to town" {
   tab = paused_after(0)
-  tab.click(css("[data-line=ider_bus]"))
+  look_at(tab, :vehicle(:ider_bus))
   tab.click("Erase all that can be erased")
   expect tab.is_visible("Erased 11 files.") and tab.is_visible("Drive: 0 of 112 MB")
-  tab.click(css("[data-line=south_mail]"))
+  look_at(tab, :vehicle(:south_mail))
   tab.click("Erase all that can be erased")
   expect tab.is_visible("Erased 0 files. Kept 3 requests that may have no other copy.")
   expect tab.texts(css(".drive li small")) == List.filled(3, "request, must be kept")
@@ -35,7 +37,7 @@ fn next_wish_at_ider() -> Book {
 
 test "a new request is on the school's drive at once, and unknown in town" {
   (tab, book) = (paused_after(0), next_wish_at_ider())
-  tab.press_in("Ider school", "enter")
+  look_at(tab, :library(:ider))
   expect tab.is_disabled("Ask for it")
   tab.type("Book to ask for", book.name)
   tab.click("Ask for it")
@@ -49,7 +51,7 @@ test "a new request is on the school's drive at once, and unknown in town" {
 
 test "a choice that the pupils get to first is cleared from the form" {
   tab = paused_after(0)
-  tab.press_in("Ider school", "enter")
+  look_at(tab, :library(:ider))
   tab.type("Book to ask for", next_wish_at_ider().name)
   expect not tab.is_disabled("Ask for it")
   skip_days(tab, 7)
@@ -65,27 +67,15 @@ test "a request from Urgamal catches the next bus, though Aldarkhaan's drive is 
   tab.click("Begin")
   tab.click("Pause")
   skip_days(tab, 56)
-  tab.press_in("Aldarkhaan school", "enter")
-  expect tab.texts(css(".clock p")) == ["26 Jan 09:00"] and tab.is_visible("Drive: 64 of 64 MB")
-  tab.press_in("Urgamal school", "enter")
+  look_at(tab, :library(:aldarkhaan))
+  expect clock(tab) == "26 Jan 09:00" and tab.is_visible("Drive: 64 of 64 MB")
+  look_at(tab, :library(:urgamal))
   tab.type("Book to ask for", "maths_papers")
   tab.click("Ask for it")
 
   // The Dune mail is at Aldarkhaan on the 27th, and the West bus is back from there on the 29th.
   skip_days(tab, 3)
   expect tab.is_visible("Rush Past Papers in Maths to Urgamal")
-}
-
-fn look_at(tab: BrowserTab, carrier: Carrier) {
-  match carrier {
-    :library(school) => tab.press_in("{school.label} school", "enter")
-    :vehicle(line) => tab.press_in(css("[data-line={line.name}]"), "enter")
-  }
-}
-
-fn give(tab: BrowserTab, carrier: Carrier, megabytes: Int) {
-  look_at(tab, carrier)
-  tab.type("Drive size", "{megabytes}")
 }
 
 fn card(tab: BrowserTab, line: Line) -> Text {
@@ -95,7 +85,7 @@ fn card(tab: BrowserTab, line: Line) -> Text {
 test "each school and vehicle shows its size, but not in town, under the town's lens or in spring" {
   set_time_limit(120s)
   tab = paused_after(0)
-  for carrier in helpers.carriers[1..] {
+  for carrier in carriers[1..] {
     look_at(tab, carrier)
     expect tab.value("Drive size") == if carrier is :library(_) { "64" } else { "112" }
   }
@@ -105,7 +95,7 @@ test "each school and vehicle shows its size, but not in town, under the town's 
   tab.click("As you know it")
   expect tab.count(css(".details select")) == 0
   tab.click("As it really is")
-  tab.press_in("Uliastai library", "enter")
+  look_at(tab, :library(town))
   expect tab.count(css(".details select")) == 0
   look_at(tab, :vehicle(:west_bus))
   skip_days(tab, 90)
@@ -284,7 +274,7 @@ fn offers_korean(tab: BrowserTab) -> Bool {
 }
 
 fn expect_korean_as_first_asked(tab: BrowserTab) {
-  expect tab.texts(css(".clock p")) == ["12 Dec 09:00"]
+  expect clock(tab) == "12 Dec 09:00"
   tab.click("Every request")
   tab.type(css("input[type=search]"), "yaruu everyday korean")
   test_tabs.wait(1s)

@@ -1,6 +1,8 @@
 import test_tabs { BrowserTab, css }
-import ./helpers { paused_after, skip_days, world_after }
+import ./helpers { world_after }
+import ./page_helpers { look_at, paused_after, skip_days, totals }
 import ./policy { Policy }
+import ./province { town }
 import ./wording
 
 with test_tabs
@@ -63,7 +65,7 @@ test "lessons can be put first, through a reload and into a new winter" {
   tab.click("Priorities")
   expect not tab.is_checked("Lessons first")
   tab.click("Lessons first")
-  tab.press_in("Uliastai library", "enter")
+  look_at(tab, :library(town))
   expect tab.texts(css(".queue li > :first-child"))[..5] == [
     "History Revision → Yaruu",
     "The Clear Tamir → Tosontsengel",
@@ -74,7 +76,7 @@ test "lessons can be put first, through a reload and into a new winter" {
 
   tab.reload()
   skip_days(tab, 90)
-  expect tab.texts(css("[role=status] dd")) == ["222 of 233", "218", "6.2 days", "27", "56 of 71"]
+  expect totals(tab) == ["222 of 233", "218", "6.2 days", "27", "56 of 71"]
   tab.click("What if?")
   expect tab.texts(css("tbody tr:last-child > *"))
     == ["Lessons first"] + tab.texts(css("tbody tr:first-child > *"))[1..]

@@ -1,7 +1,8 @@
 import test_tabs { BrowserTab, css }
 import ./cargo { Request }
 import ./catalog { Subject }
-import ./helpers { known_count, paused_after, skip_days, true_count, world_after }
+import ./helpers { known_count, true_count, world_after }
+import ./page_helpers { look_at, paused_after, send_blizzard, skip_days }
 import ./policy { Policy }
 import ./province { schools, town }
 import ./winter { Winter }
@@ -82,7 +83,7 @@ test "a book that's confirmed after its lesson began has missed it" {
 test "asking for a book moves the school's later lessons, and has no verdict until the town hears" {
   set_time_limit(120s)
   tab = paused_after(0)
-  tab.press_in("Ider school", "enter")
+  look_at(tab, :library(:ider))
   tab.type("Book to ask for", "atlas")
   tab.click("Ask for it")
   tab.click("Every request")
@@ -137,9 +138,8 @@ test "the rivals join a new winter, and suffer the same blizzard" {
   tab.type("Drives on the vehicles", "small")
   tab.click(css("dialog input[type=checkbox]"))
   tab.click("Begin")
-  tab.press_in("Road Uliastai – Aldarkhaan", "enter")
-  tab.click("Send a blizzard")
-  helpers.skip_days(tab, 6)
+  send_blizzard(tab, :west_road)
+  skip_days(tab, 6)
   tab.click("What if?")
   expect tab.texts(css("tbody tr:nth-child(2) > *"))[1..]
     == tab.texts(css("tbody tr:nth-child(1) > *"))[1..]

@@ -2,7 +2,8 @@
 // "As you know it" back from the page, all through a winter.
 import test_tabs { BrowserTab, css }
 import ./calendar { day, opening }
-import ./helpers { paused_after, skip_days }
+import ./helpers { known_count, world_after }
+import ./page_helpers { look_at, paused_after, skip_days }
 import ./policy { Policy }
 import ./province { Line, Place, schools, town }
 import ./weather { Severity }
@@ -26,7 +27,7 @@ fn ask_for_another(tab: BrowserTab, world: Winter, school: Place) -> Book {
   asked = world.network.requests.filter(request => request.school == school)
   book = Book.all.first_where(book => asked.all(request => request.book != book))
     else panic("It has asked for every book.")
-  tab.press_in("{school.label} school", "enter")
+  look_at(tab, :library(school))
   tab.type("Book to ask for", book.name)
   tab.click("Ask for it")
   book
@@ -49,7 +50,7 @@ fn expect_only_old_news(tab: BrowserTab, world: Winter, school: Place) {
     expect tab.attribute(pages, "height") == "{18 * arrived[i] / request.book.parts}"
   }
 
-  tab.press_in("{school.label} school", "enter")
+  look_at(tab, :library(school))
   expect tab.has_text(css(".details header"), "{calendar.date(report.written)}, {age} ago")
   expect tab.texts(css(".details .awaited .book")) == awaited.map(request => "{request.book.title}")
   expect tab.count(css(".details .arrived")) == arrived.sum()
@@ -78,9 +79,8 @@ test "through a winter, the town's lens has each school as its last report left 
     world.run_until(opening + days * day, Policy {})
     for school in schools { expect_only_old_news(tab, world, school) }
 
-    tab.press_in("Uliastai library", "enter")
-    expect tab.count(css(".queue li"))
-      == schools.sum(school => helpers.known_count(world, school).awaited)
+    look_at(tab, :library(town))
+    expect tab.count(css(".queue li")) == schools.sum(school => known_count(world, school).awaited)
     at_home = Line.all.count(line => world.network.position(:vehicle(line)) == :at(town))
     expect tab.count(css(".fleet .gauge:not(.unseen)")) == at_home
     tab.click("Journal")
@@ -96,16 +96,16 @@ fn everything_shown(tab: BrowserTab) -> List<Text> {
     tab.texts(css(".map-bar .at-risk")) + tab.texts(css(".map svg")) + tab.texts(css(".fleet"))
   for mark in [".parcel", ".spine", ".fleet i"] { shown.push("{tab.count(css(mark))} of {mark}") }
   for school in schools {
-    tab.press_in("{school.label} school", "enter")
+    look_at(tab, :library(school))
     shown.append(tab.texts(css(".details")))
   }
 
   for line in Line.all {
-    tab.press_in(css("[data-line={line.name}]"), "enter")
+    look_at(tab, :vehicle(line))
     shown.append(tab.texts(css(".details")))
   }
 
-  tab.press_in("Uliastai library", "enter")
+  look_at(tab, :library(town))
   shown.append(tab.texts(css(".details")))
   tab.click("Journal")
   shown + tab.texts(css(".journal"))
@@ -114,14 +114,14 @@ fn everything_shown(tab: BrowserTab) -> List<Text> {
 test "erasing far drives and asking for books changes nothing in the town's lens" {
   set_time_limit(120s)
   days = each(2, 17)
-  (tab, world) = (paused_after(days), helpers.world_after(days))
+  (tab, world) = (paused_after(days), world_after(days))
   in_truth = everything_shown(tab)
   tab.click("As you know it")
   in_town = everything_shown(tab)
 
   tab.click("As it really is")
   for line in Line.all.filter(line => world.network.position(:vehicle(line)) != :at(town)) {
-    tab.press_in(css("[data-line={line.name}]"), "enter")
+    look_at(tab, :vehicle(line))
     if tab.is_enabled("Erase all that can be erased") { tab.click("Erase all that can be erased") }
   }
 
