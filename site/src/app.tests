@@ -127,12 +127,15 @@ test "a button counts the lessons at risk, and opens the town's queue" {
   expect seen.has(0) and seen.has(3)
 }
 
-// Whether all of this row of the queue is within both the side panel and the window.
-fn is_in_view(tab: BrowserTab, place_in_queue: Int) -> Bool {
-  row = tab.bounding_boxes(css(".queue li"))[place_in_queue - 1]
-  panel = tab.bounding_box(css(".side"))
-  max(panel.y, 0.0) <= row.y and row.y + row.height <= min(panel.y + panel.height, 800.0)
+// Whether all of this is within the side panel and the window, and clear of the page's header.
+fn can_be_seen(tab: BrowserTab, target: Str) -> Bool {
+  (box, panel) = (tab.bounding_box(target), tab.bounding_box(css(".side")))
+  header = tab.bounding_box(css(".page > header"))
+  max(panel.y, max(header.y + header.height, 0.0)) <= box.y
+    and box.y + box.height <= min(panel.y + panel.height, 800.0)
 }
+
+fn queue_row(number: Int) -> Text { css(".queue li:nth-child({number})") }
 
 test "that button scrolls the book into view, each time that it's pressed" {
   tab = paused_after(0)
@@ -141,9 +144,9 @@ test "that button scrolls the book into view, each time that it's pressed" {
     tab.click("1 lesson at risk")
     expect tab.texts(css(".queue li > :first-child"))[11] == "The Clear Tamir → Tosontsengel"
     expect tab.texts(css(".queue li:nth-child(12) .verdict")) == ["At risk"]
-    expect is_in_view(tab, 12)
+    expect can_be_seen(tab, queue_row(12))
     tab.scroll_by(css(".side"), 0, -2000)
-    expect not is_in_view(tab, 12)
+    expect not can_be_seen(tab, queue_row(12))
   }
 }
 
@@ -153,9 +156,10 @@ test "of two lessons at risk, it scrolls to the one that's first in the queue" {
   give(tab, :vehicle(:west_bus), 32)
   look_at(tab, :library(town))
   tab.scroll_by(css(".side"), 0, 2000)
-  expect not is_in_view(tab, 4)
+  expect not can_be_seen(tab, queue_row(4))
   tab.click("2 lessons at risk")
-  expect tab.texts(css(".queue li:nth-child(4) .verdict")) == ["At risk"] and is_in_view(tab, 4)
+  expect tab.texts(css(".queue li:nth-child(4) .verdict")) == ["At risk"]
+    and can_be_seen(tab, queue_row(4))
 }
 
 test "the map stays where it is when that button goes" {
@@ -165,14 +169,6 @@ test "the map stays where it is when that button goes" {
   height = tab.bounding_box(css(".map-bar")).height
   skip_days(tab, 2)
   expect tab.count(css(".at-risk")) == 0 and tab.bounding_box(css(".map-bar")).height == height
-}
-
-// Whether all of this is within the side panel and the window, and clear of the page's header.
-fn can_be_seen(tab: BrowserTab, target: Str) -> Bool {
-  (box, panel) = (tab.bounding_box(target), tab.bounding_box(css(".side")))
-  header = tab.bounding_box(css(".page > header"))
-  max(panel.y, max(header.y + header.height, 0.0)) <= box.y
-    and box.y + box.height <= min(panel.y + panel.height, 800.0)
 }
 
 test "choosing something else shows Details from the top, and the clock doesn't move it" {
@@ -185,7 +181,7 @@ test "choosing something else shows Details from the top, and the clock doesn't 
   expect tab.has_text(css(".details header"), "Your latest news left there on")
   expect can_be_seen(tab, css(".details header"))
   tab.click("1 lesson at risk")
-  expect is_in_view(tab, 12)
+  expect can_be_seen(tab, queue_row(12))
   look_at(tab, :vehicle(:north_mail))
   expect tab.texts(css(".details h2")) == ["North mail"] and can_be_seen(tab, css(".details h2"))
 

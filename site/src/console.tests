@@ -1,7 +1,7 @@
 import random
 import test_tabs { BrowserTab, css, open_blank_tab, open_tab, wait }
 import ./page_helpers {
-  clock, give, look_at, paused_after, resumed, send_blizzard, skip_days, totals,
+  ask_for, clock, give, look_at, paused_after, resumed, send_blizzard, skip_days, totals,
 }
 import ./province { town }
 
@@ -20,7 +20,7 @@ fn is_paused_at(tab: BrowserTab, time: Str) -> Bool {
 }
 
 // The map, the vehicles, the side panel and the three tables.
-fn everything_shown(tab: BrowserTab) -> List<Text> {
+fn panels_and_tables(tab: BrowserTab) -> List<Text> {
   var texts = tab.texts(css(".map svg")) + tab.texts(css(".fleet")) + totals(tab)
   look_at(tab, :library(town))
   for name in ["Details", "Priorities", "Journal"] {
@@ -58,10 +58,10 @@ test "a reload keeps all that she did, and the winter ends as it would have with
   expect is_paused_at(tab, "14 Dec 09:00")
   expect tab.attribute("As you know it", "aria-pressed") == "true"
   expect tab.has_text(css(".journal"), "Second copy, backing up")
-  expect everything_shown(tab) == everything_shown(other)
+  expect panels_and_tables(tab) == panels_and_tables(other)
 
   for one in [tab, other] { skip_days(one, 77) }
-  expect totals(tab).size == 5 and everything_shown(tab) == everything_shown(other)
+  expect totals(tab).size == 5 and panels_and_tables(tab) == panels_and_tables(other)
 }
 
 type Deed =
@@ -102,8 +102,7 @@ test "each thing that she does is kept at once, even while the clock runs" {
     }
     :wish => {
       look_at(tab, :library(:urgamal))
-      tab.type("Book to ask for", "maths_papers")
-      tab.click("Ask for it")
+      ask_for(tab, :maths_papers)
     }
     :wipe => {
       look_at(tab, :vehicle(:ider_bus))
@@ -117,7 +116,7 @@ test "each thing that she does is kept at once, even while the clock runs" {
   // The second tab has only what was saved before the first was paused.
   later = open_tab("/")
   tab.click("Pause")
-  expect everything_shown(later) == everything_shown(tab) and is_paused_at(later, "1 Dec 13:00")
+  expect panels_and_tables(later) == panels_and_tables(tab) and is_paused_at(later, "1 Dec 13:00")
 }
 
 test "a winter that's reloaded every tenth day has the same totals, and opens at them" {
@@ -164,9 +163,9 @@ test "a new winter replaces the kept one, and has her priorities" {
   tab.type("Drives on the vehicles", "large")
   tab.click("Begin")
   tab.click("Pause")
-  before = everything_shown(tab)
+  before = panels_and_tables(tab)
   tab.reload()
-  expect is_paused_at(tab, "1 Dec 09:00") and everything_shown(tab) == before
+  expect is_paused_at(tab, "1 Dec 09:00") and panels_and_tables(tab) == before
   expect tab.texts(css(".fleet small")).count(text => text.ends_with("/192 MB")) == 6
   tab.click("Priorities")
   expect tab.value(css("#patience")) == "20"
@@ -181,13 +180,13 @@ test "two tabs each play their own winter, and the one that she chooses is kept 
   skip_days(first, 3)
   skip_days(second, 1)
   expect is_paused_at(first, "6 Dec 09:00") and is_paused_at(second, "4 Dec 09:00")
-  expect everything_shown(open_tab("/")) == everything_shown(second)
+  expect panels_and_tables(open_tab("/")) == panels_and_tables(second)
 
   skip_days(first, 1)
   first.click("Keep this one")
   second.reload()
-  expect everything_shown(second) == everything_shown(first)
-  expect everything_shown(second) == everything_shown(paused_after(6, browser: "another"))
+  expect panels_and_tables(second) == panels_and_tables(first)
+  expect panels_and_tables(second) == panels_and_tables(paused_after(6, browser: "another"))
 }
 
 fn notices(tab: BrowserTab) -> Int { tab.count(css("[data-kind]", showing: outdated)) }

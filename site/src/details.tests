@@ -1,7 +1,9 @@
 import test_tabs { BrowserTab, css }
 import ./helpers { known_count, true_count, world_after }
 import ./knowledge
-import ./page_helpers { look_at, paused_after, prospects, resumed, send_blizzard, skip_days }
+import ./page_helpers {
+  latest_entry, look_at, paused_after, prospects, resumed, send_blizzard, skip_days,
+}
 import ./province { schools }
 
 with test_tabs
@@ -146,11 +148,8 @@ test "a rush, or putting lessons first, shows at once in the due times, and they
   expect prospects(tab, "My Native Land", :yaruu)
     == ["1 confirmed, 1 waiting. Due 2 Jan, 15:00, or 6 Jan, 15:00 with snow"]
   skip_days(tab, 2)
-  tab.click("Journal")
-  entry = tab.texts(css(".headline"))
-      .find_where(it => it.starts_with("Yaruu can read “Mongol Script”"))
-    else panic("It isn't readable.")
-  expect tab.texts(css(".when"))[entry] == "29 Dec, 15:00 · out of your sight"
+  expect latest_entry(tab, "Yaruu can read “Mongol Script”").when
+    == "29 Dec, 15:00 · out of your sight"
 }
 
 test "a lesson is missed without any news, if its parts only leave as it begins" {
@@ -177,14 +176,6 @@ fn left_alone(seed: Int, hours: Int) -> BrowserTab {
   )
 }
 
-fn when_readable(tab: BrowserTab, title: Str, school: Place) -> Text {
-  tab.click("Journal")
-  entry = tab.texts(css(".headline"))
-      .find_where(it => it.starts_with("{school.label} can read “{title}”"))
-    else panic("It isn't readable.")
-  tab.texts(css(".when"))[entry].replace(" · out of your sight", "")
-}
-
 test "snow that would cancel the Dune mail puts a book off until its next trip" {
   set_time_limit(120s)
   tab = paused_after(2)
@@ -197,7 +188,8 @@ test "snow that would cancel the Dune mail puts a book off until its next trip" 
   }
 
   skip_days(tab, 6)
-  expect when_readable(tab, "My Native Land", :urgamal) == "8 Dec, 17:00"
+  expect latest_entry(tab, "Urgamal can read “My Native Land”").when
+    == "8 Dec, 17:00 · out of your sight"
 }
 
 test "snow that would cancel a bus in town, or keep the Dune mail away, gives a later time" {
@@ -217,8 +209,10 @@ test "snow that would cancel a bus in town, or keep the Dune mail away, gives a 
   }
 
   skip_days(tab, 6)
-  expect when_readable(tab, "My Native Land", :aldarkhaan) == "21 Feb, 18:00"
-  expect when_readable(tab, "Olympiad Problems", :urgamal) == "22 Feb, 17:00"
+  expect latest_entry(tab, "Aldarkhaan can read “My Native Land”").when
+    == "21 Feb, 18:00 · out of your sight"
+  expect latest_entry(tab, "Urgamal can read “Olympiad Problems”").when
+    == "22 Feb, 17:00 · out of your sight"
 }
 
 test "a bus that would be snowed in misses the trips that fall due meanwhile" {

@@ -3,7 +3,7 @@ import ./calendar { date, day, spring, time }
 import ./cargo { Cargo }
 import ./helpers { world_after }
 import ./network { Carrier }
-import ./page_helpers { look_at, paused_after, skip_days }
+import ./page_helpers { latest_entry, look_at, paused_after, skip_days }
 import ./policy { Policy }
 import ./province { Line, town }
 
@@ -36,13 +36,6 @@ test "a full drive says how much it left behind" {
   expect full[..2] == ["Drive full: no room for 2 parts.", "Drive full: no room for 4 parts."]
 }
 
-// The list of books in the journal's entry that begins with these words.
-fn books_under(tab: BrowserTab, beginning: Str) -> List<Text> {
-  at = tab.texts(css(".journal > li")).find_where(entry => entry.starts_with(beginning))
-    else panic("The journal has no such entry.")
-  tab.texts(css(".journal > li:nth-child({at + 1}) li"))
-}
-
 test "a bus that comes home with parts lists them, and says which school had no room" {
   tab = paused_after(8)
   tab.click(each("As it really is", "As you know it"))
@@ -59,29 +52,28 @@ test "parts that rode back go again for that reason, in the next load and then i
   look_at(tab, :vehicle(:west_bus))
   expect tab.texts(css(".next-load li")).has(again)
   skip_days(tab, 1)
-  tab.click("Journal")
-  expect books_under(tab, "11 Dec, 10:00 West bus left").has(again)
+  expect latest_entry(tab, "11 Dec, 10:00 West bus left").books.has(again)
 }
 
 test "when both copies ride back, the school of the later one is named" {
   tab = paused_after(15)
   stars = "Stars over the Steppe 2 of 6 → Urgamal"
-  expect books_under(tab, "15 Dec, 04:00 West bus is back").has(stars)
-  expect books_under(tab, "15 Dec, 13:00 North mail is back").has(stars)
+  expect latest_entry(tab, "15 Dec, 04:00 West bus is back").books.has(stars)
+  expect latest_entry(tab, "15 Dec, 13:00 North mail is back").books.has(stars)
   skip_days(tab, 2)
-  expect books_under(tab, "17 Dec, 08:00 North mail left")
+  expect latest_entry(tab, "17 Dec, 08:00 North mail left").books
     .has("{stars} Sent again, since Yaruu had no room for it.")
-  expect books_under(tab, "17 Dec, 10:00 West bus left")
+  expect latest_entry(tab, "17 Dec, 10:00 West bus left").books
     .any(book => book.starts_with("{stars} Second copy, backing up the North mail. Expected to"))
 }
 
 test "a part that rode back while another copy was on its way goes again for want of a receipt" {
   set_time_limit(120s)
   tab = paused_after(38)
-  expect books_under(tab, "8 Jan, 04:00 West bus is back")
+  expect latest_entry(tab, "8 Jan, 04:00 West bus is back").books
     .any(book => book.starts_with("Writing an Essay"))
   skip_days(tab, 10)
-  expect books_under(tab, "18 Jan, 08:00 North mail left").any(book => {
+  expect latest_entry(tab, "18 Jan, 08:00 North mail left").books.any(book => {
     book.starts_with("Writing an Essay") and book.ends_with("Sent again, since no receipt came.")
   })
 }

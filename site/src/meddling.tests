@@ -1,7 +1,8 @@
 import test_tabs { BrowserTab, css }
 import ./helpers { carriers, world_after }
 import ./page_helpers {
-  clock, give, look_at, paused_after, prospects, send_blizzard, skip_days, totals,
+  ask_for, ask_for_next_book, clock, give, latest_entry, look_at, paused_after, prospects,
+  send_blizzard, skip_days, totals,
 }
 import ./province { Line }
 
@@ -39,8 +40,7 @@ test "a new request is on the school's drive at once, and unknown in town" {
   (tab, book) = (paused_after(0), next_wish_at_ider())
   look_at(tab, :library(:ider))
   expect tab.is_disabled("Ask for it")
-  tab.type("Book to ask for", book.name)
-  tab.click("Ask for it")
+  ask_for(tab, book)
   expect tab.is_disabled("Ask for it")
   expect tab.has_text(css(".drive"), book.title)
     and tab.has_text(css(".details .awaited"), book.title)
@@ -70,8 +70,7 @@ test "a request from Urgamal catches the next bus, though Aldarkhaan's drive is 
   look_at(tab, :library(:aldarkhaan))
   expect clock(tab) == "26 Jan 09:00" and tab.is_visible("Drive: 64 of 64 MB")
   look_at(tab, :library(:urgamal))
-  tab.type("Book to ask for", "maths_papers")
-  tab.click("Ask for it")
+  ask_for(tab, :maths_papers)
 
   // The Dune mail is at Aldarkhaan on the 27th, and the West bus is back from there on the 29th.
   skip_days(tab, 3)
@@ -145,17 +144,10 @@ test "the North mail gets 192 MB on the road, and takes more on its next trip" {
   expect tab.count(css(".drive .gauge i")) == 14
   expect tab.texts(css("[data-line=north_mail] .doing")) == ["Driving to Yaruu"]
   skip_days(tab, 8)
-  expect last_load(tab, :north_mail) == ("9 Dec, 08:00", "North mail left with 17 parts")
+  load = latest_entry(tab, "North mail left with")
+  expect (load.when, load.headline) == ("9 Dec, 08:00", "North mail left with 17 parts")
   skip_days(tab, 82)
   expect (totals(tab)[0], totals(tab)[2], totals(tab)[4]) == ("222 of 233", "6.0 days", "51 of 71")
-}
-
-fn last_load(tab: BrowserTab, line: Line) -> (Text, Text) {
-  tab.click("Journal")
-  headlines = tab.texts(css(".headline"))
-  entry = headlines.find_where(it => it.starts_with("{line.label} left with"))
-    else panic("It hasn't left.")
-  (tab.texts(css(".when"))[entry], headlines[entry])
 }
 
 test "the West bus gets 32 MB in town, which puts a lesson at risk unless she changes back" {
@@ -192,10 +184,7 @@ test "the South mail gets 64 MB, and still brings its requests to town" {
   give(tab, :vehicle(:south_mail), 64)
   expect card(tab, :south_mail) == "3/64 MB"
   skip_days(tab, 1)
-  tab.click("Journal")
-  entry = tab.texts(css(".headline")).find("South mail is back with news and 3 new requests")
-    else panic("It isn't back.")
-  expect tab.texts(css(".when"))[entry] == "1 Dec, 14:00"
+  expect latest_entry(tab, "South mail is back with news and 3 new requests").when == "1 Dec, 14:00"
   skip_days(tab, 89)
   expect totals(tab) == ["219 of 233", "214", "6.8 days", "27", "44 of 71"]
 }
@@ -210,7 +199,8 @@ test "a larger drive shows at once in the due times" {
   expect prospects(tab, "Picture Dictionary", :yaruu)[0].ends_with(". Due 29 Dec, 15:00")
   expect prospects(tab, "Mongol Script", :yaruu)[1] == "Lesson on 31 Dec: At risk"
   skip_days(tab, 1)
-  expect last_load(tab, :north_mail) == ("29 Dec, 08:00", "North mail left with 24 parts")
+  load = latest_entry(tab, "North mail left with")
+  expect (load.when, load.headline) == ("29 Dec, 08:00", "North mail left with 24 parts")
 }
 
 test "a reload keeps the sizes, and a new winter doesn't" {
@@ -264,11 +254,6 @@ test "a request waits while a small drive is full of others, and the page says s
   expect tab.is_visible("Drive: 33 of 64 MB")
 }
 
-fn ask_for_next_book(tab: BrowserTab) {
-  tab.type("Book to ask for", tab.texts(css("form option"))[1])
-  tab.click("Ask for it")
-}
-
 fn offers_korean(tab: BrowserTab) -> Bool {
   tab.texts(css("form option")).any(option => option.starts_with("Everyday Korean"))
 }
@@ -287,8 +272,7 @@ test "the form clears for a book that has to wait, and doesn't offer it again" {
   set_time_limit(240s)
   tab = with_yaruu_full_on_5_december()
   expect offers_korean(tab)
-  tab.type("Book to ask for", "korean")
-  tab.click("Ask for it")
+  ask_for(tab, :korean)
   expect tab.is_visible(notice) and tab.value("Book to ask for") == "" and not offers_korean(tab)
   skip_days(tab, 1)
   expect tab.is_disabled("Ask for it") and not offers_korean(tab)

@@ -1,5 +1,6 @@
 // What the tests do on the page, and how they read it back.
 import test_tabs { BrowserTab, css, open_blank_tab, open_tab }
+import ./catalog { Book }
 import ./network { Carrier }
 import ./province { Place, Road, town }
 
@@ -41,6 +42,19 @@ pub fn send_blizzard(tab: BrowserTab, road: Road) {
   tab.click("Send a blizzard")
 }
 
+// These two ask at the school that she's looking at.
+pub fn ask_for(tab: BrowserTab, book: Book) {
+  tab.type("Book to ask for", book.name)
+  tab.click("Ask for it")
+}
+
+pub fn ask_for_next_book(tab: BrowserTab) -> ignorable Book {
+  name = tab.attribute(css("form option:nth-of-type(2)"), "value") else panic("None is offered.")
+  book = Book.from_name(name) else panic("That's no book.")
+  ask_for(tab, book)
+  book
+}
+
 pub fn clock(tab: BrowserTab) -> Text { tab.texts(css(".clock p")).join(" ") }
 
 pub fn totals(tab: BrowserTab) -> List<Text> { tab.texts(css("[role=status] dd")) }
@@ -54,4 +68,20 @@ pub fn prospects(tab: BrowserTab, title: Str, school: Place) -> List<Text> {
   is_awaited = tab.attribute("As you know it", "aria-pressed") == "true" or at_school != []
   if is_awaited { expect at_school == tab.texts(lines) }
   tab.texts(lines)
+}
+
+pub data ShownEntry { when: Text, headline: Text, books: List<Text> }
+
+// The journal's latest entry that has these words in its time and headline.
+pub fn latest_entry(tab: BrowserTab, words: Str) -> ShownEntry {
+  tab.click("Journal")
+  times = tab.texts(css(".when"))
+  for at, headline in tab.texts(css(".headline")) {
+    if "{times[at]} {headline}".contains(words) {
+      books = tab.texts(css(".journal > li:nth-child({at + 1}) li"))
+      return ShownEntry { when: times[at], headline, books }
+    }
+  }
+
+  panic("The journal has no such entry.")
 }

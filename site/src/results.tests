@@ -2,7 +2,7 @@ import test_tabs { BrowserTab, css }
 import ./cargo { Request }
 import ./catalog { Subject }
 import ./helpers { known_count, true_count, world_after }
-import ./page_helpers { look_at, paused_after, send_blizzard, skip_days }
+import ./page_helpers { ask_for, look_at, paused_after, send_blizzard, skip_days }
 import ./policy { Policy }
 import ./province { schools, town }
 import ./winter { Winter }
@@ -84,8 +84,7 @@ test "asking for a book moves the school's later lessons, and has no verdict unt
   set_time_limit(120s)
   tab = paused_after(0)
   look_at(tab, :library(:ider))
-  tab.type("Book to ask for", "atlas")
-  tab.click("Ask for it")
+  ask_for(tab, :atlas)
   tab.click("Every request")
   expect lesson(tab, "ider school atlas") == ["8 Dec"]
   skip_days(tab, 8)

@@ -3,7 +3,7 @@
 import test_tabs { BrowserTab, css }
 import ./calendar { day, opening }
 import ./helpers { known_count, world_after }
-import ./page_helpers { look_at, paused_after, skip_days }
+import ./page_helpers { ask_for_next_book, look_at, paused_after, skip_days }
 import ./policy { Policy }
 import ./province { Line, Place, schools, town }
 import ./weather { Severity }
@@ -21,16 +21,6 @@ fn replay_with(severity: Severity, drives: DriveSize) -> BrowserTab {
   tab.click("Begin")
   tab.click("Pause")
   tab
-}
-
-fn ask_for_another(tab: BrowserTab, world: Winter, school: Place) -> Book {
-  asked = world.network.requests.filter(request => request.school == school)
-  book = Book.all.first_where(book => asked.all(request => request.book != book))
-    else panic("It has asked for every book.")
-  look_at(tab, :library(school))
-  tab.type("Book to ask for", book.name)
-  tab.click("Ask for it")
-  book
 }
 
 fn expect_only_old_news(tab: BrowserTab, world: Winter, school: Place) {
@@ -70,8 +60,10 @@ test "through a winter, the town's lens has each school as its last report left 
   world.run_until(opening, Policy {})
 
   // This gives Urgamal more awaited books than the map has room for.
-  for _ in 0..20 {
-    world.meddle(:wish(:urgamal, ask_for_another(tab, world, :urgamal)))
+  look_at(tab, :library(:urgamal))
+  for book in Book.all.filter(book => not world.has_asked(:urgamal, book))[..20] {
+    expect ask_for_next_book(tab) == book
+    world.meddle(:wish(:urgamal, book))
   }
 
   tab.click("As you know it")
@@ -90,8 +82,8 @@ test "through a winter, the town's lens has each school as its last report left 
   }
 }
 
-// All the text and the marks on the map, the vehicles' cards and each thing's details.
-fn everything_shown(tab: BrowserTab) -> List<Text> {
+// All the text and the marks on the map, the vehicles' cards, each thing's details and the journal.
+fn all_but_the_tables(tab: BrowserTab) -> List<Text> {
   var shown =
     tab.texts(css(".map-bar .at-risk")) + tab.texts(css(".map svg")) + tab.texts(css(".fleet"))
   for mark in [".parcel", ".spine", ".fleet i"] { shown.push("{tab.count(css(mark))} of {mark}") }
@@ -115,9 +107,9 @@ test "erasing far drives and asking for books changes nothing in the town's lens
   set_time_limit(120s)
   days = each(2, 17)
   (tab, world) = (paused_after(days), world_after(days))
-  in_truth = everything_shown(tab)
+  in_truth = all_but_the_tables(tab)
   tab.click("As you know it")
-  in_town = everything_shown(tab)
+  in_town = all_but_the_tables(tab)
 
   tab.click("As it really is")
   for line in Line.all.filter(line => world.network.position(:vehicle(line)) != :at(town)) {
@@ -125,8 +117,12 @@ test "erasing far drives and asking for books changes nothing in the town's lens
     if tab.is_enabled("Erase all that can be erased") { tab.click("Erase all that can be erased") }
   }
 
-  for school in schools { _ = ask_for_another(tab, world, school) }
-  expect everything_shown(tab) != in_truth
+  for school in schools {
+    look_at(tab, :library(school))
+    ask_for_next_book(tab)
+  }
+
+  expect all_but_the_tables(tab) != in_truth
   tab.click("As you know it")
-  expect everything_shown(tab) == in_town
+  expect all_but_the_tables(tab) == in_town
 }
