@@ -3,13 +3,13 @@
 import random
 import ./calendar { Hour, day, spring }
 import ./cargo { Cargo, Request }
-import ./catalog { Book, Subject }
+import ./catalog { Book }
 import ./demand
-import ./helpers { any_resize, carriers }
+import ./helpers { carriers, disturb }
 import ./journal { Entry }
 import ./knowledge
 import ./network { Carrier, Network }
-import ./policy { Copies, Policy }
+import ./policy { Policy }
 import ./province { Line, Place, Road, town }
 import ./weather { Severity }
 import ./winter { DriveSize, Setup, Winter }
@@ -229,19 +229,7 @@ test "at every hour, files and news have gone as far as the vehicles could take 
       }
     }
 
-    if rng.below(2 * day) == 0 { world.meddle(:wipe(carriers[rng.below(carriers.size)])) }
-    if rng.below(9 * day) == 0 { world.meddle(:blizzard(Road.all[rng.below(Road.all.size)])) }
-    if do_sizes_change and rng.below(day) == 0 { world.meddle(any_resize(edit rng)) }
-    if rng.below(5 * day) == 0 {
-      policy = Policy {
-        subjects: rng.sample(Subject.all, Subject.all.size),
-        rushed: rng.sample(known.requests, min(known.requests.size, 5)).map(request => request.id),
-        copies: Copies.all[rng.below(Copies.all.size)],
-        least_hours_saved: rng.between(12, 144),
-        patience_days: rng.between(3, 30),
-        are_lessons_first: hour % 2 == 0,
-      }
-    }
+    disturb(edit world, edit policy, edit rng, do_sizes_change: do_sizes_change)
   }
 
   expect world.network.requests.map(request => Request { ..request, lesson: none })

@@ -1,5 +1,4 @@
-import ./network { Report }
-import ./shelf { Shelf }
+import ./helpers { knowing }
 import ./weather { Warning }
 
 // Both books have two parts.
@@ -10,13 +9,6 @@ const remote = Request { ..poems, school: :urgamal }
 const bus = Departure { line: :ider_bus, hour: 31, free_megabytes: 64, forecast: Forecast {} }
 const mail = Departure { ..bus, line: :north_mail, hour: 32 }
 const snowy_pass = Forecast { warnings: [Warning { roads: [:north_pass], begins: 0, ends: 48 }] }
-
-fn knowing(requests: List<Request>, receipts: List<Cargo> = []) -> Knowledge {
-  var shelf = Shelf()
-  for file in receipts { shelf = shelf.adding(file, 0) }
-  report = Report { written: 0, receipts: Frozen.of(shelf) }
-  Knowledge { requests, reports: List.filled(Place.all.size, report) }
-}
 
 fn after_sending(request: Request, departure: Departure) -> Dispatcher {
   var dispatcher = Dispatcher()
@@ -76,7 +68,7 @@ test "for second copies, a lesson isn't a rush" {
 }
 
 test "nothing goes the wrong way, or goes after its receipt has come" {
-  known = knowing([poems, Request { ..essays, school: :otgon }], receipts: [:part(poems, 0)])
+  known = knowing([poems, Request { ..essays, school: :otgon }], arrivals: [(:part(poems, 0), 0)])
   expect Dispatcher().plan(bus, known, Policy {}).picks.map(pick => pick.file())
     == [:part(poems, 1)]
 }

@@ -1,10 +1,9 @@
 import random
 import ./calendar { date, spring, time }
 import ./catalog { Book }
-import ./network { Report }
+import ./helpers { knowing }
 import ./policy { Policy }
-import ./province { Place, schools }
-import ./shelf { Shelf }
+import ./province { schools }
 import ./winter { Setup, Winter }
 
 test "every third request that a school writes is for a lesson, whoever thought of it" {
@@ -27,13 +26,16 @@ test "every third request that a school writes is for a lesson, whoever thought 
 const lesson = 7 * day + 9
 const poems = Request { id: 1, school: :ider, book: :native_land, asked: 0, lesson }
 
-// News of the given date, in which the book's first parts arrived at these hours.
-fn news(written: Hour, arrivals: [Hour]) -> Knowledge {
-  var shelf = Shelf()
-  for index, hour in arrivals { shelf = shelf.adding(:part(poems, index), hour) }
-  report = Report { written, receipts: Frozen.of(shelf) }
-  Knowledge { requests: [poems], reports: List.filled(Place.all.size, report) }
+// The book's first parts, each with one of these hours.
+fn parts_at(hours: [Hour]) -> List<(Cargo, Hour)> {
+  List.filled_by(hours.size, index => (Cargo.part(poems, index), hours[index]))
 }
+
+fn news(written: Hour, hours: [Hour]) -> Knowledge {
+  knowing([poems], arrivals: parts_at(hours), written: written)
+}
+
+fn left_at(hours: [Hour]) -> Map<Cargo, Hour> { Map.of(parts_at(hours), entry => entry) }
 
 test "a book is in time if its last part comes by the hour that the lesson begins" {
   expect was_in_time(poems, news(lesson, [50, lesson]), lesson) == true
@@ -41,13 +43,6 @@ test "a book is in time if its last part comes by the hour that the lesson begin
   expect was_in_time(poems, news(lesson + 1, [50, lesson + 1]), lesson + 1) == false
   expect was_in_time(poems, news(lesson - 1, [50, 60]), lesson - 1) is none
   expect was_in_time(Request { ..poems, lesson: none }, news(lesson, []), lesson) is none
-}
-
-// The book's parts first left town at these hours.
-fn left_at(hours: [Hour]) -> Map<Cargo, Hour> {
-  var first_left = Map<Cargo, Hour>()
-  for index, hour in hours { first_left[:part(poems, index)] = hour }
-  first_left
 }
 
 test "a lesson is in time by its receipts, and missed by news that's dated after it" {

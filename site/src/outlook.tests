@@ -1,9 +1,8 @@
 import random
-import ./catalog { Book, Subject }
+import ./catalog { Book }
 import ./dispatcher { Dispatcher }
-import ./helpers { any_resize, carriers }
-import ./network { Carrier, Network }
-import ./policy { Copies }
+import ./helpers { disturb, knowing }
+import ./network { Carrier }
 import ./province { Leg, schools }
 import ./timetable { estimate }
 import ./weather { Severity, Warning }
@@ -184,23 +183,9 @@ fn Model.progress(self, world: Winter, policy: Policy) -> Map<Request, Progress>
   })
 }
 
-// Now and then it erases a drive, sends a blizzard, asks for a book or changes the priorities.
-fn disturb(edit world: Winter, edit policy: Policy, edit rng: random.Rng) {
-  if rng.below(2 * day) == 0 { world.meddle(:wipe(carriers[rng.below(carriers.size)])) }
-  if rng.below(9 * day) == 0 { world.meddle(:blizzard(Road.all[rng.below(Road.all.size)])) }
+fn ask_now_and_then(edit world: Winter, edit rng: random.Rng) {
   if rng.below(day) == 0 {
     world.meddle(:wish(schools[rng.below(schools.size)], Book.all[rng.below(Book.all.size)]))
-  }
-
-  if rng.below(5 * day) == 0 {
-    awaited = knowledge.in_town(world.network).awaited()
-    policy = Policy {
-      subjects: rng.sample(Subject.all, Subject.all.size),
-      rushed: rng.sample(awaited, min(awaited.size, 3)).map(request => request.id),
-      copies: Copies.all[rng.below(Copies.all.size)],
-      patience_days: rng.between(3, 30),
-      are_lessons_first: rng.below(2) == 0,
-    }
   }
 }
 
@@ -212,8 +197,8 @@ test "through troubled winters, each book's parts and due time are those of a pl
   var seen = List<Due>()
   for hour in 1..=spring {
     world.run_until(hour, policy)
-    disturb(edit world, edit policy, edit rng)
-    if do_sizes_change and rng.below(day) == 0 { world.meddle(any_resize(edit rng)) }
+    disturb(edit world, edit policy, edit rng, do_sizes_change: do_sizes_change)
+    ask_now_and_then(edit world, edit rng)
 
     // The last week is looked at more often, since that's when the places run out.
     if hour % 37 != 0 and (hour < spring - 7 * day or hour % 6 != 0) { continue }
@@ -297,6 +282,7 @@ test "at every hour, In time and Missed are true, and they never change" {
   for hour in 1..=spring {
     world.run_until(hour, policy)
     disturb(edit world, edit policy, edit rng)
+    ask_now_and_then(edit world, edit rng)
     verdicts = Outlook(world, policy).verdicts
     expect settled.all((request, said) => verdicts.get(request) == said)
     for request, said in verdicts {
@@ -322,7 +308,7 @@ test "snow that would bring a book sooner isn't shown, and doesn't put its lesso
   poems = Request { id: 1, school: :urgamal, book: :native_land, asked: 0, lesson: 200 }
   var dispatcher = Dispatcher()
   for part in poems.parts() { dispatcher.note_sent(part, :north_mail, 128) }
-  known = Knowledge { ..knowledge.in_town(Network(16)), requests: [poems] }
+  known = knowing([poems])
   forecast = Forecast { warnings: [Warning { roads: [:north_dunes], begins: 129, ends: 130 }] }
   snow = Snow { openings: [], schedule: Schedule(forecast) }
   expect snow.schedule.arrival(:north_mail, 128, :urgamal) == 154 + 13
