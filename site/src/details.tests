@@ -1,10 +1,12 @@
 import test_tabs { BrowserTab, css }
+import ./calendar { opening, spring }
 import ./helpers { known_count, true_count, world_after }
 import ./knowledge
 import ./page_helpers {
-  latest_entry, look_at, paused_after, prospects, resumed, send_blizzard, skip_days,
+  latest_entry, look_at, paused_after, prospects, resumed, send_blizzard, skip_days, totals,
 }
 import ./province { schools }
+import ./winter { first_setup }
 
 with test_tabs
 
@@ -247,4 +249,51 @@ test "a book that snow would leave without a place by spring isn't on course" {
     expect shown[0].ends_with(". Due 27 Feb, 18:00, or no date with snow")
     expect shown[1] == "Lesson on 2 Mar: At risk"
   }
+}
+
+test "a second copy's worth counts on a trip that snow will stop, though the due time doesn't" {
+  set_time_limit(120s)
+  tab = paused_after(0)
+  send_blizzard(tab, :south_dunes)
+  skip_days(tab, 1)
+  expect prospects(tab, "My Native Land", :urgamal)
+    == ["2 on their way. Due 5 Dec, 23:00, or 9 Dec, 23:00 with snow", "Lesson on 7 Dec: At risk"]
+  backup = "My Native Land 2 of 2 → Urgamal "
+    + "Second copy, backing up the North mail. Expected to save 1.5 days."
+  look_at(tab, :vehicle(:west_bus))
+  expect tab.texts(css(".next-load li")).has(backup)
+
+  skip_days(tab, 1)
+  expect latest_entry(tab, "2 Dec, 10:00 West bus left").books.has(backup)
+  expect prospects(tab, "My Native Land", :urgamal)[0]
+    == "2 on their way. Due 4 Dec, 17:00, or 8 Dec, 17:00 with snow"
+  skip_days(tab, 6)
+  expect latest_entry(tab, "Urgamal can read “My Native Land”").when
+    == "8 Dec, 17:00 · out of your sight"
+}
+
+test "a road out of town that's shut now puts off the due time itself" {
+  set_time_limit(120s)
+  tab = paused_after(0)
+  send_blizzard(tab, :west_road)
+  for lens in lenses {
+    tab.click(lens)
+    expect prospects(tab, "Olympiad Problems", :aldarkhaan)
+      == ["5 waiting. Due 5 Dec, 18:00", "Lesson on 4 Dec: At risk"]
+    expect tab.texts(css(".at-risk")) == ["2 lessons at risk"]
+  }
+
+  skip_days(tab, 5)
+  expect latest_entry(tab, "Aldarkhaan can read “Olympiad Problems”").when
+    == "5 Dec, 18:00 · out of your sight"
+}
+
+test "in spring, a lesson in March keeps its verdict, and isn't in the totals" {
+  set_time_limit(120s)
+  tab = left_alone(first_setup.seed, spring - opening)
+  expect tab.texts(css(".at-risk")) == ["2 lessons at risk"] and totals(tab)[4] == "47 of 71"
+  expect prospects(tab, "The Entrance Exam", :urgamal)
+    == ["6 on their way. Due 2 Mar, 17:00", "Lesson on 2 Mar: At risk"]
+  expect prospects(tab, "Kitchen Chemistry", :shiluustei)
+    == ["4 waiting. No date", "Lesson on 1 Mar: At risk"]
 }

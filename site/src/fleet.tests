@@ -1,5 +1,5 @@
 import test_tabs { css }
-import ./page_helpers { paused_after }
+import ./page_helpers { latest_entry, paused_after, send_blizzard, skip_days }
 
 with test_tabs
 
@@ -30,4 +30,18 @@ test "a part takes a fourteenth of the gauge, however full the drive is" {
     inner_width = gauge.width - 2.0 * (part.x - gauge.x)
     expect (part.width * 14.0 - inner_width).abs() < 1.0
   }
+}
+
+test "the town presumes that a snowed-in Dune mail is home, and it misses its next trip" {
+  tab = paused_after(0)
+  send_blizzard(tab, :south_dunes)
+  skip_days(tab, 2)
+  doing = css("[data-line=dune_mail] .doing")
+  expect tab.texts(doing) == ["Stuck at Urgamal"]
+  tab.click("As you know it")
+  expect tab.texts(doing) == ["Should be at Aldarkhaan"]
+  tab.click("As it really is")
+  skip_days(tab, 1)
+  expect latest_entry(tab, "Dune mail canceled: it isn't back from its last trip").when
+    == "4 Dec, 06:00 · out of your sight"
 }

@@ -30,6 +30,19 @@ test "the town's journal leaves out what happened elsewhere" {
   expect not tab.is_visible(delivery) and tab.is_visible("North mail left with 14 parts")
 }
 
+test "the journal shows the last 40 entries that its lens can see" {
+  set_time_limit(120s)
+  tab = paused_after(30)
+  for (lens, when, oldest) in [
+    ("As it really is", "24 Dec, 19:00 · out of your sight", "Receipts let Urgamal erase 1 copy"),
+    ("As you know it", "17 Dec, 21:00", "Ider bus is back with news and 3 new requests"),
+  ] {
+    tab.click(lens)
+    expect tab.count(css(".journal > li")) == 40
+    expect tab.texts(css(".when"))[39] == when and tab.texts(css(".headline"))[39] == oldest
+  }
+}
+
 test "a full drive says how much it left behind" {
   // The South mail took four of a book's six parts, and the Otgon bus two of another's six.
   full = paused_after(0).texts(css(".leftovers")).filter(text => text.starts_with("Drive full"))

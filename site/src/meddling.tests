@@ -1,7 +1,7 @@
 import test_tabs { BrowserTab, css }
 import ./helpers { carriers, world_after }
 import ./page_helpers {
-  ask_for, ask_for_next_book, clock, give, latest_entry, look_at, paused_after, prospects,
+  ask_for, ask_for_next_book, clock, give, latest_entry, look_at, paused_after, prospects, resumed,
   send_blizzard, skip_days, totals,
 }
 import ./province { Line }
@@ -28,6 +28,16 @@ test "erasing a drive takes its parts, but never the requests that it's bringing
   expect tab.texts(css(".drive li small")) == List.filled(3, "request, must be kept")
   tab.click("As you know it")
   expect not tab.is_visible("Erase all that can be erased")
+}
+
+test "erasing a school's drive counts the parts that went, and the request that stayed" {
+  tab = paused_after(8)
+  look_at(tab, :library(:aldarkhaan))
+  expect tab.is_visible("Drive: 57 of 64 MB")
+  tab.click("Erase all that can be erased")
+  expect tab.is_visible("Erased 7 files. Kept 1 request that may have no other copy.")
+  expect tab.is_visible("Drive: 1 of 64 MB")
+  expect tab.texts(css(".drive li")) == ["First Steps in English request, must be kept"]
 }
 
 fn next_wish_at_ider() -> Book {
@@ -203,6 +213,28 @@ test "a larger drive shows at once in the due times" {
   expect (load.when, load.headline) == ("29 Dec, 08:00", "North mail left with 24 parts")
 }
 
+test "a rushed book's part can be erased to fit a request, so that the rush makes it later" {
+  set_time_limit(240s)
+  tab = paused_after(0)
+  give(tab, :vehicle(:dune_mail), 32)
+  skip_days(tab, 32)
+  is_rushed = each(true, false)
+  if is_rushed {
+    look_at(tab, :library(town))
+    tab.click("Rush The Epic of Jangar to Urgamal")
+    skip_days(tab, 12)
+    expect latest_entry(
+      tab,
+      "A part of “The Epic of Jangar” was erased at Yaruu to fit a request",
+    ).when == "13 Jan, 13:00 · out of your sight"
+  }
+
+  skip_days(tab, if is_rushed { 12 } else { 17 })
+  readable = if is_rushed { "25 Jan, 17:00" } else { "18 Jan, 23:00" }
+  expect latest_entry(tab, "Urgamal can read “The Epic of Jangar”").when
+    == "{readable} · out of your sight"
+}
+
 test "a reload keeps the sizes, and a new winter doesn't" {
   set_time_limit(240s)
   tab = paused_after(0)
@@ -283,15 +315,41 @@ test "the form clears for a book that has to wait, and doesn't offer it again" {
   expect_korean_as_first_asked(tab)
 }
 
-test "in a winter that was saved with a second asking, that counts for nothing" {
-  set_time_limit(240s)
+// The winter on 6 December as it's saved, when "Everyday Korean" is waiting for room at Yaruu.
+fn saved_with_korean_waiting() -> Text {
   tab = with_yaruu_full_on_5_december()
   ask_for_next_book(tab)
   skip_days(tab, 1)
-  saved = tab.stored(:local, "winter") else panic("Nothing was kept.")
-  asked_again = `,{"meddle":{"wish":["yaruu","korean"]}},{"wait":144}]},"lens"`
-  tab.store(:local, "winter", saved.replace(`]},"lens"`, asked_again))
-  tab.reload()
+  saved = tab.stored(:local, "winter") else panic("Nothing was saved.")
+  tab.close()
+  saved
+}
+
+fn resumed_with(saved: Str, more_moves: [Text]) -> BrowserTab {
+  resumed(saved.replace(`]},"lens"`, "," + more_moves.join(",") + `]},"lens"`))
+}
+
+const second_asking: Text = `{"meddle":{"wish":["yaruu","korean"]}}`
+
+test "in a winter that was saved with a second asking, that counts for nothing" {
+  set_time_limit(240s)
+  tab = resumed_with(saved_with_korean_waiting(), [second_asking, `{"wait":144}`])
   expect tab.count(css("[data-kind]")) == 0
   expect_korean_as_first_asked(tab)
+}
+
+test "such a winter ends as it does without the second asking, but can't go on past spring" {
+  set_time_limit(240s)
+  saved = saved_with_korean_waiting()
+  for askings in [List<Text>(), [second_asking]] {
+    tab = resumed_with(saved, askings + [`{"wait":2031}`])
+    expect clock(tab) == "1 Mar 00:00" and tab.count(css("[data-kind]")) == 0
+    expect totals(tab) == ["227 of 234", "224", "9.8 days", "27", "41 of 74"]
+  }
+
+  too_long = resumed_with(saved, [second_asking, `{"wait":2032}`])
+  expect clock(too_long) == "1 Dec 09:00"
+  expect too_long.is_visible(
+    "Your saved winter couldn't be read, so this is the first winter again."
+  )
 }

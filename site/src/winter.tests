@@ -84,6 +84,23 @@ test "a school never asks for a book twice" {
   expect winter.network.requests.count(request => request.school == :otgon) == Book.all.size
 }
 
+test "of the requests that are waiting for room, the pupils' are written before hers" {
+  pupils = Request { id: 1, school: :yaruu, book: :korean, asked: 2 }
+  var winter = snowless([pupils])
+
+  // No drive that she can choose is this small, but it makes each request wait.
+  winter.meddle(:resize(:library(:yaruu), 0))
+  for book in [Book.jangar, :atlas] { winter.meddle(:wish(:yaruu, book)) }
+  winter.run_until(1, Policy {})
+  expect winter.is_waiting_for_room(:yaruu, :atlas) and not winter.has_asked(:yaruu, :korean)
+  winter.run_until(2, Policy {})
+  expect winter.is_waiting_for_room(:yaruu, :korean) and winter.network.requests == []
+  winter.meddle(:resize(:library(:yaruu), 32))
+  winter.run_until(3, Policy {})
+  expect winter.network.requests.map(request => (request.book, request.asked))
+    == [(:korean, 2), (:jangar, 0), (:atlas, 0)]
+}
+
 test "once the snow and the asking stop, every book is confirmed and every drive empties" {
   set_time_limit(120s)
   var winter = Winter(Setup {
