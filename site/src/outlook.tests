@@ -10,7 +10,8 @@ import ./winter { DriveSize, Setup }
 
 type Sent { part: Cargo, line: Line, left: Hour }
 
-// A plain model, which takes one part at a time. It reads the town's journal, and not the ledger.
+// A plain model, which takes one part at a time. It reads the town's journal, and not the ledger,
+// and it drives each trip by itself, so that it shares no sums with the code that it checks.
 type Model { sent: List<Sent> = [], entries_read: Int = 0 }
 
 fn Model.follow(edit self, world: Winter) {
@@ -62,11 +63,21 @@ fn would_be_shut(road: Road, hour: Hour, world: Winter) -> Bool {
   })
 }
 
+fn never_shut(_road: Road, _hour: Hour) -> Bool { false }
+
 type Step { leg: Leg, leaves: Hour }
 
-// Drives a vehicle through that snow an hour at a time. It's at home at `from`, and sets out then
-// whatever the weather if `has_left`.
-fn plain_steps(line: Line, from: Hour, has_left: Bool, until: Hour, world: Winter) -> List<Step> {
+fn Step.arrives(self) -> Hour { @leaves + @leg.road.hours }
+
+// Drives a vehicle an hour at a time. It's at home at `from`, and sets out then whatever the
+// weather if `has_left`.
+fn plain_steps(
+  line: Line,
+  from: Hour,
+  has_left: Bool,
+  until: Hour,
+  is_shut: fn(Road, Hour) -> Bool,
+) -> List<Step> {
   var steps = List<Step>(), free_from = from
   legs = line.legs()
   for hour in from..=until {
@@ -74,13 +85,21 @@ fn plain_steps(line: Line, from: Hour, has_left: Bool, until: Hour, world: Winte
     at = steps.size % legs.size
     leg = legs[at]
     may_leave = if at == 0 { is_due_out(line, hour) } else { 6 <= hour % day <= 20 }
-    if (has_left and hour == from) or (may_leave and not would_be_shut(leg.road, hour, world)) {
+    if (has_left and hour == from) or (may_leave and not is_shut(leg.road, hour)) {
       steps.push(Step { leg, leaves: hour })
       free_from = hour + leg.road.hours + if leg.to == line.home() { 1 } else { 2 }
     }
   }
 
   steps
+}
+
+// Whether a vehicle from town is still away, though open roads would have brought it home.
+fn is_plainly_overdue(line: Line, world: Winter) -> Bool {
+  line.home() == town
+    and world.network.position(:vehicle(line)) != :at(town)
+    and plain_steps(line, world.trip(line).set_out, true, world.now(), never_shut)
+      .any(step => step.leg.to == town and step.arrives() <= world.now())
 }
 
 // The lines' departures from town until spring, in order.
@@ -90,11 +109,11 @@ fn plain_departures(world: Winter, is_with_snow: Bool) -> List<(Hour, Line)> {
   forecast = world.weather.forecast(now)
   for line in Line.all {
     road = line.roads()[0]
-    if road.from != town or geometry.presumed(world, line) is none { continue }
+    if road.from != town or is_plainly_overdue(line, world) { continue }
     is_away = world.network.position(:vehicle(line)) != :at(town)
     from = if is_away { world.trip(line).set_out } else { now + 1 }
     hours = if is_with_snow {
-      plain_steps(line, from, is_away, spring, world)
+      plain_steps(line, from, is_away, spring, (way, hour) => would_be_shut(way, hour, world))
         .filter(step => step.leg.from == town and step.leaves > now)
         .map(step => step.leaves)
     } else {
@@ -126,22 +145,25 @@ fn plain_deal(parts: [Cargo], world: Winter, policy: Policy, is_with_snow: Bool)
   dealt
 }
 
-fn on_time(one: Sent) -> Hour {
-  estimate(one.line, one.left, one.part.destination(), Forecast {})?.on_time
-    else panic("It goes the wrong way.")
+fn plain_dune_steps(is_shut: fn(Road, Hour) -> Bool) -> List<Step> {
+  plain_steps(:dune_mail, 0, false, spring + 40 * day, is_shut)
 }
 
-fn through_snow(one: Sent, dune_steps: [Step], world: Winter) -> Hour {
+fn plain_delivery(one: Sent, dune_steps: [Step], is_shut: fn(Road, Hour) -> Bool) -> Hour {
   stop = timetable.drop_off(one.line, one.part.destination())
-  there = plain_steps(one.line, one.left, true, one.left + 40 * day, world)
+  there = plain_steps(one.line, one.left, true, one.left + 40 * day, is_shut)
       .first_where(step => step.leg.to == stop)
     else panic("It's snowed in for 40 days.")
-  dropped = there.leaves + there.leg.road.hours
-  if stop == one.part.destination() { return dropped }
-  onward = dune_steps.first_where(step => step.leg.from == stop and step.leaves >= dropped)
+  if stop == one.part.destination() { return there.arrives() }
+  dune_steps
+      .first_where(step => step.leg.from == stop and step.leaves >= there.arrives())
+      ?.arrives()
     else panic("The Dune mail never comes.")
-  onward.leaves + onward.leg.road.hours
 }
+
+const open_dune_steps: List<Step> = plain_dune_steps(never_shut)
+
+fn on_time(one: Sent) -> Hour { plain_delivery(one, open_dune_steps, never_shut) }
 
 // When the last part comes, each by its earliest copy. It's none if a part has no copy.
 fn plain_arrival(parts: [Cargo], copies: [Sent], time: fn(Sent) -> Hour) -> Hour? {
@@ -162,10 +184,13 @@ fn Model.progress(self, world: Winter, policy: Policy) -> Map<Request, Progress>
 
   clear = hoped + plain_deal(waiting, world, policy, false)
   snowy = hoped + plain_deal(waiting, world, policy, true)
-  dune_steps = plain_steps(:dune_mail, 0, false, spring + 40 * day, world)
+  dune_steps = plain_dune_steps((road, hour) => would_be_shut(road, hour, world))
   Map.of(Set.of(unconfirmed.map(part => part.errand())).keys(), request => {
     parts = unconfirmed.filter(part => part.errand() == request)
-    with_snow = plain_arrival(parts, snowy, one => through_snow(one, dune_steps, world))
+    with_snow = plain_arrival(parts, snowy, one => {
+      plain_delivery(one, dune_steps, (road, hour) => would_be_shut(road, hour, world))
+    })
+
     is_lost = parts.any(part => not waiting.has(part) and hoped.all(one => one.part != part))
     (
       request,
@@ -215,6 +240,17 @@ test "through troubled winters, each book's parts and due time are those of a pl
   if seed == 2 { expect seen.any(due => due is :at(_, none)) }
 }
 
+test "with open roads, a second copy's worth counts on the plain model's times too" {
+  line = each(Line.all.filter(it => it.home() == town))
+  for school in schools.filter(school => timetable.drop_off(line, school) is not none) {
+    part = Cargo.part(Request { id: 1, school, book: :atlas, asked: 0 }, 0)
+    for left in line.first_hour..=spring by line.every_days * day {
+      expect estimate(line, left, school, Forecast {})?.on_time
+        == on_time(Sent { part, line, left })
+    }
+  }
+}
+
 // Urgamal is left out, since the estimate doesn't allow for the small drives on its way.
 test "with no snow, no second copies and no more requests, each book comes just when it's due" {
   var policy = Policy { copies: :single, are_lessons_first: each(false, true) }
@@ -258,7 +294,7 @@ test "if every warning shuts its roads, each book comes just when it's due with 
     expected = Outlook(world, policy).progress
 
     // An overdue vehicle or a request that she hasn't heard of would change who gets which place.
-    is_deal_sure = Line.all.all(line => geometry.presumed(world, line) is not none)
+    is_deal_sure = not Line.all.any(line => is_plainly_overdue(line, world))
       and knowledge.in_town(world.network).requests.size == world.network.requests.size
     world.run_until(spring + 30 * day, policy)
     for request, book in expected {
