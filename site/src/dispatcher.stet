@@ -5,7 +5,7 @@ import ./cargo { Cargo, Request, part_size }
 import ./knowledge { Knowledge }
 import ./policy { Policy }
 import ./province { Line, Place }
-import ./timetable { Estimate, estimate, hours_saved }
+import ./second_copy { Estimate, estimate, hours_saved }
 import ./weather { Forecast }
 
 pub data Shipment { line: Line, left: Hour }

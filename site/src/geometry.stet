@@ -1,7 +1,8 @@
 // Where things are on the map.
 import ./calendar { Hour }
 import ./province { Leg, Line, Place, Road, town }
-import ./timetable { after_rest, next_departure }
+import ./timetable { next_departure, timed_legs }
+import ./weather { Forecast }
 import ./winter { Trip, Winter }
 
 pub data Point { x: F64, y: F64 }
@@ -65,12 +66,11 @@ pub fn presumed(world: Winter, line: Line) -> Whereabouts? {
 }
 
 fn by_timetable(line: Line, set_out: Hour, now: Hour) -> Whereabouts? {
-  var hour = set_out, arrived = set_out
-  for index, leg in line.legs() {
-    if now < hour { return guess(line, index, arrived, hour, false) }
-    arrived = hour + leg.road.hours
-    if now < arrived { return guess(line, index, hour, arrived, true) }
-    hour = after_rest(arrived)
+  var arrived = set_out
+  for index, timed in timed_legs(line.legs(), set_out, Forecast {}) {
+    if now < timed.leaves { return guess(line, index, arrived, timed.leaves, false) }
+    if now < timed.arrives { return guess(line, index, timed.leaves, timed.arrives, true) }
+    arrived = timed.arrives
   }
 
   if line.home() == town { return none }

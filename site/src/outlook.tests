@@ -4,7 +4,7 @@ import ./dispatcher { Dispatcher }
 import ./helpers { disturb, knowing }
 import ./network { Carrier }
 import ./province { Leg, schools }
-import ./timetable { estimate }
+import ./second_copy { estimate }
 import ./weather { Severity, Warning }
 import ./winter { DriveSize, Setup }
 

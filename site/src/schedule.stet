@@ -1,8 +1,8 @@
 // How the lines would run if each of some warnings shut its roads. Snow on a trip's first road
 // cancels it. Further on the vehicle waits, and misses any trips that fall due.
-import ./calendar { Hour, daylight_from, spring }
-import ./province { Leg, Line, Place }
-import ./timetable { after_rest, drop_off, next_departure }
+import ./calendar { Hour, spring }
+import ./province { Line, Place }
+import ./timetable { drop_off, next_departure, timed_legs }
 import ./weather { Forecast }
 
 pub type Schedule {
@@ -19,14 +19,14 @@ pub fn Schedule.new(snow: Forecast) -> Schedule {
 // When a file that leaves town on this line at this hour reaches its school.
 pub fn Schedule.arrival(self, line: Line, left: Hour, school: Place) -> Hour {
   stop = drop_off(line, school) else panic("The part goes the wrong way.")
-  dropped = stages(line, left, @snow).first_where(stage => stage.leg.to == stop)?.arrives
+  dropped = timed_legs(line.legs(), left, @snow).first_where(timed => timed.leg.to == stop)?.arrives
     else panic("The line doesn't call there.")
   if stop == school { return dropped }
 
   var trip = @dune_trips.last_where(hour => hour <= dropped) else next_trip(:dune_mail, 0, @snow)
   loop {
-    for stage in stages(:dune_mail, trip, @snow) {
-      if stage.leg.from == stop and stage.leaves >= dropped { return stage.arrives }
+    for timed in timed_legs(Line.dune_mail.legs(), trip, @snow) {
+      if timed.leg.from == stop and timed.leaves >= dropped { return timed.arrives }
     }
 
     trip = next_trip(:dune_mail, back_home(:dune_mail, trip, @snow) + 1, @snow)
@@ -63,28 +63,5 @@ fn next_trip(line: Line, earliest: Hour, snow: Forecast) -> Hour {
 pub fn back_home(line: Line, set_out: Hour, snow: Forecast) -> Hour {
   claim result > set_out
 
-  stages(line, set_out, snow).last()?.arrives else panic("A trip has legs.")
-}
-
-data Stage { leg: Leg, leaves: Hour, arrives: Hour }
-
-// Each leg of a trip that has set out, so snow can no longer cancel it.
-fn stages(line: Line, set_out: Hour, snow: Forecast) -> List<Stage> {
-  claim every at in 1..result.size { not snow.threatens(result[at].leg.road, result[at].leaves) }
-  claim every stage in result { stage.arrives > set_out }
-
-  var found = List<Stage>(), leaves = set_out
-  for at, leg in line.legs() {
-    while at > 0 and snow.threatens(leg.road, leaves) {
-      invariant leaves >= set_out
-
-      leaves = daylight_from(leaves + 1)
-    }
-
-    arrives = leaves + leg.road.hours
-    found.push(Stage { leg, leaves, arrives })
-    leaves = after_rest(arrives)
-  }
-
-  found
+  timed_legs(line.legs(), set_out, snow).last()?.arrives else panic("A trip has legs.")
 }

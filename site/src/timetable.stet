@@ -1,6 +1,6 @@
-// The lines' timetable, and what a second copy is worth by that and the radio's forecast.
+// The lines' timetable: when each sets out, how long its trip takes, and where it leaves a file.
 import ./calendar { Hour, day, daylight_from }
-import ./province { Line, Place, schools, town }
+import ./province { Leg, Line, Place, schools, town }
 import ./weather { Forecast }
 
 // Returns the first time from `earliest` on that the line is due to leave its home.
@@ -11,6 +11,36 @@ pub fn next_departure(line: Line, earliest: Hour) -> Hour {
 
 // A driver rests for two hours at each stop, or overnight.
 pub fn after_rest(arrived: Hour) -> Hour { daylight_from(arrived + 2) }
+
+pub data TimedLeg { leg: Leg, leaves: Hour, arrives: Hour, is_held_up: Bool }
+
+// Times one trip, or its first few legs. The vehicle waits before each road that snow threatens,
+// but not before the first if it has set out at `start`. The caller says whether a trip runs.
+pub fn timed_legs(
+  legs: [Leg],
+  start: Hour,
+  snow: Forecast,
+  has_set_out: Bool = true,
+) -> List<TimedLeg> {
+  claim every at in 1..result.size { not snow.threatens(result[at].leg.road, result[at].leaves) }
+  claim every timed in result { timed.arrives > start }
+
+  var found = List<TimedLeg>(), ready = start
+  for at, leg in legs {
+    var leaves = ready
+    while (at > 0 or not has_set_out) and snow.threatens(leg.road, leaves) {
+      invariant leaves >= start
+
+      leaves = daylight_from(leaves + 1)
+    }
+
+    arrives = leaves + leg.road.hours
+    found.push(TimedLeg { leg, leaves, arrives, is_held_up: leaves > ready })
+    ready = after_rest(arrives)
+  }
+
+  found
+}
 
 // Whether this is a stop at which the line leaves files for that destination. A file only changes
 // vehicles on its way to or from a school that no line from town reaches.
@@ -25,66 +55,6 @@ pub fn drop_off(line: Line, school: Place) -> Place? {
   schools.first_where(stop => drops_off(line, stop, school))
 }
 
-fn onward_line(stop: Place, destination: Place) -> Line? {
+pub fn onward_line(stop: Place, destination: Place) -> Line? {
   Line.all.first_where(line => line.calls_at(stop) and line.calls_at(destination))
-}
-
-// A file arrives at `on_time` if its roads stay open. `risk` is the chance in percent that they
-// don't, and it's then expected at `delayed`.
-pub data Estimate { on_time: Hour, delayed: Hour, risk: Int }
-
-// For a file that leaves town on this line at this hour. It's none if the line goes the wrong way.
-pub fn estimate(line: Line, leaves: Hour, school: Place, forecast: Forecast) -> Estimate? {
-  clear = try journey(line, leaves, school, Forecast {})
-  snowy = try journey(line, leaves, school, forecast)
-  Estimate { on_time: clear.hour, delayed: snowy.hour, risk: 100 - snowy.open_percent }
-}
-
-// How many hours sooner a file can be expected if a second copy goes too. The two are taken to be
-// delayed independently.
-pub fn hours_saved(first: Estimate, second: Estimate) -> Int {
-  var total = 0
-  for (first_hour, first_chance) in first.outcomes() {
-    for (second_hour, second_chance) in second.outcomes() {
-      total += first_chance * second_chance * max(first_hour - second_hour, 0)
-    }
-  }
-
-  total / (100 * 100)
-}
-
-fn Estimate.outcomes(self) -> List<(Hour, Int)> { [(@on_time, 100 - @risk), (@delayed, @risk)] }
-
-// The time so far if every threatened road is shut, and the chance that none of them is.
-type Progress { hour: Hour, open_percent: Int = 100 }
-
-fn journey(line: Line, leaves: Hour, school: Place, forecast: Forecast) -> Progress? {
-  stop = try drop_off(line, school)
-  first = ride(line, line.home(), stop, Progress { hour: leaves }, forecast)
-  if stop == school { return first }
-  ride(try onward_line(stop, school), stop, school, first, forecast)
-}
-
-// Follows the line's trips, from one that may be under way, until one carries the file.
-fn ride(line: Line, from: Place, to: Place, ready: Progress, forecast: Forecast) -> Progress {
-  var trip = next_departure(line, ready.hour - line.every_days * day + 1)
-  loop {
-    var progress = Progress { ..ready, hour: trip }, is_aboard = false
-    for leg in line.legs() {
-      // Files are only loaded in town once the driver can see that the first road is open.
-      if leg.from != town and forecast.threatens(leg.road, progress.hour) {
-        progress.open_percent = progress.open_percent * (100 - leg.road.terrain.shut_percent) / 100
-        while forecast.threatens(leg.road, progress.hour) {
-          progress.hour = daylight_from(progress.hour + 1)
-        }
-      }
-
-      if leg.from == from and progress.hour >= ready.hour { is_aboard = true }
-      progress.hour += leg.road.hours
-      if is_aboard and leg.to == to { return progress }
-      progress.hour = after_rest(progress.hour)
-    }
-
-    trip = next_departure(line, trip + 1)
-  }
 }
