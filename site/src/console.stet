@@ -6,7 +6,6 @@ import ./catalog { Book }
 import ./dispatcher { Plan }
 import ./drive { Drive }
 import ./game { Game, Move }
-import ./geometry { Whereabouts }
 import ./journal { Entry }
 import ./kept
 import ./knowledge
@@ -15,6 +14,7 @@ import ./outlook { Outlook }
 import ./province { Line, Place, Road }
 import ./rivals { Score }
 import ./sight { Condition, Lens }
+import ./whereabouts { Whereabouts }
 import ./winter { Mischief, Setup, first_setup }
 
 pub table Speed | label: Str | hours_a_second: F64 {

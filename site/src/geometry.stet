@@ -1,9 +1,6 @@
 // Where things are on the map.
-import ./calendar { Hour }
-import ./province { Leg, Line, Place, Road, town }
-import ./timetable { next_departure, timed_legs }
-import ./weather { Forecast }
-import ./winter { Trip, Winter }
+import ./province { Leg, Place, Road, town }
+import ./whereabouts { Whereabouts }
 
 pub data Point { x: F64, y: F64 }
 
@@ -46,51 +43,14 @@ fn parking_gap(place: Place) -> F64 {
   if place == town { 66.0 } else { 48.0 }
 }
 
-pub data Whereabouts { line: Line, trip: Trip, is_driving: Bool, is_guess: Bool = false }
-
-pub fn actual(world: Winter, line: Line) -> Whereabouts {
-  is_driving = world.network.position(:vehicle(line)) is :driving(_, _)
-  Whereabouts { line, trip: world.trip(line), is_driving }
-}
-
-// Where the timetable puts a vehicle that the town can't see. It's none if it should be back by
-// now.
-pub fn presumed(world: Winter, line: Line) -> Whereabouts? {
-  if world.network.position(:vehicle(line)) == :at(town) { return actual(world, line) }
-  last_due = next_departure(line, world.now() - line.every_days * calendar.day + 1)
-  by_timetable(
-    line,
-    if line.home() == town { world.trip(line).set_out } else { last_due },
-    world.now(),
-  )
-}
-
-fn by_timetable(line: Line, set_out: Hour, now: Hour) -> Whereabouts? {
-  var arrived = set_out
-  for index, timed in timed_legs(line.legs(), set_out, Forecast {}) {
-    if now < timed.leaves { return guess(line, index, arrived, timed.leaves, false) }
-    if now < timed.arrives { return guess(line, index, timed.leaves, timed.arrives, true) }
-    arrived = timed.arrives
-  }
-
-  if line.home() == town { return none }
-  guess(line, 0, arrived, next_departure(line, now), false)
-}
-
-fn guess(line: Line, leg: Int, since: Hour, until: Hour, is_driving: Bool) -> Whereabouts {
-  Whereabouts { line, trip: Trip { leg, since, until }, is_driving, is_guess: true }
-}
-
-pub fn Whereabouts.leg(self) -> Leg { @line.legs()[@trip.leg] }
-
-pub fn Whereabouts.point(self, exact_hour: F64) -> Point {
-  elapsed = exact_hour - F64(@trip.since)
-  if @is_driving {
-    return along_leg(@leg(), elapsed / F64(@trip.until - @trip.since))
+pub fn vehicle_point(seen: Whereabouts, exact_hour: F64) -> Point {
+  elapsed = exact_hour - F64(seen.trip.since)
+  if seen.is_driving {
+    return along_leg(seen.leg(), elapsed / F64(seen.trip.until - seen.trip.since))
   }
 
   // It spends its rest crossing the village, from one road to the next.
-  legs = @line.legs()
-  came_by = legs[(@trip.leg + legs.size - 1) % legs.size]
-  along_leg(came_by, 1.0).toward(along_leg(@leg(), 0.0), min(elapsed / 2.0, 1.0))
+  legs = seen.line.legs()
+  came_by = legs[(seen.trip.leg + legs.size - 1) % legs.size]
+  along_leg(came_by, 1.0).toward(along_leg(seen.leg(), 0.0), min(elapsed / 2.0, 1.0))
 }

@@ -1,7 +1,7 @@
 import ./calendar
 import ./console { Selection }
 import ./drive { Drive }
-import ./geometry { along, control_point }
+import ./geometry { along, control_point, vehicle_point }
 import ./knowledge { stale_hours }
 import ./province { Line, Place, Road, schools, town }
 import ./scenery { Scenery, Schoolhouse, Snowcloud, TownLibrary, VehicleBody }
@@ -128,7 +128,7 @@ view Vehicle(line: Line) {
   live drive = console.drive(:vehicle(line))
 
   if @whereabouts is some(seen) {
-    point = seen.point(console.exact_hour)
+    point = vehicle_point(seen, console.exact_hour)
     <g
       class="vehicle"
       class.guess={seen.is_guess}

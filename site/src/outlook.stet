@@ -2,7 +2,6 @@
 import ./calendar { Hour, day, spring }
 import ./cargo { Cargo, Request, part_size }
 import ./due { Due, Opening, Progress, Snow }
-import ./geometry
 import ./knowledge { Knowledge }
 import ./lessons { Verdict, verdict }
 import ./policy { Policy }
@@ -10,6 +9,7 @@ import ./province { Line, Road, town }
 import ./schedule { Schedule }
 import ./timetable { next_departure }
 import ./weather { Forecast }
+import ./whereabouts { is_overdue }
 import ./winter { Winter, comes_after, look_alike_in_town }
 
 // Each book that isn't confirmed has its progress, and each lesson has its verdict.
@@ -60,7 +60,7 @@ fn openings_of(line: Line, world: Winter) -> List<Opening> {
 
 // An overdue vehicle is skipped.
 fn is_counted_on(line: Line, world: Winter) -> Bool {
-  line.home() == town and geometry.presumed(world, line) is not none
+  line.home() == town and not is_overdue(world, line)
 }
 
 fn room(line: Line, world: Winter) -> Int {

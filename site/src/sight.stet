@@ -2,11 +2,11 @@
 import ./cargo { Cargo, Request }
 import ./dispatcher { Plan }
 import ./drive { Drive }
-import ./geometry { Whereabouts }
 import ./journal { Entry }
 import ./network { Carrier, Network }
 import ./policy { Policy }
 import ./province { Line, Road, town }
+import ./whereabouts { Whereabouts, actual, presumed }
 import ./winter { Winter, look_alike_in_town }
 import ./wording
 
@@ -23,7 +23,7 @@ pub table Condition | label: Str {
 
 // It's none for a vehicle that the town has lost track of.
 pub fn Lens.whereabouts(self, world: Winter, line: Line) -> Whereabouts? {
-  if self == :town { geometry.presumed(world, line) } else { geometry.actual(world, line) }
+  if self == :town { presumed(world, line) } else { actual(world, line) }
 }
 
 fn Lens.can_see(self, world: Winter, carrier: Carrier) -> Bool {

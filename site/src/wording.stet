@@ -3,9 +3,9 @@ import ./calendar { date_and_time, in_days }
 import ./cargo { Cargo, Request }
 import ./dispatcher { Plan, Reason }
 import ./due { Due, Progress }
-import ./geometry { Whereabouts }
 import ./journal { Entry }
 import ./province { Place }
+import ./whereabouts { Whereabouts }
 
 pub fn parts(count: Int) -> Text { count.with_noun("part", "parts") }
 
