@@ -7,22 +7,20 @@ import ./policy { Policy }
 import ./province { Line, Place, schools }
 import ./schedule { Schedule }
 import ./timetable { drop_off }
-import ./weather { Forecast }
 
 // `with_snow` is the same hour, unless the radio's warnings would make the book later. It's none if
-// they would leave a part with no place by spring.
+// they would leave a part with no room on a trip by spring.
 pub type Due = overdue | no_date | at(hour: Hour, with_snow: Hour?)
 
 // How many of a book's parts are at each stage, and when it's due.
 pub data Progress { confirmed: Int, on_the_way: Int, waiting: Int, due: Due }
 
-// A coming departure, and how many parts its drive holds.
-pub data Opening { line: Line, hour: Hour, parts: Int }
+// A trip from town that hasn't set out yet, and how many parts its drive has room for.
+pub data ComingTrip { line: Line, hour: Hour, room: Int }
 
-// The departures that would be left if the warnings all shut their roads, and how they'd then run.
-pub data Snow { openings: List<Opening>, schedule: Schedule }
-
-const open_roads = Schedule(Forecast {})
+// One way that the rest of the winter may go: the trips, in the order that they leave, and how long
+// they take.
+pub data Scenario { trips: List<ComingTrip>, schedule: Schedule }
 
 const schools_by_line: List<List<Place>> =
   Line.all.map(line => schools.filter(school => drop_off(line, school) is not none))
@@ -34,12 +32,11 @@ type Awaited {
   waiting: Int,
 }
 
-// The openings are in the order that they leave.
 pub fn progress(
   known: Knowledge,
   dispatcher: Dispatcher,
-  openings: [Opening],
-  snow: Snow,
+  open_roads: Scenario,
+  with_snow: Scenario,
   policy: Policy,
   now: Hour,
 ) -> Map<Request, Progress> {
@@ -53,59 +50,55 @@ pub fn progress(
     Awaited { request, waiting: unconfirmed.size - sent.size, sent }
   })
 
-  (dealt, dealt_with_snow) = (deal(books, openings, policy), deal(books, snow.openings, policy))
+  (open, snowy) = (deal(books, open_roads, policy), deal(books, with_snow, policy))
   var found = Map<Request, Progress>()
   for book in books {
-    places = dealt.get(book.request) else []
-    places_with_snow = dealt_with_snow.get(book.request) else []
     found[book.request] = Progress {
       confirmed: book.request.book.parts - book.sent.size - book.waiting,
       on_the_way: book.sent.size,
       waiting: book.waiting,
-      due: book.due(known, places, places_with_snow, snow.schedule),
+      due: book.due(known, open, snowy),
     }
   }
 
   found
 }
 
-// Gives each book a place for each of its waiting parts, until the departures run out.
-fn deal(books: [Awaited], openings: [Opening], policy: Policy) -> Map<Request, List<Shipment>> {
-  var queue = books.filter(book => book.waiting > 0), dealt = Map<Request, List<Shipment>>()
+// A scenario, once the waiting parts have been dealt out. Each book has a trip for each part that
+// got room.
+type Deal { trips: Map<Request, List<ComingTrip>>, schedule: read Schedule }
+
+fn deal(books: [Awaited], scenario: Scenario, policy: Policy) -> Deal {
+  var queue = books.filter(book => book.waiting > 0), dealt = Map<Request, List<ComingTrip>>()
   var next_sort = Int.min_value()
-  for opening in openings {
-    // Turns only change when a lesson begins, and sorting for every departure made play stutter.
-    if opening.hour >= next_sort {
-      queue.sort_by(book => policy.turn(book.request, opening.hour))
+  for trip in scenario.trips {
+    // Turns only change when a lesson begins, and sorting for every trip made play stutter.
+    if trip.hour >= next_sort {
+      queue.sort_by(book => policy.turn(book.request, trip.hour))
       lessons = queue.filter_map(book => book.request.lesson)
-      next_sort = lessons.filter(begins => begins > opening.hour).min() else Int.max_value()
+      next_sort = lessons.filter(begins => begins > trip.hour).min() else Int.max_value()
     }
 
-    var room = opening.parts
+    var room = trip.room
     for edit book in queue {
       count = min(book.waiting, room)
-      if count > 0 and schools_by_line[Int(opening.line)].has(book.request.school) {
-        place = Shipment { line: opening.line, left: opening.hour }
-        dealt.get_or_insert(book.request, []).grow_by(count, place)
+      if count > 0 and schools_by_line[Int(trip.line)].has(book.request.school) {
+        dealt.get_or_insert(book.request, []).grow_by(count, trip)
         book.waiting -= count
         room -= count
       }
     }
   }
 
-  dealt
+  Deal { trips: dealt, schedule: scenario.schedule }
 }
 
-fn Awaited.due(
-  self,
-  known: Knowledge,
-  places: [Shipment],
-  places_with_snow: [Shipment],
-  snowy_roads: Schedule,
-) -> Due {
-  claim if result is :at(_, _) { places.size >= @waiting }
+fn Deal.trips_for(self, request: Request) -> [ComingTrip] { @trips.get(request) else [] }
+
+fn Awaited.due(self, known: Knowledge, open: Deal, snowy: Deal) -> Due {
+  claim if result is :at(_, _) { open.trips_for(@request).size >= @waiting }
   claim if result is :at(hour, some(with_snow)) {
-    hour <= with_snow and places_with_snow.size >= @waiting
+    hour <= with_snow and snowy.trips_for(@request).size >= @waiting
   }
 
   school = @request.school
@@ -115,28 +108,27 @@ fn Awaited.due(
     .keys()
     .map(
       copies => copies.filter(
-        one => open_roads.arrival(one.line, one.left, school) >= known.news_from(school)
+        one => open.schedule.arrival(one.line, one.left, school) >= known.news_from(school)
       )
     )
 
   if hoped_for.any(copies => copies.is_empty()) { return :overdue }
-  if places.size < @waiting { return :no_date }
-  hour = last_arrival(hoped_for, places, school, open_roads)
-  if places_with_snow.size < @waiting { return :at(hour, none) }
+  if open.trips_for(@request).size < @waiting { return :no_date }
+  hour = open.last_arrival(@request, hoped_for)
+  if snowy.trips_for(@request).size < @waiting { return :at(hour, none) }
 
   // Snow can make a part earlier, if it holds up the Dune mail until the part is there to catch it.
-  :at(hour, max(hour, last_arrival(hoped_for, places_with_snow, school, snowy_roads)))
+  :at(hour, max(hour, snowy.last_arrival(@request, hoped_for)))
 }
 
 // A part that's on its way goes by its earliest copy.
-fn last_arrival(
-  sent: [List<Shipment>],
-  places: [Shipment],
-  school: Place,
-  roads: Schedule,
-) -> Hour {
-  first_copies =
-    sent.filter_map(copies => copies.map(one => roads.arrival(one.line, one.left, school)).min())
-  dealt = Set.of(places).keys().map(place => roads.arrival(place.line, place.left, school))
+fn Deal.last_arrival(self, request: Request, sent: [List<Shipment>]) -> Hour {
+  school = request.school
+  first_copies = sent.filter_map(
+    copies => copies.map(one => @schedule.arrival(one.line, one.left, school)).min()
+  )
+
+  dealt =
+    Set.of(@trips_for(request)).keys().map(trip => @schedule.arrival(trip.line, trip.hour, school))
   (first_copies + dealt).max() else panic("An awaited book has a part that isn't confirmed.")
 }

@@ -1,7 +1,7 @@
 // What the town expects of the books that it has been asked for. It's the same under both lenses.
 import ./calendar { Hour, day, spring }
 import ./cargo { Cargo, Request, part_size }
-import ./due { Due, Opening, Progress, Snow }
+import ./due { ComingTrip, Due, Progress, Scenario }
 import ./knowledge { Knowledge }
 import ./lessons { Verdict, verdict }
 import ./policy { Policy }
@@ -17,7 +17,9 @@ pub data Outlook { progress: Map<Request, Progress>, verdicts: Map<Request, Verd
 
 pub fn Outlook.new(world: Winter, policy: Policy) -> Outlook {
   (known, now) = (knowledge.in_town(world.network), world.now())
-  progress = due.progress(known, world.dispatcher, openings(world), snow(world), policy, now)
+  open_roads = scenario(world, :open)
+  with_snow = scenario(world, :snowy(warnings_that_count(world)))
+  progress = due.progress(known, world.dispatcher, open_roads, with_snow, policy, now)
   Outlook { verdicts: verdicts(known, world.dispatcher.first_left, progress, now), progress }
 }
 
@@ -47,39 +49,8 @@ fn verdicts(
 
 pub fn Outlook.lessons_at_risk(self) -> Int { @verdicts.count((_, said) => said == :at_risk) }
 
-// The departures from town that she can count on until spring. Within an hour, lines go in order.
-fn openings(world: Winter) -> List<Opening> {
-  Line.all.flat_map(line => openings_of(line, world)).sorted_by(opening => opening.hour)
-}
-
-fn openings_of(line: Line, world: Winter) -> List<Opening> {
-  if not is_counted_on(line, world) { return [] }
-  first = Opening { line, hour: next_departure(line, world.now() + 1), parts: room(line, world) }
-  until_spring(first, world.warnings_if_shut(line))
-}
-
-// An overdue vehicle is skipped.
-fn is_counted_on(line: Line, world: Winter) -> Bool {
-  line.home() == town and not is_overdue(world, line)
-}
-
-fn room(line: Line, world: Winter) -> Int {
-  world.network.drive(:vehicle(line)).capacity / part_size
-}
-
-fn until_spring(first: Opening, warnings: Forecast) -> List<Opening> {
-  var found = List<Opening>()
-  for hour in first.hour..=spring by first.line.every_days * day {
-    if not warnings.threatens(first.line.roads()[0], hour) { found.push(Opening { ..first, hour }) }
-  }
-
-  found
-}
-
-fn snow(world: Winter) -> Snow {
-  warnings = warnings_that_count(world)
-  Snow { openings: openings_left(world, warnings), schedule: Schedule(warnings) }
-}
+// What an estimate takes the roads to be: open, or shut by each of these warnings.
+type Roads = open | snowy(Forecast)
 
 // She can see that the snow of the moment hasn't shut a road out of town that's open.
 fn warnings_that_count(world: Winter) -> Forecast {
@@ -91,22 +62,46 @@ fn is_seen_open(road: Road, world: Winter) -> Bool {
   road.from == town and not world.weather.is_shut(road, world.now())
 }
 
-fn openings_left(world: Winter, warnings: Forecast) -> List<Opening> {
-  Line.all
-    .flat_map(line => openings_left_of(line, world, warnings))
-    .sorted_by(opening => opening.hour)
+// Within an hour, lines go in order.
+fn scenario(world: Winter, roads: Roads) -> Scenario {
+  Scenario {
+    trips: Line.all.flat_map(line => coming_trips(line, world, roads)).sorted_by(trip => trip.hour),
+    schedule: if roads is :snowy(warnings) { Schedule(warnings) } else { schedule.on_open_roads },
+  }
 }
 
-fn openings_left_of(line: Line, world: Winter, warnings: Forecast) -> List<Opening> {
-  if not is_counted_on(line, world) { return [] }
+// This line's trips from town until spring. She can't count on an overdue vehicle for any.
+fn coming_trips(line: Line, world: Winter, roads: Roads) -> List<ComingTrip> {
+  if line.home() != town or is_overdue(world, line) { return [] }
+  hours = match roads {
+    :open => hours_by_timetable(line, world)
+    :snowy(warnings) => hours_through_snow(line, world, warnings)
+  }
+
+  room = world.network.drive(:vehicle(line)).capacity / part_size
+  hours.map(hour => ComingTrip { line, hour, room })
+}
+
+// Every trip runs, unless its first road is shut now and may still be then.
+fn hours_by_timetable(line: Line, world: Winter) -> List<Hour> {
+  warnings = world.warnings_if_shut(line)
+  var hours = List<Hour>()
+  for hour in next_departure(line, world.now() + 1)..=spring by line.every_days * day {
+    if not warnings.threatens(line.roads()[0], hour) { hours.push(hour) }
+  }
+
+  hours
+}
+
+// Snow cancels some trips, and keeps the vehicle away for others.
+fn hours_through_snow(line: Line, world: Winter, warnings: Forecast) -> List<Hour> {
   in_town = if world.network.position(:vehicle(line)) == :at(town) {
     world.now()
   } else {
     schedule.back_home(line, world.trip(line).set_out, warnings)
   }
 
-  parts = room(line, world)
-  schedule.trips(line, in_town + 1, warnings).map(hour => Opening { line, hour, parts })
+  schedule.trips(line, in_town + 1, warnings)
 }
 
 // Due times and verdicts are the same, whatever may be happening out of the town's sight.
@@ -117,45 +112,29 @@ pub proof fn the_outlook_goes_by_the_town(a: Winter, b: Winter, policy: Policy) 
   }
 
   winter.plans_go_by_the_town(a, b, :ider_bus, 0, policy)
-  prove every line: Line {
-    winter.is_alike_in_town(:vehicle(line), a.network, b.network)
-  }
-
-  prove every line: Line {
-    if openings_of(line, a) returns in_a and openings_of(line, b) returns in_b {
-      identical(in_a, in_b)
-    }
-  }
-
-  prove if openings(a) returns in_a and openings(b) returns in_b { identical(in_a, in_b) }
   filter_same(Road.all, road => is_seen_open(road, a), road => is_seen_open(road, b))
-  prove every warnings: Forecast { leave_the_same_openings(a, b, warnings) } by {
-    snow_goes_by_the_town(a, b, warnings)
+  prove every roads: Roads { have_the_same_scenario(a, b, roads) } by {
+    scenarios_go_by_the_town(a, b, roads)
   }
-
-  prove if snow(a) returns in_a and snow(b) returns in_b { identical(in_a, in_b) }
 }
 
-proof fn snow_goes_by_the_town(a: Winter, b: Winter, warnings: Forecast) {
+proof fn scenarios_go_by_the_town(a: Winter, b: Winter, roads: Roads) {
   require look_alike_in_town(a, b)
-  claim leave_the_same_openings(a, b, warnings)
+  claim have_the_same_scenario(a, b, roads)
 
   prove every line: Line {
     winter.is_alike_in_town(:vehicle(line), a.network, b.network)
   }
 
   prove every line: Line {
-    if openings_left_of(line, a, warnings) returns in_a
-        and openings_left_of(line, b, warnings) returns in_b {
+    if coming_trips(line, a, roads) returns in_a and coming_trips(line, b, roads) returns in_b {
       identical(in_a, in_b)
     }
   }
 }
 
-spec fn leave_the_same_openings(a: Winter, b: Winter, warnings: Forecast) -> Bool {
-  if openings_left(a, warnings) returns in_a and openings_left(b, warnings) returns in_b {
-    identical(in_a, in_b)
-  }
+spec fn have_the_same_scenario(a: Winter, b: Winter, roads: Roads) -> Bool {
+  if scenario(a, roads) returns in_a and scenario(b, roads) returns in_b { identical(in_a, in_b) }
 }
 
 // The outlook has a verdict for just the lessons that the town has heard of, and it's the town's.

@@ -346,9 +346,10 @@ test "snow that would bring a book sooner isn't shown, and doesn't put its lesso
   for part in poems.parts() { dispatcher.note_sent(part, :north_mail, 128) }
   known = knowing([poems])
   forecast = Forecast { warnings: [Warning { roads: [:north_dunes], begins: 129, ends: 130 }] }
-  snow = Snow { openings: [], schedule: Schedule(forecast) }
+  open_roads = Scenario { trips: [], schedule: schedule.on_open_roads }
+  snow = Scenario { trips: [], schedule: Schedule(forecast) }
   expect snow.schedule.arrival(:north_mail, 128, :urgamal) == 154 + 13
-  book_due = due.progress(known, dispatcher, [], snow, Policy {}, 128).get(poems)?.due
+  book_due = due.progress(known, dispatcher, open_roads, snow, Policy {}, 128).get(poems)?.due
   expect book_due == :at(239, 239)
   expect verdict(poems, known, dispatcher.first_left, book_due, 128) == :at_risk
 }

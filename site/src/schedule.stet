@@ -12,6 +12,8 @@ pub type Schedule {
   dune_trips: List<Hour>,
 }
 
+pub const on_open_roads = Schedule(Forecast {})
+
 pub fn Schedule.new(snow: Forecast) -> Schedule {
   Schedule { snow, dune_trips: trips(:dune_mail, 0, snow) }
 }
@@ -19,8 +21,9 @@ pub fn Schedule.new(snow: Forecast) -> Schedule {
 // When a file that leaves town on this line at this hour reaches its school.
 pub fn Schedule.arrival(self, line: Line, left: Hour, school: Place) -> Hour {
   stop = drop_off(line, school) else panic("The part goes the wrong way.")
-  dropped = timed_legs(line.legs(), left, @snow).first_where(timed => timed.leg.to == stop)?.arrives
-    else panic("The line doesn't call there.")
+  legs = line.legs()
+  alights = legs.find_where(leg => leg.to == stop) else panic("The line doesn't call there.")
+  dropped = timed_legs(legs[..alights + 1], left, @snow)[alights].arrives
   if stop == school { return dropped }
 
   var trip = @dune_trips.last_where(hour => hour <= dropped) else next_trip(:dune_mail, 0, @snow)
