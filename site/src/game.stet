@@ -61,10 +61,12 @@ pub fn Game.make(edit self, move: Move) -> ignorable Bool {
   true
 }
 
-// It's none if the history couldn't have been played.
-pub fn replay(history: History) -> Game? {
-  claim if result is some(game) { game.history == history }
-  claim (result is none) == (outcome(history.setup, history.moves) is none)
+// A replay stops at a move that's refused, which is then the first of the rest.
+pub type Replay = whole(Game) | stopped(so_far: Game, rest: List<Move>)
+
+pub fn replay(history: History) -> Replay {
+  claim if result is :whole(game) { game.history == history }
+  claim (result is :stopped(_, _)) == (outcome(history.setup, history.moves) is none)
 
   var game = Game(history.setup)
   for at, move in history.moves {
@@ -72,35 +74,11 @@ pub fn replay(history: History) -> Game? {
 
     if not game.make(move) {
       proof stays_refused(history.setup, history.moves, at + 1)
-      return none
+      return :stopped(game, history.moves[at..])
     }
   }
 
-  game
-}
-
-// The page used to let her ask again for a book that was waiting for room. That's left out, so the
-// files may go differently from then on, and a later move that no longer suits them is left out
-// too.
-pub fn replay_without_second_askings(history: History) -> Game? {
-  var game = Game(history.setup), has_asked_twice = false, rushes_left_out = Set<Int>()
-  for move in history.moves {
-    // The press that took back such a rush mustn't now make one.
-    if move is :toggle_rush(id) and rushes_left_out.has(id) {
-      _ = rushes_left_out.swap_remove(id)
-      continue
-    }
-
-    if game.make(move) { continue }
-    if move is :meddle(:wish(school, book)) and game.state.world.is_waiting_for_room(school, book) {
-      has_asked_twice = true
-    }
-
-    if not has_asked_twice or not game.state.has_control_for(move) { return none }
-    if move is :toggle_rush(id) { rushes_left_out.add(id) }
-  }
-
-  game
+  :whole(game)
 }
 
 // Her priorities carry over to a new winter, apart from the rushed books.
@@ -143,39 +121,30 @@ fn State.make(edit self, move: Move) -> Bool {
   true
 }
 
-fn State.allows(self, move: Move) -> Bool { @has_control_for(move) and @suits_the_files(move) }
-
-fn State.has_control_for(self, move: Move) -> Bool {
+// These are just the moves that the page's controls offer.
+fn State.allows(self, move: Move) -> Bool {
   match move {
     :wait(hours) => 1 <= hours <= spring - @world.now()
     :reorder(subjects) =>
       subjects.size == Subject.all.size and Subject.all.all(subject => subjects.has(subject))
-    :set_copies(_) | :set_lessons_first(_) | :toggle_rush(_) => true
+    :set_copies(_) | :set_lessons_first(_) => true
     :set_least_hours_saved(hours) => hours_saved_slider.offers(hours)
     :set_patience_days(days) => patience_slider.offers(days)
-    :meddle(mischief) => @world.now() < spring and @offers(mischief)
+    :toggle_rush(id) => knowledge.in_town(@world.network).awaited().any(request => request.id == id)
+    :meddle(mischief) => @world.now() < spring and @allows_mischief(mischief)
   }
 }
 
-fn State.offers(self, mischief: Mischief) -> Bool {
+fn State.allows_mischief(self, mischief: Mischief) -> Bool {
+  network = @world.network
   match mischief {
     :blizzard(road) => not @world.weather.is_shut(road, @world.now())
-    :wish(school, _) => school != town
-    :wipe(carrier) => carrier != :library(town)
-    :resize(carrier, megabytes) => carrier != :library(town) and sizes_to_try.has(megabytes)
-  }
-}
-
-// These conditions depend on what has become of the requests, parts and drives so far.
-fn State.suits_the_files(self, move: Move) -> Bool {
-  network = @world.network
-  match move {
-    :toggle_rush(id) => knowledge.in_town(network).awaited().any(request => request.id == id)
-    :meddle(:wish(school, book)) => not @world.has_asked(school, book)
-    :meddle(:wipe(carrier)) => not network.drive(carrier).files.is_empty()
-    :meddle(:resize(carrier, megabytes)) => megabytes != network.drive(carrier).capacity
+    :wish(school, book) => school != town and not @world.has_asked(school, book)
+    :wipe(carrier) => carrier != :library(town) and not network.drive(carrier).files.is_empty()
+    :resize(carrier, megabytes) => carrier != :library(town)
+      and sizes_to_try.has(megabytes)
+      and megabytes != network.drive(carrier).capacity
       and network.drive(carrier).would_fit_on(megabytes)
-    else => true
   }
 }
 

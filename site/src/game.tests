@@ -123,7 +123,7 @@ test "a new winter has her priorities, without the rushed books" {
 // Only a school on Urgamal's way can have more requests than fit on its drive.
 const crowded: List<Place> = [:yaruu, :aldarkhaan, :urgamal]
 
-fn with_small_drives(seed: Int) -> Game {
+pub fn with_small_drives(seed: Int) -> Game {
   var game = Game(Setup { seed })
   for school in crowded {
     game.make(:meddle(:wipe(:library(school))))
@@ -181,7 +181,7 @@ fn OldGame.make(edit self, move: Move) {
   @history.moves.push(move)
 }
 
-fn with_second_askings(seed: Int) -> History {
+pub fn with_second_askings(seed: Int) -> History {
   start = with_small_drives(seed)
   var game = OldGame { history: start.history, state: start.state }, rng = random.new(seed)
   for book in Book.all { game.make(:meddle(:wish(:urgamal, book))) }
@@ -203,51 +203,4 @@ fn with_second_askings(seed: Int) -> History {
   }
 
   game.history
-}
-
-fn hours_waited(moves: [Move]) -> Int {
-  moves.sum(move => if move is :wait(hours) { hours } else { 0 })
-}
-
-fn rushes(history: History) -> Int { history.moves.count(move => move is :toggle_rush(_)) }
-
-test "a winter that was saved with second askings opens, whatever she did after them" {
-  set_time_limit(120s)
-  var rushes_left_out = 0
-  for seed in 0..10 {
-    saved = with_second_askings(seed)
-    game = replay_without_second_askings(saved) else panic("It didn't open.")
-    expect game.state.world.now() == opening + hours_waited(saved.moves)
-    rushes_left_out += rushes(saved) - rushes(game.history)
-
-    // No awaited book is rushed if she had taken its rush back.
-    for id in game.state.policy.rushed.filter(id => game.state.allows(:toggle_rush(id))) {
-      expect saved.moves.count(move => move == :toggle_rush(id)) % 2 == 1
-    }
-  }
-
-  expect rushes_left_out > 0
-}
-
-test "a move is only left out after a second asking, and if the page had a control for it" {
-  var game = with_small_drives(first_setup.seed)
-  for book in Book.all { game.make(:meddle(:wish(:urgamal, book))) }
-  expect game.make(:wait(4 * day))
-  for book in Book.all { game.make(:meddle(:wish(:yaruu, book))) }
-  (again, moves) = (Move.meddle(:wish(:yaruu, :korean)), game.history.moves)
-  expect game.state.world.is_waiting_for_room(:yaruu, :korean)
-
-  (later, is_left_out) = each(
-    (Move.meddle(:wish(:urgamal, :atlas)), true),
-    (Move.meddle(:wipe(:vehicle(:west_bus))), true),
-    (Move.meddle(:resize(:library(:yaruu), 32)), true),
-    (Move.toggle_rush(demand.request_id(:yaruu, :korean)), true),
-    (Move.meddle(:wipe(:library(town))), false),
-    (Move.meddle(:resize(:library(:yaruu), 500)), false),
-    (Move.wait(0), false),
-  )
-
-  expect replay_without_second_askings(History { ..game.history, moves: moves + [later] }) is none
-  expect replay_without_second_askings(History { ..game.history, moves: moves + [again, later] })
-    == if is_left_out { some(game) } else { none }
 }

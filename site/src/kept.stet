@@ -1,7 +1,8 @@
 // What the browser keeps. It has no drives or shelves to trust, only moves. They're played again on
 // a new Network, whose claims rule out an overfilled drive or a lost request.
 import json { Json }
-import ./game { Game, History, replay, replay_without_second_askings }
+import ./game { Game, History }
+import ./old_saves { replay_or_repair }
 import ./sight { Lens }
 
 data Kept { history: History, lens: Lens }
@@ -14,8 +15,7 @@ pub fn write(game: Game, lens: Lens) -> Text { json.encode(Kept { history: game.
 pub fn read(text: Str?) -> Found {
   saved = text else return :nothing
   kept = json.try_decode<Kept>(saved) else return :unreadable
-  played = replay(kept.history) else replay_without_second_askings(kept.history)
-  :winter(played else return :unreadable, kept.lens)
+  :winter(replay_or_repair(kept.history) else return :unreadable, kept.lens)
 }
 
 // Any game that's saved is read back whole: her winter, its rivals and her priorities.
