@@ -14,11 +14,12 @@ import ./map { ProvinceMap }
 import ./new_winter { NewWinter }
 import ./priorities { Priorities }
 import ./results { Results }
+import ./saving
 import ./sight { Lens }
 import ./toolbar { Toolbar }
 
 // Nothing can go around that function's check for another tab's winter.
-claim never uses Storage.set except [console.save_over]
+claim never uses Storage.set except [saving.write_over]
 
 view Page() {
   var keys = shortcuts.Listener()

@@ -4,6 +4,8 @@ import ./page_helpers {
   ask_for, clock, give, look_at, paused_after, resumed, send_blizzard, skip_days, totals,
 }
 import ./province { town }
+import ./sight { Lens }
+import ./calendar
 
 with test_tabs
 
