@@ -6,12 +6,12 @@ import ./dispatcher { Plan }
 import ./drive { Drive }
 import ./game { Game, Move }
 import ./journal { Entry }
-import ./kept
 import ./knowledge
 import ./network { Carrier }
 import ./outlook { Outlook }
 import ./province { Line, Place, Road }
 import ./rivals { Score }
+import ./save_file
 import ./saving { save }
 import ./sight { Condition, Lens }
 import ./whereabouts { Whereabouts }
@@ -117,7 +117,7 @@ pub fn rival_scores() -> List<Score> { @game.state.others.scores() }
 // This is the truth too, and includes a request that's waiting for room.
 pub fn has_asked(school: Place, book: Book) -> Bool { @game.state.world.has_asked(school, book) }
 
-pub fn text_to_save() -> Text { kept.write(@game, @lens) }
+pub fn text_to_save() -> Text { save_file.write(@game, @lens) }
 
 pub fn toggle_rush(request: Request) { make(:toggle_rush(request.id)) }
 pub fn meddle(mischief: Mischief) { make(:meddle(mischief)) }

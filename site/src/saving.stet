@@ -1,7 +1,7 @@
 // Saves the page's winter in the browser, but never over one that this tab hasn't seen.
 import widgets/toasts
 import ./console
-import ./kept
+import ./save_file
 
 const storage_key = "winter"
 
@@ -11,7 +11,7 @@ var last_seen = Storage.get(:local, storage_key)
 var has_been_refused = false
 
 // This is only read as the page opens, so each tab then plays its own winter.
-pub var found = kept.read(@last_seen)
+pub var found = save_file.read(@last_seen)
 
 task begin_visit {
   if @found is :unreadable {

@@ -1,11 +1,11 @@
 import random
 import test_tabs { BrowserTab, css, open_blank_tab, open_tab, wait }
+import ./calendar
 import ./page_helpers {
   ask_for, clock, give, look_at, paused_after, resumed, send_blizzard, skip_days, totals,
 }
 import ./province { town }
 import ./sight { Lens }
-import ./calendar
 
 with test_tabs
 
@@ -79,7 +79,7 @@ type Deed =
   | snow
   | lens
 
-test "each thing that she does is kept at once, even while the clock runs" {
+test "each thing that she does is saved at once, even while the clock runs" {
   set_time_limit(120s)
   tab = open_tab("/")
   wait(1100ms)
@@ -156,7 +156,7 @@ test "a running clock comes back paused and less than a day behind, and a paused
   expect is_paused_at(open_tab("/"), "2 Dec 04:00")
 }
 
-test "a new winter replaces the kept one, and has her priorities" {
+test "a new winter replaces the saved one, and has her priorities" {
   set_time_limit(120s)
   tab = paused_after(8)
   tab.click("Priorities")
@@ -173,7 +173,7 @@ test "a new winter replaces the kept one, and has her priorities" {
   expect tab.value(css("#patience")) == "20"
 }
 
-test "two tabs each play their own winter, and the one that she chooses is kept whole" {
+test "two tabs each play their own winter, and the one that she chooses is saved whole" {
   set_time_limit(120s)
   first = paused_after(2)
   second = open_tab("/")
@@ -240,7 +240,7 @@ fn prompt_save(tab: BrowserTab, saving: Saving) {
 }
 
 fn is_its_winter(saved: Text?, tab: BrowserTab) -> Bool {
-  :winter(played, chosen) = kept.read(saved) else return false
+  :winter(played, chosen) = save_file.read(saved) else return false
   hour = played.state.world.now()
   tab.click("Priorities")
   clock(tab) == "{calendar.date(hour)} {calendar.time(hour)}"
@@ -248,7 +248,7 @@ fn is_its_winter(saved: Text?, tab: BrowserTab) -> Bool {
     and tab.is_checked("Lessons first") == played.state.policy.are_lessons_first
 }
 
-test "whatever three tabs do, each saves just when it has seen what's kept, or she says so" {
+test "whatever three tabs do, each saves just when it has seen what's saved, or she says so" {
   set_time_limit(240s)
   var rng = random.new(each(0..2)), skipped = 0
   tabs = [paused_after(0), open_tab("/"), open_tab("/")]
@@ -288,7 +288,7 @@ test "a dismissed notice comes back at the next save that's skipped" {
   expect notices(first) == 1 and opens_at("2 Dec 09:00", :truth)
 }
 
-test "if the browser won't keep the one that she chooses, it says so, and saves once there's room" {
+test "if the browser won't save the one that she chooses, it says so, and saves once there's room" {
   (first, second) = (paused_after(0), open_tab("/"))
   second.click("Next day")
   skip_days(first, 2)
@@ -309,9 +309,9 @@ test "a single tab never hears of another, whatever it found as it opened" {
   }
 }
 
-test "if what was kept is nonsense, or couldn't have been played, the first winter opens and says so" {
+test "if what was saved is nonsense, or couldn't have been played, the first winter opens and says so" {
   tab = paused_after(3)
-  saved = tab.stored(:local, storage_key) else panic("Nothing was kept.")
+  saved = tab.stored(:local, storage_key) else panic("Nothing was saved.")
   tab.store(:local, storage_key, each("nonsense", saved.replace("24", "2400")))
   tab.reload()
   expect clock(tab) == "1 Dec 09:00" and tab.is_visible(unreadable)
@@ -327,7 +327,7 @@ test "a first visit plays, with no notice" {
   expect clock(tab) == "1 Dec 13:00" and tab.count(css("[data-kind]")) == 0
 }
 
-test "if the browser won't keep the winter, the page says so once and plays on" {
+test "if the browser won't save the winter, the page says so once and plays on" {
   tab = open_blank_tab()
   is_full_at_first = each(true, false)
   tab.set_storage_full(is_full_at_first)

@@ -2,13 +2,13 @@
 // "As you know it" back from the page, all through a winter.
 import test_tabs { BrowserTab, css }
 import ./calendar { day, opening }
+import ./catalog { Book }
 import ./helpers { known_count, world_after }
 import ./page_helpers { ask_for_next_book, look_at, paused_after, skip_days }
 import ./policy { Policy }
 import ./province { Line, Place, schools, town }
 import ./weather { Severity }
 import ./winter { DriveSize, Setup, Winter, first_setup }
-import ./catalog { Book }
 
 with test_tabs
 
