@@ -114,8 +114,12 @@ pub fn score() -> Score { rivals.score("Your winter", @game.state.world) }
 pub fn trips_canceled() -> Int { @game.state.world.journal.trips_canceled() }
 pub fn rival_scores() -> List<Score> { @game.state.others.scores() }
 
-// This is the truth too, and includes a request that's waiting for room.
+// These are the truth too. A book has been asked for even while its request is waiting for room.
 pub fn has_asked(school: Place, book: Book) -> Bool { @game.state.world.has_asked(school, book) }
+
+pub fn is_waiting_for_room(school: Place, book: Book) -> Bool {
+  @game.state.world.is_waiting_for_room(school, book)
+}
 
 pub fn text_to_save() -> Text { save_file.write(@game, @lens) }
 

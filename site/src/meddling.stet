@@ -41,9 +41,7 @@ view AskForBook(school: Place) {
     book = @wanted else return
     console.meddle(:wish(school, book))
     @chosen = ""
-    if not console.truth.requests.any(
-      request => request.school == school and request.book == book
-    ) {
+    if console.is_waiting_for_room(school, book) {
       toasts.show("The drive is full of requests. This one will be written when there's room.")
     }
   }

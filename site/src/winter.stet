@@ -15,6 +15,7 @@ import ./policy { Policy }
 import ./province { Leg, Line, Place, Road, town }
 import ./timetable { after_rest, drop_off, next_departure }
 import ./weather { Forecast, Severity, Weather }
+import ./wishes { Wishes }
 
 pub table DriveSize | megabytes: Size {
   small             | 64
@@ -55,9 +56,11 @@ pub type Winter {
   pub readonly journal: Journal = Journal {},
   pub readonly dispatcher: Dispatcher = Dispatcher(),
   trips: List<Trip>,
-  wishes: List<Request>,  // These haven't been written on a drive yet.
+  wishes: Wishes,
 }
   claim @trips.size == Line.all.size
+  // No wish is left among the future ones once its hour has come.
+  claim every wish in @wishes.future { wish.asked > @network.now }
   // A part only reaches its school after the hour at which the ledger says that it first left town.
   claim every part: Cargo {
     if part is :part(_, _) and @network.shelf(part.destination()).arrivals.get(part) is some(hour) {
@@ -107,11 +110,13 @@ pub spec fn is_resized_if_it_fits(
 }
 
 pub fn Winter.new(setup: Setup) -> Winter {
+  var wishes = Wishes { future: demand.wishes(setup.seed) }
+  wishes.ask_until(0)
   Winter {
     network: Network(setup.drives.megabytes),
     weather: Weather(setup.seed, setup.severity),
     trips: Line.all.map(line => Trip { until: line.first_hour }),
-    wishes: demand.wishes(setup.seed),
+    wishes,
   }
 }
 
@@ -126,7 +131,7 @@ pub fn Winter.has_asked(self, school: Place, book: Book) -> Bool {
 
 // Whether the book has been asked for, by her or by the pupils, but the request isn't written yet.
 pub fn Winter.is_waiting_for_room(self, school: Place, book: Book) -> Bool {
-  @wishes.any(wish => wish.school == school and wish.book == book and wish.asked <= @now())
+  @wishes.waiting().any(wish => wish.school == school and wish.book == book)
 }
 
 pub fn Winter.run_until(edit self, hour: Hour, policy: Policy) {
@@ -136,6 +141,7 @@ pub fn Winter.run_until(edit self, hour: Hour, policy: Policy) {
     invariant is_played_on(old self, self)
 
     @network.apply(:tick)
+    @wishes.ask_until(@network.now)
     @write_requests()
     for line in Line.all { @run_line(line, policy) }
   }
@@ -151,7 +157,7 @@ pub fn Winter.meddle(edit self, mischief: Mischief) {
 
   // Asking again changes nothing, even while the first request is waiting for room.
   claim if mischief is :wish(school, book) {
-    every request in old @network.requests + old @wishes.filter(wish => wish.asked <= old @now()) {
+    every request in old @network.requests + old @wishes.pupils_waiting + old @wishes.hers_waiting {
       request.school != school or request.book != book or identical(self, old self)
     }
   }
@@ -162,9 +168,7 @@ pub fn Winter.meddle(edit self, mischief: Mischief) {
     :resize(carrier, megabytes) => @network.apply(:resize(carrier, megabytes))
     :wish(school, book) => {
       if @has_asked(school, book) { return }
-      id = demand.request_id(school, book)
-      @wishes.retain(wish => wish.id != id)
-      @wishes.push(Request { id, school, book, asked: @now() })
+      @wishes.add_hers(Request { id: demand.request_id(school, book), school, book, asked: @now() })
       @write_requests()
     }
   }
@@ -256,13 +260,13 @@ pub proof fn plans_go_by_the_town(a: Winter, b: Winter, line: Line, hour: Hour, 
 fn Winter.write_requests(edit self) {
   claim is_played_on(old self, self)
 
-  for wish in @wishes.filter(wish => wish.asked <= @now()) {
+  for wish in @wishes.waiting() {
     invariant is_played_on(old self, self)
 
     request = lessons.as_written(wish, @network.requests)
     erased = meeting.make_room(edit @network, :library(wish.school), request)
     if erased is some(part) { @journal.add(@now(), wish.school, :made_room(part)) }
-    if @network.apply(:ask(request)) { @wishes.retain(other => other.id != wish.id) }
+    if @network.apply(:ask(request)) { @wishes.remove(wish.id) }
   }
 }
 

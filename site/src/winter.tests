@@ -3,8 +3,8 @@ import ./helpers { carriers }
 import ./policy { Copies }
 import ./province { schools }
 
-pub fn snowless(wishes: List<Request>) -> Winter {
-  Winter { ..Winter(Setup { seed: 1 }), weather: Weather {}, wishes }
+pub fn snowless(future: List<Request>) -> Winter {
+  Winter { ..Winter(Setup { seed: 1 }), weather: Weather {}, wishes: Wishes { future } }
 }
 
 // The radio's warnings up to this hour all shut their roads, and no later storm comes. But a spared
@@ -16,12 +16,12 @@ pub fn as_warned(setup: Setup, hour: Hour, spared: [Road]) -> Winter {
     weather.Storm { warning, shuts }
   })
 
-  Winter { ..Winter(setup), weather: Weather { storms }, wishes: [] }
+  Winter { ..Winter(setup), weather: Weather { storms }, wishes: Wishes { future: [] } }
 }
 
 // What asking again for a waiting book did in the winters that were saved while it was allowed.
 pub fn ask_again(edit winter: Winter, school: Place, book: Book) {
-  winter.wishes.retain(wish => wish.id != demand.request_id(school, book))
+  winter.wishes.remove(demand.request_id(school, book))
   winter.meddle(:wish(school, book))
 }
 
@@ -121,7 +121,7 @@ test "once the snow and the asking stop, every book is confirmed and every drive
 
   winter.run_until(4 * spring, policy)
   known = knowledge.in_town(winter.network)
-  expect winter.wishes == [] and winter.network.requests.size > 100
+  expect winter.wishes == Wishes { future: [] } and winter.network.requests.size > 100
   expect winter.network.requests.all(request => known.readable_since(request) is not none)
   expect Place.all.all(place => winter.network.drive(:library(place)).used() == 0)
   expect Line.all.all(line => winter.network.drive(:vehicle(line)).used() == 0)
