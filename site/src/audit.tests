@@ -11,8 +11,9 @@ import ./knowledge
 import ./network { Carrier, Network }
 import ./policy { Policy }
 import ./province { Line, Place, Road, town }
+import ./setup { DriveSize, Setup }
 import ./weather { Severity }
-import ./winter { DriveSize, Setup, Winter }
+import ./winter { Winter }
 import ./wording
 
 // A plain model of the news: for each carrier, the hour at which its latest word left each place.

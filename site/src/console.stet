@@ -7,15 +7,16 @@ import ./drive { Drive }
 import ./game { Game, Move }
 import ./journal { Entry }
 import ./knowledge
+import ./mischief { Mischief }
 import ./network { Carrier }
 import ./outlook { Outlook }
 import ./province { Line, Place, Road }
 import ./rivals { Score }
 import ./save_file
 import ./saving { save }
+import ./setup { Setup, first_setup }
 import ./sight { Condition, Lens }
 import ./whereabouts { Whereabouts }
-import ./winter { Mischief, Setup, first_setup }
 
 pub table Speed | label: Str | hours_a_second: F64 {
   slow          | "1×"       | 4.0

@@ -6,7 +6,7 @@ import ./page_helpers {
   latest_entry, look_at, paused_after, prospects, resumed, send_blizzard, skip_days, totals,
 }
 import ./province { schools }
-import ./winter { first_setup }
+import ./setup { first_setup }
 
 with test_tabs
 

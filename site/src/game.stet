@@ -3,11 +3,13 @@
 import ./calendar { opening, spring }
 import ./catalog { Subject }
 import ./knowledge
+import ./mischief { Mischief, sizes_to_try }
 import ./network { have_same_sizes }
 import ./policy { Copies, Policy, hours_saved_slider, patience_slider }
 import ./province { town }
 import ./rivals { Rivals }
-import ./winter { Mischief, Setup, Winter, comes_after, is_resized_if_it_fits, sizes_to_try }
+import ./setup { Setup }
+import ./winter { Winter, comes_after, is_resized_if_it_fits }
 
 pub type Move =
   | wait(hours: Int)

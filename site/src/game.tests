@@ -4,7 +4,8 @@ import ./catalog { Book }
 import ./demand
 import ./helpers { carriers }
 import ./province { Place, Road }
-import ./winter { first_setup }
+import ./setup { first_setup }
+import ./winter
 
 fn first_game(days: Int) -> Game {
   var game = Game(first_setup)

@@ -5,11 +5,13 @@ import ./calendar { Hour, day, opening, spring }
 import ./cargo { Cargo, Request }
 import ./catalog { Subject }
 import ./knowledge { Knowledge }
+import ./mischief { Mischief, sizes_to_try }
 import ./network { Carrier, Report }
 import ./policy { Copies, Policy }
 import ./province { Line, Place, Road, town }
+import ./setup { first_setup }
 import ./shelf { Shelf }
-import ./winter { Mischief, Winter, first_setup, sizes_to_try }
+import ./winter { Winter }
 
 pub const carriers: List<Carrier> =
   Place.all.map(place => Carrier.library(place)) + Line.all.map(line => Carrier.vehicle(line))

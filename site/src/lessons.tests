@@ -4,7 +4,8 @@ import ./catalog { Book }
 import ./helpers { knowing }
 import ./policy { Policy }
 import ./province { schools }
-import ./winter { Setup, Winter }
+import ./setup { Setup }
+import ./winter { Winter }
 
 test "every third request that a school writes is for a lesson, whoever thought of it" {
   seed = each(0..3)

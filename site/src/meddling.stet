@@ -4,9 +4,9 @@ import icons { Icon }
 import widgets/toasts
 import ./catalog { Book }
 import ./console { Selection }
+import ./mischief { sizes_to_try }
 import ./network { Carrier }
 import ./province { Place, Road, town }
-import ./winter { sizes_to_try }
 
 pub view Meddling(selection: Selection) {
   if console.lens == :truth and not console.is_over and selection != :carrier(:library(town)) {

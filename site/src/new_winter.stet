@@ -1,8 +1,8 @@
 import widgets/dialog
 import ./cargo { part_size }
 import ./console
+import ./setup { DriveSize, Setup, seed_count }
 import ./weather { Severity }
-import ./winter { DriveSize, Setup, seed_count }
 
 pub view NewWinter(on.close) {
   var severity = console.setup.severity

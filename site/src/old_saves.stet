@@ -2,8 +2,8 @@
 // room. Today's rules, in game.stet, refuse that move.
 import ./calendar { spring }
 import ./game { Game, History, Move, replay }
+import ./mischief { sizes_to_try }
 import ./province { town }
-import ./winter { sizes_to_try }
 
 // It's none if the history couldn't have been played, even then.
 pub fn replay_or_repair(history: History) -> Game? {

@@ -3,7 +3,7 @@ import ./catalog { Book }
 import ./demand
 import ./game { with_second_askings, with_small_drives }
 import ./knowledge
-import ./winter { first_setup }
+import ./setup { first_setup }
 
 fn hours_waited(moves: [Move]) -> Int {
   moves.sum(move => if move is :wait(hours) { hours } else { 0 })

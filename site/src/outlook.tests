@@ -5,8 +5,9 @@ import ./helpers { disturb, knowing }
 import ./network { Carrier }
 import ./province { Leg, schools }
 import ./second_copy { estimate }
+import ./setup { DriveSize, Setup }
 import ./weather { Severity, Warning }
-import ./winter { DriveSize, Setup }
+import ./winter
 
 type Sent { part: Cargo, line: Line, left: Hour }
 

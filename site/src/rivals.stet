@@ -5,10 +5,11 @@ import ./cargo { Request }
 import ./figures { average }
 import ./knowledge
 import ./lessons { was_in_time }
+import ./mischief { Mischief }
 import ./network { Carrier }
 import ./policy { Policy }
 import ./province { Road }
-import ./winter { Mischief, Winter, is_resized_if_it_fits }
+import ./winter { Winter, is_resized_if_it_fits }
 
 table Rival     | label: Str {
   untouched     | "Settings left alone"

@@ -1,7 +1,7 @@
 import ./calendar { day }
 import ./drive { Drive }
 import ./helpers { world_after }
-import ./winter { first_setup }
+import ./setup { Setup, first_setup }
 
 test "a rival with the same policy has the same winter, mischief and all" {
   var world = Winter(first_setup)
@@ -64,7 +64,7 @@ test "over many winters, the console's choices do what they're for" {
   set_time_limit(120s)
   var seasons = List<List<Score>>()
   for seed in 0..6 {
-    var rivals = Rivals(Winter(winter.Setup { seed }))
+    var rivals = Rivals(Winter(Setup { seed }))
     rivals.run_until(calendar.spring)
     seasons.push(rivals.scores())
   }

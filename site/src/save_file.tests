@@ -4,11 +4,13 @@ import ./calendar { day, opening, spring }
 import ./catalog { Book, Subject }
 import ./game { Move }
 import ./helpers { carriers }
+import ./mischief { sizes_to_try }
 import ./policy { Copies, Policy }
 import ./province { Place, Road, schools }
 import ./rivals
+import ./setup { DriveSize, Setup, first_setup }
 import ./weather { Severity }
-import ./winter { DriveSize, Setup, Winter, first_setup, sizes_to_try }
+import ./winter { Winter }
 import ./wording
 
 fn pick<T: Copy>(edit rng: random.Rng, choices: [T]) -> T { choices[rng.below(choices.size)] }

@@ -9,8 +9,9 @@ import ./knowledge { Knowledge }
 import ./outlook { Outlook }
 import ./policy { Copies }
 import ./province { schools }
+import ./setup { DriveSize, Setup }
 import ./weather { Forecast, Severity }
-import ./winter { DriveSize, Setup }
+import ./winter
 
 data Picture {
   known: Knowledge,

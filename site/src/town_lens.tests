@@ -7,8 +7,9 @@ import ./helpers { known_count, world_after }
 import ./page_helpers { ask_for_next_book, look_at, paused_after, skip_days }
 import ./policy { Policy }
 import ./province { Line, Place, schools, town }
+import ./setup { DriveSize, Setup, first_setup }
 import ./weather { Severity }
-import ./winter { DriveSize, Setup, Winter, first_setup }
+import ./winter { Winter }
 
 with test_tabs
 

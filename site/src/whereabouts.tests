@@ -1,5 +1,5 @@
 import ./policy { Policy }
-import ./winter { Setup }
+import ./setup { Setup }
 
 test "the town presumes that a snowed-in bus is keeping to its timetable, until it's overdue" {
   var world = Winter(Setup { seed: 1, severity: :mild })

@@ -8,28 +8,16 @@ import ./journal { Journal }
 import ./knowledge
 import ./lessons
 import ./meeting
+import ./mischief { Mischief }
 import ./network {
   Carrier, Network, forgets_nothing, have_same_sizes, is_after_resizing, only_adds,
 }
 import ./policy { Policy }
 import ./province { Leg, Line, Place, Road, town }
+import ./setup { Setup }
 import ./timetable { after_rest, drop_off, next_departure }
-import ./weather { Forecast, Severity, Weather }
+import ./weather { Forecast, Weather }
 import ./wishes { Wishes }
-
-pub table DriveSize | megabytes: Size {
-  small             | 64
-  medium            | 112
-  large             | 192
-}
-
-pub const seed_count = 1_000_000
-
-pub type Seed = Int where 0 <= it < seed_count
-pub data Setup { seed: Seed, severity: Severity = :hard, drives: DriveSize = :medium }
-
-// This winter opens with a storm on the north pass, and a bus heading into it.
-pub const first_setup = Setup { seed: 301 }
 
 // A vehicle is driving this leg of its trip, or waiting to, from `since` until `until`.
 pub data Trip {
@@ -39,16 +27,6 @@ pub data Trip {
   until: Hour,
   is_snowed_in: Bool = false,
 }
-
-// What someone who's playing with the simulation can make happen.
-pub type Mischief =
-  | blizzard(Road)
-  | wish(school: Place, book: Book)
-  | wipe(Carrier)
-  | resize(carrier: Carrier, megabytes: Size)
-
-// The sizes that one drive can be changed to, in megabytes.
-pub const sizes_to_try: List<Size> = [32, 64, 112, 192]
 
 pub type Winter {
   pub readonly network: Network,

@@ -2,6 +2,7 @@ import ./calendar { day, spring }
 import ./helpers { carriers }
 import ./policy { Copies }
 import ./province { schools }
+import ./setup { DriveSize, first_setup }
 
 pub fn snowless(future: List<Request>) -> Winter {
   Winter { ..Winter(Setup { seed: 1 }), weather: Weather {}, wishes: Wishes { future } }
