@@ -4,13 +4,15 @@ import ./cargo { Cargo, Request, part_size }
 import ./due { ComingTrip, Due, Progress, Scenario }
 import ./knowledge { Knowledge }
 import ./lessons { Verdict, verdict }
+import ./loading
+import ./look_alike { is_alike_in_town, look_alike_in_town }
 import ./policy { Policy }
 import ./province { Line, Road, town }
 import ./schedule { Schedule }
 import ./timetable { next_departure }
 import ./weather { Forecast }
 import ./whereabouts { is_overdue }
-import ./winter { Winter, comes_after, look_alike_in_town }
+import ./winter { Winter, comes_after }
 
 // Each book that isn't confirmed has its progress, and each lesson has its verdict.
 pub data Outlook { progress: Map<Request, Progress>, verdicts: Map<Request, Verdict> }
@@ -84,7 +86,7 @@ fn coming_trips(line: Line, world: Winter, roads: Roads) -> List<ComingTrip> {
 
 // Every trip runs, unless its first road is shut now and may still be then.
 fn hours_by_timetable(line: Line, world: Winter) -> List<Hour> {
-  warnings = world.warnings_if_shut(line)
+  warnings = loading.warnings_if_shut(world, line)
   var hours = List<Hour>()
   for hour in next_departure(line, world.now() + 1)..=spring by line.every_days * day {
     if not warnings.threatens(line.roads()[0], hour) { hours.push(hour) }
@@ -111,7 +113,7 @@ pub proof fn the_outlook_goes_by_the_town(a: Winter, b: Winter, policy: Policy) 
     identical(in_a, in_b)
   }
 
-  winter.plans_go_by_the_town(a, b, :ider_bus, 0, policy)
+  loading.plans_go_by_the_town(a, b, :ider_bus, 0, policy)
   filter_same(Road.all, road => is_seen_open(road, a), road => is_seen_open(road, b))
   prove every roads: Roads { have_the_same_scenario(a, b, roads) } by {
     scenarios_go_by_the_town(a, b, roads)
@@ -122,9 +124,7 @@ proof fn scenarios_go_by_the_town(a: Winter, b: Winter, roads: Roads) {
   require look_alike_in_town(a, b)
   claim have_the_same_scenario(a, b, roads)
 
-  prove every line: Line {
-    winter.is_alike_in_town(:vehicle(line), a.network, b.network)
-  }
+  prove every line: Line { is_alike_in_town(:vehicle(line), a.network, b.network) }
 
   prove every line: Line {
     if coming_trips(line, a, roads) returns in_a and coming_trips(line, b, roads) returns in_b {

@@ -3,11 +3,13 @@ import ./cargo { Cargo, Request }
 import ./dispatcher { Plan }
 import ./drive { Drive }
 import ./journal { Entry }
+import ./loading
+import ./look_alike { look_alike_in_town }
 import ./network { Carrier, Network }
 import ./policy { Policy }
 import ./province { Line, Road, town }
 import ./whereabouts { Whereabouts, actual, presumed }
-import ./winter { Winter, look_alike_in_town }
+import ./winter { Winter }
 import ./wording
 
 pub table Lens | label: Str {
@@ -63,7 +65,7 @@ pub fn Lens.entries(self, world: Winter) -> List<Entry> {
 // It's none unless the vehicle is waiting in town.
 pub fn next_load(world: Winter, line: Line, policy: Policy) -> Plan? {
   if world.network.position(:vehicle(line)) != :at(town) { return none }
-  world.plan(line, world.trip(line).until, policy)
+  loading.plan(world, line, world.trip(line).until, policy)
 }
 
 // "As you know it" shows the same, whatever may be happening out of the town's sight.
@@ -85,7 +87,7 @@ pub proof fn the_town_sees_no_further(
     identical(in_a, in_b)
   }
 
-  winter.plans_go_by_the_town(a, b, line, a.trip(line).until, policy)
+  loading.plans_go_by_the_town(a, b, line, a.trip(line).until, policy)
 }
 
 pub proof fn the_town_sees_no_other_drive(a: Winter, b: Winter, carrier: Carrier) {

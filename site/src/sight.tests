@@ -32,7 +32,7 @@ fn picture(lens: Lens, world: Winter, policy: Policy) -> Picture {
     contents: carriers.map(carrier => lens.contents(world, carrier)),
     conditions: Road.all.map(road => lens.condition(world, road)),
     events: lens.entries(world).map(entry => (entry.hour, entry.event)),
-    plans: Line.all.map(line => world.plan(line, world.now(), policy)),
+    plans: Line.all.map(line => loading.plan(world, line, world.now(), policy)),
     outlook: Outlook(world, policy),
   }
 }

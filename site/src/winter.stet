@@ -1,22 +1,23 @@
-// One winter in the province, which is played an hour at a time.
+// One winter in the province, and all that changes it. Each hour the schools write their requests
+// and the vehicles drive their lines, and between hours she may meddle.
 import ./calendar { Hour, daylight_from }
-import ./cargo { Cargo, Request, part_size }
+import ./cargo { Cargo, Request }
 import ./catalog { Book }
 import ./demand
-import ./dispatcher { Departure, Dispatcher, Plan }
+import ./dispatcher { Dispatcher }
 import ./journal { Journal }
-import ./knowledge
 import ./lessons
+import ./loading
 import ./meeting
 import ./mischief { Mischief }
 import ./network {
   Carrier, Network, forgets_nothing, have_same_sizes, is_after_resizing, only_adds,
 }
 import ./policy { Policy }
-import ./province { Leg, Line, Place, Road, town }
+import ./province { Leg, Line, Place, town }
 import ./setup { Setup }
 import ./timetable { after_rest, drop_off, next_departure }
-import ./weather { Forecast, Weather }
+import ./weather { Weather }
 import ./wishes { Wishes }
 
 // A vehicle is driving this leg of its trip, or waiting to, from `since` until `until`.
@@ -60,33 +61,6 @@ pub type Winter {
   }
   claim every _, left in @dispatcher.first_left { left <= @network.now }
 
-// Whether the later winter has forgotten nothing, and has only added what happened since.
-pub spec fn comes_after(earlier: Winter, later: Winter) -> Bool {
-  forgets_nothing(earlier.network, later.network)
-    and only_adds(earlier.dispatcher.first_left, later.dispatcher.first_left, earlier.now())
-}
-
-// Left to itself, a winter also keeps every drive's size.
-spec fn is_played_on(earlier: Winter, later: Winter) -> Bool {
-  comes_after(earlier, later) and have_same_sizes(earlier.network, later.network)
-}
-
-// Nothing changes but this one drive's size, and not even that if its files wouldn't fit.
-pub spec fn is_resized_if_it_fits(
-  before: Winter,
-  after: Winter,
-  carrier: Carrier,
-  megabytes: Size,
-) -> Bool {
-  if before.network.drive(carrier).used() > megabytes { return identical(after, before) }
-  is_after_resizing(before.network, after.network, carrier, megabytes)
-    and identical(after.trips, before.trips)
-    and identical(after.weather, before.weather)
-    and identical(after.journal, before.journal)
-    and identical(after.dispatcher, before.dispatcher)
-    and identical(after.wishes, before.wishes)
-}
-
 pub fn Winter.new(setup: Setup) -> Winter {
   var wishes = Wishes { future: demand.wishes(setup.seed) }
   wishes.ask_until(0)
@@ -102,16 +76,6 @@ pub fn Winter.now(self) -> Hour { @network.now }
 
 pub fn Winter.trip(self, line: Line) -> Trip { @trips[Int(line)] }
 
-pub fn Winter.has_asked(self, school: Place, book: Book) -> Bool {
-  @network.requests.any(request => request.school == school and request.book == book)
-    or @is_waiting_for_room(school, book)
-}
-
-// Whether the book has been asked for, by her or by the pupils, but the request isn't written yet.
-pub fn Winter.is_waiting_for_room(self, school: Place, book: Book) -> Bool {
-  @wishes.waiting().any(wish => wish.school == school and wish.book == book)
-}
-
 pub fn Winter.run_until(edit self, hour: Hour, policy: Policy) {
   claim is_played_on(old self, self)
 
@@ -125,113 +89,14 @@ pub fn Winter.run_until(edit self, hour: Hour, policy: Policy) {
   }
 }
 
-pub fn Winter.meddle(edit self, mischief: Mischief) {
-  claim comes_after(old self, self)
-  claim if mischief is :resize(carrier, megabytes) {
-    is_resized_if_it_fits(old self, self, carrier, megabytes)
-  } else {
-    have_same_sizes(old @network, @network)
-  }
-
-  // Asking again changes nothing, even while the first request is waiting for room.
-  claim if mischief is :wish(school, book) {
-    every request in old @network.requests + old @wishes.pupils_waiting + old @wishes.hers_waiting {
-      request.school != school or request.book != book or identical(self, old self)
-    }
-  }
-
-  match mischief {
-    :blizzard(road) => @weather.add_blizzard(road, @now())
-    :wipe(carrier) => _ = meeting.wipe(edit @network, carrier)
-    :resize(carrier, megabytes) => @network.apply(:resize(carrier, megabytes))
-    :wish(school, book) => {
-      if @has_asked(school, book) { return }
-      @wishes.add_hers(Request { id: demand.request_id(school, book), school, book, asked: @now() })
-      @write_requests()
-    }
-  }
+pub fn Winter.has_asked(self, school: Place, book: Book) -> Bool {
+  @network.requests.any(request => request.school == school and request.book == book)
+    or @is_waiting_for_room(school, book)
 }
 
-// What the console would put on this line's empty drive at that hour, if no more news came.
-pub fn Winter.plan(self, line: Line, hour: Hour, policy: Policy) -> Plan {
-  claim result.picks.size * part_size <= @network.drive(:vehicle(line)).capacity
-  claim every pick in result.picks {
-    @network.has_arrived(:request(pick.request))
-      and not @network.has_receipt(:library(town), :part(pick.request, pick.index))
-  }
-
-  known = knowledge.in_town(@network)
-  @dispatcher.plan_in_turn(@departure(line, hour), @expected_departures(), known, policy)
-}
-
-fn Winter.departure(self, line: Line, hour: Hour) -> Departure {
-  free_megabytes = @network.drive(:vehicle(line)).capacity
-  Departure { line, hour, free_megabytes, forecast: @weather.forecast(@now()) }
-}
-
-fn Winter.expected_departures(self) -> List<Departure?> {
-  Line.all.map(line => @expected_departure(line))
-}
-
-// It's none if the vehicle is away, or its road is shut and the radio says it may still be then.
-fn Winter.expected_departure(self, line: Line) -> Departure? {
-  if line.home() != town or @network.position(:vehicle(line)) != :at(town) { return none }
-  due = @departure(line, @trip(line).until)
-  if @warnings_if_shut(line).threatens(line.roads()[0], due.hour) { return none }
-  due
-}
-
-// The warnings that rule out this line's departures. None do while its first road is open.
-pub fn Winter.warnings_if_shut(self, line: Line) -> Forecast {
-  if @weather.is_shut(line.roads()[0], @now()) { @weather.forecast(@now()) } else { Forecast {} }
-}
-
-// Whether two winters agree on all that the town can know: the clock, the radio, its own roads,
-// shelf and ledger, the carriers that are in town, and when its vehicles set out. They may differ
-// in all else.
-pub spec fn look_alike_in_town(a: Winter, b: Winter) -> Bool {
-  a.now() == b.now()
-    and identical(a.weather.forecast(a.now()), b.weather.forecast(b.now()))
-    and identical(a.network.shelf(town), b.network.shelf(town))
-    and identical(a.dispatcher, b.dispatcher)
-    and (every road: Road {
-      road.from != town or a.weather.is_shut(road, a.now()) == b.weather.is_shut(road, b.now())
-    })
-    and (every carrier: Carrier { is_alike_in_town(carrier, a.network, b.network) })
-    and every line: Line {
-      (line.home() != town or a.trip(line).set_out == b.trip(line).set_out)
-        and (a.network.position(:vehicle(line)) != :at(town) or a.trip(line) == b.trip(line))
-    }
-}
-
-pub spec fn is_alike_in_town(carrier: Carrier, a: Network, b: Network) -> Bool {
-  is_in_town = a.position(carrier) == :at(town)
-  is_in_town == (b.position(carrier) == :at(town))
-    and a.drive(carrier).capacity == b.drive(carrier).capacity
-    and if is_in_town {
-      identical(a.drive(carrier), b.drive(carrier)) and every about: Place {
-        identical(a.report(carrier, about), b.report(carrier, about))
-      }
-    }
-}
-
-// The console's choices don't depend on anything that's out of the town's sight.
-pub proof fn plans_go_by_the_town(a: Winter, b: Winter, line: Line, hour: Hour, policy: Policy) {
-  require look_alike_in_town(a, b)
-  claim identical(knowledge.in_town(a.network), knowledge.in_town(b.network))
-  claim if a.plan(line, hour, policy) returns in_a and b.plan(line, hour, policy) returns in_b {
-    identical(in_a, in_b)
-  }
-
-  prove every other: Line {
-    if a.expected_departure(other) returns in_a and b.expected_departure(other) returns in_b {
-      identical(in_a, in_b)
-    }
-  }
-
-  prove if a.expected_departures() returns in_a and b.expected_departures() returns in_b {
-    identical(in_a, in_b)
-  }
+// Whether the book has been asked for, by her or by the pupils, but the request isn't written yet.
+pub fn Winter.is_waiting_for_room(self, school: Place, book: Book) -> Bool {
+  @wishes.waiting().any(wish => wish.school == school and wish.book == book)
 }
 
 // A wish that doesn't fit on the school's drive is tried again each hour.
@@ -294,8 +159,8 @@ fn Winter.depart(edit self, line: Line, leg: Leg, policy: Policy) {
   spec ready = self
   prove is_played_on(old self, ready)
   if leg.from == town {
-    plan = @plan(line, now, policy)
-    load(edit @network, edit @dispatcher, line, plan)
+    plan = loading.plan(self, line, now, policy)
+    loading.load(edit @network, edit @dispatcher, line, plan)
     @journal.add(now, town, :loaded(line, plan))
   } else {
     ahead = line.stops_before_return(trip.leg)
@@ -315,49 +180,6 @@ fn Winter.depart(edit self, line: Line, leg: Leg, policy: Policy) {
   @network.apply(:depart(line, leg.road))
   set_out = if trip.leg == 0 { now } else { trip.set_out }
   @trips[Int(line)] = Trip { leg: trip.leg, set_out, since: now, until: now + leg.road.hours }
-}
-
-// This isn't a method, since a winter's claims only hold again once the vehicle has left.
-fn load(edit network: Network, edit dispatcher: Dispatcher, line: Line, plan: Plan) {
-  claim is_after_loading(old network, network, line, dispatcher.first_left)
-  claim only_adds(old dispatcher.first_left, dispatcher.first_left, network.now)
-  claim every part, left in dispatcher.first_left {
-    left == (old dispatcher.first_left.get(part) else network.now)
-  }
-
-  for pick in plan.picks {
-    invariant is_after_loading(old network, network, line, dispatcher.first_left)
-
-    is_loaded = network.apply(:load(line, pick.request, pick.index))
-    if not is_loaded { panic("The plan has a part that can't be loaded.") }
-    dispatcher.note_sent(pick.file(), line, network.now)
-  }
-}
-
-// Only this line's drive has gained files, in town, and each of them is in the ledger.
-spec fn is_after_loading(
-  before: Network,
-  after: Network,
-  line: Line,
-  first_left: Map<Cargo, Hour>,
-) -> Bool {
-  after.now == before.now
-    and forgets_nothing(before, after)
-    and have_same_sizes(before, after)
-    and (every place: Place {
-      every file: Cargo {
-        after.shelf(place).has(file) == before.shelf(place).has(file)
-      }
-    })
-    and every carrier: Carrier {
-      after.position(carrier) == before.position(carrier) and every file: Cargo {
-        if after.holds(carrier, file) and not before.holds(carrier, file) {
-          carrier == :vehicle(line)
-            and after.position(carrier) == :at(town)
-            and first_left.has(file)
-        }
-      }
-    }
 }
 
 fn Winter.arrive(edit self, line: Line, stop: Place, policy: Policy) {
@@ -406,4 +228,60 @@ fn Winter.come_home(edit self, line: Line, new_requests: Int, policy: Policy) {
   @dispatcher.note_return(line, brought_back, @now(), policy)
   _ = meeting.wipe(edit @network, :vehicle(line))
   @journal.add(@now(), town, :came_home(line, new_requests, brought_back))
+}
+
+pub fn Winter.meddle(edit self, mischief: Mischief) {
+  claim comes_after(old self, self)
+  claim if mischief is :resize(carrier, megabytes) {
+    is_resized_if_it_fits(old self, self, carrier, megabytes)
+  } else {
+    have_same_sizes(old @network, @network)
+  }
+
+  // Asking again changes nothing, even while the first request is waiting for room.
+  claim if mischief is :wish(school, book) {
+    every request in old @network.requests + old @wishes.pupils_waiting + old @wishes.hers_waiting {
+      request.school != school or request.book != book or identical(self, old self)
+    }
+  }
+
+  match mischief {
+    :blizzard(road) => @weather.add_blizzard(road, @now())
+    :wipe(carrier) => _ = meeting.wipe(edit @network, carrier)
+    :resize(carrier, megabytes) => @network.apply(:resize(carrier, megabytes))
+    :wish(school, book) => {
+      if @has_asked(school, book) { return }
+      @wishes.add_hers(Request { id: demand.request_id(school, book), school, book, asked: @now() })
+      @write_requests()
+    }
+  }
+}
+
+// The rest of this file defines the words that the claims above use.
+
+// Whether the later winter has forgotten nothing, and has only added what happened since.
+pub spec fn comes_after(earlier: Winter, later: Winter) -> Bool {
+  forgets_nothing(earlier.network, later.network)
+    and only_adds(earlier.dispatcher.first_left, later.dispatcher.first_left, earlier.now())
+}
+
+// Left to itself, a winter also keeps every drive's size.
+spec fn is_played_on(earlier: Winter, later: Winter) -> Bool {
+  comes_after(earlier, later) and have_same_sizes(earlier.network, later.network)
+}
+
+// Nothing changes but this one drive's size, and not even that if its files wouldn't fit.
+pub spec fn is_resized_if_it_fits(
+  before: Winter,
+  after: Winter,
+  carrier: Carrier,
+  megabytes: Size,
+) -> Bool {
+  if before.network.drive(carrier).used() > megabytes { return identical(after, before) }
+  is_after_resizing(before.network, after.network, carrier, megabytes)
+    and identical(after.trips, before.trips)
+    and identical(after.weather, before.weather)
+    and identical(after.journal, before.journal)
+    and identical(after.dispatcher, before.dispatcher)
+    and identical(after.wishes, before.wishes)
 }

@@ -1,8 +1,10 @@
 import ./calendar { day, spring }
 import ./helpers { carriers }
+import ./knowledge
 import ./policy { Copies }
-import ./province { schools }
+import ./province { Road, schools }
 import ./setup { DriveSize, first_setup }
+import ./weather { Forecast }
 
 pub fn snowless(future: List<Request>) -> Winter {
   Winter { ..Winter(Setup { seed: 1 }), weather: Weather {}, wishes: Wishes { future } }
@@ -72,7 +74,7 @@ test "a plan counts on an earlier bus, unless its road is shut and may not be cl
   var winter = snowless([poems])
   winter.run_until(90, Policy {})
   winter.weather.add_blizzard(:ider_valley, blizzard)
-  plan = winter.plan(:north_mail, 128, Policy {})
+  plan = loading.plan(winter, :north_mail, 128, Policy {})
   expect plan.picks.size == parts_by_mail
   winter.run_until(128, Policy {})
   expect winter.network.drive(:vehicle(:north_mail)).files == plan.picks.map(pick => pick.file())
@@ -166,10 +168,10 @@ test "the console's plan isn't changed by what happens out of its sight" {
 
   // By now the South mail is home with new requests.
   winter.run_until(calendar.opening + day, Policy {})
-  plan = winter.plan(:south_mail, winter.now(), Policy {})
+  plan = loading.plan(winter, :south_mail, winter.now(), Policy {})
   winter.meddle(:wipe(:vehicle(:otgon_bus)))
   for book in Book.all { winter.meddle(:wish(:otgon, book)) }
-  expect plan.picks != [] and winter.plan(:south_mail, winter.now(), Policy {}) == plan
+  expect plan.picks != [] and loading.plan(winter, :south_mail, winter.now(), Policy {}) == plan
 }
 
 test "a relay school's full drive gives up parts for its pupils' requests" {
