@@ -129,13 +129,11 @@ pub fn make_room(edit network: Network, carrier: Carrier, request: Request) -> C
   spare
 }
 
-// Erases all that the rules allow, and returns how many files that was.
-pub fn wipe(edit network: Network, carrier: Carrier) -> Int {
+// Erases all that the rules allow.
+pub fn wipe(edit network: Network, carrier: Carrier) {
   claim is_after_meetings(old network, network)
 
-  files = copy network.drive(carrier).files
-  for file in files { network.apply(:erase(carrier, file)) }
-  files.size - network.drive(carrier).files.size
+  for file in copy network.drive(carrier).files { network.apply(:erase(carrier, file)) }
 }
 
 // The rest of this file defines the words that the claims above use.

@@ -74,6 +74,7 @@ test "wiping a drive spares the only copy of a request" {
 
   // The request left room for seven of the eight parts.
   expect network.drive(:vehicle(:north_mail)).files == [:part(atlas, 7)]
-  expect wipe(edit network, relay) == 7
+  expect network.drive(relay).files == [Cargo.request(poems)] + atlas.parts()[..7]
+  wipe(edit network, relay)
   expect network.drive(relay).files == [:request(poems)]
 }

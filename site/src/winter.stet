@@ -226,7 +226,7 @@ fn Winter.come_home(edit self, line: Line, new_requests: Int, policy: Policy) {
   })
 
   @dispatcher.note_return(line, brought_back, @now(), policy)
-  _ = meeting.wipe(edit @network, :vehicle(line))
+  meeting.wipe(edit @network, :vehicle(line))
   @journal.add(@now(), town, :came_home(line, new_requests, brought_back))
 }
 
@@ -247,7 +247,7 @@ pub fn Winter.meddle(edit self, mischief: Mischief) {
 
   match mischief {
     :blizzard(road) => @weather.add_blizzard(road, @now())
-    :wipe(carrier) => _ = meeting.wipe(edit @network, carrier)
+    :wipe(carrier) => meeting.wipe(edit @network, carrier)
     :resize(carrier, megabytes) => @network.apply(:resize(carrier, megabytes))
     :wish(school, book) => {
       if @has_asked(school, book) { return }
