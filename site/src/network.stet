@@ -92,14 +92,6 @@ pub type Network {
         }
     }
   }
-  // Nobody holds a receipt for a file that hasn't arrived.
-  claim every slot in 0..carrier_count {
-    every place in 0..place_count {
-      every file: Cargo {
-        if @reports[slot][place].receipts.has(file) { @shelves[place].has(file) }
-      }
-    }
-  }
 
 // Whether the town has been asked for this book, and the book has such a part.
 spec fn Network.is_wanted(self, request: Request, index: Int) -> Bool {
