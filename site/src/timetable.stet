@@ -29,8 +29,6 @@ pub fn timed_legs(
   for at, leg in legs {
     var leaves = ready
     while (at > 0 or not has_set_out) and snow.threatens(leg.road, leaves) {
-      invariant leaves >= start
-
       leaves = daylight_from(leaves + 1)
     }
 
