@@ -156,8 +156,13 @@ fn Winter.depart(edit self, line: Line, leg: Leg, policy: Policy) {
 
   (trip, now) = (@trip(line), @now())
   meeting.swap_news(edit @network, leg.from)
+
+  // Once a part is loaded, a winter's claims don't hold again until the vehicle has left. The
+  // prover takes far longer over that gap unless it's led across, from this last point at which
+  // they do.
   spec ready = self
   prove is_played_on(old self, ready)
+
   if leg.from == town {
     plan = loading.plan(self, line, now, policy)
     loading.load(edit @network, edit @dispatcher, line, plan)
@@ -169,8 +174,11 @@ fn Winter.depart(edit self, line: Line, leg: Leg, policy: Policy) {
     }
   }
 
+  // Taking files on has only added to the network and to the ledger, as `comes_after` needs.
   prove forgets_nothing(old @network, @network)
   prove only_adds(old @dispatcher.first_left, @dispatcher.first_left, now)
+
+  // It has put nothing on a shelf, so the ledger already had each part that's there.
   prove every part: Cargo {
     if part is :part(_, _) and @network.shelf(part.destination()).arrivals.get(part) is some(hour) {
       ready.dispatcher.first_left.get(part) is some(left) and left < hour
