@@ -77,6 +77,21 @@ test "the same winter can be played again, without the last one's rushes" {
   expect tab.texts(css(".headline")) == journal
 }
 
+test "the example in README.md runs as shown, however long she takes to begin" {
+  set_time_limit(240s)
+  tab = open_tab("/")
+  tab.set_frame_rate(4)
+  wait(each(0s, 7s))
+  tab.click("16×")
+  wait(35s)
+  expect (totals(tab)[0], totals(tab)[4]) == ("222 of 233", "47 of 71")
+  for target in ["Priorities", "Lessons first", "Play another winter"] { tab.click(target) }
+  tab.click(css("dialog input[type=checkbox]"))
+  tab.click("Begin")
+  wait(35s)
+  expect totals(tab)[4] == "56 of 71"
+}
+
 test "time waits while a dialog is open, and closing it changes nothing" {
   tab = open_tab("/")
   tab.click("Next day")
